@@ -1,0 +1,38 @@
+// The hotel's kinds of room. Contracts and rooming lists name them by code.
+import error
+import json { Json }
+import sql { Row }
+import server/db { Page, Tx }
+import server/http { Created, SignedIn, Staff }
+import server/owned
+import server/row_ids { Id }
+import server/verbs { Verbs }
+import ./access { RoomTypes }
+
+pub fn add_routes(edit router: http.Router<Text>) {
+  router.change("POST /room-types", add_room_type)
+  router.query("GET /room-types", list_room_types)
+}
+
+pub type Code = Text where 1 <= it.size <= 32
+type Name = Text where 1 <= it.char_count() <= 100
+
+// A better room has a higher rank.
+type Rank = Int where 0 <= it <= 1_000_000
+
+data NewRoomType is Json { code: Code, name: Name, rank: Rank }
+data RoomType is Json, Row { code: Id<RoomTypes>, name: Text, rank: Int }
+
+fn add_room_type(staff: Staff<Text>, edit tx: Tx, new: NewRoomType) -> Created<RoomType> {
+  added = tx.execute_one<RoomType>("""
+    insert into {access.room_types_to_change(staff)} (code, name, rank)
+    values ({new.code}, {new.name}, {new.rank})
+    on conflict (code) do nothing returning *
+    """)
+
+  Created(added else fail error.conflict("another room type has that code", code: "code_taken"))
+}
+
+fn list_room_types(_: SignedIn<Text>, edit tx: Tx, paging: owned.Wanted<500>) -> Page<RoomType> {
+  tx.page<RoomType>(access.room_types(), "rank, code", paging.page())
+}

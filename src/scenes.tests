@@ -1,0 +1,32 @@
+// Helpers for tests that run the real server beside an empty database, on a simulated network and
+// clock. A scene begins on Monday 2027-03-01, just after noon in Antalya.
+import json
+import keys { FakeKeys }
+import server/db { Schema }
+import server/scenarios { Reply, TestClient, as_user }
+import server/test_db
+import ./database
+import ./main
+
+const admin_token: Str = "the admin's token for tests"
+
+// The test database accepts any client, so its password is empty.
+pub fn test_keys() -> FakeKeys {
+  FakeKeys.with_keys([("DATABASE_URL", "".bytes), ("ADMIN_TOKEN", admin_token.bytes)])
+}
+
+pub fn with_server(scene: fn()) { test_db.run(main.main, database.Migrations.steps, scene) }
+
+pub fn with_token(name: Str, token: Str) -> TestClient {
+  as_user(name).with_header("authorization", "Bearer {token}")
+}
+
+pub fn manager() -> TestClient { with_token("admin", admin_token) }
+
+pub fn post_room_type(code: Str, rank: Int) -> Reply {
+  body = json.object().put("code", code).put("name", "A {code} room").put("rank", rank)
+  manager().post("/room-types", body.finish())
+}
+
+// Returns a refusal's status and code, as in "409 block_full".
+pub fn refusal(reply: Reply) -> Text { "{reply.status()} {reply.text_at("code")}" }
