@@ -1,28 +1,28 @@
-// Who is calling, and which rows they may reach. A statement takes each table from one of these
-// functions, and the library adds the owner's condition, so a handler can't forget it.
+// Who is calling, and which rows they may reach. A statement can't name a table, and takes each
+// from one of these functions, so a handler can't forget whose the rows are.
 
+import error
 import json { Json }
 import keys
 import sql { Row }
 import server/auth
-import server/http { MaybeStaff, SignedIn, Staff }
-import server/row_ids { Id }
+import server/db { Tx }
+import server/http { SignedIn }
+import server/row_ids
 import server/tables
+import server/verbs
 
 // ## Callers
-// A handler's first parameter is a SignedIn, a Staff or a MaybeStaff. For another check, such as a
-// third role or a customer's own key, give a type a line for `verbs.Caller`
-// (`stet doc ROUTES.own`).
 
 // In order of rank, since the library knows a role by its number.
-pub type Role = member | staff
+pub type Role = operator | reception | manager
 pub Role is Json
 pub Role is Row
 
-// The first migration adds this account, which is staff.
+// The first migration adds this account, which is a manager's.
 const admin_id: Str = "1"
 
-data TokenOwner is Row { id: Int, role: Role }
+data Account is Row { id: Int, role: Role, operator_id: Int? }
 
 // The admin's token is a setting. Every other is stored, as its hash.
 pub fn sign_in(request: http.SignInRequest, admin_token: keys.Key) -> auth.SignIn<Text> {
@@ -31,21 +31,63 @@ pub fn sign_in(request: http.SignInRequest, admin_token: keys.Key) -> auth.SignI
   }
 
   if proof is not none {
-    return auth.by_proof_lookup(proof, _ => :found(copy admin_id, Int(Role.staff)))
+    return auth.by_proof_lookup(proof, _ => :found(copy admin_id, Int(Role.manager)))
   }
 
   auth.by_hash(request.bearer(), hash => {
-    owner = Accounts.whole().find_by_token<TokenOwner>("token_hash", hash) else return :unknown
+    owner = Accounts.whole().find_by_token<Account>("token_hash", hash) else return :unknown
     :found("{owner.id}", Int(owner.role))
   })
 }
 
-// ## Tables
+// Anyone who is signed in. `works_for` is their tour operator, or none for the hotel's own staff.
+pub check User { works_for: Int? }
+
+pub User is verbs.Caller<Text> {
+  checks = ["account"]
+
+  fn admit(take by: SignedIn<Text>, _: (), edit tx: Tx) -> User { find_user(edit tx, by) }
+}
+
+// Reception, or a manager.
+pub check Desk { pub user: User }
+
+pub Desk is verbs.Caller<Text> {
+  checks = ["account", "hotel staff"]
+  role = Int(Role.reception)
+
+  fn admit(take by: SignedIn<Text>, _: (), edit tx: Tx) -> Desk {
+    Desk { user: find_user(edit tx, by) }
+  }
+}
+
+pub check Manager { pub user: User }
+
+pub Manager is verbs.Caller<Text> {
+  checks = ["account", "hotel staff", "manager"]
+  role = Int(Role.manager)
+
+  fn admit(take by: SignedIn<Text>, _: (), edit tx: Tx) -> Manager {
+    Manager { user: find_user(edit tx, by) }
+  }
+}
+
+fn find_user(edit tx: Tx, by: SignedIn<Text>) -> User {
+  id = by.id.to_int() else panic("sign_in names each caller by their account's number")
+  account = tx.find<Account>(Accounts.rows(), id) else fail error.forbidden()
+  User { works_for: account.operator_id }
+}
+
+// ## The hotel's own tables
 
 pub type Accounts {}
-Accounts is tables.Shared { name = "account" }
 
-pub fn accounts(_: Staff<Text>) -> sql.Writable<Accounts, sql.Everyone> { Accounts.rows() }
+Accounts is tables.Shared {
+  name = "account"
+  fixed = ["role", "operator_id"]
+}
+
+pub fn Manager.accounts(self) -> sql.Writable<Accounts, sql.Everyone> { Accounts.rows() }
 
 pub type RoomTypes {}
 RoomTypes is tables.Shared { name = "room_type" }
@@ -55,7 +97,25 @@ pub RoomTypes is row_ids.Table {
 }
 
 pub fn room_types() -> sql.Rows<RoomTypes> { RoomTypes.rows().read_only() }
+pub fn Manager.room_types(self) -> sql.Writable<RoomTypes, sql.Everyone> { RoomTypes.rows() }
 
-pub fn room_types_to_change(_: Staff<Text>) -> sql.Writable<RoomTypes, sql.Everyone> {
-  RoomTypes.rows()
+// ## Each operator's tables
+
+pub type Operators {}
+
+Operators is tables.Shared {
+  name = "tour_operator"
+  fixed = ["currency"]
 }
+
+pub Operators is row_ids.Table {
+  Key = Int
+  fn column() -> row_ids.Column { Operators.whole().ids_in("id") }
+}
+
+pub fn User.operators(self) -> sql.Rows<Operators> {
+  rows = Operators.rows().read_only()
+  if @works_for is some(own) { rows.where("id = {own}") } else { rows }
+}
+
+pub fn Manager.operators(self) -> sql.Writable<Operators, sql.Everyone> { Operators.rows() }

@@ -1,35 +1,56 @@
-// Staff add accounts, and hand out their tokens.
+// Managers add accounts, and hand out their tokens.
+import error
 import json { Json }
 import sql { Row }
 import server/auth
-import server/db { Tx }
-import server/http { Created, Staff }
+import server/db { Page, Tx }
+import server/http { Created }
+import server/owned
 import server/row
 import server/verbs { Verbs }
-import ./access { Role }
+import ./access { Manager, Role }
+import ./operators
 
 pub fn add_routes(edit router: http.Router<Text>) {
   router.change("POST /accounts", add_account)
+  router.query("GET /accounts", list_accounts)
 
   // A token is never stored, so a retry can't be sent the same one. It gets a new one.
   router.change("POST /accounts/:id/token", replace_token, key: :ignored)
+  router.change("DELETE /accounts/:id/token", revoke_token, key: :ignored)
 }
 
 type Name = Text where 1 <= it.char_count() <= 100
 
-data NewAccount is Json { name: Name, role: Role }
+data NewAccount is Json { name: Name, role: Role, operator_id: Int? = none }
 data Added is Json, Row { id: Int }
+data Account is Json, Row { id: Int, name: Text, role: Role, operator_id: Int? }
 
-fn add_account(staff: Staff<Text>, edit tx: Tx, new: NewAccount) -> Created<Added> {
+fn add_account(manager: Manager, edit tx: Tx, new: NewAccount) -> Created<Added> {
+  error.check(
+    (new.role == :operator) == (new.operator_id is not none),
+    "an operator's account needs an operator_id, and no other account may have one",
+  )
+
+  if new.operator_id is some(id) { _ = operators.find(manager.user, edit tx, id) }
+
   Created(row.required(tx.execute_one<Added>("""
-    insert into {access.accounts(staff)} (name, role) values ({new.name}, {new.role})
-    returning *
+    insert into {manager.accounts()} (name, role, operator_id)
+    values ({new.name}, {new.role}, {new.operator_id}) returning id
     """)))
 }
 
-// The account's last token stops working. `must_change` fails with 404 if no row matches.
-fn replace_token(staff: Staff<Text>, edit tx: Tx, id: Int) -> http.Response {
+fn list_accounts(manager: Manager, edit tx: Tx, paging: owned.Wanted<500>) -> Page<Account> {
+  tx.page<Account>(manager.accounts(), "id", paging.page())
+}
+
+// The account's last token stops working.
+fn replace_token(manager: Manager, edit tx: Tx, id: Int) -> http.Response {
   token = auth.new_token()
-  tx.must_change("update {access.accounts(staff)} set token_hash = {token.hash} where id = {id}")
+  tx.must_change("update {manager.accounts()} set token_hash = {token.hash} where id = {id}")
   http.json_with_token(201, "token", token)
+}
+
+fn revoke_token(manager: Manager, edit tx: Tx, id: Int) {
+  tx.must_change("update {manager.accounts()} set token_hash = null where id = {id}")
 }

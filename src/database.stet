@@ -14,19 +14,30 @@ pub Migrations is db.Schema {
     db.app_id("16c63c628e898cff"),
     idempotency_sql.create_table,
     db.step(
+      "create_room_type",
+      "create table room_type (code text primary key, name text not null, rank bigint not null)",
+    ),
+    db.step(
+      "create_tour_operator",
+      """
+        create table tour_operator (
+          id bigserial primary key,
+          name text not null unique,
+          currency text not null)
+        """,
+    ),
+    db.step(
       "create_account",
       """
         create table account (
           id bigserial primary key,
           name text not null,
           role text not null,
-          token_hash bytea unique);
-        insert into account (name, role) values ('admin', 'staff')
+          operator_id bigint references tour_operator,
+          token_hash bytea unique,
+          check ((role = 'operator') = (operator_id is not null)));
+        insert into account (name, role) values ('admin', 'manager')
         """,
-    ),
-    db.step(
-      "create_room_type",
-      "create table room_type (code text primary key, name text not null, rank bigint not null)",
     ),
   ]
 }

@@ -3,11 +3,11 @@ import error
 import json { Json }
 import sql { Row }
 import server/db { Page, Tx }
-import server/http { Created, SignedIn, Staff }
+import server/http { Created }
 import server/owned
 import server/row_ids { Id }
 import server/verbs { Verbs }
-import ./access { RoomTypes }
+import ./access { Manager, RoomTypes, User }
 
 pub fn add_routes(edit router: http.Router<Text>) {
   router.change("POST /room-types", add_room_type)
@@ -23,9 +23,9 @@ type Rank = Int where 0 <= it <= 1_000_000
 data NewRoomType is Json { code: Code, name: Name, rank: Rank }
 data RoomType is Json, Row { code: Id<RoomTypes>, name: Text, rank: Int }
 
-fn add_room_type(staff: Staff<Text>, edit tx: Tx, new: NewRoomType) -> Created<RoomType> {
+fn add_room_type(manager: Manager, edit tx: Tx, new: NewRoomType) -> Created<RoomType> {
   added = tx.execute_one<RoomType>("""
-    insert into {access.room_types_to_change(staff)} (code, name, rank)
+    insert into {manager.room_types()} (code, name, rank)
     values ({new.code}, {new.name}, {new.rank})
     on conflict (code) do nothing returning *
     """)
@@ -33,6 +33,6 @@ fn add_room_type(staff: Staff<Text>, edit tx: Tx, new: NewRoomType) -> Created<R
   Created(added else fail error.conflict("another room type has that code", code: "code_taken"))
 }
 
-fn list_room_types(_: SignedIn<Text>, edit tx: Tx, paging: owned.Wanted<500>) -> Page<RoomType> {
+fn list_room_types(_: User, edit tx: Tx, paging: owned.Wanted<500>) -> Page<RoomType> {
   tx.page<RoomType>(access.room_types(), "rank, code", paging.page())
 }

@@ -1,9 +1,9 @@
-import keys
+import keys { KeyChecks }
 import server/scenarios { anonymous }
 import ./scenes { post_room_type, manager, refusal, test_keys, with_server }
 
 with scenarios
-with Keys, keys.KeyChecks = test_keys()
+with Keys, KeyChecks = test_keys()
 
 test "room types are listed from the plainest, and each has its own code" {
   with_server(() => {

@@ -30,3 +30,22 @@ pub fn post_room_type(code: Str, rank: Int) -> Reply {
 
 // Returns a refusal's status and code, as in "409 block_full".
 pub fn refusal(reply: Reply) -> Text { "{reply.status()} {reply.text_at("code")}" }
+
+fn new_account(name: Str, body: Str) -> TestClient {
+  id = manager().post("/accounts", body).int_at("id")
+  with_token(name, manager().post("/accounts/{id}/token", "").text_at("token"))
+}
+
+pub fn new_receptionist() -> TestClient {
+  new_account("desk", `{"name":"desk","role":"reception"}`)
+}
+
+// A tour operator, and someone who works for it.
+pub data TestOperator { id: Int, path: Text, client: TestClient }
+
+pub fn new_operator(name: Str) -> TestOperator {
+  operator = json.object().put("name", name).put("currency", "EUR")
+  id = manager().post("/operators", operator.finish()).int_at("id")
+  account = json.object().put("name", name).put("role", "operator").put("operator_id", id)
+  TestOperator { id, path: "/operators/{id}", client: new_account(name, account.finish()) }
+}
