@@ -1,0 +1,96 @@
+// How a block's rooms are used up and handed back. Nothing here touches the database.
+//
+// A release isn't an event that a job has to record. It follows from the date, so it can't come
+// late or be missed while the server is down.
+import json { Json }
+import sql { Row }
+import time { Date }
+
+// A generous size, far above any hotel's.
+pub type Rooms = Int where 0 <= it <= 10_000
+
+// A count that may cover both kinds of room.
+pub type Count = Int where 0 <= it <= 20_000
+
+// One operator's rooms of one type on one night.
+pub data Allotment {
+  guaranteed: Rooms,
+  returnable: Rooms,
+  cutoff: Date,         // The last day on which the operator holds unclaimed returnable rooms.
+  returned: Rooms = 0,  // Returnable rooms that it gave back before then.
+  booked: Count = 0,    // Rooms that its guests are expected in, or have stayed in.
+  resold: Rooms = 0,    // Guaranteed rooms that the hotel has sold to someone else.
+} where returned <= returnable and booked + resold + returned <= guaranteed + returnable
+
+pub Allotment is Row
+
+// Where each of a block's rooms is. Every room is in exactly one of these.
+pub data Standing {
+  booked_guaranteed: Int,
+  booked_returnable: Int,
+  unfilled_guaranteed: Int,
+  unfilled_returnable: Int,
+  resold: Int,
+  released: Int,  // Back with the hotel, whether they were returned or the cutoff passed.
+}
+
+pub Standing is Json
+
+pub fn Allotment.standing(self, today: Date) -> Standing {
+  // No room is lost or counted twice.
+  claim result.booked_guaranteed + result.booked_returnable == @booked and result.resold == @resold
+  claim @booked
+      + @resold
+      + result.unfilled_guaranteed
+      + result.unfilled_returnable
+      + result.released
+    == @guaranteed + @returnable
+  claim result.booked_returnable >= 0 and result.unfilled_returnable >= 0
+
+  // Guaranteed rooms are used before returnable ones.
+  claim result.booked_guaranteed <= @guaranteed
+  claim if result.booked_returnable > 0 { result.booked_guaranteed == @guaranteed }
+  claim result.unfilled_guaranteed == max(@guaranteed - @booked - @resold, 0)
+
+  // Until the cutoff the hotel gets only what was returned, and after it all that's unclaimed.
+  claim if today <= @cutoff {
+    result.released == @returned
+  } else {
+    result.unfilled_returnable == 0
+  }
+
+  // It never gets a room that's guaranteed, or that somebody is counting on.
+  claim @returned <= result.released <= @returnable
+  claim @guaranteed + @returnable - result.released >= @booked + @resold
+
+  booked_guaranteed = min(@booked, @guaranteed)
+  taken = @booked + @resold
+  unclaimed = @returnable - max(taken - @guaranteed, 0)
+  released: Int = if today <= @cutoff { @returned } else { unclaimed }
+  Standing {
+    booked_guaranteed,
+    booked_returnable: @booked - booked_guaranteed,
+    unfilled_guaranteed: max(@guaranteed - taken, 0),
+    unfilled_returnable: unclaimed - released,
+    resold: @resold,
+    released,
+  }
+}
+
+// `more` is the net change in booked rooms. So one guest can take another's place in a full block,
+// even after the cutoff.
+pub fn Allotment.can_book(self, more: Int, today: Date) -> Bool {
+  spec wanted = @booked + @resold + more
+  claim result
+    == (more <= 0
+      or wanted <= @guaranteed
+      or (today <= @cutoff and wanted <= @guaranteed + @returnable - @returned))
+
+  // No guest is given a room that the hotel has resold or got back.
+  claim if result {
+    wanted + @standing(today).released <= @guaranteed + @returnable
+  }
+
+  standing = @standing(today)
+  more <= standing.unfilled_guaranteed + standing.unfilled_returnable
+}
