@@ -5,12 +5,14 @@ import error
 import json { Json }
 import keys
 import sql { Row }
+import time { Date }
 import server/auth
 import server/db { Tx }
 import server/http { SignedIn }
 import server/row_ids
 import server/tables
 import server/verbs
+import ./calendar
 
 // ## Callers
 
@@ -119,3 +121,47 @@ pub fn User.operators(self) -> sql.Rows<Operators> {
 }
 
 pub fn Manager.operators(self) -> sql.Writable<Operators, sql.Everyone> { Operators.rows() }
+
+// An operator whose row this transaction has locked. Its rows can only be written through one of
+// these, so its changes take turns, across all copies of the server.
+pub check Locked {
+  pub id: Int,
+  pub view: User,   // Reads this operator's rows, and no other's.
+  pub today: Date,  // As of taking the lock, so that a request that waited can't beat a cutoff.
+}
+
+// Fails with 404 unless the user may see this operator.
+pub fn User.lock(self, edit tx: Tx, operator_id: Int) -> Locked {
+  if @works_for is some(own) and own != operator_id { fail error.not_found() }
+  id = error.found(
+    tx.one<Int>("select id from {Operators.rows()} where id = {operator_id} for update")
+  )
+  Locked { id, view: User { works_for: id }, today: calendar.today() }
+}
+
+fn User.visible<T: sql.Named>(self, rows: sql.Writable<T, sql.Everyone>) -> sql.Rows<T> {
+  all = rows.read_only()
+  if @works_for is some(own) { all.where("operator_id = {own}") } else { all }
+}
+
+fn Locked.own<T: sql.Named>(
+  self,
+  take rows: sql.Writable<T, sql.Everyone>,
+) -> sql.Writable<T, sql.Everyone> {
+  rows.restrict_to("operator_id = {@id}")
+}
+
+pub type Blocks {}
+
+Blocks is tables.Shared {
+  name = "block"
+  fixed = ["operator_id", "room_type", "night"]
+}
+
+pub Blocks is row_ids.Table {
+  Key = Int
+  fn column() -> row_ids.Column { Blocks.whole().ids_in("id") }
+}
+
+pub fn User.blocks(self) -> sql.Rows<Blocks> { @visible(Blocks.rows()) }
+pub fn Locked.blocks(self) -> sql.Writable<Blocks, sql.Everyone> { @own(Blocks.rows()) }

@@ -39,5 +39,21 @@ pub Migrations is db.Schema {
         insert into account (name, role) values ('admin', 'manager')
         """,
     ),
+    db.step(
+      "create_block",
+      """
+        create table block (
+          id bigserial primary key,
+          operator_id bigint not null references tour_operator,
+          room_type text not null references room_type,
+          night date not null,
+          price numeric(10, 2) not null check (price >= 0),
+          guaranteed bigint not null check (guaranteed >= 0),
+          returnable bigint not null,
+          returned bigint not null default 0 check (returned between 0 and returnable),
+          cutoff date not null check (cutoff <= night),
+          unique (operator_id, night, room_type))
+        """,
+    ),
   ]
 }

@@ -21,7 +21,7 @@ type Name = Text where 1 <= it.char_count() <= 100
 type Rank = Int where 0 <= it <= 1_000_000
 
 data NewRoomType is Json { code: Code, name: Name, rank: Rank }
-data RoomType is Json, Row { code: Id<RoomTypes>, name: Text, rank: Int }
+pub data RoomType is Json, Row { code: Id<RoomTypes>, name: Text, rank: Int }
 
 fn add_room_type(manager: Manager, edit tx: Tx, new: NewRoomType) -> Created<RoomType> {
   added = tx.execute_one<RoomType>("""
@@ -35,4 +35,10 @@ fn add_room_type(manager: Manager, edit tx: Tx, new: NewRoomType) -> Created<Roo
 
 fn list_room_types(_: User, edit tx: Tx, paging: owned.Wanted<500>) -> Page<RoomType> {
   tx.page<RoomType>(access.room_types(), "rank, code", paging.page())
+}
+
+// Finds the room type that a request names, or fails with 400.
+pub fn find(edit tx: Tx, code: Str) -> RoomType {
+  tx.one<RoomType>("select * from {access.room_types()} where code = {code}")
+    else fail error.bad_request("no room type has that code", code: "unknown_room_type")
 }

@@ -2,9 +2,11 @@
 // clock. A scene begins on Monday 2027-03-01, just after noon in Antalya.
 import json
 import keys { FakeKeys }
+import time { Date }
 import server/db { Schema }
-import server/scenarios { Reply, TestClient, as_user }
+import server/scenarios { Reply, TestClient, as_user, kill, start, wait }
 import server/test_db
+import ./blocks { Money }
 import ./database
 import ./main
 
@@ -48,4 +50,60 @@ pub fn new_operator(name: Str) -> TestOperator {
   id = manager().post("/operators", operator.finish()).int_at("id")
   account = json.object().put("name", name).put("role", "operator").put("operator_id", id)
   TestOperator { id, path: "/operators/{id}", client: new_account(name, account.finish()) }
+}
+
+// Adds the room types STD, SEA and SUITE, and returns the hotel's first operator.
+pub fn open_hotel() -> TestOperator {
+  for rank, code in ["STD", "SEA", "SUITE"] { expect post_room_type(code, rank).status() == 201 }
+  new_operator("Sun")
+}
+
+// Tests give each date as a day of March 2027, which may run on past the month's end.
+pub fn march(day: Int) -> Date {
+  Date { year: 2027, month: 3, day: 1 }.plus_days(day - 1) else panic("tests stay near 2027")
+}
+
+// Moves the clock to a time in Antalya. Time passes quickest while the server is off.
+pub fn skip_to(day: Int, clock: Str = "12:00") {
+  kill()
+  wait((time.parse("{march(day)}T{clock}:00+03:00") else panic("that's a time")) - Clock.now())
+  start([])
+}
+
+// A contract's terms. As they stand, the night of the 10th has its cutoff on the 5th.
+pub data Deal {
+  room_type: Text = "STD",
+  first: Int = 10,
+  last: Int = 16,
+  guaranteed: Int = 2,
+  returnable: Int = 2,
+  price: Money = 100,
+  release_days: Int = 5,
+}
+
+pub fn Deal.body(self) -> Text {
+  json.object()
+    .put("room_type", @room_type)
+    .put("first_night", march(@first))
+    .put("last_night", march(@last))
+    .put("guaranteed", @guaranteed)
+    .put("returnable", @returnable)
+    .put("price", @price)
+    .put("release_days", @release_days)
+    .finish()
+}
+
+pub fn TestOperator.contract(self, deal: Deal) -> Reply {
+  manager().post("{@path}/blocks", deal.body())
+}
+
+pub fn TestOperator.block(self, day: Int, room_type: Str = "STD") -> Reply {
+  @client.get(
+    "{@path}/blocks?room_type={room_type}&first_night={march(day)}&last_night={march(day)}"
+  )
+}
+
+// Returns how many of a block's rooms stand in one way, such as "released".
+pub fn TestOperator.rooms(self, day: Int, standing: Str, room_type: Str = "STD") -> Int {
+  @block(day, room_type).int_at("items.0.rooms.{standing}")
 }

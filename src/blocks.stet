@@ -1,0 +1,107 @@
+// A block is what one operator was promised of one room type on one night.
+import error
+import json { Json }
+import sql { Row }
+import time { Date }
+import server/db { Page, Tx }
+import server/http
+import server/owned
+import server/row_ids { Id }
+import server/verbs { Verbs }
+import ./access { Blocks, Locked, User }
+import ./allotment { Allotment, Standing }
+import ./calendar
+import ./operators
+import ./room_types { Code }
+
+pub fn add_routes(edit router: http.Router<Text>) {
+  router.query("GET /operators/:id/blocks", list_blocks)
+}
+
+pub type Money = Decimal(2)
+
+// For one room and one night.
+pub type Price = Money where 0 <= it <= 10_000_000
+
+pub data Block is Row {
+  id: Int,
+  operator_id: Int,
+  room_type: Text,
+  night: Date,
+  price: Price,
+  allotment: Allotment,
+}
+
+// The blocks that a user may see.
+pub fn seen_by(user: User) -> sql.Rows<Block> {
+  "select block.*, 0 as booked, 0 as resold from {user.blocks()}"
+}
+
+// Returns a block for each of these nights, and fails if one has none.
+pub fn for_nights(
+  edit tx: Tx,
+  operator: Locked,
+  room_type: Str,
+  first_night: Date,
+  last_night: Date,
+) -> List<Block> {
+  nights = calendar.nights(first_night, last_night)
+  found = tx.all<Block>("""
+    select * from {seen_by(operator.view)} block
+    where room_type = {room_type} and night between {first_night} and {last_night} order by night
+    """)
+
+  for at, night in nights {
+    if found.get(at)?.night != night { fail no_block(night) }
+  }
+
+  found
+}
+
+pub fn no_block(night: Date) -> error.Error {
+  calendar.conflict_on(night, "the operator has no block of that room type", "no_block")
+}
+
+pub data BlockView is Json {
+  id: Id<Blocks>,
+  room_type: Text,
+  night: Date,
+  price: Money,
+  guaranteed: Int,
+  returnable: Int,
+  cutoff: Date,
+  rooms: Standing,
+}
+
+pub fn Block.view(self, today: Date) -> BlockView {
+  BlockView {
+    id: Id(@id),
+    room_type: @room_type,
+    night: @night,
+    price: @price,
+    guaranteed: @allotment.guaranteed,
+    returnable: @allotment.returnable,
+    cutoff: @allotment.cutoff,
+    rooms: @allotment.standing(today),
+  }
+}
+
+data Filter is http.Query { room_type: Code?, first_night: Date?, last_night: Date? }
+
+fn list_blocks(
+  user: User,
+  edit tx: Tx,
+  id: Int,
+  filter: Filter,
+  paging: owned.Wanted<500>,
+) -> Page<BlockView> {
+  operator = operators.find(user, edit tx, id)
+  var rows = seen_by(user).where("operator_id = {operator.id}")
+  if filter.room_type is some(code) { rows = rows.where("room_type = {code}") }
+  if filter.first_night is some(first) { rows = rows.where("night >= {first}") }
+  if filter.last_night is some(last) { rows = rows.where("night <= {last}") }
+
+  page = tx.page<Block>(rows, "night, room_type", paging.page())
+  today = calendar.today()
+  Page { items: page.items.map(block => block.view(today)), next: page.next }
+}

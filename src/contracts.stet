@@ -1,0 +1,71 @@
+// The terms of an operator's blocks, which are set for a run of nights at a time.
+import error
+import json { Json }
+import sql { Row }
+import time { Date }
+import server/db { Tx }
+import server/http { Created }
+import server/verbs { Verbs }
+import ./access { Locked, Manager }
+import ./allotment { Rooms }
+import ./blocks { Block, BlockView, Price }
+import ./calendar
+import ./room_types { Code }
+
+pub fn add_routes(edit router: http.Router<Text>) {
+  router.change("POST /operators/:id/blocks", add_blocks)
+}
+
+type ReleaseDays = Int where 0 <= it <= 1000
+
+data Terms is Json {
+  room_type: Code,
+  first_night: Date,
+  last_night: Date,
+  guaranteed: Rooms,
+  returnable: Rooms,
+  price: Price,
+  release_days: ReleaseDays,  // How long before each night its cutoff is.
+}
+
+fn Terms.cutoff(self, night: Date) -> Date {
+  error.check_field("release_days", night.plus_days(-@release_days), "goes back before the year 0")
+}
+
+data Changed is Json { items: List<BlockView> }
+
+fn show(edit tx: Tx, operator: Locked, room_type: Str, first: Date, last: Date) -> Changed {
+  changed = blocks.for_nights(edit tx, operator, room_type, first, last)
+  Changed { items: changed.map(block => block.view(operator.today)) }
+}
+
+data NewBlock is Row {
+  operator_id: Int,
+  room_type: Text,
+  night: Date,
+  price: Price,
+  guaranteed: Int,
+  returnable: Int,
+  cutoff: Date,
+}
+
+fn add_blocks(manager: Manager, edit tx: Tx, id: Int, terms: Terms) -> Created<Changed> {
+  operator = manager.user.lock(edit tx, id)
+  _ = room_types.find(edit tx, terms.room_type)
+  new = calendar.nights(terms.first_night, terms.last_night).map(night => NewBlock {
+    operator_id: operator.id,
+    room_type: terms.room_type,
+    night,
+    price: terms.price,
+    guaranteed: terms.guaranteed,
+    returnable: terms.returnable,
+    cutoff: terms.cutoff(night),
+  })
+
+  added = tx.insert_all(operator.blocks(), new, "(operator_id, night, room_type) do nothing")
+  if added < new.size {
+    fail error.conflict("some of those nights already have a block", code: "block_exists")
+  }
+
+  Created(show(edit tx, operator, terms.room_type, terms.first_night, terms.last_night))
+}
