@@ -165,3 +165,27 @@ pub Blocks is row_ids.Table {
 
 pub fn User.blocks(self) -> sql.Rows<Blocks> { @visible(Blocks.rows()) }
 pub fn Locked.blocks(self) -> sql.Writable<Blocks, sql.Everyone> { @own(Blocks.rows()) }
+
+pub type Bookings {}
+
+Bookings is tables.Shared {
+  name = "booking"
+  fixed = ["operator_id", "reference"]
+}
+
+pub Bookings is row_ids.Table {
+  Key = Int
+  fn column() -> row_ids.Column { Bookings.whole().ids_in("id") }
+}
+
+pub fn User.bookings(self) -> sql.Rows<Bookings> { @visible(Bookings.rows()) }
+pub fn Locked.bookings(self) -> sql.Writable<Bookings, sql.Everyone> { @own(Bookings.rows()) }
+
+pub type RoomNights {}
+RoomNights is tables.Shared { name = "room_night" }
+
+pub fn User.room_nights(self) -> sql.Rows<RoomNights> { @visible(RoomNights.rows()) }
+
+pub fn Locked.room_nights(self) -> sql.Writable<RoomNights, sql.Everyone> {
+  @own(RoomNights.rows())
+}

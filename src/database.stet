@@ -1,5 +1,6 @@
 // The tables. `stet test` checks every statement in the program against them.
 import server/db
+import server/db_rules
 import server/idempotency_sql
 
 pub type Migrations {}
@@ -53,6 +54,45 @@ pub Migrations is db.Schema {
           returned bigint not null default 0 check (returned between 0 and returnable),
           cutoff date not null check (cutoff <= night),
           unique (operator_id, night, room_type))
+        """,
+    ),
+    db.step(
+      "create_booking",
+      """
+        create table booking (
+          id bigserial primary key,
+          operator_id bigint not null references tour_operator,
+          reference text not null,
+          guests text[] not null,
+          room_type text not null references room_type,
+          arrival date not null,
+          departure date not null check (departure > arrival),
+          status text not null,
+          unique (operator_id, reference));
+        create index booking_by_arrival on booking (arrival, id)
+        """,
+    ),
+    db.step(
+      "create_room_night",
+      """
+        create table room_night (
+          id bigserial primary key,
+          operator_id bigint not null,
+          night date not null,
+          room_type text not null,
+          booking_id bigint not null references booking,
+          foreign key (operator_id, night, room_type) references block (operator_id, night, room_type),
+          constraint night_counted_once unique (booking_id, night));
+        create index room_night_by_block on room_night (operator_id, night, room_type)
+        """,
+    ),
+    db_rules.always(
+      "block_holds_its_rooms",
+      "block",
+      """
+        guaranteed + returnable - returned >= (
+          select count(*) from room_night
+          where operator_id = block.operator_id and night = block.night and room_type = block.room_type)
         """,
     ),
   ]

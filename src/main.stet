@@ -11,10 +11,12 @@ import server/http
 import ./access { Role }
 import ./accounts
 import ./blocks
+import ./bookings
 import ./contracts
 import ./database
 import ./operators
 import ./room_types
+import ./rooming_lists
 
 fn add_routes(edit router: http.Router<Text>) {
   accounts.add_routes(edit router)
@@ -22,6 +24,8 @@ fn add_routes(edit router: http.Router<Text>) {
   operators.add_routes(edit router)
   blocks.add_routes(edit router)
   contracts.add_routes(edit router)
+  bookings.add_routes(edit router)
+  rooming_lists.add_routes(edit router)
   router.health("/healthz", () => true)
 }
 

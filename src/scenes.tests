@@ -1,6 +1,6 @@
 // Helpers for tests that run the real server beside an empty database, on a simulated network and
 // clock. A scene begins on Monday 2027-03-01, just after noon in Antalya.
-import json
+import json { Json }
 import keys { FakeKeys }
 import time { Date }
 import server/db { Schema }
@@ -106,4 +106,33 @@ pub fn TestOperator.block(self, day: Int, room_type: Str = "STD") -> Reply {
 // Returns how many of a block's rooms stand in one way, such as "released".
 pub fn TestOperator.rooms(self, day: Int, standing: Str, room_type: Str = "STD") -> Int {
   @block(day, room_type).int_at("items.0.rooms.{standing}")
+}
+
+// A line of a rooming list.
+pub data Listed is Json {
+  reference: Text,
+  guests: List<Text>,
+  room_type: Text,
+  arrival: Date,
+  departure: Date,
+}
+
+pub fn party(
+  reference: Str,
+  arrival: Int = 10,
+  departure: Int = 13,
+  room_type: Str = "STD",
+) -> Listed {
+  Listed {
+    reference,
+    guests: ["Guest {reference}"],
+    room_type,
+    arrival: march(arrival),
+    departure: march(departure),
+  }
+}
+
+pub fn TestOperator.send(self, lines: [Listed], cancellations: [Str] = []) -> Reply {
+  body = json.object().put("bookings", lines).put("cancellations", cancellations)
+  @client.post("{@path}/rooming-lists", body.finish())
 }

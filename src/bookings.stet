@@ -1,0 +1,79 @@
+// A booking is one room for one party of guests, which the operator knows by its own reference.
+import error
+import format
+import json { Json }
+import sql { Row }
+import time { Date }
+import server/db { Page, Tx }
+import server/http
+import server/owned
+import server/row_ids { Id }
+import server/verbs { Verbs }
+import ./access { Bookings, User }
+import ./stay { Status, Stay }
+
+pub fn add_routes(edit router: http.Router<Text>) {
+  router.query("GET /bookings", list_bookings)
+  router.query("GET /bookings/:id", show_booking)
+}
+
+pub type Reference = Text where 1 <= it.size <= 100
+
+pub data Booking is Row {
+  id: Int,
+  operator_id: Int,
+  reference: Text,
+  guests: List<Text>,
+  stay: Stay,
+}
+
+pub data BookingView is Json {
+  id: Id<Bookings>,
+  operator_id: Int,
+  reference: Text,
+  guests: List<Text>,
+  stay: format.Flat<Stay>,
+}
+
+// The stay is part of the booking's own row.
+pub BookingView is row_ids.Searchable { skip stay }
+
+pub fn Booking.view(self) -> BookingView {
+  BookingView {
+    id: Id(@id),
+    operator_id: @operator_id,
+    reference: @reference,
+    guests: @guests,
+    stay: format.Flat(@stay),
+  }
+}
+
+// Fails with 404 unless the user may see this booking.
+pub fn find(user: User, edit tx: Tx, id: Int) -> Booking {
+  error.found(tx.find<Booking>(user.bookings(), id))
+}
+
+fn show_booking(user: User, edit tx: Tx, id: Int) -> BookingView { find(user, edit tx, id).view() }
+
+data Filter is http.Query {
+  operator_id: Int?,
+  reference: Reference?,
+  status: Status?,
+  arrival: Date?,
+}
+
+fn list_bookings(
+  user: User,
+  edit tx: Tx,
+  filter: Filter,
+  paging: owned.Wanted<500>,
+) -> Page<BookingView> {
+  var rows = user.bookings()
+  if filter.operator_id is some(id) { rows = rows.where("operator_id = {id}") }
+  if filter.reference is some(reference) { rows = rows.where("reference = {reference}") }
+  if filter.status is some(status) { rows = rows.where("status = {status}") }
+  if filter.arrival is some(arrival) { rows = rows.where("arrival = {arrival}") }
+
+  page = tx.page<Booking>(rows, "id", paging.page())
+  Page { items: page.items.map(booking => booking.view()), next: page.next }
+}

@@ -1,0 +1,97 @@
+// Operators send their guests in installments. Each adds, changes or cancels the bookings that it
+// names and leaves the others alone. It's taken whole or not at all.
+import error
+import json { Json }
+import time { Date }
+import server/db { Tx }
+import server/http
+import server/row
+import server/verbs { Verbs }
+import ./access { Locked, User }
+import ./bookings { Booking, BookingView, Reference }
+import ./calendar { max_nights }
+import ./matching
+import ./room_types { Code }
+import ./stay { Stay }
+
+pub fn add_routes(edit router: http.Router<Text>) {
+  router.with(http.Options { max_body: 4 << 20, cpu: 5s }, group => {
+    group.change("POST /operators/:id/rooming-lists", receive)
+  })
+}
+
+type GuestName = Text where 1 <= it.char_count() <= 100
+type Guests = List<GuestName> where 1 <= it.size <= 20
+
+data Line is Json {
+  reference: Reference,
+  guests: Guests,
+  room_type: Code,
+  arrival: Date,
+  departure: Date,
+}
+
+const max_lines = 500
+
+data Installment is Json { bookings: List<Line> = [], cancellations: List<Reference> = [] }
+data Received is Json { items: List<BookingView> }
+
+// The hotel's staff may send one too, as for a list that came by mail.
+fn receive(user: User, edit tx: Tx, id: Int, list: Installment) -> Received {
+  references = list.bookings.map(line => line.reference) + list.cancellations
+  error.check(references.size <= max_lines, "a list may name {max_lines} bookings", "too_long")
+  error.check(
+    Set.of(references).size == references.size,
+    "a list may name each booking only once",
+    "repeated_reference",
+  )
+
+  operator = user.lock(edit tx, id)
+  known = Map.of(
+    tx.all<Booking>("select * from {operator.bookings()} where reference = any({references})"),
+    booking => (booking.reference, booking),
+  )
+
+  var changed = List<Booking>()
+  for line in list.bookings {
+    changed.push(book(edit tx, operator, line) catch e { fail error.with_field(e, line.reference) })
+  }
+
+  for reference in list.cancellations {
+    changed.push(cancel(edit tx, operator, known.get(reference)) catch e {
+      fail error.with_field(e, reference)
+    })
+  }
+
+  matching.recount(edit tx, operator, changed)
+  Received { items: changed.map(booking => booking.view()) }
+}
+
+fn book(edit tx: Tx, operator: Locked, line: Line) -> Booking {
+  _ = room_types.find(edit tx, line.room_type)
+  error.check(
+    1 <= time.days_between(line.arrival, line.departure) <= max_nights,
+    "a stay must last 1 to {max_nights} nights",
+    "bad_dates",
+  )
+
+  booked = Stay { room_type: line.room_type, arrival: line.arrival, departure: line.departure }
+  row.required(tx.execute_one<Booking>("""
+    insert into {operator.bookings()}
+      (operator_id, reference, guests, room_type, arrival, departure, status)
+    values ({operator.id}, {line.reference}, {line.guests}::text[],
+      {booked.room_type}, {booked.arrival}, {booked.departure}, {booked.status})
+    on conflict (operator_id, reference) do update set
+      guests = excluded.guests, room_type = excluded.room_type, arrival = excluded.arrival,
+      departure = excluded.departure, status = excluded.status
+    returning *
+    """))
+}
+
+fn cancel(edit tx: Tx, operator: Locked, known: read Booking?) -> Booking {
+  booking = known else fail error.conflict("no booking has that reference", "unknown_reference")
+  var canceled = copy booking
+  canceled.stay.status = :canceled
+  tx.save(operator.bookings(), booking, canceled)
+  canceled
+}

@@ -1,0 +1,84 @@
+import keys { KeyChecks }
+import tasks
+import server/scenarios
+import ./scenes { Deal, new_operator, open_hotel, party, refusal, skip_to, test_keys, with_server }
+
+with scenarios
+with Keys, KeyChecks = test_keys()
+
+test "installments add up, and each night counts against its own operator's block of that type" {
+  with_server(() => {
+    (sun, sea) = (open_hotel(), new_operator("Sea"))
+    _ = (sun.contract(Deal {}), sun.contract(Deal { room_type: "SEA" }), sea.contract(Deal {}))
+    expect sun.send([party("a"), party("b", 11, 12)]).int_at("items.size") == 2
+    expect sun.send([party("a"), party("c", 11, 12), party("d", room_type: "SEA")]).status() == 200
+
+    expect [10, 11, 12, 13].map(day => sun.rooms(day, "booked_guaranteed")) == [1, 2, 1, 0]
+    expect [10, 11, 12, 13].map(day => sun.rooms(day, "booked_returnable")) == [0, 1, 0, 0]
+    expect sun.rooms(11, "booked_guaranteed", "SEA") == 1
+    expect sea.rooms(11, "booked_guaranteed") == 0
+    expect sun.client.get("/bookings?arrival=2027-03-11").int_at("items.size") == 2
+    expect sea.client.get("/bookings").int_at("items.size") == 0
+  })
+}
+
+test "a later installment moves, renames, cancels or restores a booking" {
+  with_server(() => {
+    sun = open_hotel()
+    _ = (sun.contract(Deal {}), sun.send([party("a")]))
+    _ = sun.send([scenes.Listed { ..party("a", 12, 14), guests: ["Ayşe", "O'Neil, \"Jo\""] }])
+    expect [10, 13].map(day => sun.rooms(day, "booked_guaranteed")) == [0, 1]
+    expect sun.client.get("/bookings?reference=a").text_at("items.0.guests.1") == "O'Neil, \"Jo\""
+
+    expect sun.send([], ["a"]).text_at("items.0.status") == "canceled"
+    expect sun.rooms(13, "booked_guaranteed") == 0
+    expect sun.send([party("a", 12, 14)]).text_at("items.0.status") == "expected"
+    expect sun.rooms(13, "booked_guaranteed") == 1
+  })
+}
+
+test "a list with a bad line changes nothing, and says which line" {
+  with_server(() => {
+    sun = open_hotel()
+    _ = sun.contract(Deal {})
+    outside = sun.send([party("a"), party("b", 15, 18)])
+    expect outside.text_at("error")
+      == "b: the operator has no block of that room type on 2027-03-17"
+    expect refusal(sun.send(["a", "b", "c", "d", "e"].map(name => party(name)))) == "409 block_full"
+    expect refusal(sun.send([party("a"), party("b", 12, 12)])) == "400 bad_dates"
+    expect refusal(sun.send([party("a", room_type: "TENT")])) == "400 unknown_room_type"
+    expect refusal(sun.send([party("a")], ["a"])) == "400 repeated_reference"
+    expect refusal(sun.send([party("a")], ["z"])) == "409 unknown_reference"
+    expect refusal(sun.send(List.filled_by(501, at => party("{at}")))) == "400 too_long"
+    expect sun.client.get("/bookings").int_at("items.size") == 0
+  })
+}
+
+test "after the cutoff a claimed room can change guests, but once given up it's the hotel's" {
+  with_server(() => {
+    sun = open_hotel()
+    _ = (sun.contract(Deal {}), sun.send([party("a"), party("b"), party("c")]))
+    skip_to(8)
+    expect sun.rooms(10, "released") == 1
+    expect refusal(sun.send([party("d")])) == "409 block_full"
+    expect sun.send([party("d")], ["c"]).status() == 200
+
+    expect sun.send([], ["a", "b"]).status() == 200 and sun.rooms(10, "released") == 2
+    expect sun.send([party("e")]).status() == 200
+    expect refusal(sun.send([party("f")])) == "409 block_full"
+  })
+}
+
+test "lists that come at once can't overfill a block" {
+  with_server(() => {
+    sun = open_hotel()
+    _ = sun.contract(Deal {})
+    is_late = each(false, true)
+    if is_late { skip_to(8) }
+    held = if is_late { 2 } else { 4 }
+
+    statuses = tasks.map_index(6, at => sun.send([party("{at}")]).status())
+    expect statuses.count(status => status == 200) == held
+    expect statuses.count(status => status == 409) == 6 - held
+  })
+}
