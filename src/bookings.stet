@@ -9,7 +9,7 @@ import server/http
 import server/owned
 import server/row_ids { Id }
 import server/verbs { Verbs }
-import ./access { Bookings, User }
+import ./access { Bookings, Locked, User }
 import ./stay { Status, Stay }
 
 pub fn add_routes(edit router: http.Router<Text>) {
@@ -51,6 +51,13 @@ pub fn Booking.view(self) -> BookingView {
 // Fails with 404 unless the user may see this booking.
 pub fn find(user: User, edit tx: Tx, id: Int) -> Booking {
   error.found(tx.find<Booking>(user.bookings(), id))
+}
+
+// Locks the booking's operator, and returns the booking as it is once that's done.
+pub fn lock(user: User, edit tx: Tx, id: Int) -> (Locked, Booking) {
+  operator_id = find(user, edit tx, id).operator_id
+  operator = user.lock(edit tx, operator_id)
+  (operator, find(user, edit tx, id))
 }
 
 fn show_booking(user: User, edit tx: Tx, id: Int) -> BookingView { find(user, edit tx, id).view() }

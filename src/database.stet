@@ -95,5 +95,15 @@ pub Migrations is db.Schema {
           where operator_id = block.operator_id and night = block.night and room_type = block.room_type)
         """,
     ),
+    db.step(
+      "record_stays",
+      """
+        alter table booking
+          add arrived_on date check (arrived_on >= arrival and arrived_on < departure),
+          add left_on date check (left_on > arrived_on and left_on < departure),
+          add check ((status = 'arrived') = (arrived_on is not null));
+        alter table room_night add is_stay boolean not null default false
+        """,
+    ),
   ]
 }

@@ -15,6 +15,7 @@ import ./bookings
 import ./contracts
 import ./database
 import ./operators
+import ./reception
 import ./room_types
 import ./rooming_lists
 
@@ -26,6 +27,7 @@ fn add_routes(edit router: http.Router<Text>) {
   contracts.add_routes(edit router)
   bookings.add_routes(edit router)
   rooming_lists.add_routes(edit router)
+  reception.add_routes(edit router)
   router.health("/healthz", () => true)
 }
 

@@ -8,8 +8,9 @@ import ./bookings { Booking }
 import ./calendar
 import ./stay { RoomNight }
 
-// A row of room_night: one room that a booking takes from a block.
-data Taken is Row { operator_id: Int, booking_id: Int, room: RoomNight }
+// A row of room_night: one room that a booking takes from a block. It isn't a stay until the
+// guests have arrived.
+data Taken is Row { operator_id: Int, booking_id: Int, room: RoomNight, is_stay: Bool }
 
 // Brings the rooms that these bookings take into line with what they now say. They're judged
 // together, so one may have a room that another gives up. A refusal names a booking's reference.
@@ -43,8 +44,12 @@ pub fn recount(edit tx: Tx, operator: Locked, changed: [Booking]) {
 }
 
 fn taken_by(booking: Booking) -> List<Taken> {
-  booking.stay.room_nights()
-    .map(room => Taken { operator_id: booking.operator_id, booking_id: booking.id, room })
+  booking.stay.room_nights().map(room => Taken {
+    operator_id: booking.operator_id,
+    booking_id: booking.id,
+    room,
+    is_stay: booking.stay.status == :arrived,
+  })
 }
 
 fn without(all: [Taken], others: [Taken]) -> List<Taken> {

@@ -12,7 +12,7 @@ import ./bookings { Booking, BookingView, Reference }
 import ./calendar { max_nights }
 import ./matching
 import ./room_types { Code }
-import ./stay { Stay }
+import ./stay { Status, Stay }
 
 pub fn add_routes(edit router: http.Router<Text>) {
   router.with(http.Options { max_body: 4 << 20, cpu: 5s }, group => {
@@ -54,7 +54,9 @@ fn receive(user: User, edit tx: Tx, id: Int, list: Installment) -> Received {
 
   var changed = List<Booking>()
   for line in list.bookings {
-    changed.push(book(edit tx, operator, line) catch e { fail error.with_field(e, line.reference) })
+    changed.push(book(edit tx, operator, line, known.get(line.reference)) catch e {
+      fail error.with_field(e, line.reference)
+    })
   }
 
   for reference in list.cancellations {
@@ -67,7 +69,7 @@ fn receive(user: User, edit tx: Tx, id: Int, list: Installment) -> Received {
   Received { items: changed.map(booking => booking.view()) }
 }
 
-fn book(edit tx: Tx, operator: Locked, line: Line) -> Booking {
+fn book(edit tx: Tx, operator: Locked, line: Line, known: read Booking?) -> Booking {
   _ = room_types.find(edit tx, line.room_type)
   error.check(
     1 <= time.days_between(line.arrival, line.departure) <= max_nights,
@@ -75,23 +77,28 @@ fn book(edit tx: Tx, operator: Locked, line: Line) -> Booking {
     "bad_dates",
   )
 
-  booked = Stay { room_type: line.room_type, arrival: line.arrival, departure: line.departure }
-  row.required(tx.execute_one<Booking>("""
+  before = known else return row.required(tx.execute_one<Booking>("""
     insert into {operator.bookings()}
       (operator_id, reference, guests, room_type, arrival, departure, status)
     values ({operator.id}, {line.reference}, {line.guests}::text[],
-      {booked.room_type}, {booked.arrival}, {booked.departure}, {booked.status})
-    on conflict (operator_id, reference) do update set
-      guests = excluded.guests, room_type = excluded.room_type, arrival = excluded.arrival,
-      departure = excluded.departure, status = excluded.status
+      {line.room_type}, {line.arrival}, {line.departure}, {Status.expected})
     returning *
     """))
+
+  listed = Stay { room_type: line.room_type, arrival: line.arrival, departure: line.departure }
+  after = Booking {
+    ..copy before,
+    guests: line.guests.map(name => name),
+    stay: before.stay.relisted(listed),
+  }
+
+  tx.save(operator.bookings(), before, after)
+  after
 }
 
 fn cancel(edit tx: Tx, operator: Locked, known: read Booking?) -> Booking {
-  booking = known else fail error.conflict("no booking has that reference", "unknown_reference")
-  var canceled = copy booking
-  canceled.stay.status = :canceled
-  tx.save(operator.bookings(), booking, canceled)
-  canceled
+  before = known else fail error.conflict("no booking has that reference", "unknown_reference")
+  after = Booking { ..copy before, stay: before.stay.canceled() }
+  tx.save(operator.bookings(), before, after)
+  after
 }

@@ -136,3 +136,16 @@ pub fn TestOperator.send(self, lines: [Listed], cancellations: [Str] = []) -> Re
   body = json.object().put("bookings", lines).put("cancellations", cancellations)
   @client.post("{@path}/rooming-lists", body.finish())
 }
+
+// Sends a list of one line, and returns the booking's path.
+pub fn TestOperator.book(self, line: Listed) -> Text {
+  "/bookings/{@send([line]).int_at("items.0.id")}"
+}
+
+pub fn check_in(desk: TestClient, booking: Str, day: Int) -> Reply {
+  desk.put("{booking}/arrival", json.object().put("date", march(day)).finish())
+}
+
+pub fn check_out(desk: TestClient, booking: Str, day: Int) -> Reply {
+  desk.put("{booking}/departure", json.object().put("date", march(day)).finish())
+}

@@ -1,23 +1,40 @@
 // What was booked for one room, what became of it, and which room nights that comes to.
 // Nothing here touches the database.
+import error
 import json { Json }
 import sql { Row }
 import time { Date }
 
-pub type Status = expected | canceled
+pub type Status = expected | arrived | no_show | canceled
 pub Status is Json
 pub Status is Row
 
-pub data Stay { room_type: Text, arrival: Date, departure: Date, status: Status = :expected }
-  where arrival < departure
+pub data Stay {
+  // As the operator booked it.
+  room_type: Text,
+  arrival: Date,
+  departure: Date,
+
+  status: Status = :expected,
+  arrived_on: Date? = none,
+  left_on: Date? = none,  // Only set for an early departure.
+} where arrival < departure
 
 pub Stay is Json
 pub Stay is Row
 
+// ## The rooms that it takes
+
 pub data RoomNight { night: Date, room_type: Text }
 pub RoomNight is Row
 
-fn Stay.takes(self, night: Date) -> Bool { @status == :expected and @arrival <= night < @departure }
+fn Stay.takes(self, night: Date) -> Bool {
+  match @status {
+    :expected => @arrival <= night < @departure
+    :arrived => (@arrived_on else @arrival) <= night < (@left_on else @departure)
+    :no_show | :canceled => false
+  }
+}
 
 // Returns each night for which the stay takes a room, with the type that it counts against.
 pub fn Stay.room_nights(self) -> List<RoomNight> {
@@ -25,3 +42,79 @@ pub fn Stay.room_nights(self) -> List<RoomNight> {
     .filter(night => @takes(night))
     .map(night => RoomNight { night, room_type: @room_type })
 }
+
+// ## What an operator may change
+
+// Returns the stay as it is once a rooming list names it again. Lists often repeat earlier lines,
+// so a line that says nothing new undoes nothing that reception has recorded.
+pub fn Stay.relisted(self, listed: Stay) -> Stay {
+  // An operator can't take back, or move to another type, a night that its guests have been given.
+  claim if succeeds and @status == :arrived {
+    result.status == :arrived and result.room_type == @room_type and every night: Date {
+      if @takes(night) { result.takes(night) }
+    }
+  }
+
+  begins_alike =
+    listed.room_type == @room_type and (listed.arrival == @arrival or listed.arrival == @arrived_on)
+  ends_alike = listed.departure == @departure or listed.departure == @left_on
+  if begins_alike and ends_alike and @status != :canceled { return self }
+  if @status != :arrived { return listed }
+
+  if not (begins_alike and listed.departure > @departure and @left_on is none) {
+    fail already_arrived()
+  }
+
+  Stay { ..self, departure: listed.departure }
+}
+
+pub fn Stay.canceled(self) -> Stay {
+  claim fails == (@status == :arrived)
+
+  if @status == :arrived { fail already_arrived() }
+  Stay { ..self, status: :canceled }
+}
+
+// ## What reception records
+
+// Guests who were given up as a no-show may still turn up.
+pub fn Stay.arrived(self, date: Date) -> Stay {
+  if @status == :canceled { fail was_canceled() }
+  error.check(
+    @arrival <= date < (@left_on else @departure),
+    "guests must arrive for one of the stay's nights",
+    "bad_dates",
+  )
+
+  Stay { ..self, status: :arrived, arrived_on: date }
+}
+
+// Undoes an arrival that was recorded by mistake.
+pub fn Stay.without_arrival(self) -> Stay {
+  if @status != :arrived { fail not_arrived() }
+  Stay { ..self, status: :expected, arrived_on: none, left_on: none }
+}
+
+// Giving the booked date undoes an early departure.
+pub fn Stay.departed(self, date: Date) -> Stay {
+  arrived_on = @arrived_on else fail not_arrived()
+  error.check(
+    arrived_on < date <= @departure,
+    "guests must leave after their first night, and by the booked departure",
+    "bad_dates",
+  )
+
+  Stay { ..self, left_on: if date < @departure { date } else { none } }
+}
+
+pub fn Stay.missed(self) -> Stay {
+  match @status {
+    :expected | :no_show => Stay { ..self, status: :no_show }
+    :arrived => fail already_arrived()
+    :canceled => fail was_canceled()
+  }
+}
+
+fn already_arrived() -> error.Error { error.conflict("the guests have arrived", "already_arrived") }
+fn not_arrived() -> error.Error { error.conflict("the guests haven't arrived", "not_arrived") }
+fn was_canceled() -> error.Error { error.conflict("the booking was canceled", "canceled") }

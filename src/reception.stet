@@ -1,0 +1,53 @@
+// Reception records what really happened to each booking.
+import error
+import json { Json }
+import time { Date }
+import server/db { Tx }
+import server/http
+import server/verbs { Verbs }
+import ./access { Desk }
+import ./bookings { Booking, BookingView }
+import ./calendar
+import ./matching
+import ./stay { Stay }
+
+pub fn add_routes(edit router: http.Router<Text>) {
+  router.change("PUT /bookings/:id/arrival", record_arrival)
+  router.change("DELETE /bookings/:id/arrival", undo_arrival)
+  router.change("PUT /bookings/:id/departure", record_departure)
+  router.change("POST /bookings/:id/no-show", record_no_show)
+}
+
+// This has no default, since guests who land at 02:00 arrive for the night of the day before.
+data When is Json { date: Date }
+
+fn record_arrival(desk: Desk, edit tx: Tx, id: Int, when: When) -> BookingView {
+  error.check(when.date <= calendar.today(), "an arrival can't be in the future", "bad_dates")
+  change_stay(desk, edit tx, id, stay => stay.arrived(when.date))
+}
+
+fn undo_arrival(desk: Desk, edit tx: Tx, id: Int) -> BookingView {
+  change_stay(desk, edit tx, id, stay => stay.without_arrival())
+}
+
+// The date may be in the future, so that a room is freed as soon as its guests give notice.
+fn record_departure(desk: Desk, edit tx: Tx, id: Int, when: When) -> BookingView {
+  change_stay(desk, edit tx, id, stay => stay.departed(when.date))
+}
+
+fn record_no_show(desk: Desk, edit tx: Tx, id: Int) -> BookingView {
+  change_stay(desk, edit tx, id, stay => stay.missed())
+}
+
+fn change_stay(
+  desk: Desk,
+  edit tx: Tx,
+  id: Int,
+  change: fn(Stay) -> Stay fails error.Error,
+) -> BookingView {
+  (operator, before) = bookings.lock(desk.user, edit tx, id)
+  after = Booking { ..copy before, stay: change(before.stay) }
+  tx.save(operator.bookings(), before, after)
+  matching.recount(edit tx, operator, [after])
+  after.view()
+}
