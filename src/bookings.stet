@@ -10,7 +10,7 @@ import server/owned
 import server/row_ids { Id }
 import server/verbs { Verbs }
 import ./access { Bookings, Locked, User }
-import ./stay { Status, Stay }
+import ./stay { Status, Stay, Upgrade }
 
 pub fn add_routes(edit router: http.Router<Text>) {
   router.query("GET /bookings", list_bookings)
@@ -25,6 +25,7 @@ pub data Booking is Row {
   reference: Text,
   guests: List<Text>,
   stay: Stay,
+  upgrades: json.AsText<List<Upgrade>>,  // In the order that they were recorded.
 }
 
 pub data BookingView is Json {
@@ -33,10 +34,14 @@ pub data BookingView is Json {
   reference: Text,
   guests: List<Text>,
   stay: format.Flat<Stay>,
+  upgrades: List<Upgrade>,
 }
 
-// The stay is part of the booking's own row.
-pub BookingView is row_ids.Searchable { skip stay }
+// These are part of the booking's own row.
+pub BookingView is row_ids.Searchable {
+  skip stay
+  skip upgrades
+}
 
 pub fn Booking.view(self) -> BookingView {
   BookingView {
@@ -45,6 +50,7 @@ pub fn Booking.view(self) -> BookingView {
     reference: @reference,
     guests: @guests,
     stay: format.Flat(@stay),
+    upgrades: @upgrades.value,
   }
 }
 

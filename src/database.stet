@@ -105,5 +105,6 @@ pub Migrations is db.Schema {
         alter table room_night add is_stay boolean not null default false
         """,
     ),
+    db.step("record_upgrades", "alter table booking add upgrades jsonb not null default '[]'"),
   ]
 }

@@ -18,6 +18,7 @@ import ./operators
 import ./reception
 import ./room_types
 import ./rooming_lists
+import ./upgrades
 
 fn add_routes(edit router: http.Router<Text>) {
   accounts.add_routes(edit router)
@@ -28,6 +29,7 @@ fn add_routes(edit router: http.Router<Text>) {
   bookings.add_routes(edit router)
   rooming_lists.add_routes(edit router)
   reception.add_routes(edit router)
+  upgrades.add_routes(edit router)
   router.health("/healthz", () => true)
 }
 

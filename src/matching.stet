@@ -44,7 +44,7 @@ pub fn recount(edit tx: Tx, operator: Locked, changed: [Booking]) {
 }
 
 fn taken_by(booking: Booking) -> List<Taken> {
-  booking.stay.room_nights().map(room => Taken {
+  booking.stay.room_nights(booking.upgrades.value).map(room => Taken {
     operator_id: booking.operator_id,
     booking_id: booking.id,
     room,

@@ -12,7 +12,7 @@ import ./bookings { Booking, BookingView, Reference }
 import ./calendar { max_nights }
 import ./matching
 import ./room_types { Code }
-import ./stay { Status, Stay }
+import ./stay { Status, Stay, Upgrade }
 
 pub fn add_routes(edit router: http.Router<Text>) {
   router.with(http.Options { max_body: 4 << 20, cpu: 5s }, group => {
@@ -86,10 +86,12 @@ fn book(edit tx: Tx, operator: Locked, line: Line, known: read Booking?) -> Book
     """))
 
   listed = Stay { room_type: line.room_type, arrival: line.arrival, departure: line.departure }
+  starts_over = before.stay.status == :canceled or before.stay.room_type != line.room_type
   after = Booking {
     ..copy before,
     guests: line.guests.map(name => name),
     stay: before.stay.relisted(listed),
+    upgrades: if starts_over { json.AsText(List<Upgrade>()) } else { copy before.upgrades },
   }
 
   tx.save(operator.bookings(), before, after)

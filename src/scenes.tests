@@ -149,3 +149,20 @@ pub fn check_in(desk: TestClient, booking: Str, day: Int) -> Reply {
 pub fn check_out(desk: TestClient, booking: Str, day: Int) -> Reply {
   desk.put("{booking}/departure", json.object().put("date", march(day)).finish())
 }
+
+pub fn move_up(
+  desk: TestClient,
+  booking: Str,
+  room_type: Str,
+  chosen_by: Str,
+  first: Int,
+  last: Int? = none,
+) -> Reply {
+  body = json.object()
+    .put("room_type", room_type)
+    .put("chosen_by", chosen_by)
+    .put("first_night", march(first))
+    .put("last_night", last.map(day => march(day)))
+
+  desk.post("{booking}/upgrades", body.finish())
+}

@@ -4,6 +4,7 @@ import error
 import json { Json }
 import sql { Row }
 import time { Date }
+import ./room_types { Code }
 
 pub type Status = expected | arrived | no_show | canceled
 pub Status is Json
@@ -23,6 +24,22 @@ pub data Stay {
 pub Stay is Json
 pub Stay is Row
 
+pub type Chooser = hotel | operator
+
+// Without a last night, it lasts to the end of the stay, even if that's extended.
+pub data Upgrade {
+  room_type: Code,
+  chosen_by: Chooser,
+  first_night: Date,
+  last_night: Date? = none,
+}
+
+pub Upgrade is Json { is_saved = true }
+
+pub fn Upgrade.covers(self, night: Date) -> Bool {
+  @first_night <= night and not (@last_night is some(last) and last < night)
+}
+
 // ## The rooms that it takes
 
 pub data RoomNight { night: Date, room_type: Text }
@@ -36,11 +53,26 @@ fn Stay.takes(self, night: Date) -> Bool {
   }
 }
 
+// The type that the operator pays for: the one that it chose last, by an upgrade or by booking.
+fn Stay.counted_type(self, upgrades: [Upgrade], night: Date) -> Text {
+  chosen = upgrades.last_where(upgrade => upgrade.chosen_by == :operator and upgrade.covers(night))
+  if chosen is some(upgrade) { copy upgrade.room_type } else { copy @room_type }
+}
+
 // Returns each night for which the stay takes a room, with the type that it counts against.
-pub fn Stay.room_nights(self) -> List<RoomNight> {
+pub fn Stay.room_nights(self, upgrades: [Upgrade]) -> List<RoomNight> {
+  // A night counts against the booked type, unless the operator itself chose another for it.
+  claim every room in result {
+    room.room_type == @room_type or any upgrade in upgrades {
+      upgrade.chosen_by == :operator
+        and upgrade.room_type == room.room_type
+        and upgrade.first_night <= room.night <= (upgrade.last_night else room.night)
+    }
+  }
+
   @arrival.through(@departure)
     .filter(night => @takes(night))
-    .map(night => RoomNight { night, room_type: @room_type })
+    .map(night => RoomNight { night, room_type: @counted_type(upgrades, night) })
 }
 
 // ## What an operator may change

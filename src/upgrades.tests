@@ -1,0 +1,67 @@
+import keys { KeyChecks }
+import server/scenarios { TestClient }
+import ./scenes {
+  Deal, TestOperator, move_up, new_receptionist, open_hotel, party, refusal, test_keys, with_server,
+}
+
+with scenarios
+with Keys, KeyChecks = test_keys()
+
+// The operator has blocks of STD and SEA, and a STD booking "a" for the 10th to the 12th.
+fn with_booking(scene: fn(TestOperator, TestClient, Str)) {
+  with_server(() => {
+    (sun, desk) = (open_hotel(), new_receptionist())
+    _ = sun.contract(Deal {})
+    _ = sun.contract(Deal { room_type: "SEA", guaranteed: 1, returnable: 0 })
+    scene(sun, desk, sun.book(party("a")))
+  })
+}
+
+fn booked(operator: TestOperator, room_type: Str) -> List<Int> {
+  [10, 11, 12].map(day => operator.rooms(day, "booked_guaranteed", room_type))
+}
+
+test "the hotel's upgrade counts against the booked type, and needs no block of its own" {
+  with_booking((sun, desk, booking) => {
+    better = each("SEA", "SUITE")
+    expect move_up(desk, booking, better, "hotel", 10).text_at("upgrades.0.room_type") == better
+    expect booked(sun, "STD") == [1, 1, 1] and booked(sun, "SEA") == [0, 0, 0]
+  })
+}
+
+test "the operator's upgrade moves its nights, even under one of the hotel's, until it's undone" {
+  with_booking((sun, desk, booking) => {
+    expect move_up(desk, booking, "SEA", "operator", 11, 11).status() == 200
+    expect move_up(desk, booking, "SUITE", "hotel", 10).status() == 200
+    expect sun.send([party("a")]).int_at("items.0.upgrades.size") == 2
+    expect booked(sun, "STD") == [1, 0, 1] and booked(sun, "SEA") == [0, 1, 0]
+
+    for _ in 0..2 {
+      expect desk.post("{booking}/upgrades/undo", "").status() == 200
+    }
+
+    expect refusal(desk.post("{booking}/upgrades/undo", "")) == "409 no_upgrade"
+    expect booked(sun, "STD") == [1, 1, 1] and booked(sun, "SEA") == [0, 0, 0]
+  })
+}
+
+test "an upgrade needs a better type, nights of the stay, and room if the operator chose it" {
+  with_booking((sun, desk, booking) => {
+    expect move_up(sun.client, booking, "SEA", "hotel", 10).status() == 403
+    expect refusal(move_up(desk, booking, "STD", "hotel", 10)) == "400 not_an_upgrade"
+    for (first, last) in [(9, 11), (11, 13), (12, 11)] {
+      expect refusal(move_up(desk, booking, "SEA", "hotel", first, last)) == "400 bad_dates"
+    }
+
+    expect refusal(move_up(desk, booking, "SUITE", "operator", 10)) == "409 no_block"
+    _ = sun.book(party("b", room_type: "SEA"))
+    expect refusal(move_up(desk, booking, "SEA", "operator", 10)) == "409 block_full"
+  })
+}
+
+test "a booking that's changed to another type loses its upgrades" {
+  with_booking((sun, desk, booking) => {
+    _ = move_up(desk, booking, "SEA", "hotel", 10)
+    expect sun.send([party("a", room_type: "SEA")]).int_at("items.0.upgrades.size") == 0
+  })
+}
