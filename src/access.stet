@@ -181,6 +181,18 @@ pub Bookings is row_ids.Table {
 pub fn User.bookings(self) -> sql.Rows<Bookings> { @visible(Bookings.rows()) }
 pub fn Locked.bookings(self) -> sql.Writable<Bookings, sql.Everyone> { @own(Bookings.rows()) }
 
+pub type Resales {}
+Resales is tables.Shared { name = "resale" }
+
+pub Resales is row_ids.Table {
+  Key = Int
+  fn column() -> row_ids.Column { Resales.whole().ids_in("id") }
+}
+
+// An operator sees how many of its rooms were resold, but not to whom.
+pub fn Desk.resales(self) -> sql.Rows<Resales> { Resales.rows().read_only() }
+pub fn Locked.resales(self) -> sql.Writable<Resales, sql.Everyone> { @own(Resales.rows()) }
+
 pub type RoomNights {}
 RoomNights is tables.Shared { name = "room_night" }
 

@@ -94,3 +94,10 @@ pub fn Allotment.can_book(self, more: Int, today: Date) -> Bool {
   standing = @standing(today)
   more <= standing.unfilled_guaranteed + standing.unfilled_returnable
 }
+
+// Returnable rooms aren't resold. They come back to the hotel by being released.
+pub fn Allotment.can_resell(self) -> Bool {
+  claim every today: Date { result == (@standing(today).unfilled_guaranteed > 0) }
+
+  @booked + @resold < @guaranteed
+}

@@ -35,8 +35,8 @@ pub data Block is Row {
 // The blocks that a user may see.
 pub fn seen_by(user: User) -> sql.Rows<Block> {
   """
-    select block.*, taken.*, 0 as resold from {user.blocks()} cross join lateral (
-      select count(*) as booked from {user.room_nights()}
+    select block.*, taken.* from {user.blocks()} cross join lateral (
+      select count(booking_id) as booked, count(resale_id) as resold from {user.room_nights()}
       where room_night.operator_id = block.operator_id and room_night.night = block.night
         and room_night.room_type = block.room_type) taken
     """

@@ -106,5 +106,24 @@ pub Migrations is db.Schema {
         """,
     ),
     db.step("record_upgrades", "alter table booking add upgrades jsonb not null default '[]'"),
+    db.step(
+      "create_resale",
+      """
+        create table resale (
+          id bigserial primary key,
+          operator_id bigint not null references tour_operator,
+          reference text not null unique,
+          room_type text not null references room_type,
+          first_night date not null,
+          last_night date not null check (last_night >= first_night));
+        alter table room_night
+          alter booking_id drop not null,
+          add resale_id bigint references resale on delete cascade,
+          add check ((booking_id is null) <> (resale_id is null)),
+          add check (booking_id is not null or not is_stay);
+        create unique index night_resold_once on room_night (resale_id, night)
+          where resale_id is not null
+        """,
+    ),
   ]
 }

@@ -16,6 +16,7 @@ import ./contracts
 import ./database
 import ./operators
 import ./reception
+import ./resales
 import ./room_types
 import ./rooming_lists
 import ./upgrades
@@ -30,6 +31,7 @@ fn add_routes(edit router: http.Router<Text>) {
   rooming_lists.add_routes(edit router)
   reception.add_routes(edit router)
   upgrades.add_routes(edit router)
+  resales.add_routes(edit router)
   router.health("/healthz", () => true)
 }
 

@@ -166,3 +166,19 @@ pub fn move_up(
 
   desk.post("{booking}/upgrades", body.finish())
 }
+
+pub fn TestOperator.resell(
+  self,
+  reference: Str,
+  first: Int,
+  last: Int,
+  room_type: Str = "STD",
+) -> Reply {
+  body = json.object()
+    .put("reference", reference)
+    .put("room_type", room_type)
+    .put("first_night", march(first))
+    .put("last_night", march(last))
+
+  manager().post("{@path}/resales", body.finish())
+}

@@ -1,0 +1,52 @@
+import keys { KeyChecks }
+import tasks
+import server/scenarios
+import ./scenes {
+  Deal, manager, new_receptionist, open_hotel, party, refusal, test_keys, with_server,
+}
+
+with scenarios
+with Keys, KeyChecks = test_keys()
+
+test "only an unfilled guaranteed room can be resold, and each sale only once" {
+  with_server(() => {
+    sun = open_hotel()
+    _ = (sun.contract(Deal {}), sun.book(party("a")))
+    expect sun.resell("walk-in", 12, 13).status() == 201
+    expect [11, 12, 13, 14].map(day => sun.rooms(day, "unfilled_guaranteed")) == [1, 0, 1, 2]
+
+    expect refusal(sun.resell("walk-in", 14, 14)) == "409 reference_taken"
+    expect refusal(sun.resell("web", 11, 12)) == "409 nothing_to_resell"
+    expect refusal(sun.resell("web", 16, 17)) == "409 no_block"
+    expect new_receptionist().get("/resales").int_at("items.size") == 1
+    expect sun.client.get("/resales").status() == 403
+  })
+}
+
+test "the operator can't fill a resold room until the resale is undone" {
+  with_server(() => {
+    sun = open_hotel()
+    _ = sun.contract(Deal { guaranteed: 1, returnable: 0 })
+    id = sun.resell("walk-in", 10, 10).int_at("id")
+    expect refusal(sun.send([party("a")])) == "409 block_full"
+    expect manager().delete("/resales/{id}").status() == 204
+    expect sun.send([party("a")]).status() == 200
+  })
+}
+
+test "when the hotel and the operator want the last room at once, only one gets it" {
+  with_server(() => {
+    sun = open_hotel()
+    _ = sun.contract(Deal { guaranteed: 1, returnable: 0 })
+    statuses = tasks.map_index(4, at => {
+      if at % 2 == 0 {
+        sun.resell("{at}", 10, 12).status()
+      } else {
+        sun.send([party("{at}")]).status()
+      }
+    })
+
+    expect statuses.count(status => status < 300) == 1
+    expect statuses.count(status => status == 409) == 3
+  })
+}
