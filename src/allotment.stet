@@ -101,3 +101,28 @@ pub fn Allotment.can_resell(self) -> Bool {
 
   @booked + @resold < @guaranteed
 }
+
+// Returns the allotment once the operator has given rooms back, or none if it has too few to give.
+pub fn Allotment.after_return(self, rooms: Rooms, today: Date) -> Allotment? {
+  claim (result is not none)
+    == (today <= @cutoff
+      and @returned + rooms <= @returnable
+      and @booked + @resold + @returned + rooms <= @guaranteed + @returnable)
+
+  // The hotel gets just those rooms, and the operator doesn't get out of its guarantee.
+  claim if result is some(after) {
+    after.standing(today).released == @standing(today).released + rooms
+      and after.standing(today).unfilled_guaranteed == @standing(today).unfilled_guaranteed
+  }
+
+  if today > @cutoff or rooms > @standing(today).unfilled_returnable { return none }
+  Allotment { ..self, returned: @returned + rooms }
+}
+
+// Returns the allotment under new terms, or none if they don't cover what's booked and resold.
+// Returned rooms stay returned, as far as the block still has that many returnable ones.
+pub fn Allotment.amended(self, guaranteed: Rooms, returnable: Rooms, cutoff: Date) -> Allotment? {
+  returned = min(@returned, returnable)
+  if @resold > guaranteed or @booked + @resold + returned > guaranteed + returnable { return none }
+  Allotment { ..self, guaranteed, returnable, returned, cutoff }
+}

@@ -63,6 +63,15 @@ pub fn for_nights(
   found
 }
 
+pub fn save(edit tx: Tx, operator: Locked, block: Block) {
+  Allotment { guaranteed, returnable, returned, cutoff, .. } = block.allotment
+  tx.must_change("""
+    update {operator.blocks()} set price = {block.price}, guaranteed = {guaranteed},
+      returnable = {returnable}, returned = {returned}, cutoff = {cutoff}
+    where id = {block.id}
+    """)
+}
+
 pub fn no_block(night: Date) -> error.Error {
   calendar.conflict_on(night, "the operator has no block of that room type", "no_block")
 }

@@ -6,7 +6,7 @@ import time { Date }
 import server/db { Tx }
 import server/http { Created }
 import server/verbs { Verbs }
-import ./access { Locked, Manager }
+import ./access { Locked, Manager, User }
 import ./allotment { Rooms }
 import ./blocks { Block, BlockView, Price }
 import ./calendar
@@ -14,6 +14,8 @@ import ./room_types { Code }
 
 pub fn add_routes(edit router: http.Router<Text>) {
   router.change("POST /operators/:id/blocks", add_blocks)
+  router.change("PUT /operators/:id/blocks", amend_blocks)
+  router.change("POST /operators/:id/returns", return_rooms)
 }
 
 type ReleaseDays = Int where 0 <= it <= 1000
@@ -68,4 +70,37 @@ fn add_blocks(manager: Manager, edit tx: Tx, id: Int, terms: Terms) -> Created<C
   }
 
   Created(show(edit tx, operator, terms.room_type, terms.first_night, terms.last_night))
+}
+
+// A later cutoff takes released rooms back from the hotel, which is how it accepts a late booking.
+fn amend_blocks(manager: Manager, edit tx: Tx, id: Int, terms: Terms) -> Changed {
+  operator = manager.user.lock(edit tx, id)
+  found = blocks.for_nights(edit tx, operator, terms.room_type, terms.first_night, terms.last_night)
+  for block in found {
+    allotment = block.allotment.amended(
+      terms.guaranteed,
+      terms.returnable,
+      terms.cutoff(block.night),
+    ) else fail calendar.conflict_on(block.night, "more rooms are booked or resold", "rooms_in_use")
+
+    blocks.save(edit tx, operator, Block { ..block, price: terms.price, allotment })
+  }
+
+  show(edit tx, operator, terms.room_type, terms.first_night, terms.last_night)
+}
+
+type SomeRooms = Rooms where it >= 1
+data Return is Json { room_type: Code, first_night: Date, last_night: Date, rooms: SomeRooms }
+
+fn return_rooms(user: User, edit tx: Tx, id: Int, back: Return) -> Changed {
+  operator = user.lock(edit tx, id)
+  found = blocks.for_nights(edit tx, operator, back.room_type, back.first_night, back.last_night)
+  for block in found {
+    allotment = block.allotment.after_return(back.rooms, operator.today)
+      else fail calendar.conflict_on(block.night, "too few rooms can be returned", "not_returnable")
+
+    blocks.save(edit tx, operator, Block { ..block, allotment })
+  }
+
+  show(edit tx, operator, back.room_type, back.first_night, back.last_night)
 }

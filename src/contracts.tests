@@ -1,6 +1,6 @@
 import keys { KeyChecks }
 import server/scenarios
-import ./scenes { Deal, manager, open_hotel, refusal, skip_to, test_keys, with_server }
+import ./scenes { Deal, open_hotel, party, refusal, skip_to, test_keys, with_server }
 
 with scenarios
 with Keys, KeyChecks = test_keys()
@@ -40,5 +40,44 @@ test "unclaimed rooms go back at midnight in Antalya, even if the server was dow
     skip_to(6, "00:00")
     expect sun.rooms(10, "released") == 2 and sun.rooms(10, "unfilled_guaranteed") == 2
     expect sun.rooms(11, "released") == 0
+  })
+}
+
+test "an operator returns only unclaimed returnable rooms, before the cutoff and for good" {
+  with_server(() => {
+    sun = open_hotel()
+    _ = (sun.contract(Deal {}), sun.send([party("a"), party("b"), party("c")]))
+    expect refusal(sun.give_back(3, 14, 14)) == "409 not_returnable"
+    expect refusal(sun.give_back(2, 12, 13)) == "409 not_returnable"
+    expect sun.give_back(1, 12, 13).int_at("items.1.rooms.released") == 1
+    expect refusal(sun.send([party("d")])) == "409 block_full"
+
+    skip_to(10)
+    expect refusal(sun.give_back(1, 14, 14)) == "409 not_returnable"
+    expect sun.give_back(1, 15, 15).status() == 200
+  })
+}
+
+test "new terms have to cover the rooms that are booked or resold" {
+  with_server(() => {
+    sun = open_hotel()
+    _ = (sun.contract(Deal {}), sun.book(party("a")), sun.resell("walk-in", 10, 10))
+    expect refusal(sun.amend(Deal { guaranteed: 1, returnable: 0 })) == "409 rooms_in_use"
+    expect refusal(sun.amend(Deal { guaranteed: 0 })) == "409 rooms_in_use"
+    expect refusal(sun.amend(Deal { first: 9 })) == "409 no_block"
+
+    amended = sun.amend(Deal { guaranteed: 1, returnable: 1, price: 80.5 })
+    expect amended.json_at("items.6.price") == "80.50" and amended.int_at("items.6.guaranteed") == 1
+  })
+}
+
+test "a manager lets in a late booking by moving the cutoff" {
+  with_server(() => {
+    sun = open_hotel()
+    _ = sun.contract(Deal { guaranteed: 0 })
+    skip_to(9)
+    expect refusal(sun.send([party("a")])) == "409 block_full"
+    expect sun.amend(Deal { guaranteed: 0, release_days: 0 }).status() == 200
+    expect sun.send([party("a")]).status() == 200
   })
 }

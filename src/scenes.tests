@@ -182,3 +182,23 @@ pub fn TestOperator.resell(
 
   manager().post("{@path}/resales", body.finish())
 }
+
+pub fn TestOperator.amend(self, deal: Deal) -> Reply {
+  manager().put("{@path}/blocks", deal.body())
+}
+
+pub fn TestOperator.give_back(
+  self,
+  rooms: Int,
+  first: Int,
+  last: Int,
+  room_type: Str = "STD",
+) -> Reply {
+  body = json.object()
+    .put("rooms", rooms)
+    .put("room_type", room_type)
+    .put("first_night", march(first))
+    .put("last_night", march(last))
+
+  @client.post("{@path}/returns", body.finish())
+}
