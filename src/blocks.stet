@@ -10,6 +10,7 @@ import server/row_ids { Id }
 import server/verbs { Verbs }
 import ./access { Blocks, Locked, User }
 import ./allotment { Allotment, Standing }
+import ./billing { Money, Price }
 import ./calendar
 import ./operators
 import ./room_types { Code }
@@ -17,11 +18,6 @@ import ./room_types { Code }
 pub fn add_routes(edit router: http.Router<Text>) {
   router.query("GET /operators/:id/blocks", list_blocks)
 }
-
-pub type Money = Decimal(2)
-
-// For one room and one night.
-pub type Price = Money where 0 <= it <= 10_000_000
 
 pub data Block is Row {
   id: Int,

@@ -8,7 +8,8 @@ import server/http { Created }
 import server/verbs { Verbs }
 import ./access { Locked, Manager, User }
 import ./allotment { Rooms }
-import ./blocks { Block, BlockView, Price }
+import ./billing { Price }
+import ./blocks { Block, BlockView }
 import ./calendar
 import ./room_types { Code }
 

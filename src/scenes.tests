@@ -6,7 +6,7 @@ import time { Date }
 import server/db { Schema }
 import server/scenarios { Reply, TestClient, as_user, kill, start, wait }
 import server/test_db
-import ./blocks { Money }
+import ./billing { Money }
 import ./database
 import ./main
 

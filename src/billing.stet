@@ -1,0 +1,71 @@
+// What an operator owes for its blocks. Nothing here touches the database.
+import json { Json }
+import sql { Row }
+import ./allotment { Count, Rooms }
+
+pub type Money = Decimal(2)
+
+// For one room and one night.
+pub type Price = Money where 0 <= it <= 10_000_000
+
+// The bill for one block. All but the price and the amount are numbers of rooms.
+pub data Charge {
+  price: Price,
+  guaranteed_stays: Rooms,
+  returnable_stays: Count,
+  unused_guarantees: Rooms,
+  resold: Rooms,  // Those of the unused guarantees that are credited.
+  amount: Money,
+}
+
+pub Charge is Json
+pub Charge is Row
+
+pub fn charge(guaranteed: Rooms, stays: Count, resold: Rooms, price: Price) -> Charge {
+  // Each stay is billed once, and each guaranteed room is either a stay or unused, but never both.
+  claim result.guaranteed_stays + result.returnable_stays == stays
+  claim result.guaranteed_stays + result.unused_guarantees == guaranteed
+
+  // Nobody pays for an unused guarantee while their guests are in a returnable room.
+  claim result.returnable_stays == 0 or result.unused_guarantees == 0
+
+  // The bill is for stays and unused guarantees, less resold rooms.
+  claim result.price == price and result.resold == min(resold, result.unused_guarantees)
+  claim result.amount.units == price.units * (stays + result.unused_guarantees - result.resold)
+
+  // Every stay is paid for, however much was resold. Beyond its stays, the operator pays only up
+  // to what the hotel couldn't resell of the guarantee.
+  claim result.amount.units >= price.units * stays
+  claim result.amount.units <= price.units * max(stays, guaranteed - resold)
+
+  guaranteed_stays = min(stays, guaranteed)
+  unused_guarantees = guaranteed - guaranteed_stays
+  credited = min(resold, unused_guarantees)
+  Charge {
+    price,
+    guaranteed_stays,
+    returnable_stays: stays - guaranteed_stays,
+    unused_guarantees,
+    resold: credited,
+    amount: price * (stays + unused_guarantees - credited),
+  }
+}
+
+pub data Totals {
+  for_stays: Money,
+  for_unused_guarantees: Money,
+  resale_credit: Money,
+  total: Money,
+}
+
+pub Totals is Json
+pub Totals is Row
+
+pub fn totals(charges: [Charge]) -> Totals {
+  Totals {
+    for_stays: charges.sum(line => line.price * (line.guaranteed_stays + line.returnable_stays)),
+    for_unused_guarantees: charges.sum(line => line.price * line.unused_guarantees),
+    resale_credit: charges.sum(line => line.price * line.resold),
+    total: charges.sum(line => line.amount),
+  }
+}

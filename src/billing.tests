@@ -1,0 +1,17 @@
+test "a block is billed for its stays and unused guarantees, less what was resold" {
+  for (stays, resold, amount) in [
+    (0, 0, "499.50"),
+    (3, 0, "499.50"),
+    (7, 0, "699.30"),
+    (3, 1, "399.60"),
+    (0, 5, "0.00"),
+    (4, 3, "399.60"),  // Only one guarantee is unused, so only one resale is credited.
+  ] {
+    expect charge(guaranteed: 5, stays, resold, price: 99.90).amount.text() == amount
+  }
+}
+
+test "an invoice's parts add up to its total" {
+  expect totals([charge(5, 3, 1, 100), charge(1, 2, 0, 150.25)])
+    == Totals { for_stays: 600.50, for_unused_guarantees: 200, resale_credit: 100, total: 700.50 }
+}
