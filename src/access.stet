@@ -201,3 +201,23 @@ pub fn User.room_nights(self) -> sql.Rows<RoomNights> { @visible(RoomNights.rows
 pub fn Locked.room_nights(self) -> sql.Writable<RoomNights, sql.Everyone> {
   @own(RoomNights.rows())
 }
+
+pub type Invoices {}
+Invoices is tables.Shared { name = "invoice" }
+
+pub Invoices is row_ids.Table {
+  Key = Int
+  fn column() -> row_ids.Column { Invoices.whole().ids_in("id") }
+}
+
+pub fn User.invoices(self) -> sql.Rows<Invoices> { @visible(Invoices.rows()) }
+pub fn Locked.invoices(self) -> sql.Writable<Invoices, sql.Everyone> { @own(Invoices.rows()) }
+
+pub type InvoiceLines {}
+InvoiceLines is tables.Shared { name = "invoice_line" }
+
+pub fn User.invoice_lines(self) -> sql.Rows<InvoiceLines> { @visible(InvoiceLines.rows()) }
+
+pub fn Locked.invoice_lines(self) -> sql.Writable<InvoiceLines, sql.Everyone> {
+  @own(InvoiceLines.rows())
+}

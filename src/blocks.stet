@@ -9,7 +9,7 @@ import server/owned
 import server/row_ids { Id }
 import server/verbs { Verbs }
 import ./access { Blocks, Locked, User }
-import ./allotment { Allotment, Standing }
+import ./allotment { Allotment, Count, Standing }
 import ./billing { Money, Price }
 import ./calendar
 import ./operators
@@ -26,19 +26,33 @@ pub data Block is Row {
   night: Date,
   price: Price,
   allotment: Allotment,
+  stays: Count,  // The booked rooms whose guests have arrived.
+  is_invoiced: Bool,
+}
+
+pub fn Block.check_not_invoiced(self) {
+  if @is_invoiced {
+    fail calendar.conflict_on(@night, "an invoice has closed the block", "already_invoiced")
+  }
 }
 
 // The blocks that a user may see.
 pub fn seen_by(user: User) -> sql.Rows<Block> {
   """
-    select block.*, taken.* from {user.blocks()} cross join lateral (
-      select count(booking_id) as booked, count(resale_id) as resold from {user.room_nights()}
+    select block.*, taken.*, exists (
+      select 1 from {user.invoice_lines()}
+      where invoice_line.operator_id = block.operator_id and invoice_line.night = block.night
+        and invoice_line.room_type = block.room_type) as is_invoiced
+    from {user.blocks()} cross join lateral (
+      select count(booking_id) as booked, count(resale_id) as resold,
+        count(*) filter (where is_stay) as stays
+      from {user.room_nights()}
       where room_night.operator_id = block.operator_id and room_night.night = block.night
         and room_night.room_type = block.room_type) taken
     """
 }
 
-// Returns a block for each of these nights, and fails if one has none.
+// Returns the block to change for each of these nights. Fails if one is missing or invoiced.
 pub fn for_nights(
   edit tx: Tx,
   operator: Locked,
@@ -54,6 +68,7 @@ pub fn for_nights(
 
   for at, night in nights {
     if found.get(at)?.night != night { fail no_block(night) }
+    found[at].check_not_invoiced()
   }
 
   found

@@ -73,6 +73,7 @@ data Filter is http.Query {
   reference: Reference?,
   status: Status?,
   arrival: Date?,
+  night: Date?,  // Those that take a room on this night, as when checking an invoice.
 }
 
 fn list_bookings(
@@ -86,6 +87,13 @@ fn list_bookings(
   if filter.reference is some(reference) { rows = rows.where("reference = {reference}") }
   if filter.status is some(status) { rows = rows.where("status = {status}") }
   if filter.arrival is some(arrival) { rows = rows.where("arrival = {arrival}") }
+  if filter.night is some(night) {
+    rows = rows.where("""
+      arrival <= {night} and departure > {night} and exists (
+        select 1 from {user.room_nights()}
+        where room_night.booking_id = booking.id and room_night.night = {night})
+      """)
+  }
 
   page = tx.page<Booking>(rows, "id", paging.page())
   Page { items: page.items.map(booking => booking.view()), next: page.next }

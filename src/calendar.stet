@@ -10,14 +10,17 @@ pub const max_nights = 366
 
 pub fn today() -> Date { hotel_zone.to_local(Clock.now()).date }
 
-// Lists a request's nights, or fails with 400 if there are none or too many.
-pub fn nights(first_night: Date, last_night: Date) -> List<Date> {
+pub fn check_span(first_night: Date, last_night: Date) {
   error.check(
     0 <= time.days_between(first_night, last_night) < max_nights,
     "first_night to last_night must span 1 to {max_nights} nights",
     code: "bad_dates",
   )
+}
 
+// Lists a request's nights, or fails with 400 if there are none or too many.
+pub fn nights(first_night: Date, last_night: Date) -> List<Date> {
+  check_span(first_night, last_night)
   first_night.through(last_night)
 }
 

@@ -125,5 +125,36 @@ pub Migrations is db.Schema {
           where resale_id is not null
         """,
     ),
+    db.step(
+      "create_invoice",
+      """
+        create table invoice (
+          id bigserial primary key,
+          operator_id bigint not null references tour_operator,
+          first_night date not null,
+          last_night date not null,
+          issued_on date not null check (issued_on > last_night),
+          currency text not null,
+          for_stays numeric(19, 2) not null,
+          for_unused_guarantees numeric(19, 2) not null,
+          resale_credit numeric(19, 2) not null,
+          total numeric(19, 2) not null,
+          check (total = for_stays + for_unused_guarantees - resale_credit));
+        create table invoice_line (
+          invoice_id bigint not null references invoice,
+          operator_id bigint not null,
+          night date not null,
+          room_type text not null,
+          price numeric(10, 2) not null,
+          guaranteed_stays bigint not null,
+          returnable_stays bigint not null,
+          unused_guarantees bigint not null,
+          resold bigint not null,
+          amount numeric(19, 2) not null,
+          constraint billed_once primary key (operator_id, night, room_type),
+          foreign key (operator_id, night, room_type) references block (operator_id, night, room_type));
+        create unique index line_by_invoice on invoice_line (invoice_id, night, room_type)
+        """,
+    ),
   ]
 }

@@ -14,6 +14,7 @@ import ./blocks
 import ./bookings
 import ./contracts
 import ./database
+import ./invoices
 import ./operators
 import ./reception
 import ./resales
@@ -32,6 +33,7 @@ fn add_routes(edit router: http.Router<Text>) {
   reception.add_routes(edit router)
   upgrades.add_routes(edit router)
   resales.add_routes(edit router)
+  invoices.add_routes(edit router)
   router.health("/healthz", () => true)
 }
 

@@ -69,6 +69,7 @@ fn find_blocks(edit tx: Tx, operator: Locked, rooms: [RoomNight]) -> Map<RoomNig
 
 fn check_room(operator: Locked, found: read Block?, room: RoomNight, more: Int) {
   block = found else fail blocks.no_block(room.night)
+  block.check_not_invoiced()
   if not block.allotment.can_book(more, operator.today) {
     fail calendar.conflict_on(room.night, "the block has too few rooms left", "block_full")
   }

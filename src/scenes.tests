@@ -202,3 +202,8 @@ pub fn TestOperator.give_back(
 
   @client.post("{@path}/returns", body.finish())
 }
+
+pub fn TestOperator.bill(self, first: Int, last: Int) -> Reply {
+  body = json.object().put("first_night", march(first)).put("last_night", march(last))
+  manager().post("{@path}/invoices", body.finish())
+}

@@ -1,0 +1,115 @@
+// An invoice bills those of an operator's blocks in a run of past nights that no other has billed.
+// It has a line for each, and those blocks can't change afterward.
+import error
+import json { Json }
+import sql { Row }
+import time { Date }
+import server/db { Page, Tx }
+import server/http { Created }
+import server/owned
+import server/row
+import server/row_ids { Id }
+import server/verbs { Verbs }
+import ./access { Invoices, Locked, Manager, User }
+import ./billing { Charge, Totals }
+import ./blocks { Block }
+import ./calendar
+import ./operators
+
+pub fn add_routes(edit router: http.Router<Text>) {
+  router.change("POST /operators/:id/invoices", issue)
+  router.query("GET /invoices", list_invoices)
+  router.query("GET /invoices/:id", find)
+  router.query("GET /invoices/:id/lines", list_lines)
+}
+
+data Period is Json { first_night: Date, last_night: Date }
+
+data Invoice is Json, Row {
+  id: Id<Invoices>,
+  operator_id: Int,
+  first_night: Date,
+  last_night: Date,
+  issued_on: Date,
+  currency: Text,
+  amounts: Totals,
+}
+
+data Line is Json, Row { night: Date, room_type: Text, charge: Charge }
+data NewLine is Row { invoice_id: Int, operator_id: Int, line: Line }
+
+fn issue(manager: Manager, edit tx: Tx, id: Int, period: Period) -> Created<Invoice> {
+  operator = manager.user.lock(edit tx, id)
+  lines = unbilled_blocks(edit tx, operator, period).map(block => line_for(block))
+  if lines.is_empty() {
+    fail error.conflict("no block is left to bill", "nothing_to_bill")
+  }
+
+  currency = operators.find(manager.user, edit tx, id).currency
+  amounts = billing.totals(lines.map(line => line.charge))
+  invoice = row.required(tx.execute_one<Invoice>("""
+    insert into {operator.invoices()} (operator_id, first_night, last_night, issued_on, currency,
+      for_stays, for_unused_guarantees, resale_credit, total)
+    values ({operator.id}, {period.first_night}, {period.last_night}, {operator.today}, {currency},
+      {amounts.for_stays}, {amounts.for_unused_guarantees}, {amounts.resale_credit}, {amounts.total})
+    returning *
+    """))
+
+  _ = tx.insert_all(
+    operator.invoice_lines(),
+    lines.map(line => NewLine { invoice_id: invoice.id.value, operator_id: operator.id, line }),
+  )
+
+  Created(invoice)
+}
+
+fn unbilled_blocks(edit tx: Tx, operator: Locked, period: Period) -> List<Block> {
+  calendar.check_span(period.first_night, period.last_night)
+  error.check(period.last_night < operator.today, "only past nights can be billed", "bad_dates")
+  tx.all<Block>("""
+    select * from {blocks.seen_by(operator.view)} block
+    where night between {period.first_night} and {period.last_night} and not is_invoiced
+    order by night, room_type
+    """)
+}
+
+// An arrival that reception has yet to record would have its stay billed as an unused guarantee.
+fn line_for(block: Block) -> Line {
+  if block.stays < block.allotment.booked {
+    fail calendar.conflict_on(block.night, "guests are still expected", "guests_expected")
+  }
+
+  Line {
+    night: block.night,
+    room_type: block.room_type,
+    charge: billing.charge(
+      block.allotment.guaranteed, block.stays, block.allotment.resold, block.price,
+    ),
+  }
+}
+
+data Filter is http.Query { operator_id: Int? }
+
+fn list_invoices(
+  user: User,
+  edit tx: Tx,
+  filter: Filter,
+  paging: owned.Wanted<500>,
+) -> Page<Invoice> {
+  var rows = user.invoices()
+  if filter.operator_id is some(id) { rows = rows.where("operator_id = {id}") }
+  tx.page<Invoice>(rows, "id", paging.page())
+}
+
+fn find(user: User, edit tx: Tx, id: Int) -> Invoice {
+  error.found(tx.find<Invoice>(user.invoices(), id))
+}
+
+fn list_lines(user: User, edit tx: Tx, id: Int, paging: owned.Wanted<500>) -> Page<Line> {
+  invoice = find(user, edit tx, id)
+  tx.page<Line>(
+    user.invoice_lines().where("invoice_id = {invoice.id}"),
+    "night, room_type",
+    paging.page(),
+  )
+}
