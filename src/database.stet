@@ -156,5 +156,32 @@ pub Migrations is db.Schema {
         create unique index line_by_invoice on invoice_line (invoice_id, night, room_type)
         """,
     ),
+    db_rules.always(
+      "line_matches_its_block",
+      "invoice_line",
+      """
+        guaranteed_stays + returnable_stays = (
+          select count(*) from room_night
+          where operator_id = invoice_line.operator_id and night = invoice_line.night
+            and room_type = invoice_line.room_type and is_stay)
+        and resold = least(unused_guarantees, (
+          select count(resale_id) from room_night
+          where operator_id = invoice_line.operator_id and night = invoice_line.night
+            and room_type = invoice_line.room_type))
+        and exists (
+          select 1 from block
+          where operator_id = invoice_line.operator_id and night = invoice_line.night
+            and room_type = invoice_line.room_type and price = invoice_line.price
+            and guaranteed = invoice_line.guaranteed_stays + invoice_line.unused_guarantees)
+        """,
+    ),
+    db_rules.always(
+      "invoice_adds_up",
+      "invoice",
+      "total = (select sum(amount) from invoice_line where invoice_id = invoice.id)",
+    ),
+    db_rules.on_update("invoice_is_final", "invoice", "false"),
+    db_rules.on_update("line_is_final", "invoice_line", "false"),
+    db_rules.on_delete("line_is_kept", "invoice_line", "false"),
   ]
 }
