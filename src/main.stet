@@ -17,6 +17,7 @@ import ./database
 import ./invoices
 import ./operators
 import ./reception
+import ./reports
 import ./resales
 import ./room_types
 import ./rooming_lists
@@ -34,6 +35,7 @@ fn add_routes(edit router: http.Router<Text>) {
   upgrades.add_routes(edit router)
   resales.add_routes(edit router)
   invoices.add_routes(edit router)
+  reports.add_routes(edit router)
   router.health("/healthz", () => true)
 }
 
