@@ -33,7 +33,13 @@ test "an invoice bills stays and unused guarantees, less resold rooms" {
     lines = sun.client.get("/invoices/1/lines")
     expect [0, 1, 2].map(at => lines.int_at("items.{at}.charge.unused_guarantees")) == [1, 1, 2]
     expect sun.client.get("/invoices/1").body == invoice.body
-    expect new_operator("Sea").client.get("/invoices/1/lines").status() == 404
+
+    rival = new_operator("Sea").client
+    for path in ["/invoices/1", "/invoices/1/lines", "{sun.path}/blocks", booking] {
+      expect rival.get(path).status() == 404
+    }
+
+    expect rival.get("/invoices?operator_id={sun.id}").int_at("items.size") == 0
   })
 }
 

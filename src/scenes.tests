@@ -52,9 +52,13 @@ pub fn new_operator(name: Str) -> TestOperator {
   TestOperator { id, path: "/operators/{id}", client: new_account(name, account.finish()) }
 }
 
-// Adds the room types STD, SEA and SUITE, and returns the hotel's first operator.
-pub fn open_hotel() -> TestOperator {
+pub fn add_room_types() {
   for rank, code in ["STD", "SEA", "SUITE"] { expect post_room_type(code, rank).status() == 201 }
+}
+
+// Returns the hotel's first operator.
+pub fn open_hotel() -> TestOperator {
+  add_room_types()
   new_operator("Sun")
 }
 

@@ -1,0 +1,110 @@
+// Tests that cover every route, or the whole server under faults.
+import keys { KeyChecks }
+import server/access_test { Customer }
+import server/request_search
+import server/scenarios
+import server/test_db
+import ./scenes {
+  Deal, TestOperator, check_in, check_out, manager, move_up, new_operator, new_receptionist,
+  open_hotel, party, test_keys, with_server,
+}
+
+with scenarios
+with Keys, KeyChecks = test_keys()
+
+fn with_room_types(scene: fn()) {
+  with_server(() => {
+    scenes.add_room_types()
+    scene()
+  })
+}
+
+// The nights before the 1st are in the past, so that they can be invoiced.
+fn set_up_operator(name: Str) -> Customer {
+  (operator, desk) = (new_operator(name), new_receptionist())
+  deal = Deal { first: -2, last: 8, release_days: 1 }
+  _ = (operator.contract(deal), operator.amend(deal), operator.give_back(1, 8, 8))
+
+  booking = operator.book(party("{name}-1", -1, 4))
+  _ = (check_in(desk, booking, -1), check_out(desk, booking, 3))
+  _ = (move_up(desk, booking, "SEA", "hotel", 1), desk.post("{booking}/upgrades/undo", ""))
+  _ = desk.post("{operator.book(party("{name}-2", 1, 3))}/no-show", "")
+  mistaken = operator.book(party("{name}-3", 1, 3))
+  _ = (check_in(desk, mistaken, 1), desk.delete("{mistaken}/arrival"))
+  _ = (operator.resell("resold for {name}", 5, 6), operator.bill(-2, -1), operator.bill(0, 0))
+
+  invoice = operator.client.get("/invoices").int_at("items.0.id")
+  for list in ["/bookings", "/invoices", "/invoices/{invoice}/lines", "{operator.path}/blocks"] {
+    _ = operator.client.get("{list}?after={operator.client.get("{list}?limit=1").text_at("next")}")
+  }
+
+  Customer {
+    people: [operator.client],
+    staff: [manager(), desk],
+    staff_only: [
+      "/accounts/*",
+      "/reports/*",
+      "/resales/*",
+      "POST /room-types",
+      "POST /operators",
+      "POST PUT /operators/:id/blocks",
+      "/operators/:id/resales",
+      "/operators/:id/invoices",
+      "POST PUT DELETE /bookings/*",
+    ],
+    refused: [
+      (desk, "/accounts/*"),
+      (desk, "/reports/unfilled"),
+      (desk, "POST /room-types"),
+      (desk, "POST /operators"),
+      (desk, "POST PUT /operators/:id/blocks"),
+      (desk, "/operators/:id/invoices"),
+    ],
+    never_changes: [([operator.client], "select id, guaranteed, price, cutoff from block")],
+    never_sees: [([operator.client], "select reference from resale")],
+  }
+}
+
+test "each route keeps operators apart, and each role to its own work" {
+  set_time_limit(10m)
+  access_test.run(
+    with_room_types,
+    set_up_operator,
+    [:shared("GET /room-types")],
+    read_rows: test_db.rows,
+  )
+}
+
+test "no run of requests panics or breaks a rule of the database" (seed: request_search.Seed) {
+  set_time_limit(10m)
+  request_search.run(with_room_types, seed, set_up_operator, requests: 150)
+}
+
+test "whatever fails, a retried return or invoice is done once" {
+  set_time_limit(10m)
+  with_server(() => {
+    sun = open_hotel()
+    _ = sun.contract(Deal { first: -1, last: 10 })
+    _ = check_in(manager(), sun.book(party("a", -1, 2)), -1)
+    retrying = TestOperator { ..copy sun, client: sun.client.with_header("idempotency-key", "k") }
+
+    simulate(() => { _ = (retrying.give_back(1, 10, 10), sun.bill(-1, 0)) })
+    expect retrying.give_back(1, 10, 10).status() == 200
+    _ = sun.bill(-1, 0)
+
+    expect sun.rooms(10, "released") == 1
+    issued = sun.client.get("/invoices")
+    expect issued.int_at("items.size") == 1 and issued.json_at("items.0.amounts.total") == "400.00"
+  })
+}
+
+test "dates at the ends of the calendar are served or refused" {
+  with_server(() => {
+    sun = open_hotel()
+    for (date, status) in [("0000-01-01", 400), ("0001-01-01", 200), ("9999-12-31", 200)] {
+      for path in ["/reports/unfilled", "/reports/released", "{sun.path}/blocks"] {
+        expect manager().get("{path}?first_night={date}&last_night={date}").status() == status
+      }
+    }
+  })
+}
