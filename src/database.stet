@@ -83,7 +83,7 @@ pub Migrations is db.Schema {
           booking_id bigint not null references booking,
           foreign key (operator_id, night, room_type) references block (operator_id, night, room_type),
           constraint night_counted_once unique (booking_id, night));
-        create index room_night_by_block on room_night (operator_id, night, room_type)
+        create index room_night_by_block on room_night (night, operator_id, room_type)
         """,
     ),
     db_rules.always(

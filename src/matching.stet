@@ -34,11 +34,13 @@ pub fn recount(edit tx: Tx, operator: Locked, changed: [Booking]) {
     }
   }
 
-  tx.execute("""
-    delete from {operator.room_nights()} where (booking_id, night) in (
-      select * from unnest(
-        {freed.map(taken => taken.booking_id)}::bigint[], {freed.map(taken => taken.room.night)}::date[]))
-    """)
+  // One join against all of the freed nights can take minutes if Postgres's statistics are stale.
+  for booking_id, rooms in freed.group_by(taken => taken.booking_id) {
+    tx.execute("""
+      delete from {operator.room_nights()}
+      where booking_id = {booking_id} and night = any({rooms.map(taken => taken.room.night)}::date[])
+      """)
+  }
 
   _ = tx.insert_all(operator.room_nights(), claimed)
 }
@@ -58,11 +60,13 @@ fn without(all: [Taken], others: [Taken]) -> List<Taken> {
 }
 
 fn find_blocks(edit tx: Tx, operator: Locked, rooms: [RoomNight]) -> Map<RoomNight, Block> {
-  found = tx.all<Block>("""
-    select * from {blocks.seen_by(operator.view)} block where (night, room_type) in (
-      select * from unnest(
-        {rooms.map(room => room.night)}::date[], {rooms.map(room => room.room_type)}::text[]))
-    """)
+  var found = List<Block>()
+  for room_type, wanted in rooms.group_by(room => room.room_type) {
+    found += tx.all<Block>("""
+      select * from {blocks.seen_by(operator.view)} block
+      where room_type = {room_type} and night = any({wanted.map(room => room.night)}::date[])
+      """)
+  }
 
   Map.of(found, block => (RoomNight { night: block.night, room_type: block.room_type }, block))
 }

@@ -15,7 +15,8 @@ import ./room_types { Code }
 import ./stay { Status, Stay, Upgrade }
 
 pub fn add_routes(edit router: http.Router<Text>) {
-  router.with(http.Options { max_body: 4 << 20, cpu: 5s }, group => {
+  // The longest list moves 183,000 room nights.
+  router.with(http.Options { max_body: 5 << 20, cpu: 5s, time_limit: 2m }, group => {
     group.change("POST /operators/:id/rooming-lists", receive)
   })
 }

@@ -1,0 +1,170 @@
+#!/usr/bin/env python3
+"""Runs the largest requests through the built program, and races two copies of it."""
+import json
+import os
+import subprocess
+import threading
+import time
+import urllib.error
+import urllib.request
+from concurrent.futures import ThreadPoolExecutor
+from datetime import date, timedelta
+
+TOKEN = "the-admin-token-for-this-script"
+TODAY = date.today()
+PORTS = [int(os.environ["PORT"]), int(os.environ["PORT"]) + 1]
+
+
+def call(method, path, body=None, port=PORTS[0]):
+    request = urllib.request.Request(
+        f"http://127.0.0.1:{port}{path}",
+        data=None if body is None else json.dumps(body, ensure_ascii=False).encode(),
+        method=method,
+        headers={"Authorization": f"Bearer {TOKEN}", "Content-Type": "application/json"},
+    )
+    try:
+        with urllib.request.urlopen(request, timeout=150) as reply:
+            return reply.status, json.loads(reply.read() or "null")
+    except urllib.error.HTTPError as refusal:
+        return refusal.code, refusal.read()
+
+
+def ok(method, path, body=None):
+    began = time.monotonic()
+    status, reply = call(method, path, body)
+    took = time.monotonic() - began
+    if took > 0.2:
+        print(f"{method} {path}: {took:.1f} s", flush=True)
+    assert status < 300, (method, path, status, reply)
+    return reply
+
+
+def all_pages(path):
+    items, after = [], ""
+    while after is not None:
+        page = ok("GET", f"{path}&after={after}")
+        items, after = items + page["items"], page.get("next")
+    return items
+
+
+def wait_for(port):
+    for _ in range(300):
+        try:
+            if call("GET", "/room-types", port=port)[0] == 200:
+                return
+        except OSError:
+            pass
+        time.sleep(0.1)
+    raise SystemExit("the server didn't start")
+
+
+def day(offset):
+    return str(TODAY + timedelta(offset))
+
+
+def add_operator(name):
+    return f"/operators/{ok('POST', '/operators', {'name': name, 'currency': 'EUR'})['id']}"
+
+
+def bill_the_longest_list():
+    operator = add_operator("Longest")
+    period = {"first_night": day(-367), "last_night": day(-2)}
+    year = {"room_type": "STD", **period}
+    terms = {**year, "guaranteed": 10_000, "returnable": 10_000, "release_days": 1000}
+    for code in ["STD", "SEA"]:
+        ok("POST", f"{operator}/blocks", {**terms, "room_type": code, "price": 1})
+
+    line = {"guests": ["ş" * 100] * 20, "room_type": "STD", "arrival": day(-367), "departure": day(-1)}
+    rooms = {"bookings": [{**line, "reference": f"{n:0100}"} for n in range(500)]}
+    elsewhere = {"bookings": [{**room, "room_type": "SEA"} for room in rooms["bookings"]]}
+
+    # Statistics that are gathered before a long list commits make its tables look empty.
+    analysis = threading.Timer(2, subprocess.run, [["psql", os.environ["DATABASE_URL"], "-qc", "analyze"]])
+    analysis.start()
+    ok("POST", f"{operator}/rooming-lists", elsewhere)
+    analysis.join()
+
+    booked = ok("POST", f"{operator}/rooming-lists", rooms)["items"]
+    assert ok("POST", f"{operator}/rooming-lists", rooms)["items"] == booked
+    assert ok("GET", f"/bookings?night={day(-2)}")["items"] == booked
+    ok("PUT", f"{operator}/blocks", {**terms, "price": 10_000_000})
+    no_rooms = {"room_type": "SEA", "guaranteed": 0, "returnable": 0, "price": 1}
+    ok("PUT", f"{operator}/blocks", {**terms, **no_rooms})
+    assert len(ok("GET", f"{operator}/blocks")["items"]) == 500
+
+    span = f"first_night={day(-367)}&last_night={day(-2)}"
+    weeks = ok("GET", f"/reports/unfilled?{span}")["items"]
+    assert sum(week["rooms"]["unfilled_guaranteed"] for week in weeks) == 9500 * 366
+    first_night = ok("GET", f"/reports/released?{span}")["items"][:2]
+    assert {row["room_type"]: row["released"] for row in first_night} == {"SEA": 0, "STD": 10_000}
+
+    booking = f"/bookings/{booked[0]['id']}"
+    ok("PUT", f"{booking}/arrival", {"date": day(-367)})
+    ok("POST", f"{booking}/upgrades", {**period, "room_type": "SEA", "chosen_by": "hotel"})
+    ok("POST", f"{operator}/resales", {**year, "reference": "a long let"})
+    ok("POST", f"{operator}/rooming-lists", {"cancellations": [b["reference"] for b in booked[1:]]})
+
+    invoice = ok("POST", f"{operator}/invoices", period)
+    assert invoice["amounts"]["total"] == 9999 * 366 * 10_000_000, invoice
+    assert len(all_pages(f"/invoices/{invoice['id']}/lines?limit=500")) == 2 * 366
+
+
+def report_on_a_large_hotel():
+    """Twenty operators each have twenty room types for a year."""
+    codes = [f"T{n}" for n in range(20)]
+    for code in codes:
+        ok("POST", "/room-types", {"code": code, "name": code, "rank": 0})
+
+    period = {"first_night": day(-800), "last_night": day(-435)}
+    terms = {**period, "guaranteed": 5, "returnable": 3, "price": 100, "release_days": 7}
+
+    def contract(n):
+        operator = add_operator(f"Operator {n}")
+        for code in codes:
+            ok("POST", f"{operator}/blocks", {**terms, "room_type": code})
+        return operator
+
+    with ThreadPoolExecutor(4) as pool:
+        operators = list(pool.map(contract, range(20)))
+
+    span = f"first_night={day(-800)}&last_night={day(-435)}"
+    weeks = all_pages(f"/reports/unfilled?{span}")
+    assert sum(week["rooms"]["unfilled_guaranteed"] for week in weeks) == 20 * 20 * 366 * 5
+    assert ok("GET", f"/reports/released?{span}")["items"][0]["released"] == 20 * 3
+    assert ok("POST", f"{operators[0]}/invoices", period)["amounts"]["total"] == 20 * 366 * 500
+
+
+def race_two_copies():
+    """The cutoff has passed, so only the operator's lock keeps these out of the released rooms."""
+    operator = add_operator("Racing")
+    week = {"room_type": "STD", "first_night": day(3), "last_night": day(9)}
+    terms = {"guaranteed": 25, "returnable": 100, "price": 100, "release_days": 30}
+    ok("POST", f"{operator}/blocks", {**week, **terms})
+
+    def book(n):
+        line = {"guests": ["A guest"], "room_type": "STD", "arrival": day(3), "departure": day(10)}
+        body = {"bookings": [{**line, "reference": str(n)}]}
+        return call("POST", f"{operator}/rooming-lists", body, PORTS[n % 2])[0]
+
+    with ThreadPoolExecutor(20) as pool:
+        statuses = sorted(pool.map(book, range(100)))
+    assert statuses == [200] * 25 + [409] * 75, statuses
+
+
+servers = [
+    subprocess.Popen([os.environ["PROGRAM"]], env={**os.environ, "PORT": str(port), "ADMIN_TOKEN": TOKEN})
+    for port in PORTS
+]
+try:
+    for port in PORTS:
+        wait_for(port)
+    for rank, code in enumerate(["STD", "SEA"]):
+        ok("POST", "/room-types", {"code": code, "name": code, "rank": rank})
+    bill_the_longest_list()
+    report_on_a_large_hotel()
+    race_two_copies()
+finally:
+    for server in servers:
+        server.terminate()
+    for server in servers:
+        server.wait()
