@@ -36,7 +36,8 @@ fn record_departure(desk: Desk, edit tx: Tx, id: Int, when: When) -> BookingView
 }
 
 fn record_no_show(desk: Desk, edit tx: Tx, id: Int) -> BookingView {
-  change_stay(desk, edit tx, id, stay => stay.missed())
+  today = calendar.today()
+  change_stay(desk, edit tx, id, stay => stay.missed(today))
 }
 
 fn change_stay(

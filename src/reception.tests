@@ -41,6 +41,7 @@ test "only the hotel records a stay, and only on dates that fit it" {
   with_booking((sun, desk, booking) => {
     expect check_in(sun.client, booking, 10).status() == 403
     expect refusal(check_out(desk, booking, 12)) == "409 not_arrived"
+    expect refusal(desk.post("{sun.book(party("b", 12, 13))}/no-show", "")) == "409 not_due"
     for day in [9, 12] {
       expect refusal(check_in(desk, booking, day)) == "400 bad_dates"
     }

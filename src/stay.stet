@@ -139,7 +139,8 @@ pub fn Stay.departed(self, date: Date) -> Stay {
   Stay { ..self, left_on: if date < @departure { date } else { none } }
 }
 
-pub fn Stay.missed(self) -> Stay {
+pub fn Stay.missed(self, today: Date) -> Stay {
+  if today < @arrival { fail error.conflict("the guests aren't due yet", "not_due") }
   match @status {
     :expected | :no_show => Stay { ..self, status: :no_show }
     :arrived => fail already_arrived()
