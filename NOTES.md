@@ -7,6 +7,8 @@ SPEC.md is silent on these. Each says what the program does today.
 - **Is a returnable room billed if it's given up after the cutoff?** No. Only stays and guarantees are billed, so a late cancellation, a no-show or an early departure sends it back to the hotel.
 - **What is a resold room worth to the operator?** The block's price, whatever the hotel sold it for.
 - **May the operator still fill a guaranteed room that was resold?** No, since two parties would have one room. The hotel can undo the resale to give it back.
+- **May a stay go beyond its block?** No, it's refused, even at reception. A manager makes room first, by adding a block, raising its rooms or moving its cutoff.
+- **Should contracts be limited by the rooms that the hotel has?** They aren't. The service doesn't know the building's rooms, and takes reception's word for a resale or an upgrade.
 - **How is a wrong invoice corrected?** Not here. An invoice is final, and there are no credit notes.
 
 ## Rules that must always hold
@@ -19,3 +21,20 @@ SPEC.md is silent on these. Each says what the program does today.
 7. An operator never sees or changes another's guests, prices or invoices.
 
 ## Other rules
+- Dates are Antalya's. A night goes by the date of its evening, and a week runs from Monday to Sunday.
+- A night's cutoff is `release_days` before it. The operator holds its returnable rooms through that day, until midnight.
+- An operator has one block, at one price, for each room type and night. A new price applies to all of the block's stays.
+- New terms have to cover the rooms that are booked or resold. Returned rooms stay returned, up to the new number of returnable ones.
+- A rooming list is taken whole or not at all, and leaves alone the bookings that it doesn't name.
+- A room that a list cancels can go to another booking in the same list, even after the cutoff.
+- Sending a line again changes only its guests' names, unless the booking was canceled, which restores it.
+- A booking that's restored, or changed to another room type, loses its upgrades.
+- Once guests have arrived, a list can only rename them, or extend the stay if they haven't left early.
+- A stay runs from the recorded arrival to the booked departure, unless reception records an earlier one. It lasts at least a night.
+- An arrival or a no-show can't be recorded ahead of its day, but an early departure can. A no-show may still arrive if the block has room.
+- An upgrade has to rank above the type that the operator pays for on each of its nights.
+- Only past nights are invoiced, and only once every booking for them has arrived, been canceled or been marked a no-show.
+- An invoice skips blocks that another has billed. Nothing that counts against an invoiced block can change.
+- Operators see how many of their rooms were resold, but not the hotel's references. No two resales have the same reference.
+- The token in ADMIN_TOKEN can only be ended by changing that setting.
+- A request or a stay spans at most 366 nights. A list names up to 500 bookings, and a booking has up to 20 guests and 50 upgrades. A block has up to 10,000 rooms of each kind, at up to 10,000,000 a night, and a cutoff up to 1,000 days ahead.
