@@ -194,11 +194,13 @@ test "the server agrees with a plain model of the hotel" (actions: Actions) {
         == hotel.released.count(room => room == (kind, night))
     }
 
+    skip_to(hotel.today + 3)
     for guests in hotel.parties {
-      if not guests.has_arrived { _ = manager().post("{guests.path}/no-show", "") }
+      if not guests.has_arrived {
+        expect manager().post("{guests.path}/no-show", "").status() == 200
+      }
     }
 
-    skip_to(hotel.today + 3)
     expect sun.bill(1, 3).json_at("amounts.total") == "{hotel.owed()}.00"
   })
 }
