@@ -1,5 +1,7 @@
 // What was booked for one room, what became of it, and which room nights that comes to.
 // Nothing here touches the database.
+must only panic explicitly
+
 import error
 import json { Json }
 import sql { Row }
@@ -19,7 +21,11 @@ pub data Stay {
   status: Status = :expected,
   arrived_on: Date? = none,
   left_on: Date? = none,  // Only set for an early departure.
-} where arrival < departure
+}
+  where arrival < departure
+    and (status == :arrived) == (arrived_on is not none)
+    and arrival <= (arrived_on else arrival) < (left_on else departure)
+    and (left_on is none or (status == :arrived and (left_on else departure) < departure))
 
 pub Stay is Json
 pub Stay is Row
@@ -59,14 +65,43 @@ fn Stay.counted_type(self, upgrades: [Upgrade], night: Date) -> Text {
   if chosen is some(upgrade) { copy upgrade.room_type } else { copy @room_type }
 }
 
+// These two are for claims. They're written apart from the code above, so that they can judge it.
+spec fn Stay.needs_room(self, night: Date) -> Bool {
+  (@status == :expected or @status == :arrived)
+    and @arrival <= night < @departure
+    and not (@arrived_on is some(came) and night < came)
+    and not (@left_on is some(left) and night >= left)
+}
+
+spec fn Upgrade.is_paid_on(self, night: Date) -> Bool {
+  @chosen_by == :operator and @first_night <= night <= (@last_night else night)
+}
+
 // Returns each night for which the stay takes a room, with the type that it counts against.
 pub fn Stay.room_nights(self, upgrades: [Upgrade]) -> List<RoomNight> {
+  // They're just the nights for which the guests need a room, in order, and none is there twice.
+  claim every night: Date {
+    result.any(room => room.night == night) == @needs_room(night)
+  }
+
+  claim every at in 0..result.size {
+    every later in at + 1..result.size { result[at].night < result[later].night }
+  }
+
   // A night counts against the booked type, unless the operator itself chose another for it.
   claim every room in result {
     room.room_type == @room_type or any upgrade in upgrades {
-      upgrade.chosen_by == :operator
-        and upgrade.room_type == room.room_type
-        and upgrade.first_night <= room.night <= (upgrade.last_night else room.night)
+      upgrade.is_paid_on(room.night) and upgrade.room_type == room.room_type
+    }
+  }
+
+  // If it did, the night counts against its latest choice.
+  claim every room in result {
+    every at, upgrade in upgrades {
+      if upgrade.is_paid_on(room.night) {
+        room.room_type == upgrade.room_type
+          or any later in at + 1..upgrades.size { upgrades[later].is_paid_on(room.night) }
+      }
     }
   }
 
@@ -75,7 +110,20 @@ pub fn Stay.room_nights(self, upgrades: [Upgrade]) -> List<RoomNight> {
     .map(night => RoomNight { night, room_type: @counted_type(upgrades, night) })
 }
 
+// An upgrade by the hotel leaves the counted rooms just as they were, whatever came before or
+// after.
+pub proof fn hotel_upgrade_is_free(stay: Stay, upgrades: [Upgrade], at: Int, others: [Upgrade]) {
+  require 0 <= at < upgrades.size and upgrades[at].chosen_by == :hotel
+  require others == upgrades.without(at)
+
+  claim stay.room_nights(upgrades) == stay.room_nights(others)
+}
+
 // ## What an operator may change
+
+spec fn Stay.is_booked_as(self, other: Stay) -> Bool {
+  @room_type == other.room_type and @arrival == other.arrival and @departure == other.departure
+}
 
 // Returns the stay as it is once a rooming list names it again. Lists often repeat earlier lines,
 // so a line that says nothing new undoes nothing that reception has recorded.
@@ -83,9 +131,14 @@ pub fn Stay.relisted(self, listed: Stay) -> Stay {
   // An operator can't take back, or move to another type, a night that its guests have been given.
   claim if succeeds and @status == :arrived {
     result.status == :arrived and result.room_type == @room_type and every night: Date {
-      if @takes(night) { result.takes(night) }
+      if @needs_room(night) { result.needs_room(night) }
     }
   }
+
+  // Sending a line again undoes nothing, and until the guests arrive any other line is taken.
+  spec is_repeat = @is_booked_as(listed) and @status != :canceled
+  claim if is_repeat { succeeds and result == self }
+  claim if not is_repeat and @status != :arrived { succeeds and result == listed }
 
   begins_alike =
     listed.room_type == @room_type and (listed.arrival == @arrival or listed.arrival == @arrived_on)
@@ -102,6 +155,9 @@ pub fn Stay.relisted(self, listed: Stay) -> Stay {
 
 pub fn Stay.canceled(self) -> Stay {
   claim fails == (@status == :arrived)
+  claim if succeeds {
+    every night: Date { not result.needs_room(night) }
+  }
 
   if @status == :arrived { fail already_arrived() }
   Stay { ..self, status: :canceled }
@@ -111,6 +167,13 @@ pub fn Stay.canceled(self) -> Stay {
 
 // Guests who were given up as a no-show may still turn up.
 pub fn Stay.arrived(self, date: Date) -> Stay {
+  claim succeeds == (@status != :canceled and @arrival <= date < (@left_on else @departure))
+  claim if succeeds {
+    result.is_booked_as(self) and result.status == :arrived and every night: Date {
+      result.needs_room(night) == (date <= night < (@left_on else @departure))
+    }
+  }
+
   if @status == :canceled { fail was_canceled() }
   error.check(
     @arrival <= date < (@left_on else @departure),
@@ -123,12 +186,22 @@ pub fn Stay.arrived(self, date: Date) -> Stay {
 
 // Undoes an arrival that was recorded by mistake.
 pub fn Stay.without_arrival(self) -> Stay {
+  claim succeeds == (@status == :arrived)
+  claim if succeeds { result.is_booked_as(self) and result.status == :expected }
+
   if @status != :arrived { fail not_arrived() }
   Stay { ..self, status: :expected, arrived_on: none, left_on: none }
 }
 
 // Giving the booked date undoes an early departure.
 pub fn Stay.departed(self, date: Date) -> Stay {
+  claim succeeds == (@arrived_on is some(came) and came < date <= @departure)
+  claim if succeeds {
+    result.is_booked_as(self) and result.status == :arrived and every night: Date {
+      result.needs_room(night) == (@arrived_on is some(came) and came <= night < date)
+    }
+  }
+
   arrived_on = @arrived_on else fail not_arrived()
   error.check(
     arrived_on < date <= @departure,
@@ -140,6 +213,9 @@ pub fn Stay.departed(self, date: Date) -> Stay {
 }
 
 pub fn Stay.missed(self, today: Date) -> Stay {
+  claim succeeds == (today >= @arrival and @status != :arrived and @status != :canceled)
+  claim if succeeds { result.is_booked_as(self) and result.status == :no_show }
+
   if today < @arrival { fail error.conflict("the guests aren't due yet", "not_due") }
   match @status {
     :expected | :no_show => Stay { ..self, status: :no_show }
