@@ -2,6 +2,8 @@
 //
 // A release isn't an event that a job has to record. It follows from the date, so it can't come
 // late or be missed while the server is down.
+must only panic explicitly
+
 import json { Json }
 import sql { Row }
 import time { Date }
@@ -20,7 +22,10 @@ pub data Allotment {
   returned: Rooms = 0,  // Returnable rooms that it gave back before then.
   booked: Count = 0,    // Rooms that its guests are expected in, or have stayed in.
   resold: Rooms = 0,    // Guaranteed rooms that the hotel has sold to someone else.
-} where returned <= returnable and booked + resold + returned <= guaranteed + returnable
+}
+  where resold <= guaranteed
+    and returned <= returnable
+    and booked + resold + returned <= guaranteed + returnable
 
 pub Allotment is Row
 
@@ -108,6 +113,7 @@ pub fn Allotment.after_return(self, rooms: Rooms, today: Date) -> Allotment? {
     == (today <= @cutoff
       and @returned + rooms <= @returnable
       and @booked + @resold + @returned + rooms <= @guaranteed + @returnable)
+  claim if result is some(after) { after == Allotment { ..self, returned: after.returned } }
 
   // The hotel gets just those rooms, and the operator doesn't get out of its guarantee.
   claim if result is some(after) {
@@ -122,6 +128,23 @@ pub fn Allotment.after_return(self, rooms: Rooms, today: Date) -> Allotment? {
 // Returns the allotment under new terms, or none if they don't cover what's booked and resold.
 // Returned rooms stay returned, as far as the block still has that many returnable ones.
 pub fn Allotment.amended(self, guaranteed: Rooms, returnable: Rooms, cutoff: Date) -> Allotment? {
+  // The operator still holds the returnable rooms that it hasn't given back, if there are any.
+  spec held = guaranteed + max(returnable - @returned, 0)
+  claim (result is not none) == (@resold <= guaranteed and @booked + @resold <= held)
+  claim if result is some(after) {
+    after.guaranteed == guaranteed and after.returnable == returnable and after.cutoff == cutoff
+  }
+
+  // No guest or resale loses its room, and moving the cutoff doesn't undo a return.
+  claim if result is some(after) {
+    after.booked == @booked
+      and after.resold == @resold
+      and every today: Date { after.standing(today).released >= min(@returned, returnable) }
+  }
+
+  // Nor does the operator lose a room that it never gave back.
+  claim if result is some(after) { after.returned <= @returned }
+
   returned = min(@returned, returnable)
   if @resold > guaranteed or @booked + @resold + returned > guaranteed + returnable { return none }
   Allotment { ..self, guaranteed, returnable, returned, cutoff }

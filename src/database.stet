@@ -183,5 +183,18 @@ pub Migrations is db.Schema {
     db_rules.on_update("invoice_is_final", "invoice", "false"),
     db_rules.on_update("line_is_final", "invoice_line", "false"),
     db_rules.on_delete("line_is_kept", "invoice_line", "false"),
+    // Each rule that reads room_night slows the longest list by a fifth, so this one takes the
+    // place of the last on blocks. It adds that only guaranteed rooms are resold.
+    db_rules.always(
+      "block_holds_guests_and_resales",
+      "block",
+      """
+        (select count(*) <= block.guaranteed + block.returnable - block.returned
+            and count(resale_id) <= block.guaranteed
+          from room_night
+          where operator_id = block.operator_id and night = block.night and room_type = block.room_type)
+        """,
+    ),
+    db_rules.drop("block_holds_its_rooms"),
   ]
 }

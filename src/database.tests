@@ -27,7 +27,7 @@ test "the database refuses to overfill a block, to bill a night twice or to alte
     _ = (check_in(manager(), booking, 10), sun.resell("walk-in", 10, 10), sun.bill(10, 11))
 
     expect breaks(
-      "block_holds_its_rooms",
+      "block_holds_guests_and_resales",
       "update block set guaranteed = 0, returned = 2 where night = '2027-03-12'",
     )
     expect breaks(
@@ -49,5 +49,15 @@ test "the database refuses to overfill a block, to bill a night twice or to alte
     expect breaks("invoice_is_final", "update invoice set currency = 'TRY'")
     expect breaks("line_is_final", "update invoice_line set price = price")
     expect breaks("line_is_kept", "with lines as (delete from invoice_line) delete from invoice")
+  })
+}
+
+test "the database refuses a resale of a room that isn't guaranteed" {
+  with_server(() => {
+    sun = open_hotel()
+    _ = (sun.contract(Deal { guaranteed: 1 }), sun.resell("a", 10, 10), sun.resell("b", 11, 11))
+
+    expect breaks("block_holds_guests_and_resales", "update block set guaranteed = 0")
+    expect breaks("block_holds_guests_and_resales", "update room_night set night = '2027-03-10'")
   })
 }
