@@ -51,6 +51,11 @@ pub fn charge(guaranteed: Rooms, stays: Count, resold: Rooms, price: Price) -> C
   }
 }
 
+pub spec fn Charge.adds_up(self) -> Bool {
+  @amount.units
+    == @price.units * (@guaranteed_stays + @returnable_stays + @unused_guarantees - @resold)
+}
+
 pub data Totals {
   for_stays: Money,
   for_unused_guarantees: Money,
@@ -62,10 +67,36 @@ pub Totals is Json
 pub Totals is Row
 
 pub fn totals(charges: [Charge]) -> Totals {
+  claim result.for_stays.units
+    == charges.sum(line => line.price.units * (line.guaranteed_stays + line.returnable_stays))
+  claim result.for_unused_guarantees.units
+    == charges.sum(line => line.price.units * line.unused_guarantees)
+  claim result.resale_credit.units == charges.sum(line => line.price.units * line.resold)
+  claim result.total.units == charges.sum(line => line.amount.units)
+
+  // If each line adds up, so do the three parts.
+  claim if charges.all(line => line.adds_up()) {
+    result.total.units
+      == result.for_stays.units + result.for_unused_guarantees.units - result.resale_credit.units
+  } by {
+    parts_add_up(charges)
+  }
+
   Totals {
     for_stays: charges.sum(line => line.price * (line.guaranteed_stays + line.returnable_stays)),
     for_unused_guarantees: charges.sum(line => line.price * line.unused_guarantees),
     resale_credit: charges.sum(line => line.price * line.resold),
     total: charges.sum(line => line.amount),
   }
+}
+
+proof fn parts_add_up(charges: [Charge]) {
+  claim if charges.all(line => line.adds_up()) {
+    charges.sum(line => line.amount.units)
+      == charges.sum(line => line.price.units * (line.guaranteed_stays + line.returnable_stays))
+        + charges.sum(line => line.price.units * line.unused_guarantees)
+        - charges.sum(line => line.price.units * line.resold)
+  }
+
+  if not charges.is_empty() { parts_add_up(charges[..charges.size - 1]) }
 }

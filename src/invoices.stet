@@ -40,13 +40,8 @@ data NewLine is Row { invoice_id: Int, operator_id: Int, line: Line }
 
 fn issue(manager: Manager, edit tx: Tx, id: Int, period: Period) -> Created<Invoice> {
   operator = manager.user.lock(edit tx, id)
-  lines = unbilled_blocks(edit tx, operator, period).map(block => line_for(block))
-  if lines.is_empty() {
-    fail error.conflict("no block is left to bill", "nothing_to_bill")
-  }
-
+  Bill { lines, amounts } = bill_for(unbilled_blocks(edit tx, operator, period))
   currency = operators.find(manager.user, edit tx, id).currency
-  amounts = billing.totals(lines.map(line => line.charge))
   invoice = row.required(tx.execute_one<Invoice>("""
     insert into {operator.invoices()} (operator_id, first_night, last_night, issued_on, currency,
       for_stays, for_unused_guarantees, resale_credit, total)
@@ -73,8 +68,72 @@ fn unbilled_blocks(edit tx: Tx, operator: Locked, period: Period) -> List<Block>
     """)
 }
 
+data Bill { lines: List<Line>, amounts: Totals }
+
+spec fn unused_guarantees(block: Block) -> Int { max(block.allotment.guaranteed - block.stays, 0) }
+
+spec fn credited_resales(block: Block) -> Int {
+  min(block.allotment.resold, unused_guarantees(block))
+}
+
+// Whether the line bills this block's stays, and the guaranteed rooms that are left after them.
+spec fn Line.bills(self, block: Block) -> Bool {
+  @night == block.night
+    and @room_type == block.room_type
+    and @charge.price == block.price
+    and @charge.guaranteed_stays == min(block.stays, block.allotment.guaranteed)
+    and @charge.returnable_stays == max(block.stays - block.allotment.guaranteed, 0)
+    and @charge.unused_guarantees == unused_guarantees(block)
+    and @charge.resold == credited_resales(block)
+    and @charge.amount.units == owed_for(block)
+}
+
+// The operator pays for its stays, or if it's more, for the guaranteed rooms that weren't resold.
+spec fn owed_for(block: Block) -> Int {
+  block.price.units * max(block.stays, block.allotment.guaranteed - block.allotment.resold)
+}
+
+fn bill_for(unbilled: [Block]) -> Bill {
+  claim fails
+    == (unbilled.is_empty() or unbilled.any(block => block.stays < block.allotment.booked))
+
+  // Each block has one line.
+  claim if succeeds {
+    result.lines.size == unbilled.size
+      and every at, block in unbilled { result.lines[at].bills(block) }
+  }
+
+  // The amounts are just what those blocks come to.
+  claim if succeeds {
+    result.amounts.for_stays.units == unbilled.sum(block => block.price.units * block.stays)
+      and result.amounts.for_unused_guarantees.units
+        == unbilled.sum(block => block.price.units * unused_guarantees(block))
+      and result.amounts.resale_credit.units
+        == unbilled.sum(block => block.price.units * credited_resales(block))
+      and result.amounts.total.units == unbilled.sum(block => owed_for(block))
+  }
+
+  claim if succeeds {
+    result.amounts.total.units
+      == result.amounts.for_stays.units
+        + result.amounts.for_unused_guarantees.units
+        - result.amounts.resale_credit.units
+  }
+
+  lines = unbilled.map(block => line_for(block))
+  if lines.is_empty() {
+    fail error.conflict("no block is left to bill", "nothing_to_bill")
+  }
+
+  amounts = billing.totals(lines.map(line => line.charge))
+  Bill { lines, amounts }
+}
+
 // An arrival that reception has yet to record would have its stay billed as an unused guarantee.
 fn line_for(block: Block) -> Line {
+  claim fails == (block.stays < block.allotment.booked)
+  claim if succeeds { result.bills(block) }
+
   if block.stays < block.allotment.booked {
     fail calendar.conflict_on(block.night, "guests are still expected", "guests_expected")
   }
