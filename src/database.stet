@@ -196,5 +196,38 @@ pub Migrations is db.Schema {
         """,
     ),
     db_rules.drop("block_holds_its_rooms"),
+    db.step(
+      "check_invoice_lines",
+      """
+        alter table invoice_line
+          add constraint counts_are_not_negative
+            check (least(guaranteed_stays, returnable_stays, unused_guarantees, resold) >= 0),
+          add constraint guarantees_come_first check (returnable_stays = 0 or unused_guarantees = 0),
+          add constraint amount_is_priced
+            check (amount = price * (guaranteed_stays + returnable_stays + unused_guarantees - resold))
+        """,
+    ),
+    db_rules.always(
+      "invoice_parts_match_its_lines",
+      "invoice",
+      """
+        (select invoice.for_stays = sum(price * (guaranteed_stays + returnable_stays))
+            and invoice.for_unused_guarantees = sum(price * unused_guarantees)
+            and invoice.resale_credit = sum(price * resold)
+          from invoice_line where invoice_id = invoice.id)
+        """,
+    ),
+
+    // An invoice and its lines are never updated, so this only has to hold of a new line.
+    db_rules.on_insert(
+      "line_belongs_to_its_invoice",
+      "invoice_line",
+      """
+        exists (
+          select 1 from invoice
+          where id = new.invoice_id and operator_id = new.operator_id
+            and new.night between first_night and last_night)
+        """,
+    ),
   ]
 }

@@ -3,19 +3,26 @@ import keys { KeyChecks }
 import sql
 import server/scenarios
 import server/test_db
-import ./scenes { Deal, check_in, manager, open_hotel, party, skip_to, test_keys, with_server }
+import ./scenes {
+  Deal, march, new_operator, check_in, manager, open_hotel, party, skip_to, test_keys, with_server,
+}
 
 with scenarios
 with Keys, KeyChecks = test_keys()
 
-fn breaks(rule: Str, statement: Sql) -> Bool {
+// Returns why the database refused the statement, or none if it's committed.
+fn objection_to(statement: Sql) -> Text? {
   with db.Pool = db.new_pool(), db.Db = test_db.of_scene() {
     db.transaction(tx => tx.execute(db.unchecked(statement))) catch e {
-      return e.operator_message().contains(rule)
+      return e.operator_message()
     }
   }
 
-  false
+  none
+}
+
+fn breaks(rule: Str, statement: Sql) -> Bool {
+  objection_to(statement) is some(message) and message.contains(rule)
 }
 
 test "the database refuses to overfill a block, to bill a night twice or to alter a bill" {
@@ -59,5 +66,56 @@ test "the database refuses a resale of a room that isn't guaranteed" {
 
     expect breaks("block_holds_guests_and_resales", "update block set guaranteed = 0")
     expect breaks("block_holds_guests_and_resales", "update room_night set night = '2027-03-10'")
+  })
+}
+
+// An invoice of one line. As it stands, it's right for a stay in one of two guaranteed rooms.
+data Forged {
+  operator_id: Int = 1,
+  last_night: Int = 10,
+  parts: Sql = "100, 100, 0, 200",
+  counts: Sql = "1, 0, 1, 0",
+  amount: Int = 200,
+}
+
+fn Forged.statement(self) -> Sql {
+  """
+    with added as (
+      insert into invoice (operator_id, first_night, last_night, issued_on, currency,
+        for_stays, for_unused_guarantees, resale_credit, total)
+      values ({@operator_id}, '2027-03-01', {march(@last_night)}, '2027-03-20', 'EUR', {@parts})
+      returning id)
+    insert into invoice_line select id, 1, '2027-03-10', 'STD', 100, {@counts}, {@amount} from added
+    """
+}
+
+test "the database refuses an invoice that's wrong, even if its total adds up" {
+  with_server(() => {
+    (sun, sea) = (open_hotel(), new_operator("Sea"))
+    _ = sun.contract(Deal {})
+    booking = sun.book(party("a", 10, 11))
+    skip_to(12)
+    _ = check_in(manager(), booking, 10)
+
+    for (rule, forged) in [
+      ("amount_is_priced", Forged { parts: "100, 200, 0, 300", amount: 300 }),
+      // The stay is billed in a returnable room, and its guaranteed one as unused.
+      (
+        "guarantees_come_first",
+        Forged { parts: "100, 200, 0, 300", counts: "0, 1, 2, 0", amount: 300 },
+      ),
+      (
+        "counts_are_not_negative",
+        Forged { parts: "100, 0, 0, 100", counts: "2, -1, 0, 0", amount: 100 },
+      ),
+      ("invoice_parts_match_its_lines", Forged { parts: "200, 0, 0, 200" }),
+      ("invoice_parts_match_its_lines", Forged { parts: "100, 200, 100, 200" }),
+      ("line_belongs_to_its_invoice", Forged { operator_id: sea.id }),
+      ("line_belongs_to_its_invoice", Forged { last_night: 9 }),
+    ] {
+      expect breaks(rule, forged.statement())
+    }
+
+    expect objection_to(Forged {}.statement()) is none
   })
 }
