@@ -1,6 +1,7 @@
 // Counts bookings against blocks. Every change to a booking ends by calling `recount`.
 import error
 import sql { Row }
+import time { Date }
 import server/db { Tx }
 import ./access { Locked }
 import ./blocks { Block }
@@ -15,6 +16,13 @@ data Taken is Row { operator_id: Int, booking_id: Int, room: RoomNight, is_stay:
 // Brings the rooms that these bookings take into line with what they now say. They're judged
 // together, so one may have a room that another gives up. A refusal names a booking's reference.
 pub fn recount(edit tx: Tx, operator: Locked, changed: [Booking]) {
+  // It writes just the rooms that were checked, by the date on which the lock was taken.
+  claim before write_rooms(_, _, added, removed) {
+    check_rooms(added, removed, _, operator.today, _) returned _
+  }
+
+  claim if succeeds { write_rooms returned _ }
+
   before = tx.all<Taken>("""
     select * from {operator.room_nights()} where booking_id = any({changed.map(booking => booking.id)})
     """)
@@ -22,18 +30,13 @@ pub fn recount(edit tx: Tx, operator: Locked, changed: [Booking]) {
   after = changed.flat_map(booking => taken_by(booking))
   (freed, claimed) = (without(before, after), without(after, before))
 
-  var more = Map<RoomNight, Int>()
-  for taken in claimed { more.get_or_insert(taken.room, 0) += 1 }
-  for taken in freed { more.get_or_insert(taken.room, 0) -= 1 }
-
-  found = find_blocks(edit tx, operator, more.keys())
+  found = find_blocks(edit tx, operator, claimed + freed)
   references = Map.of(changed, booking => (booking.id, booking.reference))
-  for taken in claimed + freed {
-    check_room(operator, found.get(taken.room), taken.room, more[taken.room]) catch e {
-      fail error.with_field(e, references[taken.booking_id])
-    }
-  }
+  check_rooms(claimed, freed, found, operator.today, references)
+  write_rooms(edit tx, operator, claimed, freed)
+}
 
+fn write_rooms(edit tx: Tx, operator: Locked, claimed: [Taken], freed: [Taken]) {
   // One join against all of the freed nights can take minutes if Postgres's statistics are stale.
   for booking_id, rooms in freed.group_by(taken => taken.booking_id) {
     tx.execute("""
@@ -46,6 +49,14 @@ pub fn recount(edit tx: Tx, operator: Locked, changed: [Booking]) {
 }
 
 fn taken_by(booking: Booking) -> List<Taken> {
+  // Its rooms are its own operator's, and they're only billed as stays once the guests have come.
+  claim result.map(taken => taken.room) == booking.stay.room_nights(booking.upgrades.value)
+  claim every taken in result {
+    taken.operator_id == booking.operator_id
+      and taken.booking_id == booking.id
+      and taken.is_stay == (booking.stay.arrived_on is not none)
+  }
+
   booking.stay.room_nights(booking.upgrades.value).map(room => Taken {
     operator_id: booking.operator_id,
     booking_id: booking.id,
@@ -55,11 +66,16 @@ fn taken_by(booking: Booking) -> List<Taken> {
 }
 
 fn without(all: [Taken], others: [Taken]) -> List<Taken> {
+  claim every taken: Taken {
+    result.has(taken) == (all.has(taken) and not others.has(taken))
+  }
+
   unwanted = Set.of(others)
   all.filter(taken => not unwanted.has(taken))
 }
 
-fn find_blocks(edit tx: Tx, operator: Locked, rooms: [RoomNight]) -> Map<RoomNight, Block> {
+fn find_blocks(edit tx: Tx, operator: Locked, moved: [Taken]) -> Map<RoomNight, Block> {
+  rooms = Set.of(moved.map(taken => taken.room)).keys()
   var found = List<Block>()
   for room_type, wanted in rooms.group_by(room => room.room_type) {
     found += tx.all<Block>("""
@@ -71,10 +87,79 @@ fn find_blocks(edit tx: Tx, operator: Locked, rooms: [RoomNight]) -> Map<RoomNig
   Map.of(found, block => (RoomNight { night: block.night, room_type: block.room_type }, block))
 }
 
-fn check_room(operator: Locked, found: read Block?, room: RoomNight, more: Int) {
+// ## Whether the blocks can take it
+
+spec fn count_in(all: [Taken], room: RoomNight) -> Int { all.count(taken => taken.room == room) }
+
+// Whether a block can have this many more guests, or fewer if it's negative.
+spec fn can_take(block: Block, more: Int, today: Date) -> Bool {
+  rooms = block.allotment
+  held = rooms.guaranteed
+    + if today <= rooms.cutoff { rooms.returnable - rooms.returned } else { 0 }
+  not block.is_invoiced and (more <= 0 or rooms.booked + rooms.resold + more <= held)
+}
+
+fn check_rooms(
+  claimed: [Taken],
+  freed: [Taken],
+  found: Map<RoomNight, Block>,
+  today: Date,
+  references: Map<Int, Text>,
+) {
+  // A change is taken exactly when each block that it touches can take its net effect.
+  claim succeeds == every taken in claimed + freed {
+    found.get(taken.room) is some(block)
+      and can_take(block, count_in(claimed, taken.room) - count_in(freed, taken.room), today)
+  }
+
+  // It leaves no block with more guests than rooms, or with one in a room that the hotel has resold
+  // or got back.
+  claim if succeeds {
+    every room, block in found {
+      block.allotment.booked
+          + count_in(claimed, room)
+          - count_in(freed, room)
+          + block.allotment.resold
+          + block.allotment.standing(today).released
+        <= block.allotment.guaranteed + block.allotment.returnable
+    }
+  }
+
+  more = net_change(claimed, freed)
+  for taken in claimed + freed {
+    check_room(found.get(taken.room), taken.room, more[taken.room], today) catch e {
+      fail error.with_field(e, references[taken.booking_id])
+    }
+  }
+}
+
+fn net_change(claimed: [Taken], freed: [Taken]) -> Map<RoomNight, Int> {
+  claim every room: RoomNight {
+    (result.get(room) else 0) == count_in(claimed, room) - count_in(freed, room)
+  }
+
+  var more = Map<RoomNight, Int>()
+  for at, taken in claimed {
+    invariant every room: RoomNight { (more.get(room) else 0) == count_in(claimed[..at], room) }
+
+    more.get_or_insert(taken.room, 0) += 1
+  }
+
+  for at, taken in freed {
+    invariant every room: RoomNight {
+      (more.get(room) else 0) == count_in(claimed, room) - count_in(freed[..at], room)
+    }
+
+    more.get_or_insert(taken.room, 0) -= 1
+  }
+
+  more
+}
+
+fn check_room(found: read Block?, room: RoomNight, more: Int, today: Date) {
   block = found else fail blocks.no_block(room.night)
   block.check_not_invoiced()
-  if not block.allotment.can_book(more, operator.today) {
+  if not block.allotment.can_book(more, today) {
     fail calendar.conflict_on(room.night, "the block has too few rooms left", "block_full")
   }
 }
