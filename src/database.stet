@@ -229,5 +229,43 @@ pub Migrations is db.Schema {
             and new.night between first_night and last_night)
         """,
     ),
+
+    // A booking has a row of room_night for each night of its stay and no other, under its own
+    // operator and the type that's paid for. This stops a route that doesn't call
+    // `matching.recount`. It isn't from db_rules, which would also watch each write to room_night.
+    db.step(
+      "booking_is_counted",
+      """
+        create function check_booking_is_counted() returns trigger language plpgsql as $$
+        begin
+          if exists (
+            select 1 from (
+              select *, coalesce(arrived_on, arrival) as came, coalesce(left_on, departure) as went
+              from booking where id = new.id) stay
+            where not (
+              select count(*) = case when status in ('expected', 'arrived') then went - came else 0 end
+                and coalesce(bool_and(
+                  room.operator_id = stay.operator_id
+                  and night >= came and night < went
+                  and is_stay = (status = 'arrived')
+                  and room.room_type = coalesce(
+                    (select upgrade ->> 'room_type'
+                      from jsonb_array_elements(upgrades) with ordinality as listed (upgrade, place)
+                      where upgrade ->> 'chosen_by' = 'operator'
+                        and night >= (upgrade ->> 'first_night')::date
+                        and night <= coalesce((upgrade ->> 'last_night')::date, night)
+                      order by place desc limit 1),
+                    stay.room_type)), true)
+              from room_night room where booking_id = stay.id))
+          then
+            raise check_violation using message = 'the transaction would break booking_is_counted',
+              constraint = 'booking_is_counted';
+          end if;
+          return null;
+        end $$;
+        create constraint trigger booking_is_counted after insert or update on booking
+          deferrable initially deferred for each row execute function check_booking_is_counted()
+        """,
+    ),
   ]
 }

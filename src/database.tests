@@ -4,7 +4,8 @@ import sql
 import server/scenarios
 import server/test_db
 import ./scenes {
-  Deal, march, new_operator, check_in, manager, open_hotel, party, skip_to, test_keys, with_server,
+  move_up, Deal, march, new_operator, check_in, manager, open_hotel, party, skip_to, test_keys,
+  with_server,
 }
 
 with scenarios
@@ -117,5 +118,42 @@ test "the database refuses an invoice that's wrong, even if its total adds up" {
     }
 
     expect objection_to(Forged {}.statement()) is none
+  })
+}
+
+test "the database refuses a booking that isn't counted as it stands" {
+  with_server(() => {
+    (sun, sea) = (open_hotel(), new_operator("Sea"))
+    _ = (sun.contract(Deal {}), sun.contract(Deal { room_type: "SEA" }), sea.contract(Deal {}))
+    booking = sun.book(party("a"))
+    _ = move_up(manager(), booking, "SEA", "operator", 11, 11)
+    _ = move_up(manager(), booking, "SUITE", "hotel", 10)
+
+    changes: List<Sql> = [
+      "status = 'canceled'",
+      "status = 'arrived', arrived_on = arrival",
+      "departure = departure + 1",
+      "arrival = arrival + 1, departure = departure + 1",
+      "arrival = arrival - 1, departure = departure - 1",
+      "operator_id = {sea.id}",
+      "room_type = 'SEA'",
+      "upgrades = '[]'",
+      "upgrades = replace(upgrades::text, 'hotel', 'operator')::jsonb",
+      "upgrades = replace(upgrades::text, 'operator', 'hotel')::jsonb",
+    ]
+
+    for change in changes {
+      expect breaks("booking_is_counted", "update booking set {change}")
+    }
+
+    expect breaks(
+      "booking_is_counted",
+      """
+        insert into booking (operator_id, reference, guests, room_type, arrival, departure, status)
+        select operator_id, 'b', guests, room_type, arrival, departure, status from booking
+        """,
+    )
+
+    expect objection_to("update booking set upgrades = upgrades - 1") is none
   })
 }
