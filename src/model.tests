@@ -1,14 +1,14 @@
 // Runs generated actions on the server and on a plain model, which is written from the words of
 // SPEC.md and NOTES.md and calls none of the server's code. They have to accept the same actions,
-// and show the same blocks, reports and invoices.
+// and show the same blocks, bookings, reports and invoices.
 import json { Json }
 import keys { KeyChecks }
 import time { Date }
 import server/scenarios { Reply }
 import ./billing { Money }
 import ./scenes {
-  Deal, TestOperator, check_in, check_out, manager, march, move_up, new_operator, open_hotel, party,
-  skip_to, test_keys, with_server,
+  Deal, Listed, TestOperator, check_in, check_out, manager, march, move_up, new_operator,
+  open_hotel, party, skip_to, test_keys, with_server,
 }
 
 with scenarios
@@ -38,16 +38,54 @@ data Block {
 fn Block.cutoff(self) -> Int { @night - @terms.release_days }
 fn Block.held(self) -> Int { @terms.guaranteed + @terms.returnable - @returned - @lapsed }
 
+type Status = expected | arrived | canceled
+
+// Every upgrade is to a sea view.
+data Upgrade { is_paid: Bool, night: Int }
+
 data Party {
   reference: Text,
+  guest: Text,
+
+  // As booked.
   kind: Kind,
-  nights: List<Int>,  // Those for which they need a room.
-  has_arrived: Bool = false,
-  paid_upgrades: List<Int> = [],
+  first: Int,
+  last: Int,
+
+  status: Status = :expected,
+  came: Int? = none,
+  left_after: Int? = none,
+  upgrades: List<Upgrade> = [],
+}
+
+// The nights for which they need a room.
+fn Party.nights(self) -> List<Int> {
+  match @status {
+    :expected | :arrived => span(@came else @first, @left_after else @last)
+    :canceled => []
+  }
 }
 
 fn Party.is_in(self, night: Int, kind: Kind) -> Bool {
-  @nights.has(night) and kind == if @paid_upgrades.has(night) { Kind.sea_view } else { @kind }
+  is_upgraded = @upgrades.any(upgrade => upgrade.is_paid and upgrade.night == night)
+  @nights().has(night) and kind == if is_upgraded { Kind.sea_view } else { @kind }
+}
+
+// Takes a line that names them again. Returns whether that's allowed.
+fn Party.relist(edit self, take line: Party) -> Bool {
+  @guest = line.guest
+  has_same_start = line.kind == @kind and (line.first == @first or line.first == @came)
+  is_repeat = has_same_start and (line.last == @last or line.last == @left_after)
+  if @status == :canceled or (line.kind != @kind and @status != :arrived) {
+    self = line
+  } else if @status == :arrived and not is_repeat {
+    if not has_same_start or line.last < @last or @left_after is not none { return false }
+    @last = line.last
+  } else if not is_repeat {
+    self = Party { ..line, upgrades: @upgrades }
+  }
+
+  true
 }
 
 fn span(first: Int, last: Int) -> List<Int> {
@@ -69,7 +107,10 @@ fn Account.resold_in(self, block: Block) -> Int {
 
 fn Account.taken_in(self, block: Block) -> Int { @guests_in(block).size + @resold_in(block) }
 
-fn Account.has_room_for_all(self) -> Bool { @blocks.all(block => @taken_in(block) <= block.held()) }
+fn Account.has_room_for_all(self) -> Bool {
+  @parties.all(guests => guests.nights().all(night => @blocks.any(block => block.night == night)))
+    and @blocks.all(block => @taken_in(block) <= block.held())
+}
 
 fn Account.release_on_schedule(edit self, today: Int) {
   for at in 0..@blocks.size {
@@ -125,6 +166,34 @@ fn Account.shown_blocks(self) -> List<ShownBlock> {
   })
 }
 
+data ShownBooking is Json {
+  reference: Text,
+  guests: List<Text>,
+  status: Text,
+  room_type: Text,
+  arrival: Date,
+  departure: Date,
+  arrived_on: Date?,
+  left_on: Date?,
+  upgrades: List<ShownUpgrade>,
+}
+
+data ShownUpgrade is Json { first_night: Date }
+
+fn Party.shown(self) -> ShownBooking {
+  ShownBooking {
+    reference: @reference,
+    guests: [@guest],
+    status: @status.name,
+    room_type: @kind.code,
+    arrival: march(@first),
+    departure: march(@last + 1),
+    arrived_on: @came.map(night => march(night)),
+    left_on: @left_after.map(night => march(night + 1)),
+    upgrades: @upgrades.map(upgrade => ShownUpgrade { first_night: march(upgrade.night) }),
+  }
+}
+
 data Week is Json {
   week: Date,
   operator_id: Int,
@@ -176,7 +245,7 @@ fn Account.invoice_for(self, blocks: [Block]) -> Invoice {
   var lines = List<Line>(), amounts = Amounts {}
   for block in blocks {
     Terms { guaranteed, returnable, price, .. } = block.terms
-    stays = @guests_in(block).count(guests => guests.has_arrived)
+    stays = @guests_in(block).count(guests => guests.status == :arrived)
     var charge = Charge { price }
     for room in 1..=guaranteed + returnable {
       if room <= stays {
@@ -206,14 +275,17 @@ fn Account.invoice_for(self, blocks: [Block]) -> Invoice {
 
 // Both operators use the same few references.
 type Reference = a | b | c
+type Chooser = operator | hotel
+
+// What a list says about one booking. A stay's two nights may be in either order.
+type Entry = stay(Kind, Night, Night) | repeat | extend | cancel | omit
 
 type Action =
-  | book(Reference, Kind, Night)
-  | cancel(Reference)
+  | send(Reference, Entry)
+  | send_all(Entry, Entry, Entry)
   | arrive(Reference, Night)
   | leave_after(Reference, Night)
-  | hotel_upgrade(Reference, Night)
-  | operator_upgrade(Reference, Night)
+  | upgrade(Reference, Chooser, Night)
   | resell(Kind, Night)
   | give_back(Kind, Night)
   | next_day
@@ -230,63 +302,82 @@ fn Account.party(self, reference: Reference) -> edit Party? {
   @parties.first_where(guests => guests.reference == reference.name)
 }
 
+// Sends one list, with `guest` in each of its lines. Returns the reply, and whether the list is
+// allowed if there's room.
+fn Side.send(edit self, entries: [(Reference, Entry)], guest: Str) -> (Reply, Bool) {
+  var lines = List<Listed>(), cancellations = List<Str>(), is_allowed = true
+  for (reference, entry) in entries {
+    known = copy @account.party(reference)
+    (kind, first, last) = match entry {
+      :stay(kind, one, other) => (kind, min(one, other), max(one, other))
+      :repeat | :extend => {
+        guests = known else continue
+        (guests.kind, guests.first, if entry == :extend { guests.last + 1 } else { guests.last })
+      }
+      :cancel => {
+        cancellations.push(reference.name)
+        if known is none or known?.status == :arrived { is_allowed = false }
+        if edit @account.party(reference) is some(guests) { guests.status = :canceled }
+        continue
+      }
+      :omit => continue
+    }
+
+    lines.push(Listed { ..party(reference.name, first, last + 1, kind.code), guests: [guest] })
+    line = Party { reference: reference.name, guest, kind, first, last }
+    if edit @account.party(reference) is some(guests) {
+      if not guests.relist(line) { is_allowed = false }
+    } else {
+      @account.parties.push(line)
+    }
+  }
+
+  (@operator.send(lines, cancellations), is_allowed)
+}
+
 // Returns the reply, and whether the action is allowed if there's room. Returns none if it's about
 // something that isn't there.
 fn Side.act(edit self, action: Action, today: Int, name: Str) -> (Reply, Bool)? {
   (operator, desk) = (copy @operator, manager())
-  edit account = @account
   match action {
-    :book(reference, kind, first) => {
-      if account.party(reference) is not none { return none }
-      account.parties.push(Party { reference: reference.name, kind, nights: span(first, 3) })
-      (operator.send([party(reference.name, first, 4, kind.code)]), true)
-    }
-    :cancel(reference) => {
-      edit guests = try account.party(reference)
-      guests.nights = []
-      (operator.send([], [guests.reference]), not guests.has_arrived)
-    }
+    :send(reference, entry) => @send([(reference, entry)], name)
+    :send_all(a, b, c) => @send([(:a, a), (:b, b), (:c, c)], name)
     :arrive(reference, night) => {
-      edit guests = try account.party(reference)
-      if guests.has_arrived { return none }
-      is_allowed = guests.nights.has(night) and night <= today
-      guests.nights.retain(each => each >= night)
-      guests.has_arrived = true
-      (check_in(desk, operator.path_of(guests.reference), night), is_allowed)
+      edit guests = try @account.party(reference)
+      is_allowed = guests.status != :canceled
+        and guests.first <= night <= min(today, guests.left_after else guests.last)
+      guests.status = :arrived
+      guests.came = night
+      (check_in(desk, operator.path_of(reference.name), night), is_allowed)
     }
     :leave_after(reference, last) => {
-      edit guests = try account.party(reference)
-      is_allowed = guests.has_arrived and guests.nights[0] <= last
-      guests.nights = span(guests.nights.first() else 0, last)
-      (check_out(desk, operator.path_of(guests.reference), last + 1), is_allowed)
+      edit guests = try @account.party(reference)
+      is_allowed = guests.came is some(first) and first <= last <= guests.last
+      guests.left_after = if last == guests.last { none } else { last }
+      (check_out(desk, operator.path_of(reference.name), last + 1), is_allowed)
     }
-    :hotel_upgrade(reference, night) => {
-      guests = try account.party(reference)
-      reply = move_up(desk, operator.path_of(guests.reference), "SEA", "hotel", night, night)
-      (reply, guests.is_in(night, :standard))
-    }
-    :operator_upgrade(reference, night) => {
-      edit guests = try account.party(reference)
+    :upgrade(reference, chooser, night) => {
+      edit guests = try @account.party(reference)
       is_allowed = guests.is_in(night, :standard)
-      guests.paid_upgrades.push(night)
+      guests.upgrades.push(Upgrade { is_paid: chooser == :operator, night })
       (
-        move_up(desk, operator.path_of(guests.reference), "SEA", "operator", night, night),
+        move_up(desk, operator.path_of(reference.name), "SEA", chooser.name, night, night),
         is_allowed,
       )
     }
     :resell(kind, night) => {
-      account.resales.push(Resale { kind, nights: [night] })
-      is_allowed = account.blocks.all(block => {
+      @account.resales.push(Resale { kind, nights: [night] })
+      is_allowed = @account.blocks.all(block => {
         block.kind != kind
           or block.night != night
-          or account.taken_in(block) <= block.terms.guaranteed
+          or @account.taken_in(block) <= block.terms.guaranteed
       })
 
       (operator.resell(name, night, night, kind.code), is_allowed)
     }
     :give_back(kind, night) => {
       edit block =
-        try account.blocks.first_where(block => block.kind == kind and block.night == night)
+        try @account.blocks.first_where(block => block.kind == kind and block.night == night)
       block.returned += 1
       is_allowed = today <= block.cutoff() and block.returned <= block.terms.returnable
       (operator.give_back(1, night, night, kind.code), is_allowed)
@@ -300,7 +391,7 @@ fn Hotel.take_step(edit self, action: Action) -> Bool {
   @steps += 1
   if action == :switch_operator { @current = 1 - @current }
   if action == :next_day {
-    @check_reports()
+    @compare_reports()
     @today += 1
     skip_to(@today)
   }
@@ -314,7 +405,7 @@ fn Hotel.take_step(edit self, action: Action) -> Bool {
 
   today = @today
   for edit side in @sides { side.account.release_on_schedule(today) }
-  @sides[@current].check_blocks()
+  @sides[@current].compare()
   is_taken
 }
 
@@ -322,12 +413,14 @@ fn Hotel.take_step(edit self, action: Action) -> Bool {
 
 fn items<T: Json + Owned>(reply: Reply) -> List<T> { json.decode<List<T>>(reply.json_at("items")) }
 
-fn Side.check_blocks(self) {
+fn Side.compare(self) {
   expect items<ShownBlock>(@operator.client.get("{@operator.path}/blocks"))
     == @account.shown_blocks()
+  expect items<ShownBooking>(@operator.client.get("/bookings"))
+    == @account.parties.map(guests => guests.shown())
 }
 
-fn Hotel.check_reports(self) {
+fn Hotel.compare_reports(self) {
   nights = "first_night={march(0)}&last_night={march(3)}"
   var weeks = List<Week>()
   for monday in [-6, 1] {
@@ -353,12 +446,12 @@ fn Hotel.check_reports(self) {
 
 // Lets every night pass, gives up on those who never came, and bills each operator.
 fn Hotel.close(edit self) {
-  @check_reports()
-  for side in @sides { side.check_blocks() }
+  @compare_reports()
+  for side in @sides { side.compare() }
   skip_to(@today + 3)
   for side in @sides {
     for guests in side.account.parties {
-      if not guests.has_arrived and not guests.nights.is_empty() {
+      if guests.status == :expected {
         expect manager().post("{side.operator.path_of(guests.reference)}/no-show", "").status()
           == 200
       }
@@ -421,11 +514,11 @@ test "the server agrees with a plain model of the hotel" (actions: Actions) {
     var hotel = Hotel.open()
     opening: List<Action> = [
       :switch_operator,
-      :book(:a, :standard, 1),
+      :send(:a, :stay(:standard, 1, 3)),
       :switch_operator,
-      :book(:a, :standard, 0),
+      :send(:a, :stay(:standard, 0, 2)),
       :arrive(:a, 0),
-      :book(:b, :standard, 1),
+      :send(:b, :stay(:standard, 1, 3)),
     ]
 
     for action in opening { expect hotel.take_step(action) }
