@@ -33,15 +33,18 @@ data Block {
   terms: Terms,
   returned: Int = 0,
   lapsed: Int = 0,  // Rooms that the hotel has taken back since the cutoff.
+  is_invoiced: Bool = false,
 }
 
 fn Block.cutoff(self) -> Int { @night - @terms.release_days }
 fn Block.held(self) -> Int { @terms.guaranteed + @terms.returnable - @returned - @lapsed }
 
-type Status = expected | arrived | canceled
+type Status = expected | arrived | no_show | canceled
 
 // Every upgrade is to a sea view.
-data Upgrade { is_paid: Bool, night: Int }
+data Upgrade { is_paid: Bool, first: Int, last: Int? }
+
+fn Upgrade.includes(self, night: Int) -> Bool { @first <= night <= (@last else night) }
 
 data Party {
   reference: Text,
@@ -62,12 +65,12 @@ data Party {
 fn Party.nights(self) -> List<Int> {
   match @status {
     :expected | :arrived => span(@came else @first, @left_after else @last)
-    :canceled => []
+    :no_show | :canceled => []
   }
 }
 
 fn Party.is_in(self, night: Int, kind: Kind) -> Bool {
-  is_upgraded = @upgrades.any(upgrade => upgrade.is_paid and upgrade.night == night)
+  is_upgraded = @upgrades.any(upgrade => upgrade.is_paid and upgrade.includes(night))
   @nights().has(night) and kind == if is_upgraded { Kind.sea_view } else { @kind }
 }
 
@@ -92,10 +95,15 @@ fn span(first: Int, last: Int) -> List<Int> {
   List.filled_by(max(last - first + 1, 0), at => first + at)
 }
 
-data Resale { kind: Kind, nights: List<Int> }
+data Resale { id: Int, kind: Kind, nights: List<Int> }
 
 // All that the hotel has with one operator.
-data Account { blocks: List<Block>, parties: List<Party> = [], resales: List<Resale> = [] }
+data Account {
+  blocks: List<Block>,
+  parties: List<Party> = [],
+  resales: List<Resale> = [],
+  invoices: List<Invoice> = [],
+}
 
 fn Account.guests_in(self, block: Block) -> List<Party> {
   @parties.filter(guests => guests.is_in(block.night, block.kind))
@@ -109,7 +117,28 @@ fn Account.taken_in(self, block: Block) -> Int { @guests_in(block).size + @resol
 
 fn Account.has_room_for_all(self) -> Bool {
   @parties.all(guests => guests.nights().all(night => @blocks.any(block => block.night == night)))
-    and @blocks.all(block => @taken_in(block) <= block.held())
+    and @blocks.all(block => {
+      @taken_in(block) <= block.held() and @resold_in(block) <= block.terms.guaranteed
+    })
+}
+
+// All that an invoice for this block rests on.
+fn Account.grounds_for(self, block: Block) -> (Terms, List<(Text, Status)>, Int) {
+  (
+    block.terms,
+    @guests_in(block).map(guests => (guests.reference, guests.status)),
+    @resold_in(block),
+  )
+}
+
+fn Account.keeps_invoices_of(self, earlier: Account) -> Bool {
+  for at, block in earlier.blocks {
+    if block.is_invoiced and @grounds_for(@blocks[at]) != earlier.grounds_for(block) {
+      return false
+    }
+  }
+
+  true
 }
 
 fn Account.release_on_schedule(edit self, today: Int) {
@@ -190,7 +219,7 @@ fn Party.shown(self) -> ShownBooking {
     departure: march(@last + 1),
     arrived_on: @came.map(night => march(night)),
     left_on: @left_after.map(night => march(night + 1)),
-    upgrades: @upgrades.map(upgrade => ShownUpgrade { first_night: march(upgrade.night) }),
+    upgrades: @upgrades.map(upgrade => ShownUpgrade { first_night: march(upgrade.first) }),
   }
 }
 
@@ -239,7 +268,8 @@ data Amounts is Json {
   total: Money = 0,
 }
 
-data Invoice { lines: List<Line> = [], amounts: Amounts = Amounts {} }
+data Issued is Json { id: Int, amounts: Amounts }
+data Invoice { lines: List<Line>, amounts: Amounts }
 
 fn Account.invoice_for(self, blocks: [Block]) -> Invoice {
   var lines = List<Line>(), amounts = Amounts {}
@@ -277,17 +307,36 @@ fn Account.invoice_for(self, blocks: [Block]) -> Invoice {
 type Reference = a | b | c
 type Chooser = operator | hotel
 
-// What a list says about one booking. A stay's two nights may be in either order.
-type Entry = stay(Kind, Night, Night) | repeat | extend | cancel | omit
+type Few = Int where 0 <= it <= 2
+
+// The nights from one to the other, whichever is earlier.
+data Run { one: Night, other: Night }
+
+fn run(one: Night, other: Night) -> Run { Run { one, other } }
+fn Run.first(self) -> Int { min(@one, @other) }
+fn Run.last(self) -> Int { max(@one, @other) }
+fn Run.has(self, night: Int) -> Bool { @first() <= night <= @last() }
+
+// What a list says about one booking.
+type Entry = stay(Kind, Run) | repeat | extend | cancel | omit
+
+type StayAction =
+  | arrive(Night)
+  | undo_arrival
+  | leave_after(Night)
+  | no_show
+  | upgrade(Chooser, first: Night, last: Night?)
+  | undo_upgrade
+
+type BlockAction = resell | give_back | amend(guaranteed: Few, returnable: Few, release_days: Few)
 
 type Action =
   | send(Reference, Entry)
   | send_all(Entry, Entry, Entry)
-  | arrive(Reference, Night)
-  | leave_after(Reference, Night)
-  | upgrade(Reference, Chooser, Night)
-  | resell(Kind, Night)
-  | give_back(Kind, Night)
+  | record(Reference, StayAction)
+  | change(Kind, Run, BlockAction)
+  | undo_oldest_resale
+  | bill(Run)
   | next_day
   | switch_operator
 
@@ -302,14 +351,16 @@ fn Account.party(self, reference: Reference) -> edit Party? {
   @parties.first_where(guests => guests.reference == reference.name)
 }
 
-// Sends one list, with `guest` in each of its lines. Returns the reply, and whether the list is
-// allowed if there's room.
-fn Side.send(edit self, entries: [(Reference, Entry)], guest: Str) -> (Reply, Bool) {
+// The server's reply, and whether the model allows the action if there's room.
+type Outcome = (Reply, Bool)
+
+// Sends one list, with `guest` in each of its lines.
+fn Side.send(edit self, entries: [(Reference, Entry)], guest: Str) -> Outcome {
   var lines = List<Listed>(), cancellations = List<Str>(), is_allowed = true
   for (reference, entry) in entries {
     known = copy @account.party(reference)
     (kind, first, last) = match entry {
-      :stay(kind, one, other) => (kind, min(one, other), max(one, other))
+      :stay(kind, nights) => (kind, nights.first(), nights.last())
       :repeat | :extend => {
         guests = known else continue
         (guests.kind, guests.first, if entry == :extend { guests.last + 1 } else { guests.last })
@@ -335,76 +386,137 @@ fn Side.send(edit self, entries: [(Reference, Entry)], guest: Str) -> (Reply, Bo
   (@operator.send(lines, cancellations), is_allowed)
 }
 
-// Returns the reply, and whether the action is allowed if there's room. Returns none if it's about
-// something that isn't there.
-fn Side.act(edit self, action: Action, today: Int, name: Str) -> (Reply, Bool)? {
-  (operator, desk) = (copy @operator, manager())
+fn Party.record(edit self, action: StayAction, path: Str, today: Int) -> Outcome {
+  (desk, before) = (manager(), copy self)
   match action {
-    :send(reference, entry) => @send([(reference, entry)], name)
-    :send_all(a, b, c) => @send([(:a, a), (:b, b), (:c, c)], name)
-    :arrive(reference, night) => {
-      edit guests = try @account.party(reference)
-      is_allowed = guests.status != :canceled
-        and guests.first <= night <= min(today, guests.left_after else guests.last)
-      guests.status = :arrived
-      guests.came = night
-      (check_in(desk, operator.path_of(reference.name), night), is_allowed)
+    :arrive(night) => {
+      @status = :arrived
+      @came = night
+      is_due = @first <= night <= min(today, @left_after else @last)
+      (check_in(desk, path, night), is_due and before.status != :canceled)
     }
-    :leave_after(reference, last) => {
-      edit guests = try @account.party(reference)
-      is_allowed = guests.came is some(first) and first <= last <= guests.last
-      guests.left_after = if last == guests.last { none } else { last }
-      (check_out(desk, operator.path_of(reference.name), last + 1), is_allowed)
+    :undo_arrival => {
+      self = Party { ..self, status: :expected, came: none, left_after: none }
+      (desk.delete("{path}/arrival"), before.status == :arrived)
     }
-    :upgrade(reference, chooser, night) => {
-      edit guests = try @account.party(reference)
-      is_allowed = guests.is_in(night, :standard)
-      guests.upgrades.push(Upgrade { is_paid: chooser == :operator, night })
-      (
-        move_up(desk, operator.path_of(reference.name), "SEA", chooser.name, night, night),
-        is_allowed,
-      )
+    :leave_after(last) => {
+      @left_after = if last == @last { none } else { last }
+      (check_out(desk, path, last + 1), @came is some(first) and first <= last <= @last)
     }
-    :resell(kind, night) => {
-      @account.resales.push(Resale { kind, nights: [night] })
-      is_allowed = @account.blocks.all(block => {
-        block.kind != kind
-          or block.night != night
-          or @account.taken_in(block) <= block.terms.guaranteed
-      })
+    :no_show => {
+      @status = :no_show
+      (desk.post("{path}/no-show", ""), @first <= today and before.status is :expected | :no_show)
+    }
+    :upgrade(chooser, first, last) => {
+      @upgrades.push(Upgrade { is_paid: chooser == :operator, first, last })
+      nights = span(first, last else (@nights().last() else -1))
+      is_better = not nights.is_empty() and nights.all(night => before.is_in(night, :standard))
+      (move_up(desk, path, "SEA", chooser.name, first, last), is_better)
+    }
+    :undo_upgrade => (desk.post("{path}/upgrades/undo", ""), @upgrades.pop() is not none)
+  }
+}
 
-      (operator.resell(name, night, night, kind.code), is_allowed)
+fn Side.change(
+  edit self,
+  kind: Kind,
+  nights: Run,
+  action: BlockAction,
+  today: Int,
+  step: Int,
+) -> Outcome {
+  (first, last) = (nights.first(), nights.last())
+  var is_allowed = true
+  match action {
+    :resell => {
+      for block in @account.blocks {
+        is_full = @account.taken_in(block) >= block.terms.guaranteed
+        if block.kind == kind and nights.has(block.night) and is_full { is_allowed = false }
+      }
+
+      reply = @operator.resell("sale {step}", first, last, kind.code)
+      id = if reply.status() == 201 { reply.int_at("id") } else { 0 }
+      @account.resales.push(Resale { id, kind, nights: span(first, last) })
+      (reply, is_allowed)
     }
-    :give_back(kind, night) => {
-      edit block =
-        try @account.blocks.first_where(block => block.kind == kind and block.night == night)
-      block.returned += 1
-      is_allowed = today <= block.cutoff() and block.returned <= block.terms.returnable
-      (operator.give_back(1, night, night, kind.code), is_allowed)
+    :give_back => {
+      for edit block in @account.blocks {
+        if block.kind != kind or not nights.has(block.night) { continue }
+        block.returned += 1
+        if today > block.cutoff() or block.returned > block.terms.returnable { is_allowed = false }
+      }
+
+      (@operator.give_back(1, first, last, kind.code), is_allowed)
     }
+    :amend(guaranteed, returnable, release_days) => {
+      terms = Terms { guaranteed, returnable, price: Money.units(7001 + step), release_days }
+      for edit block in @account.blocks {
+        if block.kind != kind or not nights.has(block.night) { continue }
+        block = Block { ..block, terms, returned: min(block.returned, returnable), lapsed: 0 }
+      }
+
+      (@operator.amend(terms.deal(kind, first, last)), true)
+    }
+  }
+}
+
+fn Side.bill(edit self, nights: Run, today: Int) -> Outcome {
+  unbilled = @account.blocks.filter(block => nights.has(block.night) and not block.is_invoiced)
+  is_settled =
+    unbilled.all(block => @account.guests_in(block).all(guests => guests.status == :arrived))
+  @account.invoices.push(@account.invoice_for(unbilled))
+  for edit block in @account.blocks {
+    if nights.has(block.night) { block.is_invoiced = true }
+  }
+
+  is_allowed = nights.last() < today and not unbilled.is_empty() and is_settled
+  (@operator.bill(nights.first(), nights.last()), is_allowed)
+}
+
+// Returns none if there's no request to send, as for a booking that isn't there.
+fn Side.act(edit self, action: Action, today: Int, step: Int) -> Outcome? {
+  match action {
+    :send(reference, entry) => @send([(reference, entry)], "Guest {step}")
+    :send_all(a, b, c) => @send([(:a, a), (:b, b), (:c, c)], "Guest {step}")
+    :record(reference, what) => {
+      edit guests = try @account.party(reference)
+      guests.record(what, @operator.path_of(reference.name), today)
+    }
+    :change(kind, nights, what) => @change(kind, nights, what, today, step)
+    :undo_oldest_resale => {
+      if @account.resales.is_empty() { return none }
+      (manager().delete("/resales/{@account.resales.remove(0).id}"), true)
+    }
+    :bill(nights) => @bill(nights, today)
     :next_day | :switch_operator => none
   }
+}
+
+fn Hotel.let_days_pass(edit self, days: Int) {
+  @compare_reports()
+  today = @today + days
+  skip_to(today)
+  @today = today
+  for edit side in @sides { side.account.release_on_schedule(today) }
 }
 
 // Returns whether the action was taken.
 fn Hotel.take_step(edit self, action: Action) -> Bool {
   @steps += 1
   if action == :switch_operator { @current = 1 - @current }
-  if action == :next_day {
-    @compare_reports()
-    @today += 1
-    skip_to(@today)
-  }
+  if action == :next_day { @let_days_pass(1) }
 
   var next = copy @sides[@current], is_taken = action is :next_day | :switch_operator
-  if next.act(action, @today, "step {@steps}") is some((reply, is_allowed)) {
-    is_taken = is_allowed and next.account.has_room_for_all()
+  if next.act(action, @today, @steps) is some((reply, is_allowed)) {
+    is_taken = is_allowed
+      and next.account.has_room_for_all()
+      and next.account.keeps_invoices_of(@sides[@current].account)
+
     expect reply.status() / 100 == if is_taken { 2 } else { 4 }
+    next.account.release_on_schedule(@today)
     if is_taken { @sides[@current] = next }
   }
 
-  today = @today
-  for edit side in @sides { side.account.release_on_schedule(today) }
   @sides[@current].compare()
   is_taken
 }
@@ -444,24 +556,32 @@ fn Hotel.compare_reports(self) {
   expect items<Release>(manager().get("/reports/released?{nights}")) == releases
 }
 
-// Lets every night pass, gives up on those who never came, and bills each operator.
+fn Side.compare_invoices(self) {
+  client = @operator.client
+  issued = items<Issued>(client.get("/invoices")).map(invoice => Invoice {
+    lines: items<Line>(client.get("/invoices/{invoice.id}/lines")),
+    amounts: invoice.amounts,
+  })
+
+  expect issued == @account.invoices
+}
+
+// Lets every night pass, gives up on those who never came, and bills each operator for the rest.
 fn Hotel.close(edit self) {
-  @compare_reports()
-  for side in @sides { side.compare() }
-  skip_to(@today + 3)
-  for side in @sides {
-    for guests in side.account.parties {
-      if guests.status == :expected {
-        expect manager().post("{side.operator.path_of(guests.reference)}/no-show", "").status()
-          == 200
+  @let_days_pass(3)
+  for _ in 0..2 {
+    _ = @take_step(:switch_operator)
+    for reference in Reference.all {
+      if @sides[@current].account.party(reference)?.status == :expected {
+        expect @take_step(:record(reference, :no_show))
       }
     }
 
-    (invoice, issued) = (side.account.invoice_for(side.account.blocks), side.operator.bill(0, 3))
-    expect json.decode<Amounts>(issued.json_at("amounts")) == invoice.amounts
-    expect items<Line>(side.operator.client.get("/invoices/{issued.int_at("id")}/lines"))
-      == invoice.lines
+    _ = @take_step(:bill(run(0, 3)))
+    expect @sides[@current].account.blocks.all(block => block.is_invoiced)
   }
+
+  for side in @sides { side.compare_invoices() }
 }
 
 fn Terms.deal(self, kind: Kind, first: Int, last: Int) -> Deal {
@@ -506,7 +626,7 @@ fn Hotel.open() -> Hotel {
   Hotel { sides: [sun, sea] }
 }
 
-type Actions = List<Action> where it.size <= 24
+type Actions = List<Action> where it.size <= 60
 
 test "the server agrees with a plain model of the hotel" (actions: Actions) {
   set_time_limit(5m)
@@ -514,15 +634,58 @@ test "the server agrees with a plain model of the hotel" (actions: Actions) {
     var hotel = Hotel.open()
     opening: List<Action> = [
       :switch_operator,
-      :send(:a, :stay(:standard, 1, 3)),
+      :send(:a, :stay(:standard, run(1, 3))),
       :switch_operator,
-      :send(:a, :stay(:standard, 0, 2)),
-      :arrive(:a, 0),
-      :send(:b, :stay(:standard, 1, 3)),
+      :send(:a, :stay(:standard, run(0, 2))),
+      :record(:a, :arrive(0)),
+      :send(:b, :stay(:standard, run(1, 3))),
     ]
 
     for action in opening { expect hotel.take_step(action) }
     for action in actions { _ = hotel.take_step(action) }
+    hotel.close()
+  })
+}
+
+// A model that refused an action every time would never show what it leads to.
+test "the server and the model both take each kind of action" {
+  actions: List<Action> = [
+    :send_all(
+      :stay(:standard, run(0, 2)),
+      :stay(:standard, run(1, 3)),
+      :stay(:standard, run(1, 2)),
+    ),
+    :record(:a, :arrive(0)),
+    :record(:a, :upgrade(:operator, 2, none)),
+    :record(:a, :upgrade(:hotel, 1, 1)),
+    :change(:sea_view, run(0, 1), :resell),
+    :bill(run(0, 0)),
+    :send_all(:extend, :repeat, :omit),
+    :record(:b, :upgrade(:operator, 3, 3)),
+    :record(:b, :undo_upgrade),
+    :record(:b, :upgrade(:operator, 3, 3)),
+    :send(:b, :cancel),
+    :send(:b, :repeat),
+    :change(:sea_view, run(2, 3), :give_back),
+    :change(:sea_view, run(1, 3), :amend(2, 2, 2)),
+    :next_day,
+    :record(:b, :arrive(1)),
+    :record(:b, :undo_arrival),
+    :record(:c, :no_show),
+    :record(:b, :arrive(2)),
+    :record(:a, :leave_after(2)),
+    :switch_operator,
+    :send_all(:stay(:sea_view, run(2, 3)), :stay(:sea_view, run(2, 2)), :omit),
+    :change(:standard, run(1, 3), :resell),
+    :undo_oldest_resale,
+    :next_day,
+    :send_all(:omit, :cancel, :stay(:sea_view, run(2, 3))),
+    :record(:c, :arrive(2)),
+  ]
+
+  with_server(() => {
+    var hotel = Hotel.open()
+    for action in actions { expect hotel.take_step(action) }
     hotel.close()
   })
 }
