@@ -662,8 +662,8 @@ test "the server and the model both take each kind of action" {
     :bill(run(0, 0)),
     :send_all(:extend, :repeat, :omit),
     :record(:b, :upgrade(:operator, 3, 3)),
+    :record(:b, :upgrade(:hotel, 1, 2)),
     :record(:b, :undo_upgrade),
-    :record(:b, :upgrade(:operator, 3, 3)),
     :send(:b, :cancel),
     :send(:b, :repeat),
     :change(:sea_view, run(2, 3), :give_back),
@@ -675,6 +675,8 @@ test "the server and the model both take each kind of action" {
     :record(:b, :arrive(2)),
     :record(:a, :leave_after(2)),
     :switch_operator,
+    :send(:a, :stay(:standard, run(2, 3))),
+    :record(:a, :upgrade(:hotel, 2, none)),
     :send_all(:stay(:sea_view, run(2, 3)), :stay(:sea_view, run(2, 2)), :omit),
     :change(:standard, run(1, 3), :resell),
     :undo_oldest_resale,
@@ -686,6 +688,33 @@ test "the server and the model both take each kind of action" {
   with_server(() => {
     var hotel = Hotel.open()
     for action in actions { expect hotel.take_step(action) }
+    hotel.close()
+  })
+}
+
+// Generated actions seldom get this far.
+test "the server and the model both refuse a change that's partly on an invoice" {
+  opening: List<Action> = [
+    :send(:a, :stay(:standard, run(0, 2))),
+    :record(:a, :arrive(0)),
+    :record(:a, :upgrade(:operator, 0, 1)),
+    :change(:standard, run(0, 1), :resell),
+    :bill(run(0, 0)),
+  ]
+
+  refused: List<Action> = [
+    :undo_oldest_resale,
+    :record(:a, :undo_upgrade),
+    :record(:a, :undo_arrival),
+    :change(:standard, run(0, 1), :resell),
+    :change(:sea_view, run(0, 1), :amend(2, 2, 0)),
+    :send_all(:omit, :stay(:standard, run(2, 3)), :stay(:standard, run(0, 1))),
+  ]
+
+  with_server(() => {
+    var hotel = Hotel.open()
+    for action in opening { expect hotel.take_step(action) }
+    for action in refused { expect not hotel.take_step(action) }
     hotel.close()
   })
 }
