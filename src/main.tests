@@ -1,11 +1,12 @@
 // Tests that cover every route, or the whole server under faults.
+import json
 import keys { KeyChecks }
 import server/access_test { Customer }
 import server/request_search
 import server/scenarios
 import server/test_db
 import ./scenes {
-  Deal, TestOperator, check_in, check_out, manager, move_up, new_operator, new_receptionist,
+  Deal, Listed, TestOperator, check_in, check_out, manager, move_up, new_operator, new_receptionist,
   open_hotel, party, test_keys, with_server,
 }
 
@@ -31,7 +32,23 @@ fn set_up_operator(name: Str) -> Customer {
   _ = desk.post("{operator.book(party("{name}-2", 1, 3))}/no-show", "")
   mistaken = operator.book(party("{name}-3", 1, 3))
   _ = (check_in(desk, mistaken, 1), desk.delete("{mistaken}/arrival"))
-  _ = (operator.resell("resold for {name}", 5, 6), operator.bill(-2, -1), operator.bill(0, 0))
+  couples = ["{name}-5", "{name}-6"]
+  _ = operator.send(couples.map(reference => Listed {
+    ..party(reference, 7, 8),
+    guests: ["Mr {name}", "Ms {name}"],
+  }))
+
+  _ = operator.send([], couples.map(reference => reference[..]))
+  _ = manager()
+    .post("/accounts", json.object().put("name", "deputy").put("role", "manager").finish())
+
+  // An invoice has no text of its own, so the test knows whose its lines are by this room type. It
+  // begins a night early, or both operators would get one cursor, which the test takes for a leak.
+  villa = "{name} villa"
+  _ = scenes.post_room_type(villa, 9)
+  _ = operator.contract(Deal { ..copy deal, room_type: villa, first: -3 })
+  _ = (move_up(desk, booking, villa, "operator", 2), desk.post("{booking}/upgrades/undo", ""))
+  _ = (operator.resell("resold for {name}", 5, 6), operator.bill(-3, -1), operator.bill(0, 0))
 
   invoice = operator.client.get("/invoices").int_at("items.0.id")
   for list in ["/bookings", "/invoices", "/invoices/{invoice}/lines", "{operator.path}/blocks"] {
@@ -60,7 +77,12 @@ fn set_up_operator(name: Str) -> Customer {
       (desk, "POST PUT /operators/:id/blocks"),
       (desk, "/operators/:id/invoices"),
     ],
-    never_changes: [([operator.client], "select id, guaranteed, price, cutoff from block")],
+    never_changes: [
+      ([operator.client], "select id, guaranteed, price, cutoff from block"),
+      ([operator.client], "select * from invoice"),
+      ([operator.client], "select * from resale"),
+      ([operator.client], "select * from room_night where is_stay and night <= '2027-03-02'"),
+    ],
     never_sees: [([operator.client], "select reference from resale")],
   }
 }
