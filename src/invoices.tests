@@ -97,3 +97,22 @@ test "invoiced nights can't change, though the rest of a stay can" {
     expect check_out(desk, booking, 13).status() == 200
   })
 }
+
+test "a change that races an invoice is either on it or refused" {
+  with_guests((sun, desk, _) => {
+    // Each would take the invoice from 500.00 to this.
+    (change, total) = each(("undo", "600.00"), ("resell", "400.00"), ("amend", "250.00"))
+    simulate(only: [], () => {
+      replies = tasks.map_index(2, at => match (at, change) {
+        (0, _) => sun.bill(10, 12)
+        (_, "undo") => desk.delete("/resales/1")
+        (_, "resell") => sun.resell("web", 12, 12)
+        else => sun.amend(Deal { price: 50 })
+      })
+
+      is_on_it = replies[1].status() < 300
+      expect is_on_it or refusal(replies[1]) == "409 already_invoiced"
+      expect replies[0].json_at("amounts.total") == if is_on_it { total } else { "500.00" }
+    })
+  })
+}

@@ -50,3 +50,21 @@ test "when the hotel and the operator want the last room at once, only one gets 
     expect statuses.count(status => status == 409) == 3
   })
 }
+
+test "of a resale and an amendment that drops its guarantee, only one is taken" {
+  with_server(() => {
+    sun = open_hotel()
+    _ = sun.contract(Deal {})
+    simulate(only: [], () => {
+      statuses = tasks.map_index(2, at => {
+        if at == 0 {
+          sun.resell("web", 10, 10).status()
+        } else {
+          sun.amend(Deal { guaranteed: 0 }).status()
+        }
+      })
+
+      expect statuses == [201, 409] or statuses == [409, 200]
+    })
+  })
+}
