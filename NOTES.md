@@ -10,6 +10,7 @@ SPEC.md is silent on these. Each says what the program does today.
 - **May a stay go beyond its block?** No, it's refused, even at reception. A manager makes room first, by adding a block, raising its rooms or moving its cutoff.
 - **Should contracts be limited by the rooms that the hotel has?** They aren't. The service doesn't know the building's rooms, and takes reception's word for a resale or an upgrade.
 - **How is a wrong invoice corrected?** Not here. An invoice is final, and there are no credit notes.
+- **May an operator tell how much business the others have?** It can, roughly. Bookings, blocks and invoices are numbered across all operators, so the gaps in its own ids show how many the others were given.
 
 ## Rules that must always hold
 1. A room night is never billed both as a stay and as an unused guarantee, and never on two invoices.
@@ -28,13 +29,17 @@ SPEC.md is silent on these. Each says what the program does today.
 - A rooming list is taken whole or not at all, and leaves alone the bookings that it doesn't name.
 - A room that a list cancels can go to another booking in the same list, even after the cutoff.
 - Sending a line again changes only its guests' names, unless the booking was canceled, which restores it.
+- A line that gives the recorded arrival or early departure, in place of the booked one, also counts as sent again.
+- A no-show whose dates or room type are changed by a list is expected again.
 - A booking that's restored, or changed to another room type, loses its upgrades.
 - Once guests have arrived, a list can only rename them, or extend the stay if they haven't left early.
 - A stay runs from the recorded arrival to the booked departure, unless reception records an earlier one. It lasts at least a night.
 - An arrival or a no-show can't be recorded ahead of its day, but an early departure can. A no-show may still arrive if the block has room.
+- Undoing a late arrival or an early departure claims its nights anew, so it's refused if the block no longer has room.
 - An upgrade has to rank above the type that the operator pays for on each of its nights.
 - Only past nights are invoiced, and only once every booking for them has arrived, been canceled or been marked a no-show.
 - An invoice skips blocks that another has billed. Nothing that counts against an invoiced block can change.
+- A resale is only credited against a guarantee that no stay fills. With two rooms guaranteed, one resold and two stays, the operator pays for the two stays.
 - Operators see how many of their rooms were resold, but not the hotel's references. No two resales have the same reference.
 - The token in ADMIN_TOKEN can only be ended by changing that setting.
 - A request or a stay spans at most 366 nights. A list names up to 500 bookings, and a booking has up to 20 guests and 50 upgrades. A block has up to 10,000 rooms of each kind, at up to 10,000,000 a night, and a cutoff up to 1,000 days ahead.

@@ -63,17 +63,45 @@ A list is `{"items": […], "next": …}`, and takes `limit`, and `after` set to
 
 ## What's proved, checked and tested
 
-**Proved,** for one block with any counts and price:
-- Its bill counts each stay once, and each guaranteed room as a stay or as unused, never both.
-- Guaranteed rooms are used before returnable ones, in the bill and in the block's figures.
-- The amount is the price of the stays and unused guarantees, less resold rooms. A resale never takes a stay off it.
+The proofs are about the rules, given the blocks and bookings that were read from the database. None covers SQL, or a whole route.
+
+**Proved,** for a block with any counts:
+- Every room is booked, unfilled, resold or released, and just one of those. Guaranteed rooms are used before returnable ones.
 - Until the cutoff only returned rooms are released, and after it every unclaimed returnable one. A claimed or guaranteed room never is.
-- The test of whether a booking, a return or a resale fits says yes exactly when the block has the rooms for it.
+- A resale, or a return by the cutoff, fits exactly when the block has the rooms for it. A return releases just those rooms.
+- New terms fit exactly when they cover what's booked and resold, and they keep both. Returned rooms stay returned, up to the new number of returnable ones.
 
-**Proved,** for one booking:
-- Each night that's counted goes against the booked type, unless the operator chose another for that night. Which nights are counted, and finding their price, is only tested.
-- The rules for relisting and canceling never take a night from guests who have arrived, or change their booked type.
+Reading a block's counts, applying these rules to each night of a request, saving the answer, and finding the hotel's date are only tested.
 
-**Checked by the database at each commit:** no block has more guests and resales than rooms, no booking has a night twice, no block is on two invoices, and each invoice matches its blocks, adds up and never changes.
+**Proved,** for a booking:
+- It takes a room for just the nights that its guests need one, and once for each. Those count as stays just when the guests have arrived.
+- A night counts against the type that the operator chose last, by booking or by an upgrade. An upgrade by the hotel leaves the counted rooms just as they were.
+- A stay takes an arrival, an early departure, a no-show or a cancellation exactly when its dates and status allow it, and is left with the right nights.
+- Relisting or canceling never takes a night from guests who have arrived, or changes their booked type. Sending a line again as it was booked undoes no arrival, departure or no-show.
 
-**Only tested:** the routes and the SQL that feed those rules, the hotel's date, reception's changes, amendments, the reports, keeping operators apart, and races, retries and crashes. One test compares the whole server with an independent model, and test/season.py runs the largest requests through the built program.
+An upgrade's rank and dates, which upgrades a relisted booking keeps, that an arrival isn't in the future, and that a stay can be extended after arrival are only tested.
+
+**Proved,** for a change to any number of bookings:
+- Its rooms are accepted exactly when each block that it touches exists, isn't invoiced, and has room for what's claimed less what's freed. So no guest gets a room that the hotel has resold or got back.
+- The recount goes on to write only after that check, and with just the rooms that were checked.
+
+Working out what's claimed and freed from the saved nights, finding their blocks, and the SQL that writes them are only tested.
+
+**Proved,** for an invoice of any blocks:
+- Each block has one line, at its price. A line counts each stay once, and each guaranteed room as a stay or as unused, never both. Guaranteed rooms come first.
+- The amount is the price of the stays and unused guarantees, less resold rooms. A resale never takes a stay off it.
+- The three parts and the total are just what those blocks come to.
+- It's refused exactly when there's no block, or guests are still expected in one.
+
+Choosing the period's unbilled blocks, and that its nights are past, are only tested. It isn't proved that the sums are small enough to store.
+
+**Checked by the database** at each commit, whatever the route:
+- No block has more guests and resales than rooms, or more resales than guaranteed rooms. The database doesn't check the cutoff.
+- No booking has a night twice. A booking that's saved is counted for just its nights, under its own operator and the type that's paid for. That check doesn't see nights that are changed without their booking.
+- No block is on two invoices. A line matches its block's price, guarantee, stays and resales, puts guaranteed rooms first, and has the right amount.
+- An invoice's lines are its own operator's, and in its period. They add up to its total and to each of its parts. Neither an invoice nor a line is altered or deleted.
+
+**Only tested,** besides the above:
+- The routes and both reports. An independent model of two operators makes random changes to blocks, bookings, resales and invoices, and compares what the server accepts and shows.
+- Keeping operators apart. Each route is tried with another operator's ids. An operator's replies are also compared between two hotels that differ only in another's guests, prices and invoices. Ids do show how much business others have (NOTES.md).
+- Races, retries and crashes, and the largest requests, which test/season.py runs through the built program.
