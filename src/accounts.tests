@@ -47,3 +47,10 @@ test "an operator has a name of its own and a currency" {
     expect refusal(manager().post("/operators", sun)) == "409 name_taken"
   })
 }
+
+test "revoking the admin's token isn't reported as done, since only its setting can end it" {
+  with_server(() => {
+    expect manager().delete("/accounts/1/token").status() == 409
+    expect refusal(manager().post("/accounts/1/token", "")) == "409 token_is_a_setting"
+  })
+}
