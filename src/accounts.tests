@@ -1,7 +1,7 @@
 import keys { KeyChecks }
-import server/scenarios
+import server/scenarios { TestClient }
 import ./scenes {
-  manager, new_operator, new_receptionist, refusal, test_keys, with_server, with_token,
+  manager, new_manager, new_operator, new_receptionist, refusal, test_keys, with_server, with_token,
 }
 
 with scenarios
@@ -52,5 +52,45 @@ test "revoking the admin's token isn't reported as done, since only its setting 
   with_server(() => {
     expect manager().delete("/accounts/1/token").status() == 409
     expect refusal(manager().post("/accounts/1/token", "")) == "409 token_is_a_setting"
+  })
+}
+
+table Holder | id: Int {
+  admin      | 1
+  desk       | 2
+  operator   | 3
+}
+
+type TokenAction = replace | revoke
+type TokenActions = List<(Holder, TokenAction)> where it.size <= 8
+
+test "an account's earlier tokens end just when a manager is told so" (actions: TokenActions) {
+  with_server(() => {
+    // Each token so far, with whether it should still work.
+    var tokens: List<(Holder, TestClient, Bool)> = [
+      (:admin, manager(), true),
+      (:desk, new_receptionist(), true),
+      (:operator, new_operator("Sun").client, true),
+    ]
+
+    deputy = new_manager()
+    for (holder, action) in actions {
+      path = "/accounts/{holder.id}/token"
+      reply = if action == :replace { deputy.post(path, "") } else { deputy.delete(path) }
+      is_done = reply.status() < 300
+      expect is_done or holder == :admin
+
+      for edit token in tokens {
+        if is_done and token.0 == holder { token.2 = false }
+      }
+
+      if is_done and action == :replace {
+        tokens.push((holder, with_token(holder.name, reply.text_at("token")), true))
+      }
+
+      for (_, client, works) in tokens {
+        expect client.get("/operators").status() == if works { 200 } else { 401 }
+      }
+    }
   })
 }

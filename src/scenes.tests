@@ -42,6 +42,8 @@ pub fn new_receptionist() -> TestClient {
   new_account("desk", `{"name":"desk","role":"reception"}`)
 }
 
+pub fn new_manager() -> TestClient { new_account("deputy", `{"name":"deputy","role":"manager"}`) }
+
 // A tour operator, and someone who works for it.
 pub data TestOperator { id: Int, path: Text, client: TestClient }
 
