@@ -41,5 +41,5 @@ SPEC.md is silent on these. Each says what the program does today.
 - An invoice skips blocks that another has billed. Nothing that counts against an invoiced block can change.
 - A resale is only credited against a guarantee that no stay fills. With two rooms guaranteed, one resold and two stays, the operator pays for the two stays.
 - Operators see how many of their rooms were resold, but not the hotel's references. No two resales have the same reference.
-- The token in ADMIN_TOKEN can only be ended by changing that setting.
+- The admin account's only token is ADMIN_TOKEN, which is ended by changing that setting. The token routes refuse that account.
 - A request or a stay spans at most 366 nights. A list names up to 500 bookings, and a booking has up to 20 guests and 50 upgrades. A block has up to 10,000 rooms of each kind, at up to 10,000,000 a night, and a cutoff up to 1,000 days ahead.

@@ -46,11 +46,19 @@ fn list_accounts(manager: Manager, edit tx: Tx, paging: owned.Wanted<500>) -> Pa
 
 // The account's last token stops working.
 fn replace_token(manager: Manager, edit tx: Tx, id: Int) -> http.Response {
+  check_token_is_stored(id)
   token = auth.new_token()
   tx.must_change("update {manager.accounts()} set token_hash = {token.hash} where id = {id}")
   http.json_with_token(201, "token", token)
 }
 
 fn revoke_token(manager: Manager, edit tx: Tx, id: Int) {
+  check_token_is_stored(id)
   tx.must_change("update {manager.accounts()} set token_hash = null where id = {id}")
+}
+
+fn check_token_is_stored(id: Int) {
+  if id == access.admin_id {
+    fail error.conflict("change ADMIN_TOKEN to end the admin's token", "token_is_a_setting")
+  }
 }

@@ -267,5 +267,8 @@ pub Migrations is db.Schema {
           deferrable initially deferred for each row execute function check_booking_is_counted()
         """,
     ),
+
+    // The admin's only token is ADMIN_TOKEN, so that changing the setting shuts out whoever had it.
+    db.step("end_admins_stored_token", "update account set token_hash = null where id = 1"),
   ]
 }
