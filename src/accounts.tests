@@ -1,7 +1,9 @@
 import keys { KeyChecks }
-import server/scenarios { TestClient }
+import tasks
+import server/scenarios { TestClient, wait }
 import ./scenes {
-  manager, new_manager, new_operator, new_receptionist, refusal, test_keys, with_server, with_token,
+  Deal, open_hotel, party, manager, new_manager, new_operator, new_receptionist, refusal, test_keys,
+  with_server, with_token,
 }
 
 with scenarios
@@ -92,5 +94,27 @@ test "an account's earlier tokens end just when a manager is told so" (actions: 
         expect client.get("/operators").status() == if works { 200 } else { 401 }
       }
     }
+  })
+}
+
+test "a list that's still waiting when its token is revoked cancels nothing" {
+  with_server(() => {
+    sun = open_hotel()
+    _ = sun.contract(Deal {})
+    booking = sun.book(party("a"))
+
+    sun.while_busy(() => {
+      (sent, revoked) = tasks.all(
+        () => sun.send([], ["a"]),
+        () => {
+          wait(500ms)
+          manager().delete("/accounts/2/token")
+        },
+      )
+
+      expect revoked.status() == 204 and sent.status() == 401
+    })
+
+    expect manager().get(booking).text_at("status") == "expected"
   })
 }

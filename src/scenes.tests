@@ -2,6 +2,7 @@
 // clock. A scene begins on Monday 2027-03-01, just after noon in Antalya.
 import json { Json }
 import keys { FakeKeys }
+import tasks
 import time { Date }
 import server/db { Schema }
 import server/scenarios { Reply, TestClient, as_user, kill, start, wait }
@@ -212,4 +213,29 @@ pub fn TestOperator.give_back(
 pub fn TestOperator.bill(self, first: Int, last: Int) -> Reply {
   body = json.object().put("first_night", march(first)).put("last_night", march(last))
   manager().post("{@path}/invoices", body.finish())
+}
+
+// Holds the operator's lock for two seconds, as a long list would, and runs the scene meanwhile.
+pub fn TestOperator.while_busy(self, scene: fn()) {
+  _ = tasks.all(
+    () => {
+      wait(100ms)
+      scene()
+    },
+    () => with db.Pool = db.new_pool(), db.Db = patient_database() {
+      db.transaction_no_retry(tx => {
+        _ = tx.execute_and_count(
+          db.unchecked("select from tour_operator where id = {@id} for update")
+        )
+        wait(2s)
+      })
+    },
+  )
+}
+
+// Postgres's own timeouts follow the real clock, and not the test's.
+fn patient_database() -> db.Database {
+  var opened = test_db.of_scene()
+  opened.idle_transaction_timeout = none
+  opened
 }
