@@ -1,9 +1,10 @@
 import keys { KeyChecks }
 import tasks
-import server/scenarios { TestClient, wait }
+import server/scenarios { Reply, TestClient, wait }
+import server/test_db
 import ./scenes {
-  Deal, open_hotel, party, manager, new_manager, new_operator, new_receptionist, refusal, test_keys,
-  with_server, with_token,
+  Deal, while_locked, check_in, open_hotel, party, manager, new_manager, new_operator,
+  new_receptionist, refusal, test_keys, with_server, with_token,
 }
 
 with scenarios
@@ -66,6 +67,11 @@ table Holder | id: Int {
 type TokenAction = replace | revoke
 type TokenActions = List<(Holder, TokenAction)> where it.size <= 8
 
+fn TokenAction.send(self, client: TestClient, account_id: Int) -> Reply {
+  path = "/accounts/{account_id}/token"
+  if self == :replace { client.post(path, "") } else { client.delete(path) }
+}
+
 test "an account's earlier tokens end just when a manager is told so" (actions: TokenActions) {
   with_server(() => {
     // Each token so far, with whether it should still work.
@@ -77,8 +83,7 @@ test "an account's earlier tokens end just when a manager is told so" (actions: 
 
     deputy = new_manager()
     for (holder, action) in actions {
-      path = "/accounts/{holder.id}/token"
-      reply = if action == :replace { deputy.post(path, "") } else { deputy.delete(path) }
+      reply = action.send(deputy, holder.id)
       is_done = reply.status() < 300
       expect is_done or holder == :admin
 
@@ -116,5 +121,51 @@ test "a list that's still waiting when its token is revoked cancels nothing" {
     })
 
     expect manager().get(booking).text_at("status") == "expected"
+  })
+}
+
+test "whatever a token was writing, no row changes once a manager is told that it has ended" {
+  with_server(() => {
+    (deputy, sun) = (new_manager(), open_hotel())
+    _ = sun.contract(Deal { first: -1 })
+    booking = sun.book(party("a", 1, 3))
+    (path, body) = each([
+      ("/accounts", `{"name":"x","role":"operator","operator_id":1}`),
+      ("/room-types", `{"code":"TENT","name":"Tent","rank":0}`),
+      ("/operators", `{"name":"Sea","currency":"EUR"}`),
+      ("{sun.path}/blocks", Deal { room_type: "SEA" }.body()),
+      ("{sun.path}/rooming-lists", `{"cancellations":["a"]}`),
+      ("{sun.path}/invoices", `{"first_night":"2027-02-27","last_night":"2027-02-28"}`),
+      ("{booking}/no-show", ""),
+    ])
+
+    action = each(TokenAction.all)
+    while_locked("lock table tour_operator, room_type in exclusive mode", () => {
+      (written, rows) = tasks.all(
+        () => deputy.post(path, body),
+        () => {
+          wait(500ms)
+          expect action.send(manager(), 2).status() < 300
+          test_db.read_rows()
+        },
+      )
+
+      expect written.status() < 300 or written.status() == 401
+      expect test_db.read_rows() == rows
+    })
+  })
+}
+
+test "a manager can't outlast a revocation by replacing their own token at the same time" {
+  with_server(() => {
+    deputy = new_manager()
+    simulate(only: [], () => {
+      _ = tasks.all(
+        () => deputy.post("/accounts/2/token", ""),
+        () => { expect manager().delete("/accounts/2/token").status() == 204 },
+      )
+    })
+
+    expect test_db.rows("select id from account where token_hash is not null").is_empty()
   })
 }

@@ -2,6 +2,7 @@
 // clock. A scene begins on Monday 2027-03-01, just after noon in Antalya.
 import json { Json }
 import keys { FakeKeys }
+import sql
 import tasks
 import time { Date }
 import server/db { Schema }
@@ -215,8 +216,13 @@ pub fn TestOperator.bill(self, first: Int, last: Int) -> Reply {
   manager().post("{@path}/invoices", body.finish())
 }
 
-// Holds the operator's lock for two seconds, as a long list would, and runs the scene meanwhile.
+// Holds the operator's lock, as a long list would.
 pub fn TestOperator.while_busy(self, scene: fn()) {
+  while_locked("select from tour_operator where id = {@id} for update", scene)
+}
+
+// Holds the statement's locks for two seconds, and runs the scene meanwhile.
+pub fn while_locked(statement: Sql, scene: fn()) {
   _ = tasks.all(
     () => {
       wait(100ms)
@@ -224,9 +230,7 @@ pub fn TestOperator.while_busy(self, scene: fn()) {
     },
     () => with db.Pool = db.new_pool(), db.Db = patient_database() {
       db.transaction_no_retry(tx => {
-        _ = tx.execute_and_count(
-          db.unchecked("select from tour_operator where id = {@id} for update")
-        )
+        _ = tx.execute_and_count(db.unchecked(statement))
         wait(2s)
       })
     },
