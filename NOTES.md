@@ -20,6 +20,7 @@ SPEC.md is silent on these. Each says what the program does today.
 5. An operator never has more rooms on a night than its block holds.
 6. At the cutoff the hotel gets back every unclaimed returnable room, and never a claimed or a guaranteed one.
 7. An operator never sees or changes another's guests, prices or invoices.
+8. Once a manager is told that a token has ended, nothing more is written with it.
 
 ## Other rules
 - Dates are Antalya's. A night goes by the date of its evening, and a week runs from Monday to Sunday.
@@ -42,4 +43,5 @@ SPEC.md is silent on these. Each says what the program does today.
 - A resale is only credited against a guarantee that no stay fills. With two rooms guaranteed, one resold and two stays, the operator pays for the two stays.
 - Operators see how many of their rooms were resold, but not the hotel's references. No two resales have the same reference.
 - The admin account's only token is ADMIN_TOKEN, which is ended by changing that setting. The token routes refuse that account.
+- Ending a token waits for a write that's under way with it. One that's still waiting its turn gets 401.
 - A request or a stay spans at most 366 nights. A list names up to 500 bookings, and a booking has up to 20 guests and 50 upgrades. A block has up to 10,000 rooms of each kind, at up to 10,000,000 a night, and a cutoff up to 1,000 days ahead.

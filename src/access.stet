@@ -26,61 +26,85 @@ pub const admin_id = 1
 
 data Account is Row { id: Int, role: Role, operator_id: Int? }
 
+// Who signed in, and by which stored token. The admin has none.
+pub type Identity { account_id: Int, token_hash: [u8; 32]? }
+
+pub type Router = http.Router<Identity>
+
+fn account_name(identity: Identity) -> Text { "{identity.account_id}" }
+
 // The admin's token is a setting. Every other is stored, as its hash.
-pub fn sign_in(request: http.SignInRequest, admin_token: keys.Key) -> auth.SignIn<Text> {
+pub fn sign_in(request: http.SignInRequest, admin_token: keys.Key) -> auth.SignIn<Identity> {
   proof = auth.verify_key("ADMIN_TOKEN", request.bearer(), admin_token) catch e {
     return auth.key_unavailable(e)
   }
 
   if proof is not none {
-    return auth.by_proof_lookup(proof, _ => :found("{admin_id}", Int(Role.manager)))
+    admin = Identity { account_id: admin_id, token_hash: none }
+    return auth.by_proof_lookup_with_id(proof, _ => :found(admin, Int(Role.manager)), account_name)
   }
 
-  auth.by_hash(request.bearer(), hash => {
+  auth.by_hash_with_id(request.bearer(), hash => {
     owner = Accounts.whole().find_by_token<Account>("token_hash", hash) else return :unknown
-    :found("{owner.id}", Int(owner.role))
-  })
+    :found(Identity { account_id: owner.id, token_hash: hash }, Int(owner.role))
+  }, account_name)
 }
 
 // Anyone who is signed in. `works_for` is their tour operator, or none for the hotel's own staff.
-pub check User { works_for: Int? }
+pub check User { identity: Identity, works_for: Int? }
 
-pub User is verbs.Caller<Text> {
+pub User is verbs.Caller<Identity> {
   checks = ["account"]
 
-  fn admit(take by: SignedIn<Text>, _: (), edit tx: Tx) -> User { find_user(edit tx, by) }
+  fn admit(take by: SignedIn<Identity>, _: (), edit tx: Tx) -> User { find_user(edit tx, by) }
 }
 
 // Reception, or a manager.
 pub check Desk { pub user: User }
 
-pub Desk is verbs.Caller<Text> {
+pub Desk is verbs.Caller<Identity> {
   checks = ["account", "hotel staff"]
   role = Int(Role.reception)
 
-  fn admit(take by: SignedIn<Text>, _: (), edit tx: Tx) -> Desk {
+  fn admit(take by: SignedIn<Identity>, _: (), edit tx: Tx) -> Desk {
     Desk { user: find_user(edit tx, by) }
   }
 }
 
 pub check Manager { pub user: User }
 
-pub Manager is verbs.Caller<Text> {
+pub Manager is verbs.Caller<Identity> {
   checks = ["account", "hotel staff", "manager"]
   role = Int(Role.manager)
 
-  fn admit(take by: SignedIn<Text>, _: (), edit tx: Tx) -> Manager {
+  fn admit(take by: SignedIn<Identity>, _: (), edit tx: Tx) -> Manager {
     Manager { user: find_user(edit tx, by) }
   }
 }
 
-fn find_user(edit tx: Tx, by: SignedIn<Text>) -> User {
-  id = by.id.to_int() else panic("sign_in names each caller by their account's number")
-  account = tx.find<Account>(Accounts.rows(), id) else fail error.forbidden()
-  User { works_for: account.operator_id }
+fn find_user(edit tx: Tx, by: SignedIn<Identity>) -> User {
+  account = tx.find<Account>(Accounts.rows(), by.id.account_id) else fail error.forbidden()
+  User { identity: by.id, works_for: account.operator_id }
+}
+
+// Fails with 401 if the user's token has ended since they signed in, and otherwise keeps it from
+// ending until the transaction has. No rows are handed out to be written without this.
+fn User.hold_token(self, edit tx: Tx) {
+  hash = @identity.token_hash else return
+  if tx.one<Int>("select id from {Accounts.rows()} where token_hash = {hash} for share") is none {
+    fail error.new(401, "the token has been revoked or replaced", "token_ended")
+  }
 }
 
 // ## The hotel's own tables
+
+// A manager whose token this transaction holds.
+pub check Writing {}
+
+pub fn Manager.writing(self, edit tx: Tx) -> Writing {
+  @user.hold_token(edit tx)
+  Writing {}
+}
 
 pub type Accounts {}
 
@@ -89,7 +113,8 @@ Accounts is tables.Shared {
   fixed = ["role", "operator_id"]
 }
 
-pub fn Manager.accounts(self) -> sql.Writable<Accounts, sql.Everyone> { Accounts.rows() }
+pub fn Manager.accounts(self) -> sql.Rows<Accounts> { Accounts.rows().read_only() }
+pub fn Writing.accounts(self) -> sql.Writable<Accounts, sql.Everyone> { Accounts.rows() }
 
 pub type RoomTypes {}
 RoomTypes is tables.Shared { name = "room_type" }
@@ -99,7 +124,7 @@ pub RoomTypes is row_ids.Table {
 }
 
 pub fn room_types() -> sql.Rows<RoomTypes> { RoomTypes.rows().read_only() }
-pub fn Manager.room_types(self) -> sql.Writable<RoomTypes, sql.Everyone> { RoomTypes.rows() }
+pub fn Writing.room_types(self) -> sql.Writable<RoomTypes, sql.Everyone> { RoomTypes.rows() }
 
 // ## Each operator's tables
 
@@ -120,7 +145,7 @@ pub fn User.operators(self) -> sql.Rows<Operators> {
   if @works_for is some(own) { rows.where("id = {own}") } else { rows }
 }
 
-pub fn Manager.operators(self) -> sql.Writable<Operators, sql.Everyone> { Operators.rows() }
+pub fn Writing.operators(self) -> sql.Writable<Operators, sql.Everyone> { Operators.rows() }
 
 // An operator whose row this transaction has locked. Its rows can only be written through one of
 // these, so its changes take turns, across all copies of the server.
@@ -136,7 +161,10 @@ pub fn User.lock(self, edit tx: Tx, operator_id: Int) -> Locked {
   id = error.found(
     tx.one<Int>("select id from {Operators.rows()} where id = {operator_id} for update")
   )
-  Locked { id, view: User { works_for: id }, today: calendar.today() }
+
+  // This comes after the wait, so that a revocation doesn't have to wait too.
+  @hold_token(edit tx)
+  Locked { id, view: User { identity: @identity, works_for: id }, today: calendar.today() }
 }
 
 fn User.visible<T: sql.Named>(self, rows: sql.Writable<T, sql.Everyone>) -> sql.Rows<T> {

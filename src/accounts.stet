@@ -11,7 +11,7 @@ import server/verbs { Verbs }
 import ./access { Manager, Role }
 import ./operators
 
-pub fn add_routes(edit router: http.Router<Text>) {
+pub fn add_routes(edit router: access.Router) {
   router.change("POST /accounts", add_account)
   router.query("GET /accounts", list_accounts)
 
@@ -34,8 +34,9 @@ fn add_account(manager: Manager, edit tx: Tx, new: NewAccount) -> Created<Added>
 
   if new.operator_id is some(id) { _ = operators.find(manager.user, edit tx, id) }
 
+  accounts = manager.writing(edit tx).accounts()
   Created(row.required(tx.execute_one<Added>("""
-    insert into {manager.accounts()} (name, role, operator_id)
+    insert into {accounts} (name, role, operator_id)
     values ({new.name}, {new.role}, {new.operator_id}) returning id
     """)))
 }
@@ -48,13 +49,15 @@ fn list_accounts(manager: Manager, edit tx: Tx, paging: owned.Wanted<500>) -> Pa
 fn replace_token(manager: Manager, edit tx: Tx, id: Int) -> http.Response {
   check_token_is_stored(id)
   token = auth.new_token()
-  tx.must_change("update {manager.accounts()} set token_hash = {token.hash} where id = {id}")
+  accounts = manager.writing(edit tx).accounts()
+  tx.must_change("update {accounts} set token_hash = {token.hash} where id = {id}")
   http.json_with_token(201, "token", token)
 }
 
 fn revoke_token(manager: Manager, edit tx: Tx, id: Int) {
   check_token_is_stored(id)
-  tx.must_change("update {manager.accounts()} set token_hash = null where id = {id}")
+  accounts = manager.writing(edit tx).accounts()
+  tx.must_change("update {accounts} set token_hash = null where id = {id}")
 }
 
 fn check_token_is_stored(id: Int) {

@@ -124,6 +124,11 @@ test "a list that's still waiting when its token is revoked cancels nothing" {
   })
 }
 
+fn saved_rows() -> List<List<Text?>> {
+  tables: List<Sql> = ["account", "room_type", "tour_operator", "block", "booking", "invoice"]
+  tables.flat_map(name => test_db.rows("select {name}::text from {name} order by 1"))
+}
+
 test "whatever a token was writing, no row changes once a manager is told that it has ended" {
   with_server(() => {
     (deputy, sun) = (new_manager(), open_hotel())
@@ -146,12 +151,12 @@ test "whatever a token was writing, no row changes once a manager is told that i
         () => {
           wait(500ms)
           expect action.send(manager(), 2).status() < 300
-          test_db.read_rows()
+          saved_rows()
         },
       )
 
       expect written.status() < 300 or written.status() == 401
-      expect test_db.read_rows() == rows
+      expect saved_rows() == rows
     })
   })
 }

@@ -15,7 +15,7 @@ import ./calendar
 import ./operators
 import ./room_types { Code }
 
-pub fn add_routes(edit router: http.Router<Text>) {
+pub fn add_routes(edit router: access.Router) {
   router.query("GET /operators/:id/blocks", list_blocks)
 }
 

@@ -12,7 +12,7 @@ import server/verbs { Verbs }
 import ./access { Bookings, Locked, User }
 import ./stay { Status, Stay, Upgrade }
 
-pub fn add_routes(edit router: http.Router<Text>) {
+pub fn add_routes(edit router: access.Router) {
   router.query("GET /bookings", list_bookings)
   router.query("GET /bookings/:id", show_booking)
 }

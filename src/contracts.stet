@@ -13,7 +13,7 @@ import ./blocks { Block, BlockView }
 import ./calendar
 import ./room_types { Code }
 
-pub fn add_routes(edit router: http.Router<Text>) {
+pub fn add_routes(edit router: access.Router) {
   router.change("POST /operators/:id/blocks", add_blocks)
   router.change("PUT /operators/:id/blocks", amend_blocks)
   router.change("POST /operators/:id/returns", return_rooms)

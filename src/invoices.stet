@@ -16,7 +16,7 @@ import ./blocks { Block }
 import ./calendar
 import ./operators
 
-pub fn add_routes(edit router: http.Router<Text>) {
+pub fn add_routes(edit router: access.Router) {
   router.change("POST /operators/:id/invoices", issue)
   router.query("GET /invoices", list_invoices)
   router.query("GET /invoices/:id", find)

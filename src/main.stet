@@ -23,7 +23,7 @@ import ./room_types
 import ./rooming_lists
 import ./upgrades
 
-fn add_routes(edit router: http.Router<Text>) {
+fn add_routes(edit router: access.Router) {
   accounts.add_routes(edit router)
   room_types.add_routes(edit router)
   operators.add_routes(edit router)

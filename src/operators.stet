@@ -9,7 +9,7 @@ import server/row_ids { Id }
 import server/verbs { Verbs }
 import ./access { Manager, Operators, User }
 
-pub fn add_routes(edit router: http.Router<Text>) {
+pub fn add_routes(edit router: access.Router) {
   router.change("POST /operators", add_operator)
   router.query("GET /operators", list_operators)
   router.query("GET /operators/:id", find)
@@ -27,8 +27,9 @@ data NewOperator is Json { name: Name, currency: Currency }
 pub data Operator is Json, Row { id: Id<Operators>, name: Text, currency: Text }
 
 fn add_operator(manager: Manager, edit tx: Tx, new: NewOperator) -> Created<Operator> {
+  operators = manager.writing(edit tx).operators()
   added = tx.execute_one<Operator>("""
-    insert into {manager.operators()} (name, currency) values ({new.name}, {new.currency})
+    insert into {operators} (name, currency) values ({new.name}, {new.currency})
     on conflict (name) do nothing returning *
     """)
 

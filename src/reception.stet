@@ -3,7 +3,6 @@ import error
 import json { Json }
 import time { Date }
 import server/db { Tx }
-import server/http
 import server/verbs { Verbs }
 import ./access { Desk }
 import ./bookings { Booking, BookingView }
@@ -11,7 +10,7 @@ import ./calendar
 import ./matching
 import ./stay { Stay }
 
-pub fn add_routes(edit router: http.Router<Text>) {
+pub fn add_routes(edit router: access.Router) {
   router.change("PUT /bookings/:id/arrival", record_arrival)
   router.change("DELETE /bookings/:id/arrival", undo_arrival)
   router.change("PUT /bookings/:id/departure", record_departure)

@@ -13,7 +13,7 @@ import ./billing { Money }
 import ./blocks { Block }
 import ./calendar
 
-pub fn add_routes(edit router: http.Router<Text>) {
+pub fn add_routes(edit router: access.Router) {
   router.query("GET /reports/unfilled", list_weeks)
   router.query("GET /reports/released", list_releases)
 }

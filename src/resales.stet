@@ -15,7 +15,7 @@ import ./bookings { Reference }
 import ./calendar
 import ./room_types { Code }
 
-pub fn add_routes(edit router: http.Router<Text>) {
+pub fn add_routes(edit router: access.Router) {
   router.change("POST /operators/:id/resales", resell)
   router.query("GET /resales", list_resales)
   router.change("DELETE /resales/:id", undo)

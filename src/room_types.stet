@@ -9,7 +9,7 @@ import server/row_ids { Id }
 import server/verbs { Verbs }
 import ./access { Manager, RoomTypes, User }
 
-pub fn add_routes(edit router: http.Router<Text>) {
+pub fn add_routes(edit router: access.Router) {
   router.change("POST /room-types", add_room_type)
   router.query("GET /room-types", list_room_types)
 }
@@ -24,8 +24,9 @@ data NewRoomType is Json { code: Code, name: Name, rank: Rank }
 pub data RoomType is Json, Row { code: Id<RoomTypes>, name: Text, rank: Int }
 
 fn add_room_type(manager: Manager, edit tx: Tx, new: NewRoomType) -> Created<RoomType> {
+  room_types = manager.writing(edit tx).room_types()
   added = tx.execute_one<RoomType>("""
-    insert into {manager.room_types()} (code, name, rank)
+    insert into {room_types} (code, name, rank)
     values ({new.code}, {new.name}, {new.rank})
     on conflict (code) do nothing returning *
     """)

@@ -14,7 +14,7 @@ import ./matching
 import ./room_types { Code }
 import ./stay { Status, Stay, Upgrade }
 
-pub fn add_routes(edit router: http.Router<Text>) {
+pub fn add_routes(edit router: access.Router) {
   // The longest list moves 183,000 room nights.
   router.with(http.Options { max_body: 5 << 20, cpu: 5s, time_limit: 2m }, group => {
     group.change("POST /operators/:id/rooming-lists", receive)

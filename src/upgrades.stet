@@ -2,7 +2,6 @@
 import error
 import json
 import server/db { Tx }
-import server/http
 import server/verbs { Verbs }
 import ./access { Desk, Locked }
 import ./bookings { Booking, BookingView }
@@ -10,7 +9,7 @@ import ./matching
 import ./room_types
 import ./stay { Upgrade }
 
-pub fn add_routes(edit router: http.Router<Text>) {
+pub fn add_routes(edit router: access.Router) {
   router.change("POST /bookings/:id/upgrades", add_upgrade)
   router.change("POST /bookings/:id/upgrades/undo", undo_latest)
 }
