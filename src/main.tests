@@ -1,9 +1,10 @@
 // Tests that cover every route, or the whole server under faults.
 import json
 import keys { KeyChecks }
+import tasks
 import server/access_test { Customer }
 import server/request_search
-import server/scenarios
+import server/scenarios { wait }
 import server/test_db
 import ./scenes {
   Deal, Listed, TestOperator, check_in, check_out, manager, move_up, new_operator, new_receptionist,
@@ -128,5 +129,27 @@ test "dates at the ends of the calendar are served or refused" {
         expect manager().get("{path}?first_night={date}&last_night={date}").status() == status
       }
     }
+  })
+}
+
+test "an operator's waiting lists don't hold up a check-in for another's guests" {
+  with_server(() => {
+    (sun, sea, desk) = (open_hotel(), new_operator("Sea"), new_receptionist())
+    _ = sea.contract(Deal { first: 1 })
+    booking = sea.book(party("a", 1, 3))
+
+    sun.while_busy(() => {
+      (statuses, _) = tasks.all(
+        () => tasks.map_index(20, _ => sun.send([]).status()),
+        () => {
+          wait(500ms)
+          began = Clock.now()
+          expect check_in(desk, booking, 1).status() == 200
+          expect Clock.now() - began < 500ms
+        },
+      )
+
+      expect statuses.all(status => status == 200)
+    })
   })
 }
