@@ -1,6 +1,7 @@
 // Tests that cover every route, or the whole server under faults.
 import json
 import keys { KeyChecks }
+import sql
 import tasks
 import server/access_test { Customer }
 import server/request_search
@@ -8,7 +9,7 @@ import server/scenarios { wait }
 import server/test_db
 import ./scenes {
   Deal, Listed, TestOperator, check_in, check_out, manager, move_up, new_operator, new_receptionist,
-  open_hotel, party, test_keys, with_server,
+  open_hotel, party, test_keys, while_locked, with_server,
 }
 
 with scenarios
@@ -150,6 +151,38 @@ test "an operator's waiting lists don't hold up a check-in for another's guests"
       )
 
       expect statuses.all(status => status == 200)
+    })
+  })
+}
+
+test "whatever an operator has waiting, from however many accounts, others are served at once" {
+  with_server(() => {
+    (sun, sea) = (open_hotel(), new_operator("Sea"))
+    _ = (sun.contract(Deal { returnable: 20 }), sea.contract(Deal {}))
+    colleagues = List.filled_by(each(1, 20), at => sun.new_colleague("Sun {at}"))
+    request = each("list", "return", "read")
+    lock: Sql = if request == "read" { "lock table invoice" } else { sun.lock_statement() }
+
+    while_locked(lock, () => {
+      (replies, _) = tasks.all(
+        () => tasks.map_index(20, at => {
+          sender = colleagues[at % colleagues.size]
+          match request {
+            "list" => sender.send([party("{at}")])
+            "return" => sender.give_back(1, 10, 10)
+            else => sender.client.get("/invoices")
+          }
+        }),
+        () => {
+          wait(500ms)
+          began = Clock.now()
+          expect sea.send([party("a")]).status() == 200
+          expect manager().get("/bookings").status() == 200
+          expect Clock.now() - began < 500ms
+        },
+      )
+
+      expect replies.all(reply => reply.status() == 200)
     })
   })
 }

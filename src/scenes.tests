@@ -52,6 +52,12 @@ pub data TestOperator { id: Int, path: Text, client: TestClient }
 pub fn new_operator(name: Str) -> TestOperator {
   operator = json.object().put("name", name).put("currency", "EUR")
   id = manager().post("/operators", operator.finish()).int_at("id")
+  new_employee(name, id)
+}
+
+pub fn TestOperator.new_colleague(self, name: Str) -> TestOperator { new_employee(name, @id) }
+
+fn new_employee(name: Str, id: Int) -> TestOperator {
   account = json.object().put("name", name).put("role", "operator").put("operator_id", id)
   TestOperator { id, path: "/operators/{id}", client: new_account(name, account.finish()) }
 }
@@ -217,8 +223,10 @@ pub fn TestOperator.bill(self, first: Int, last: Int) -> Reply {
 }
 
 // Holds the operator's lock, as a long list would.
-pub fn TestOperator.while_busy(self, scene: fn()) {
-  while_locked("select from tour_operator where id = {@id} for update", scene)
+pub fn TestOperator.while_busy(self, scene: fn()) { while_locked(@lock_statement(), scene) }
+
+pub fn TestOperator.lock_statement(self) -> Sql {
+  "select from tour_operator where id = {@id} for update"
 }
 
 // Holds the statement's locks for two seconds, and runs the scene meanwhile.
