@@ -26,8 +26,11 @@ pub const admin_id = 1
 
 data Account is Row { id: Int, role: Role, operator_id: Int? }
 
-// Who signed in, and by which stored token. The admin has none.
-pub type Identity { account_id: Int, token_hash: [u8; 32]? }
+pub type Identity {
+  account_id: Int,
+  token_hash: [u8; 32]?,         // None for the admin, whose token isn't stored.
+  pub readonly works_for: Int?,  // Their tour operator, or none for the hotel's own staff.
+}
 
 pub type Router = http.Router<Identity>
 
@@ -40,23 +43,24 @@ pub fn sign_in(request: http.SignInRequest, admin_token: keys.Key) -> auth.SignI
   }
 
   if proof is not none {
-    admin = Identity { account_id: admin_id, token_hash: none }
+    admin = Identity { account_id: admin_id, token_hash: none, works_for: none }
     return auth.by_proof_lookup_with_id(proof, _ => :found(admin, Int(Role.manager)), account_name)
   }
 
   auth.by_hash_with_id(request.bearer(), hash => {
     owner = Accounts.whole().find_by_token<Account>("token_hash", hash) else return :unknown
-    :found(Identity { account_id: owner.id, token_hash: hash }, Int(owner.role))
+    identity = Identity { account_id: owner.id, token_hash: hash, works_for: owner.operator_id }
+    :found(identity, Int(owner.role))
   }, account_name)
 }
 
-// Anyone who is signed in. `works_for` is their tour operator, or none for the hotel's own staff.
-pub check User { identity: Identity, works_for: Int? }
+// Anyone who is signed in. With `works_for`, they reach only that operator's rows.
+pub check User { token_hash: [u8; 32]?, works_for: Int? }
 
 pub User is verbs.Caller<Identity> {
   checks = ["account"]
 
-  fn admit(take by: SignedIn<Identity>, _: (), edit tx: Tx) -> User { find_user(edit tx, by) }
+  fn admit(take by: SignedIn<Identity>, _: (), edit _tx: verbs.NoDatabase) -> User { user_of(by) }
 }
 
 // Reception, or a manager.
@@ -66,8 +70,8 @@ pub Desk is verbs.Caller<Identity> {
   checks = ["account", "hotel staff"]
   role = Int(Role.reception)
 
-  fn admit(take by: SignedIn<Identity>, _: (), edit tx: Tx) -> Desk {
-    Desk { user: find_user(edit tx, by) }
+  fn admit(take by: SignedIn<Identity>, _: (), edit _tx: verbs.NoDatabase) -> Desk {
+    Desk { user: user_of(by) }
   }
 }
 
@@ -77,20 +81,19 @@ pub Manager is verbs.Caller<Identity> {
   checks = ["account", "hotel staff", "manager"]
   role = Int(Role.manager)
 
-  fn admit(take by: SignedIn<Identity>, _: (), edit tx: Tx) -> Manager {
-    Manager { user: find_user(edit tx, by) }
+  fn admit(take by: SignedIn<Identity>, _: (), edit _tx: verbs.NoDatabase) -> Manager {
+    Manager { user: user_of(by) }
   }
 }
 
-fn find_user(edit tx: Tx, by: SignedIn<Identity>) -> User {
-  account = tx.find<Account>(Accounts.rows(), by.id.account_id) else fail error.forbidden()
-  User { identity: by.id, works_for: account.operator_id }
+fn user_of(by: SignedIn<Identity>) -> User {
+  User { token_hash: by.id.token_hash, works_for: by.id.works_for }
 }
 
 // Fails with 401 if the user's token has ended since they signed in, and otherwise keeps it from
 // ending until the transaction has. No rows are handed out to be written without this.
 fn User.hold_token(self, edit tx: Tx) {
-  hash = @identity.token_hash else return
+  hash = @token_hash else return
   if tx.one<Int>("select id from {Accounts.rows()} where token_hash = {hash} for share") is none {
     fail error.new(401, "the token has been revoked or replaced", "token_ended")
   }
@@ -164,7 +167,7 @@ pub fn User.lock(self, edit tx: Tx, operator_id: Int) -> Locked {
 
   // This comes after the wait, so that a revocation doesn't have to wait too.
   @hold_token(edit tx)
-  Locked { id, view: User { identity: @identity, works_for: id }, today: calendar.today() }
+  Locked { id, view: User { token_hash: @token_hash, works_for: id }, today: calendar.today() }
 }
 
 fn User.visible<T: sql.Named>(self, rows: sql.Writable<T, sql.Everyone>) -> sql.Rows<T> {

@@ -21,6 +21,7 @@ import ./reports
 import ./resales
 import ./room_types
 import ./rooming_lists
+import ./turns
 import ./upgrades
 
 fn add_routes(edit router: access.Router) {
@@ -71,6 +72,7 @@ pub fn main() {
         request => access.sign_in(request, admin_token),
         http.json_errors,
         add_routes,
+        order: turns.ByOperator {},
       )
     }
   })

@@ -1,7 +1,10 @@
 import keys { KeyChecks }
 import tasks
 import server/scenarios
-import ./scenes { Deal, new_operator, open_hotel, party, refusal, skip_to, test_keys, with_server }
+import ./scenes {
+  Deal, TestOperator, manager, new_operator, open_hotel, party, refusal, skip_to, test_keys,
+  with_server,
+}
 
 with scenarios
 with Keys, KeyChecks = test_keys()
@@ -77,7 +80,13 @@ test "lists that come at once can't overfill a block" {
     if is_late { skip_to(8) }
     held = if is_late { 2 } else { 4 }
 
-    statuses = tasks.map_index(6, at => sun.send([party("{at}")]).status())
+    // The operator's own lists take turns before they reach its lock, and the hotel's don't.
+    sender = TestOperator {
+      ..copy sun,
+      client: if each(false, true) { manager() } else { copy sun.client },
+    }
+
+    statuses = tasks.map_index(6, at => sender.send([party("{at}")]).status())
     expect statuses.count(status => status == 200) == held
     expect statuses.count(status => status == 409) == 6 - held
   })
