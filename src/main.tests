@@ -110,7 +110,7 @@ test "whatever fails, a retried return or invoice is done once" {
     sun = open_hotel()
     _ = sun.contract(Deal { first: -1, last: 10 })
     _ = check_in(manager(), sun.book(party("a", -1, 2)), -1)
-    retrying = TestOperator { ..copy sun, client: sun.client.with_header("idempotency-key", "k") }
+    retrying = sun.with_key("k")
 
     simulate(() => { _ = (retrying.give_back(1, 10, 10), sun.bill(-1, 0)) })
     expect retrying.give_back(1, 10, 10).status() == 200

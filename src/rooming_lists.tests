@@ -1,6 +1,7 @@
 import keys { KeyChecks }
 import tasks
 import server/scenarios
+import server/test_db
 import ./scenes {
   Deal, TestOperator, manager, new_operator, open_hotel, party, refusal, skip_to, test_keys,
   with_server,
@@ -89,5 +90,20 @@ test "lists that come at once can't overfill a block" {
     statuses = tasks.map_index(6, at => sender.send([party("{at}")]).status())
     expect statuses.count(status => status == 200) == held
     expect statuses.count(status => status == 409) == 6 - held
+  })
+}
+
+fn bytes_kept_for_repeats() -> Int {
+  rows = test_db.rows("select body, encode(response, 'base64'), outcome, stood from acted_once")
+  rows.sum(row => row.sum(cell => cell?.size else 0))
+}
+
+test "a short list doesn't store its long reply under its idempotency key" {
+  with_server(() => {
+    sun = open_hotel()
+    _ = sun.contract(Deal {})
+    _ = sun.send([scenes.Listed { ..party("a"), guests: List.filled(20, "x".repeat(100)) }])
+    expect sun.with_key("k").send([], ["a"]).status() == 200
+    expect bytes_kept_for_repeats() < 1000
   })
 }

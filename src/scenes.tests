@@ -62,6 +62,10 @@ fn new_employee(name: Str, id: Int) -> TestOperator {
   TestOperator { id, path: "/operators/{id}", client: new_account(name, account.finish()) }
 }
 
+pub fn TestOperator.with_key(self, key: Str) -> TestOperator {
+  TestOperator { ..copy self, client: @client.with_header("idempotency-key", key) }
+}
+
 pub fn add_room_types() {
   for rank, code in ["STD", "SEA", "SUITE"] { expect post_room_type(code, rank).status() == 201 }
 }
