@@ -107,3 +107,33 @@ test "a short list doesn't store its long reply under its idempotency key" {
     expect bytes_kept_for_repeats() < 1000
   })
 }
+
+type UpTo20 = Int where 1 <= it <= 20
+type NameSize = Int where 1 <= it <= 100
+
+test "a list keeps a few bytes for each booking that it names, and can be repeated" (
+  bookings: UpTo20,
+  guests: UpTo20,
+  name_size: NameSize,
+  cancels: Bool,
+) {
+  with_server(() => {
+    sun = open_hotel()
+    _ = sun.contract(Deal { guaranteed: 20 })
+    names = List.filled(guests, "x".repeat(name_size))
+    lines = List.filled_by(bookings, at => scenes.Listed { ..party("{at}"), guests: names })
+    _ = sun.send(lines)
+
+    keyed = sun.with_key("k")
+    replies = List.filled_by(2, _ => {
+      if cancels {
+        keyed.send([], lines.map(line => line.reference[..]))
+      } else {
+        keyed.send(lines)
+      }
+    })
+
+    expect replies[0].int_at("items.size") == bookings and replies[1].body == replies[0].body
+    expect 0 < bytes_kept_for_repeats() <= 200 + 20 * bookings
+  })
+}
