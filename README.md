@@ -59,7 +59,7 @@ Each account has a bearer token and a role: `operator`, `reception` or `manager`
 | `GET /reports/unfilled` | manager | Room nights by week, operator and type: `first_night`, `last_night`, `operator_id?` |
 | `GET /healthz` | none | |
 
-A list is `{"items": […], "next": …}`, and takes `limit`, and `after` set to the last page's `next`. A refusal has an `error`, and often a `code` such as `block_full` and a `field`, which names the bad input or the booking's reference. A write that's retried with the same `Idempotency-Key` header is done once, except on the token routes.
+A list is `{"items": […], "next": …}`, and takes `limit`, and `after` set to the last page's `next`. A refusal has an `error`, and often a `code` such as `block_full` and a `field`, which names the bad input or the booking's reference. A write that's retried with the same `Idempotency-Key` header is done once, except on the token routes. A retried list shows its bookings as they are by then.
 
 ## What's proved, checked and tested
 

@@ -17,7 +17,9 @@ import ./stay { Status, Stay, Upgrade }
 pub fn add_routes(edit router: access.Router) {
   // The longest list moves 183,000 room nights. One that's being uploaded has its operator's turn.
   options = http.Options { max_body: 5 << 20, body_timeout: 1m, cpu: 5s, time_limit: 2m }
-  router.with(options, group => { group.change("POST /operators/:id/rooming-lists", receive) })
+  router.with(options, group => {
+    group.change_then("POST /operators/:id/rooming-lists", receive, show)
+  })
 }
 
 type GuestName = Text where 1 <= it.char_count() <= 100
@@ -36,8 +38,14 @@ const max_lines = 500
 data Installment is Json { bookings: List<Line> = [], cancellations: List<Reference> = [] }
 data Received is Json { items: List<BookingView> }
 
-// The hotel's staff may send one too, as for a list that came by mail.
-fn receive(user: User, edit tx: Tx, id: Int, list: Installment) -> Received {
+// The hotel's staff may send one too, as for a list that came by mail. Only the bookings' ids are
+// kept for a repeat, since a short list can have a very long reply.
+fn receive(
+  user: User,
+  edit tx: Tx,
+  id: Int,
+  list: Installment,
+) -> http.Noted<db.NoNote, List<Int>> {
   references = list.bookings.map(line => line.reference) + list.cancellations
   error.check(references.size <= max_lines, "a list may name {max_lines} bookings", "too_long")
   error.check(
@@ -66,7 +74,16 @@ fn receive(user: User, edit tx: Tx, id: Int, list: Installment) -> Received {
   }
 
   matching.recount(edit tx, operator, changed)
-  Received { items: changed.map(booking => booking.view()) }
+  http.Noted { note: (), reply: changed.map(booking => booking.id) }
+}
+
+fn show(user: User, edit tx: Tx, ids: List<Int>) -> Received? {
+  found = Map.of(
+    tx.all<Booking>("select * from {user.bookings()} where id = any({ids})"),
+    booking => (booking.id, booking),
+  )
+
+  Received { items: ids.map(id => found[id].view()) }
 }
 
 fn book(edit tx: Tx, operator: Locked, line: Line, known: read Booking?) -> Booking {
