@@ -18,7 +18,7 @@ PORTS = [int(os.environ["PORT"]), int(os.environ["PORT"]) + 1]
 def call(method, path, body=None, port=PORTS[0]):
     request = urllib.request.Request(
         f"http://127.0.0.1:{port}{path}",
-        data=None if body is None else json.dumps(body, ensure_ascii=False).encode(),
+        data=None if body is None else json.dumps(body).encode(),
         method=method,
         headers={"Authorization": f"Bearer {TOKEN}", "Content-Type": "application/json"},
     )
