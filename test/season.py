@@ -109,6 +109,19 @@ def bill_the_longest_list():
     assert len(all_pages(f"/invoices/{invoice['id']}/lines?limit=500")) == 2 * 366
 
 
+def send_the_most_bytes():
+    """Each text is as long as it may be, in the characters whose JSON escapes are longest."""
+    operator, code = add_operator("Widest"), "\x01" * 32
+    ok("POST", "/room-types", {"code": code, "name": "Odd", "rank": 0})
+    night = {"room_type": code, "first_night": day(5), "last_night": day(5)}
+    ok("POST", f"{operator}/blocks", {**night, "guaranteed": 500, "returnable": 0, "price": 1, "release_days": 0})
+
+    line = {"guests": ["𠮷" * 100] * 20, "room_type": code, "arrival": day(5), "departure": day(6)}
+    lines = [{**line, "reference": str(n).rjust(100, "\x01")} for n in range(500)]
+    booked = ok("POST", f"{operator}/rooming-lists", {"bookings": lines})["items"]
+    assert [{name: booking[name] for name in lines[0]} for booking in booked] == lines
+
+
 def report_on_a_large_hotel():
     """Twenty operators each have twenty room types for a year."""
     codes = [f"T{n}" for n in range(20)]
@@ -160,6 +173,7 @@ try:
         wait_for(port)
     for rank, code in enumerate(["STD", "SEA"]):
         ok("POST", "/room-types", {"code": code, "name": code, "rank": rank})
+    send_the_most_bytes()
     bill_the_longest_list()
     report_on_a_large_hotel()
     race_two_copies()
