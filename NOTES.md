@@ -45,4 +45,4 @@ SPEC.md is silent on these. Each says what the program does today.
 - The admin account's only token is ADMIN_TOKEN, which is ended by changing that setting. The token routes refuse that account.
 - Ending a token waits for a write that's under way with it. One that's still waiting its turn gets 401.
 - Each copy of the server runs one write and three reads at a time for an operator. Its others wait, and get 503 after 30 s, with nothing done. A list has a minute to upload.
-- A request or a stay spans at most 366 nights. A list names up to 500 bookings, and a booking has up to 20 guests and 50 upgrades. A block has up to 10,000 rooms of each kind, at up to 10,000,000 a night, and a cutoff up to 1,000 days ahead.
+- A request or a stay spans at most 366 nights. A list names up to 500 bookings, in up to 16 MiB, and a booking has up to 20 guests and 50 upgrades. A block has up to 10,000 rooms of each kind, at up to 10,000,000 a night, and a cutoff up to 1,000 days ahead.

@@ -15,8 +15,9 @@ import ./room_types { Code }
 import ./stay { Status, Stay, Upgrade }
 
 pub fn add_routes(edit router: access.Router) {
-  // The longest list moves 183,000 room nights. One that's being uploaded has its operator's turn.
-  options = http.Options { max_body: 5 << 20, body_timeout: 1m, cpu: 5s, time_limit: 2m }
+  // The longest list moves 183,000 room nights, and takes 12.5 MB if all its text is escaped. One
+  // that's being uploaded has its operator's turn.
+  options = http.Options { max_body: 16 << 20, body_timeout: 1m, cpu: 5s, time_limit: 2m }
   router.with(options, group => {
     group.change_then("POST /operators/:id/rooming-lists", receive, show)
   })
