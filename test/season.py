@@ -40,8 +40,9 @@ def ok(method, path, body=None):
 
 
 def all_pages(path):
-    items, after = [], ""
+    items, after, began = [], "", time.monotonic()
     while after is not None:
+        assert time.monotonic() - began < 90, f"{path} is too slow"
         page = ok("GET", f"{path}&after={after}")
         items, after = items + page["items"], page.get("next")
     return items
@@ -173,6 +174,8 @@ try:
         wait_for(port)
     for rank, code in enumerate(["STD", "SEA"]):
         ok("POST", "/room-types", {"code": code, "name": code, "rank": rank})
+
+    # This comes first, so that statistics are gathered while all room nights are in one block.
     send_the_most_bytes()
     bill_the_longest_list()
     report_on_a_large_hotel()
