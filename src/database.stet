@@ -270,5 +270,8 @@ pub Migrations is db.Schema {
 
     // The admin's only token is ADMIN_TOKEN, so that changing the setting shuts out whoever had it.
     db.step("end_admins_stored_token", "update account set token_hash = null where id = 1"),
+
+    // If its statistics show just one night, Postgres scans the whole table for each block.
+    db.step("expect_many_nights", "alter table room_night alter night set (n_distinct = 366)"),
   ]
 }
