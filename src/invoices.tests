@@ -116,3 +116,18 @@ test "a change that races an invoice is either on it or refused" {
     })
   })
 }
+
+test "a no-show that's checked in by mistake isn't billed as a stay, even after an invoice" {
+  with_server(() => {
+    (sun, desk) = (open_hotel(), new_receptionist())
+    _ = sun.contract(Deal {})
+    booking = sun.book(party("a", 10, 15))
+    skip_to(12)
+    _ = (desk.post("{booking}/no-show", ""), sun.bill(10, 11), check_in(desk, booking, 12))
+
+    expect refusal(desk.delete("{booking}/arrival")) == "409 already_invoiced"
+    expect desk.delete("{booking}/arrival?no_show=true").status() == 200
+    skip_to(15)
+    expect sun.bill(12, 14).json_at("amounts.for_stays") == "0.00"
+  })
+}
