@@ -323,6 +323,7 @@ type Entry = stay(Kind, Run) | repeat | extend | cancel | omit
 type StayAction =
   | arrive(Night)
   | undo_arrival
+  | never_came
   | leave_after(Night)
   | no_show
   | upgrade(Chooser, first: Night, last: Night?)
@@ -398,6 +399,10 @@ fn Party.record(edit self, action: StayAction, path: Str, today: Int) -> Outcome
     :undo_arrival => {
       self = Party { ..self, status: :expected, came: none, left_after: none }
       (desk.delete("{path}/arrival"), before.status == :arrived)
+    }
+    :never_came => {
+      self = Party { ..self, status: :no_show, came: none, left_after: none }
+      (desk.delete("{path}/arrival?no_show=true"), before.status == :arrived)
     }
     :leave_after(last) => {
       @left_after = if last == @last { none } else { last }
@@ -672,6 +677,8 @@ test "the server and the model both take each kind of action" {
     :record(:b, :arrive(1)),
     :record(:b, :undo_arrival),
     :record(:c, :no_show),
+    :record(:c, :arrive(2)),
+    :record(:c, :never_came),
     :record(:b, :arrive(2)),
     :record(:a, :leave_after(2)),
     :switch_operator,

@@ -94,3 +94,27 @@ test "of an arrival and a cancellation that come at once, only one is taken" {
     expect booked(sun) == if statuses[0] == 200 { [1, 1, 1, 0] } else { [0, 0, 0, 0] }
   })
 }
+
+test "whatever became of their other nights, guests who never came can be taken off the bill" {
+  with_server(() => {
+    (sun, desk) = (open_hotel(), new_receptionist())
+    first_night = each("unfilled", "released", "resold", "rebooked", "invoiced")
+    guaranteed = if first_night == "released" { 0 } else { 1 }
+    _ = sun.contract(Deal { guaranteed, returnable: 1 })
+    booking = sun.book(party("a"))
+    skip_to(13)
+    expect check_in(desk, booking, 11).status() == 200
+    expect check_out(desk, booking, each(12, 13)).status() == 200
+
+    match first_night {
+      "resold" => expect sun.resell("web", 10, 10).status() == 201
+      "rebooked" => expect sun.send([party("b", 10, 11)]).status() == 200
+      "invoiced" => expect sun.bill(10, 10).status() == 201
+      else => {}
+    }
+
+    _ = desk.delete("{booking}/arrival?no_show=true")
+    expect desk.get(booking).text_at("status") == "no_show"
+    expect sun.bill(11, 12).json_at("amounts.for_stays") == "0.00"
+  })
+}
