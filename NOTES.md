@@ -36,7 +36,7 @@ SPEC.md is silent on these. Each says what the program does today.
 - Once guests have arrived, a list can only rename them, or extend the stay if they haven't left early.
 - A stay runs from the recorded arrival to the booked departure, unless reception records an earlier one. It lasts at least a night.
 - An arrival or a no-show can't be recorded ahead of its day, but an early departure can. A no-show may still arrive if the block has room.
-- Undoing a late arrival or an early departure claims its nights anew, so it's refused if the block no longer has room.
+- Undoing a late arrival or an early departure claims its nights anew, so it's refused if their blocks are full or invoiced. An arrival can still be undone into a no-show, until one of its own nights is invoiced.
 - An upgrade has to rank above the type that the operator pays for on each of its nights.
 - Only past nights are invoiced, and only once every booking for them has arrived, been canceled or been marked a no-show.
 - An invoice skips blocks that another has billed. Nothing that counts against an invoiced block can change.

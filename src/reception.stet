@@ -3,6 +3,7 @@ import error
 import json { Json }
 import time { Date }
 import server/db { Tx }
+import server/http
 import server/verbs { Verbs }
 import ./access { Desk }
 import ./bookings { Booking, BookingView }
@@ -25,8 +26,15 @@ fn record_arrival(desk: Desk, edit tx: Tx, id: Int, when: When) -> BookingView {
   change_stay(desk, edit tx, id, stay => stay.arrived(when.date))
 }
 
-fn undo_arrival(desk: Desk, edit tx: Tx, id: Int) -> BookingView {
-  change_stay(desk, edit tx, id, stay => stay.without_arrival())
+// Guests who are expected again need all their booked nights back. A no-show needs none.
+data Undo is http.Query { no_show: Bool = false }
+
+fn undo_arrival(desk: Desk, edit tx: Tx, id: Int, undo: Undo) -> BookingView {
+  today = calendar.today()
+  change_stay(desk, edit tx, id, stay => {
+    expected = stay.without_arrival()
+    if undo.no_show { expected.missed(today) } else { expected }
+  })
 }
 
 // The date may be in the future, so that a room is freed as soon as its guests give notice.
