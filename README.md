@@ -77,9 +77,9 @@ Reading a block's counts, applying these rules to each night of a request, savin
 - It takes a room for just the nights that its guests need one, and once for each. Those count as stays just when the guests have arrived.
 - A night counts against the type that the operator chose last, by booking or by an upgrade. An upgrade by the hotel leaves the counted rooms just as they were.
 - A stay takes an arrival, an early departure, a no-show or a cancellation exactly when its dates and status allow it, and is left with the right nights.
-- Relisting or canceling never takes a night from guests who have arrived, or changes their booked type. Sending a line again as it was booked undoes no arrival, departure or no-show.
+- Relisting or canceling never takes a night from guests who have arrived, or changes their booked type. A list can extend their stay unless they've left early, and adds no other night. Sending a line again as it was booked undoes no arrival, departure or no-show.
 
-An upgrade's rank and dates, which upgrades a relisted booking keeps, that an arrival isn't in the future, and that a stay can be extended after arrival are only tested.
+An upgrade's rank and dates, which upgrades a relisted booking keeps, that an arrival isn't in the future, and that a line may give the recorded dates in place of the booked ones are only tested.
 
 **Proved,** for a change to any number of bookings:
 - Its rooms are accepted exactly when each block that it touches exists, isn't invoiced, and has room for what's claimed less what's freed. So no guest gets a room that the hotel has resold or got back.

@@ -135,6 +135,20 @@ pub fn Stay.relisted(self, listed: Stay) -> Stay {
     }
   }
 
+  // Nor is it billed for a night before they came or after they left, or that it didn't ask for.
+  claim if succeeds and @status == :arrived {
+    every night: Date {
+      if result.needs_room(night) and not @needs_room(night) {
+        @left_on is none and @departure <= night < listed.departure
+      }
+    }
+  }
+
+  // It can extend the stay of guests who haven't left early.
+  spec is_extension =
+    listed.room_type == @room_type and listed.arrival == @arrival and listed.departure > @departure
+  claim if is_extension and @left_on is none { succeeds and result.departure == listed.departure }
+
   // Sending a line again undoes nothing, and until the guests arrive any other line is taken.
   spec is_repeat = @is_booked_as(listed) and @status != :canceled
   claim if is_repeat { succeeds and result == self }
@@ -155,6 +169,7 @@ pub fn Stay.relisted(self, listed: Stay) -> Stay {
 
 pub fn Stay.canceled(self) -> Stay {
   claim fails == (@status == :arrived)
+  claim if succeeds { result.is_booked_as(self) and result.status == :canceled }
   claim if succeeds {
     every night: Date { not result.needs_room(night) }
   }
