@@ -83,9 +83,9 @@ An upgrade's rank and dates, which upgrades a relisted booking keeps, that an ar
 
 **Proved,** for a change to any number of bookings:
 - Its rooms are accepted exactly when each block that it touches exists, isn't invoiced, and has room for what's claimed less what's freed. So no guest gets a room that the hotel has resold or got back.
-- The recount goes on to write only after that check, and with just the rooms that were checked.
+- The recount goes on to write only after that check, and with just the rooms that were checked. Those are just the difference between the saved nights and those that the bookings now take.
 
-Working out what's claimed and freed from the saved nights, finding their blocks, and the SQL that writes them are only tested.
+Reading the saved nights, finding their blocks, and the SQL that writes them are only tested.
 
 **Proved,** for an invoice of any blocks:
 - Each block has one line, at its price. A line counts each stay once, and each guaranteed room as a stay or as unused, never both. Guaranteed rooms come first.

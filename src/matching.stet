@@ -21,12 +21,20 @@ pub fn recount(edit tx: Tx, operator: Locked, changed: [Booking]) {
     check_rooms(added, removed, _, operator.today, _) returned _
   }
 
+  // They're just the difference between what's saved and what the bookings now take.
+  claim before write_rooms(_, _, added, removed) {
+    any saved_rooms(_, _, asked) returned saved {
+      asked == changed and every taken: Taken {
+        is_needed = changed.flat_map(booking => taken_by(booking)).has(taken)
+        added.has(taken) == (is_needed and not saved.has(taken))
+          and removed.has(taken) == (saved.has(taken) and not is_needed)
+      }
+    }
+  }
+
   claim if succeeds { write_rooms returned _ }
 
-  before = tx.all<Taken>("""
-    select * from {operator.room_nights()} where booking_id = any({changed.map(booking => booking.id)})
-    """)
-
+  before = saved_rooms(edit tx, operator, changed)
   after = changed.flat_map(booking => taken_by(booking))
   (freed, claimed) = (without(before, after), without(after, before))
 
@@ -34,6 +42,12 @@ pub fn recount(edit tx: Tx, operator: Locked, changed: [Booking]) {
   references = Map.of(changed, booking => (booking.id, booking.reference))
   check_rooms(claimed, freed, found, operator.today, references)
   write_rooms(edit tx, operator, claimed, freed)
+}
+
+fn saved_rooms(edit tx: Tx, operator: Locked, changed: [Booking]) -> List<Taken> {
+  tx.all<Taken>("""
+    select * from {operator.room_nights()} where booking_id = any({changed.map(booking => booking.id)})
+    """)
 }
 
 fn write_rooms(edit tx: Tx, operator: Locked, claimed: [Taken], freed: [Taken]) {
