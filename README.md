@@ -97,7 +97,7 @@ Choosing the period's unbilled blocks, and that its nights are past, are only te
 
 **Checked by the database** at each commit, whatever the route:
 - No block has more guests and resales than rooms, or more resales than guaranteed rooms. The database doesn't check the cutoff.
-- No booking has a night twice. A booking that's saved is counted for just its nights, under its own operator and the type that's paid for. That check doesn't see nights that are changed without their booking.
+- No booking has a night twice. A booking that's saved is counted for just its nights, under its own operator and the type that's paid for. That check doesn't see nights that are changed without their booking, as by hand. In the program, only the recount and resales may write them (package.stet).
 - No block is on two invoices. A line matches its block's price, guarantee, stays and resales, puts guaranteed rooms first, and has the right amount.
 - An invoice's lines are its own operator's, and in its period. They add up to its total and to each of its parts. Neither an invoice nor a line is altered or deleted.
 

@@ -8,3 +8,6 @@ limits src/main.stet
   // One file says which rows a statement can reach. Plain SQL can reach any (stet doc POSTGRES).
   only src/access may use server/tables
   nobody may use db.unchecked
+
+  // The database doesn't notice if a booking's nights are changed without it.
+  only src/matching, src/resales may use src/access.Locked.room_nights
