@@ -6,11 +6,15 @@ SPEC.md is silent on these. Each says what the program does today.
 - **Who pays for an upgrade that the hotel didn't choose?** One that the operator chose counts against the new type's block, at its price. One that a guest pays for at the desk isn't the operator's business, so reception records it as the hotel's.
 - **Is a returnable room billed if it's given up after the cutoff?** No. Only stays and guarantees are billed, so a late cancellation, a no-show or an early departure sends it back to the hotel.
 - **What is a resold room worth to the operator?** The block's price, whatever the hotel sold it for.
-- **May the operator still fill a guaranteed room that was resold?** No, since two parties would have one room. The hotel can undo the resale to give it back.
-- **May a stay go beyond its block?** No, it's refused, even at reception. A manager makes room first, by adding a block, raising its rooms or moving its cutoff.
+- **May the operator still fill a guaranteed room that was resold?** No, since two parties would have one room. The hotel can undo the resale to give it back. Until the cutoff a returnable room can take its place: the guests then count against the guarantee, so the invoice bills their stay and shows no credit.
+- **May a stay go beyond its block?** No, it's refused, even at reception. A manager makes room first, by adding a block, raising its rooms or moving its cutoff. For a night that's past, as when correcting a mistyped arrival or departure, only raising the guarantee makes room. It can be lowered again afterward.
+- **May new terms take back rooms that were released?** Yes, with no warning, though the hotel may have sold them. A later cutoff or a larger guarantee does that.
+- **Should an upgrade move with a booking's dates?** It keeps its own. So if the operator upgrades the last night with no `last_night`, and then moves the booking a week later, it pays the better type's price for every night. The alternative is to drop the upgrades of a booking that's moved.
+- **May an operator book or cancel nights that are past?** Yes, until reception records the arrival or the night is invoiced. So it can cancel guests whom reception has yet to record, or hold up an invoice with guests who are still expected. The alternative is to leave past nights to the hotel.
+- **How much may an operator store?** There's no quota, and canceled bookings are kept for good, with their guests' names.
 - **Should contracts be limited by the rooms that the hotel has?** They aren't. The service doesn't know the building's rooms, and takes reception's word for a resale or an upgrade.
 - **How is a wrong invoice corrected?** Not here. An invoice is final, and there are no credit notes.
-- **May an operator tell how much business the others have?** It can, roughly. Bookings, blocks and invoices are numbered across all operators, so the gaps in its own ids show how many the others were given.
+- **May an operator tell how much business the others have?** It can, roughly. Bookings, blocks and invoices are numbered across all operators, so the gaps in its own ids show how many the others were given. The alternative is random ids, which every client would have to follow.
 
 ## Rules that must always hold
 1. A room night is never billed both as a stay and as an unused guarantee, and never on two invoices.

@@ -57,7 +57,7 @@ Each account has a bearer token and a role: `operator`, `reception` or `manager`
 | `GET /invoices`, `/invoices/:id`, `/invoices/:id/lines` | operator | `operator_id?` |
 | `GET /reports/released` | reception | Rooms back on sale each night: `first_night`, `last_night` |
 | `GET /reports/unfilled` | manager | Room nights by week, operator and type: `first_night`, `last_night`, `operator_id?` |
-| `GET /healthz` | none | |
+| `GET /healthz` | none | Says that the server is running, without asking the database |
 
 A list is `{"items": […], "next": …}`, and takes `limit`, and `after` set to the last page's `next`. A refusal has an `error`, and often a `code` such as `block_full` and a `field`, which names the bad input or the booking's reference. A write that's retried with the same `Idempotency-Key` header is done once, except on the token routes. A retried list shows its bookings as they are by then.
 
@@ -93,7 +93,7 @@ Reading the saved nights, finding their blocks, and the SQL that writes them are
 - The three parts and the total are just what those blocks come to.
 - It's refused exactly when there's no block, or guests are still expected in one.
 
-Choosing the period's unbilled blocks, and that its nights are past, are only tested. It isn't proved that the sums are small enough to store.
+Choosing the period's unbilled blocks, and that its nights are past, are only tested. It isn't proved that the sums are small enough to store. One that isn't gets an error, which takes over a thousand room types at the highest price.
 
 **Checked by the database** at each commit, whatever the route:
 - No block has more guests and resales than rooms, or more resales than guaranteed rooms. The database doesn't check the cutoff.
@@ -104,4 +104,5 @@ Choosing the period's unbilled blocks, and that its nights are past, are only te
 **Only tested,** besides the above:
 - The routes and both reports. An independent model of two operators makes random changes to blocks, bookings, resales and invoices, and compares what the server accepts and shows.
 - Keeping operators apart. Each route is tried with another operator's ids. An operator's replies are also compared between two hotels that differ only in another's guests, prices and invoices. Ids do show how much business others have (NOTES.md).
+- That a token which has ended writes nothing more, and that an operator's waiting requests don't hold up other callers. The hotel's own requests aren't limited, so many of those that wait for one operator still can.
 - Races, retries and crashes, and the largest requests, which test/season.py runs through the built program.
