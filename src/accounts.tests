@@ -174,3 +174,21 @@ test "a manager can't outlast a revocation by replacing their own token at the s
     expect test_db.rows("select id from account where token_hash is not null").is_empty()
   })
 }
+
+test "a token's later writes can't get ahead of its end, and so put that off" {
+  with_server(() => {
+    (deputy, action) = (new_manager(), each(TokenAction.all))
+    while_locked("lock table room_type in exclusive mode", () => {
+      statuses = tasks.map_index(3, at => {
+        wait(500ms * at)
+        match at {
+          0 => deputy.post("/room-types", `{"code":"TENT","name":"Tent","rank":0}`).status()
+          1 => action.send(manager(), 2).status()
+          else => deputy.post("/operators", `{"name":"Sea","currency":"EUR"}`).status()
+        }
+      })
+
+      expect statuses == [201, if action == :replace { 201 } else { 204 }, 401]
+    })
+  })
+}
