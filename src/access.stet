@@ -55,7 +55,7 @@ pub fn sign_in(request: http.SignInRequest, admin_token: keys.Key) -> auth.SignI
 }
 
 // Anyone who is signed in. With `works_for`, they reach only that operator's rows.
-pub check User { token_hash: [u8; 32]?, works_for: Int? }
+pub check User { identity: Identity, works_for: Int? }
 
 pub User is verbs.Caller<Identity> {
   checks = ["account"]
@@ -86,15 +86,18 @@ pub Manager is verbs.Caller<Identity> {
   }
 }
 
-fn user_of(by: SignedIn<Identity>) -> User {
-  User { token_hash: by.id.token_hash, works_for: by.id.works_for }
-}
+fn user_of(by: SignedIn<Identity>) -> User { User { identity: by.id, works_for: by.id.works_for } }
+
+// Each account's token has an advisory lock in this class. Unlike a row's locks, those are granted
+// in order, so a stream of writes can't hold off a revocation.
+const token_locks = 4010
 
 // Fails with 401 if the user's token has ended since they signed in, and otherwise keeps it from
 // ending until the transaction has. No rows are handed out to be written without this.
 fn User.hold_token(self, edit tx: Tx) {
-  hash = @token_hash else return
-  if tx.one<Int>("select id from {Accounts.rows()} where token_hash = {hash} for share") is none {
+  hash = @identity.token_hash else return
+  tx.execute("select pg_advisory_xact_lock_shared({token_locks}::int, {@identity.account_id}::int)")
+  if tx.one<Int>("select id from {Accounts.rows()} where token_hash = {hash}") is none {
     fail error.new(401, "the token has been revoked or replaced", "token_ended")
   }
 }
@@ -118,6 +121,13 @@ Accounts is tables.Shared {
 
 pub fn Manager.accounts(self) -> sql.Rows<Accounts> { Accounts.rows().read_only() }
 pub fn Writing.accounts(self) -> sql.Writable<Accounts, sql.Everyone> { Accounts.rows() }
+
+// Ends the account's last token, once the writes that hold it are done.
+pub fn Writing.set_token(self, edit tx: Tx, id: Int, hash: [u8; 32]?) {
+  _ = error.found(tx.find<Account>(Accounts.rows(), id))
+  tx.execute("select pg_advisory_xact_lock({token_locks}::int, {id}::int)")
+  tx.must_change("update {Accounts.rows()} set token_hash = {hash} where id = {id}")
+}
 
 pub type RoomTypes {}
 RoomTypes is tables.Shared { name = "room_type" }
@@ -167,7 +177,7 @@ pub fn User.lock(self, edit tx: Tx, operator_id: Int) -> Locked {
 
   // This comes after the wait, so that a revocation doesn't have to wait too.
   @hold_token(edit tx)
-  Locked { id, view: User { token_hash: @token_hash, works_for: id }, today: calendar.today() }
+  Locked { id, view: User { identity: @identity, works_for: id }, today: calendar.today() }
 }
 
 fn User.visible<T: sql.Named>(self, rows: sql.Writable<T, sql.Everyone>) -> sql.Rows<T> {

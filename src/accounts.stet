@@ -49,15 +49,13 @@ fn list_accounts(manager: Manager, edit tx: Tx, paging: owned.Wanted<500>) -> Pa
 fn replace_token(manager: Manager, edit tx: Tx, id: Int) -> http.Response {
   check_token_is_stored(id)
   token = auth.new_token()
-  accounts = manager.writing(edit tx).accounts()
-  tx.must_change("update {accounts} set token_hash = {token.hash} where id = {id}")
+  manager.writing(edit tx).set_token(edit tx, id, token.hash)
   http.json_with_token(201, "token", token)
 }
 
 fn revoke_token(manager: Manager, edit tx: Tx, id: Int) {
   check_token_is_stored(id)
-  accounts = manager.writing(edit tx).accounts()
-  tx.must_change("update {accounts} set token_hash = null where id = {id}")
+  manager.writing(edit tx).set_token(edit tx, id, none)
 }
 
 fn check_token_is_stored(id: Int) {
