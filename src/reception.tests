@@ -2,8 +2,8 @@ import keys { KeyChecks }
 import tasks
 import server/scenarios { TestClient }
 import ./scenes {
-  Deal, TestOperator, check_in, check_out, new_receptionist, open_hotel, party, refusal, skip_to,
-  test_keys, with_server,
+  Deal, TestOperator, check_in, check_out, july, july_deal, move_up, new_receptionist, open_hotel,
+  party, refusal, skip_to, test_keys, with_july_booking, with_server,
 }
 
 with scenarios
@@ -116,5 +116,70 @@ test "whatever became of their other nights, guests who never came can be taken 
     _ = desk.delete("{booking}/arrival?no_show=true")
     expect desk.get(booking).text_at("status") == "no_show"
     expect sun.bill(11, 12).json_at("amounts.for_stays") == "0.00"
+  })
+}
+
+test "guests who were marked a no-show by mistake get their returnable room back" {
+  with_july_booking((sun, desk, booking) => {
+    skip_to(july(10))
+    expect desk.post("{booking}/no-show", "").status() == 200
+    skip_to(july(11))
+    expect_released(sun, desk, 2)
+    expect check_in(desk, booking, july(10)).status() == 200
+    expect_released(sun, desk, 1)
+    expect sun.bill_july() == "300.00"
+  })
+}
+
+// Looks at STD for 10 to 12 July. The report has it after each night's SEA.
+fn expect_released(operator: TestOperator, desk: TestClient, rooms: Int) {
+  report = desk.get("/reports/released?first_night=2027-07-10&last_night=2027-07-12")
+  for at in 0..3 {
+    expect operator.rooms(july(10 + at), "released") == rooms
+    expect report.int_at("items.{2 * at + 1}.released") == rooms
+  }
+}
+
+test "a mistyped departure from a returnable room can be corrected until it's invoiced" {
+  with_july_booking((sun, desk, booking) => {
+    skip_to(july(10))
+    _ = check_in(desk, booking, july(10))
+    expect check_out(desk, booking, july(11)).status() == 200
+    skip_to(july(12))
+    is_invoiced = each(false, true)
+    if is_invoiced {
+      expect sun.bill(july(10), july(11)).status() == 201
+      expect refusal(check_out(desk, booking, july(13))) == "409 already_invoiced"
+    } else {
+      expect check_out(desk, booking, july(13)).status() == 200
+      expect sun.bill_july() == "300.00"
+    }
+  })
+}
+
+test "a no-show can't arrive into a room that was returned" {
+  with_july_booking((sun, desk, booking) => {
+    expect sun.give_back(1, july(11), july(11)).status() == 200
+    skip_to(july(10))
+    _ = desk.post("{booking}/no-show", "")
+    fewer = Deal { ..july_deal(), first: july(11), last: july(11), returnable: 1 }
+    expect sun.amend(fewer).status() == 200
+    expect refusal(check_in(desk, booking, july(10))) == "409 block_full"
+    expect desk.get(booking).text_at("status") == "no_show"
+  })
+}
+
+test "reception's lists and upgrades get no room that the cutoff released" {
+  with_july_booking((sun, desk, booking) => {
+    upgraded = sun.book(party("C", july(13), july(14)))
+    expect move_up(desk, upgraded, "SEA", "operator", july(13)).status() == 200
+    skip_to(july(10))
+    for reply in [
+      sun.through(desk).send([party("B", july(10), july(11))]),
+      move_up(desk, booking, "SEA", "operator", july(10)),
+      desk.post("{upgraded}/upgrades/undo", ""),
+    ] {
+      expect refusal(reply) == "409 block_full"
+    }
   })
 }

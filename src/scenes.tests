@@ -66,6 +66,11 @@ pub fn TestOperator.with_key(self, key: Str) -> TestOperator {
   TestOperator { ..copy self, client: @client.with_header("idempotency-key", key) }
 }
 
+// The same operator, with someone else sending its requests.
+pub fn TestOperator.through(self, client: TestClient) -> TestOperator {
+  TestOperator { ..copy self, client }
+}
+
 pub fn add_room_types() {
   for rank, code in ["STD", "SEA", "SUITE"] { expect post_room_type(code, rank).status() == 201 }
 }
@@ -224,6 +229,32 @@ pub fn TestOperator.give_back(
 pub fn TestOperator.bill(self, first: Int, last: Int) -> Reply {
   body = json.object().put("first_night", march(first)).put("last_night", march(last))
   manager().post("{@path}/invoices", body.finish())
+}
+
+// The day of March that a day of July comes to.
+pub fn july(day: Int) -> Int { 122 + day }
+
+// Two returnable rooms and no guaranteed ones for each night of July, with a week's cutoff.
+pub fn july_deal() -> Deal {
+  Deal { first: july(1), last: july(31), guaranteed: 0, returnable: 2, release_days: 7 }
+}
+
+// Runs a scene on 1 June. The operator has that deal for STD at 100 and SEA at 150, and a STD
+// booking "A" for the nights of 10 to 12 July.
+pub fn with_july_booking(scene: fn(TestOperator, TestClient, Str)) {
+  with_server(() => {
+    skip_to(july(1) - 30)
+    (sun, desk) = (open_hotel(), new_receptionist())
+    _ = sun.contract(july_deal())
+    _ = sun.contract(Deal { ..july_deal(), room_type: "SEA", price: 150 })
+    scene(sun, desk, sun.book(party("A", july(10), july(13))))
+  })
+}
+
+// Waits until 1 August, and returns the total of an invoice for all of July.
+pub fn TestOperator.bill_july(self) -> Text {
+  skip_to(july(32))
+  @bill(july(1), july(31)).json_at("amounts.total")
 }
 
 // Holds the operator's lock, as a long list would.
