@@ -151,6 +151,15 @@ fn Account.release_on_schedule(edit self, today: Int) {
   }
 }
 
+// The hotel hands back rooms that it got at the cutoff, as far as guests now need them.
+fn Account.take_back_lapsed(edit self) {
+  for at in 0..@blocks.size {
+    taken = @taken_in(@blocks[at])
+    edit block = @blocks[at]
+    while block.lapsed > 0 and block.held() < taken { block.lapsed -= 1 }
+  }
+}
+
 // ## What the server should show
 
 data Rooms is Json {
@@ -513,6 +522,10 @@ fn Hotel.take_step(edit self, action: Action) -> Bool {
 
   var next = copy @sides[@current], is_taken = action is :next_day | :switch_operator
   if next.act(action, @today, @steps) is some((reply, is_allowed)) {
+    if action is :record(_, :arrive(_) | :undo_arrival | :leave_after(_)) {
+      next.account.take_back_lapsed()
+    }
+
     is_taken = is_allowed
       and next.account.has_room_for_all()
       and next.account.keeps_invoices_of(@sides[@current].account)
@@ -690,6 +703,15 @@ test "the server and the model both take each kind of action" {
     :next_day,
     :send_all(:omit, :cancel, :stay(:sea_view, run(2, 3))),
     :record(:c, :arrive(2)),
+
+    // Reception gives up a returnable room and takes it back after the cutoff, in three ways.
+    :record(:c, :arrive(3)),
+    :record(:c, :undo_arrival),
+    :record(:c, :no_show),
+    :record(:c, :arrive(2)),
+    :record(:c, :leave_after(2)),
+    :next_day,
+    :record(:c, :leave_after(3)),
   ]
 
   with_server(() => {

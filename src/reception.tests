@@ -183,3 +183,92 @@ test "reception's lists and upgrades get no room that the cutoff released" {
     }
   })
 }
+
+// ## Taking back a slip
+
+// What reception has on record. Guests who leave on the booked date haven't left early.
+type Record = expected | no_show | stayed(came: Int, left: Int)
+
+// For a booking from the 10th to the 13th.
+const records: List<Record> = [
+  :expected,
+  :no_show,
+  :stayed(10, 13),
+  :stayed(11, 13),
+  :stayed(10, 11),
+  :stayed(11, 12),
+]
+
+type Slip = arrive(Int) | leave(Int) | undo_arrival | never_came | no_show
+
+const slips: List<Slip> = [
+  :arrive(10),
+  :arrive(11),
+  :leave(11),
+  :leave(12),
+  :leave(13),
+  :undo_arrival,
+  :never_came,
+  :no_show,
+]
+
+fn Slip.make(self, desk: TestClient, booking: Str) {
+  _ = match self {
+    :arrive(day) => check_in(desk, booking, day)
+    :leave(day) => check_out(desk, booking, day)
+    :undo_arrival => desk.delete("{booking}/arrival")
+    :never_came => desk.delete("{booking}/arrival?no_show=true")
+    :no_show => desk.post("{booking}/no-show", "")
+  }
+}
+
+fn Record.enter(self, desk: TestClient, booking: Str) {
+  status = desk.get(booking).text_at("status")
+  match self {
+    :expected => {
+      if status == "no_show" { expect check_in(desk, booking, 10).status() == 200 }
+      if status != "expected" { expect desk.delete("{booking}/arrival").status() == 200 }
+    }
+    :no_show if status == "arrived" =>
+      expect desk.delete("{booking}/arrival?no_show=true").status() == 200
+    :no_show => expect desk.post("{booking}/no-show", "").status() == 200
+    :stayed(came, left) => {
+      expect check_in(desk, booking, came).status() == 200
+      expect check_out(desk, booking, left).status() == 200
+    }
+  }
+}
+
+test "any slip can be taken back, and leaves no trace in the booking, the blocks or the bill" {
+  set_time_limit(5m)
+  with_server(() => {
+    (sun, desk) = (open_hotel(), new_receptionist())
+    deal = Deal { guaranteed: 0, returnable: 1 }
+    _ = (sun.contract(deal), sun.contract(Deal { ..copy deal, room_type: "SEA", price: 150 }))
+    booking = sun.book(party("a"))
+    (room_type, price) = each(("STD", 100), ("SEA", 150))
+    if room_type == "SEA" {
+      expect move_up(desk, booking, "SEA", "operator", 10).status() == 200
+    }
+
+    skip_to(11)
+    record = each(records)
+    record.enter(desk, booking)
+
+    shown = [booking, "{sun.path}/blocks"]
+    before = shown.map(path => desk.get(path).body)
+    for slip in slips {
+      slip.make(desk, booking)
+      record.enter(desk, booking)
+      expect shown.map(path => desk.get(path).body) == before
+    }
+
+    skip_to(13)
+    invoice = sun.bill(10, 12)
+    match record {
+      :expected => expect refusal(invoice) == "409 guests_expected"
+      :no_show => expect invoice.json_at("amounts.total") == "0.00"
+      :stayed(came, left) => expect invoice.json_at("amounts.total") == "{price * (left - came)}.00"
+    }
+  })
+}
