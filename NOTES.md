@@ -7,7 +7,7 @@ SPEC.md is silent on these. Each says what the program does today.
 - **Is a returnable room billed if it's given up after the cutoff?** No. Only stays and guarantees are billed, so a late cancellation, a no-show or an early departure sends it back to the hotel.
 - **What is a resold room worth to the operator?** The block's price, whatever the hotel sold it for.
 - **May the operator still fill a guaranteed room that was resold?** No, since two parties would have one room. The hotel can undo the resale to give it back. Until the cutoff a returnable room can take its place: the guests then count against the guarantee, so the invoice bills their stay and shows no credit.
-- **May a stay go beyond its block?** No, it's refused, even at reception. A manager makes room first, by adding a block, raising its rooms or moving its cutoff. For a night that's past, as when correcting a mistyped arrival or departure, only raising the guarantee makes room. It can be lowered again afterward.
+- **May a stay go beyond its block?** No, it's refused, even at reception. A manager makes room first, by adding a block, raising its rooms or moving its cutoff. For a list or an upgrade on a night that's past, only raising the guarantee makes room. It can be lowered again afterward.
 - **May new terms take back rooms that were released?** Yes, with no warning, though the hotel may have sold them. A later cutoff or a larger guarantee does that.
 - **Should an upgrade move with a booking's dates?** It keeps its own. So if the operator upgrades the last night with no `last_night`, and then moves the booking a week later, it pays the better type's price for every night. The alternative is to drop the upgrades of a booking that's moved.
 - **May an operator book or cancel nights that are past?** Yes, until reception records the arrival or the night is invoiced. So it can cancel guests whom reception has yet to record, or hold up an invoice with guests who are still expected. The alternative is to leave past nights to the hotel.
@@ -25,6 +25,7 @@ SPEC.md is silent on these. Each says what the program does today.
 6. At the cutoff the hotel gets back every unclaimed returnable room, and never a claimed or a guaranteed one.
 7. An operator never sees or changes another's guests, prices or invoices.
 8. Once a manager is told that a token has ended, nothing more is written with it.
+9. No guest gets a room that was resold or returned, and no rooming list or upgrade gets one that the cutoff released.
 
 ## Other rules
 - Dates are Antalya's. A night goes by the date of its evening, and a week runs from Monday to Sunday.
@@ -40,7 +41,8 @@ SPEC.md is silent on these. Each says what the program does today.
 - Once guests have arrived, a list can only rename them, or extend the stay if they haven't left early.
 - A stay runs from the recorded arrival to the booked departure, unless reception records an earlier one. It lasts at least a night.
 - An arrival or a no-show can't be recorded ahead of its day, but an early departure can. A no-show may still arrive if the block has room.
-- Undoing a late arrival or an early departure claims its nights anew, so it's refused if their blocks are full or invoiced. An arrival can still be undone into a no-show, until one of its own nights is invoiced.
+- When reception records, corrects or undoes an arrival or a departure, the booking may take back any of its own booked nights, past or coming, even after the cutoff. Those rooms no longer show as released. It gets `block_full` if a block's booked, resold and returned rooms would exceed its guaranteed and returnable ones, and `already_invoiced` on an invoiced night.
+- An arrival can be undone into a no-show, until one of its own nights is invoiced.
 - An upgrade has to rank above the type that the operator pays for on each of its nights.
 - Only past nights are invoiced, and only once every booking for them has arrived, been canceled or been marked a no-show.
 - An invoice skips blocks that another has billed. Nothing that counts against an invoiced block can change.

@@ -100,6 +100,21 @@ pub fn Allotment.can_book(self, more: Int, today: Date) -> Bool {
   more <= standing.unfilled_guaranteed + standing.unfilled_returnable
 }
 
+// As `can_book`, but for guests who get back their own nights, which the cutoff may have released.
+pub fn Allotment.can_take_back(self, more: Int) -> Bool {
+  // No guest is given a room that was resold or returned.
+  claim if result { @booked + more <= @guaranteed - @resold + @returnable - @returned }
+
+  // If only its guests have changed, a block can go back to any number that it had.
+  claim every earlier: Allotment {
+    if earlier.booked == @booked + more
+      and (earlier.guaranteed, earlier.returnable) == (@guaranteed, @returnable)
+      and (earlier.resold, earlier.returned) == (@resold, @returned) { result }
+  }
+
+  more <= @guaranteed + @returnable - (@booked + @resold + @returned)
+}
+
 // Returnable rooms aren't resold. They come back to the hotel by being released.
 pub fn Allotment.can_resell(self) -> Bool {
   claim every today: Date { result == (@standing(today).unfilled_guaranteed > 0) }

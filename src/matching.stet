@@ -13,12 +13,16 @@ import ./stay { RoomNight }
 // guests have arrived.
 data Taken is Row { operator_id: Int, booking_id: Int, room: RoomNight, is_stay: Bool }
 
+// Whether a change is kept out of the rooms that the cutoff released. It's only waived for what
+// reception records of a stay, which never reaches beyond the booking's own nights.
+pub type Cutoff = applies | waived
+
 // Brings the rooms that these bookings take into line with what they now say. They're judged
 // together, so one may have a room that another gives up. A refusal names a booking's reference.
-pub fn recount(edit tx: Tx, operator: Locked, changed: [Booking]) {
+pub fn recount(edit tx: Tx, operator: Locked, changed: [Booking], cutoff: Cutoff) {
   // It writes just the rooms that were checked, by the date on which the lock was taken.
   claim before write_rooms(_, _, added, removed) {
-    check_rooms(added, removed, _, operator.today, _) returned _
+    check_rooms(added, removed, _, operator.today, cutoff, _) returned _
   }
 
   // They're just the difference between what's saved and what the bookings now take.
@@ -40,7 +44,7 @@ pub fn recount(edit tx: Tx, operator: Locked, changed: [Booking]) {
 
   found = find_blocks(edit tx, operator, claimed + freed)
   references = Map.of(changed, booking => (booking.id, booking.reference))
-  check_rooms(claimed, freed, found, operator.today, references)
+  check_rooms(claimed, freed, found, operator.today, cutoff, references)
   write_rooms(edit tx, operator, claimed, freed)
 }
 
@@ -106,10 +110,10 @@ fn find_blocks(edit tx: Tx, operator: Locked, moved: [Taken]) -> Map<RoomNight, 
 spec fn count_in(all: [Taken], room: RoomNight) -> Int { all.count(taken => taken.room == room) }
 
 // Whether a block can have this many more guests, or fewer if it's negative.
-spec fn can_take(block: Block, more: Int, today: Date) -> Bool {
+spec fn can_take(block: Block, more: Int, today: Date, cutoff: Cutoff) -> Bool {
   rooms = block.allotment
   held = rooms.guaranteed
-    + if today <= rooms.cutoff { rooms.returnable - rooms.returned } else { 0 }
+    + if today <= rooms.cutoff or cutoff == :waived { rooms.returnable - rooms.returned } else { 0 }
   not block.is_invoiced and (more <= 0 or rooms.booked + rooms.resold + more <= held)
 }
 
@@ -118,30 +122,29 @@ fn check_rooms(
   freed: [Taken],
   found: Map<RoomNight, Block>,
   today: Date,
+  cutoff: Cutoff,
   references: Map<Int, Text>,
 ) {
   // A change is taken exactly when each block that it touches can take its net effect.
   claim succeeds == every taken in claimed + freed {
     found.get(taken.room) is some(block)
-      and can_take(block, count_in(claimed, taken.room) - count_in(freed, taken.room), today)
+      and can_take(block, count_in(claimed, taken.room) - count_in(freed, taken.room), today, cutoff)
   }
 
-  // It leaves no block with more guests than rooms, or with one in a room that the hotel has resold
-  // or got back.
+  // It leaves no block with more guests than rooms, or with one in a room that was resold or
+  // returned. Where the cutoff applies, nobody gets a room that it released either.
   claim if succeeds {
     every room, block in found {
-      block.allotment.booked
-          + count_in(claimed, room)
-          - count_in(freed, room)
-          + block.allotment.resold
-          + block.allotment.standing(today).released
-        <= block.allotment.guaranteed + block.allotment.returnable
+      rooms = block.allotment
+      kept: Int = if cutoff == :applies { rooms.standing(today).released } else { rooms.returned }
+      rooms.booked + count_in(claimed, room) - count_in(freed, room) + rooms.resold + kept
+        <= rooms.guaranteed + rooms.returnable
     }
   }
 
   more = net_change(claimed, freed)
   for taken in claimed + freed {
-    check_room(found.get(taken.room), taken.room, more[taken.room], today) catch e {
+    check_room(found.get(taken.room), taken.room, more[taken.room], today, cutoff) catch e {
       fail error.with_field(e, references[taken.booking_id])
     }
   }
@@ -170,10 +173,15 @@ fn net_change(claimed: [Taken], freed: [Taken]) -> Map<RoomNight, Int> {
   more
 }
 
-fn check_room(found: read Block?, room: RoomNight, more: Int, today: Date) {
+fn check_room(found: read Block?, room: RoomNight, more: Int, today: Date, cutoff: Cutoff) {
   block = found else fail blocks.no_block(room.night)
   block.check_not_invoiced()
-  if not block.allotment.can_book(more, today) {
+  has_room = match cutoff {
+    :applies => block.allotment.can_book(more, today)
+    :waived => block.allotment.can_take_back(more)
+  }
+
+  if not has_room {
     fail calendar.conflict_on(room.night, "the block has too few rooms left", "block_full")
   }
 }

@@ -74,7 +74,7 @@ fn receive(
     })
   }
 
-  matching.recount(edit tx, operator, changed)
+  matching.recount(edit tx, operator, changed, cutoff: :applies)
   http.Noted { note: (), reply: changed.map(booking => booking.id) }
 }
 
