@@ -186,6 +186,22 @@ test "reception's lists and upgrades get no room that the cutoff released" {
 
 // ## Taking back a slip
 
+test "a short stay that's undone into a no-show can be put back, though its last night was resold" {
+  with_server(() => {
+    (sun, desk) = (open_hotel(), new_receptionist())
+    _ = sun.contract(Deal { last: 11, guaranteed: 0 })
+    _ = sun.contract(Deal { first: 12, guaranteed: 1, returnable: 0 })
+    booking = sun.book(party("a"))
+    skip_to(13)
+    _ = (check_in(desk, booking, 10), check_out(desk, booking, 12), sun.resell("web", 12, 12))
+
+    expect desk.delete("{booking}/arrival?no_show=true").status() == 200
+    expect refusal(check_in(desk, booking, 10)) == "409 block_full"
+    expect check_in(desk, booking, 10, left_on: 12).status() == 200
+    expect sun.bill(10, 12).json_at("amounts.total") == "200.00"
+  })
+}
+
 // What reception has on record. Guests who leave on the booked date haven't left early.
 type Record = expected | no_show | stayed(came: Int, left: Int)
 

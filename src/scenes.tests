@@ -165,8 +165,10 @@ pub fn TestOperator.book(self, line: Listed) -> Text {
   "/bookings/{@send([line]).int_at("items.0.id")}"
 }
 
-pub fn check_in(desk: TestClient, booking: Str, day: Int) -> Reply {
-  desk.put("{booking}/arrival", json.object().put("date", march(day)).finish())
+pub fn check_in(desk: TestClient, booking: Str, day: Int, left_on: Int? = none) -> Reply {
+  var body = json.object().put("date", march(day))
+  if left_on is some(left) { body = body.put("left_on", march(left)) }
+  desk.put("{booking}/arrival", body.finish())
 }
 
 pub fn check_out(desk: TestClient, booking: Str, day: Int) -> Reply {
