@@ -331,6 +331,7 @@ type Entry = stay(Kind, Run) | repeat | extend | cancel | omit
 
 type StayAction =
   | arrive(Night)
+  | stay_for(first: Night, last: Night)
   | undo_arrival
   | never_came
   | leave_after(Night)
@@ -404,6 +405,13 @@ fn Party.record(edit self, action: StayAction, path: Str, today: Int) -> Outcome
       @came = night
       is_due = @first <= night <= min(today, @left_after else @last)
       (check_in(desk, path, night), is_due and before.status != :canceled)
+    }
+    :stay_for(first, last) => {
+      @status = :arrived
+      @came = first
+      @left_after = if last == @last { none } else { last }
+      is_due = @first <= first <= min(today, last) and last <= @last
+      (check_in(desk, path, first, left_on: last + 1), is_due and before.status != :canceled)
     }
     :undo_arrival => {
       self = Party { ..self, status: :expected, came: none, left_after: none }
@@ -522,7 +530,7 @@ fn Hotel.take_step(edit self, action: Action) -> Bool {
 
   var next = copy @sides[@current], is_taken = action is :next_day | :switch_operator
   if next.act(action, @today, @steps) is some((reply, is_allowed)) {
-    if action is :record(_, :arrive(_) | :undo_arrival | :leave_after(_)) {
+    if action is :record(_, :arrive(_) | :stay_for(_, _) | :undo_arrival | :leave_after(_)) {
       next.account.take_back_lapsed()
     }
 
@@ -704,7 +712,7 @@ test "the server and the model both take each kind of action" {
     :send_all(:omit, :cancel, :stay(:sea_view, run(2, 3))),
     :record(:c, :arrive(2)),
 
-    // Reception gives up a returnable room and takes it back after the cutoff, in three ways.
+    // Reception gives up a returnable room and takes it back after the cutoff, in four ways.
     :record(:c, :arrive(3)),
     :record(:c, :undo_arrival),
     :record(:c, :no_show),
@@ -712,6 +720,8 @@ test "the server and the model both take each kind of action" {
     :record(:c, :leave_after(2)),
     :next_day,
     :record(:c, :leave_after(3)),
+    :record(:c, :never_came),
+    :record(:c, :stay_for(2, 2)),
   ]
 
   with_server(() => {

@@ -238,7 +238,12 @@ fn Slip.make(self, desk: TestClient, booking: Str) {
   }
 }
 
-fn Record.enter(self, desk: TestClient, booking: Str) {
+fn Record.takes(self, night: Int) -> Bool {
+  self == :expected or (self is :stayed(came, left) and came <= night < left)
+}
+
+// With `at_once`, it gives a stay's two dates in one request.
+fn Record.enter(self, desk: TestClient, booking: Str, at_once: Bool) {
   status = desk.get(booking).text_at("status")
   match self {
     :expected => {
@@ -248,6 +253,7 @@ fn Record.enter(self, desk: TestClient, booking: Str) {
     :no_show if status == "arrived" =>
       expect desk.delete("{booking}/arrival?no_show=true").status() == 200
     :no_show => expect desk.post("{booking}/no-show", "").status() == 200
+    :stayed(came, left) if at_once => expect check_in(desk, booking, came, left).status() == 200
     :stayed(came, left) => {
       expect check_in(desk, booking, came).status() == 200
       expect check_out(desk, booking, left).status() == 200
@@ -267,20 +273,35 @@ test "any slip can be taken back, and leaves no trace in the booking, the blocks
       expect move_up(desk, booking, "SEA", "operator", 10).status() == 200
     }
 
-    skip_to(11)
+    other_nights = each("released", "resold", "withdrawn", "invoiced")
+    at_once = other_nights != "released"
+    skip_to(if other_nights == "invoiced" { 13 } else { 11 })
     record = each(records)
-    record.enter(desk, booking)
+    record.enter(desk, booking, at_once)
+
+    for night in [10, 11, 12].filter(day => not record.takes(day)) {
+      no_rooms = Deal { room_type, first: night, last: night, guaranteed: 0, returnable: 0 }
+      match other_nights {
+        "resold" => {
+          _ = sun.amend(Deal { ..no_rooms, guaranteed: 1 })
+          expect sun.resell("web {night}", night, night, room_type).status() == 201
+        }
+        "withdrawn" => expect sun.amend(no_rooms).status() == 200
+        "invoiced" => expect sun.bill(night, night).status() == 201
+        else => {}
+      }
+    }
 
     shown = [booking, "{sun.path}/blocks"]
     before = shown.map(path => desk.get(path).body)
     for slip in slips {
       slip.make(desk, booking)
-      record.enter(desk, booking)
+      record.enter(desk, booking, at_once)
       expect shown.map(path => desk.get(path).body) == before
     }
 
-    skip_to(13)
-    invoice = sun.bill(10, 12)
+    skip_to(14)
+    invoice = sun.bill(10, 13)
     match record {
       :expected => expect refusal(invoice) == "409 guests_expected"
       :no_show => expect invoice.json_at("amounts.total") == "0.00"
