@@ -26,6 +26,7 @@ SPEC.md is silent on these. Each says what the program does today.
 7. An operator never sees or changes another's guests, prices or invoices.
 8. Once a manager is told that a token has ended, nothing more is written with it.
 9. No guest gets a room that was resold or returned, and no rooming list or upgrade gets one that the cutoff released.
+10. Reception can always take back a slip that it has just made in an arrival, a departure or a no-show, if nothing else has changed. The bill is then as if there had been no slip.
 
 ## Other rules
 - Dates are Antalya's. A night goes by the date of its evening, and a week runs from Monday to Sunday.
@@ -42,6 +43,8 @@ SPEC.md is silent on these. Each says what the program does today.
 - A stay runs from the recorded arrival to the booked departure, unless reception records an earlier one. It lasts at least a night.
 - An arrival or a no-show can't be recorded ahead of its day, but an early departure can. A no-show may still arrive if the block has room.
 - When reception records, corrects or undoes an arrival or a departure, the booking may take back any of its own booked nights, past or coming, even after the cutoff. Those rooms no longer show as released. It gets `block_full` if a block's booked, resold and returned rooms would exceed its guaranteed and returnable ones, and `already_invoiced` on an invoiced night.
+- A mistaken no-show is taken back by recording the arrival, and then undoing that if the guests are still to come.
+- Undoing an arrival forgets its early departure. An arrival with `left_on` puts both back, and needs no room for the nights after they left.
 - An arrival can be undone into a no-show, until one of its own nights is invoiced.
 - An upgrade has to rank above the type that the operator pays for on each of its nights.
 - Only past nights are invoiced, and only once every booking for them has arrived, been canceled or been marked a no-show.

@@ -46,7 +46,7 @@ Each account has a bearer token and a role: `operator`, `reception` or `manager`
 | `POST /operators/:id/returns` | operator | `room_type`, `first_night`, `last_night`, `rooms` |
 | `POST /operators/:id/rooming-lists` | operator | `bookings?` as above, `cancellations?` (a list of references) |
 | `GET /bookings`, `/bookings/:id` | operator | `operator_id?`, `reference?`, `arrival?`, `night?`, `status?` (`expected`, `arrived`, `no_show`, `canceled`) |
-| `PUT`, `DELETE /bookings/:id/arrival` | reception | `date`. Deleting undoes the arrival, and with `?no_show=true` leaves a no-show |
+| `PUT`, `DELETE /bookings/:id/arrival` | reception | `date`, and `left_on?` to record the departure too. Deleting undoes the arrival, and with `?no_show=true` leaves a no-show |
 | `PUT /bookings/:id/departure` | reception | `date`, for an early departure |
 | `POST /bookings/:id/no-show` | reception | |
 | `POST /bookings/:id/upgrades` | reception | `room_type`, `chosen_by` (`hotel`, `operator`), `first_night`, `last_night?` |

@@ -103,13 +103,17 @@ pub fn Allotment.can_book(self, more: Int, today: Date) -> Bool {
 // As `can_book`, but for guests who get back their own nights, which the cutoff may have released.
 pub fn Allotment.can_take_back(self, more: Int) -> Bool {
   // No guest is given a room that was resold or returned.
-  claim if result { @booked + more <= @guaranteed - @resold + @returnable - @returned }
+  claim if result {
+    @booked + more <= @guaranteed - @resold + @returnable - @returned
+  }
 
   // If only its guests have changed, a block can go back to any number that it had.
   claim every earlier: Allotment {
     if earlier.booked == @booked + more
-      and (earlier.guaranteed, earlier.returnable) == (@guaranteed, @returnable)
-      and (earlier.resold, earlier.returned) == (@resold, @returned) { result }
+        and (earlier.guaranteed, earlier.returnable) == (@guaranteed, @returnable)
+        and (earlier.resold, earlier.returned) == (@resold, @returned) {
+      result
+    }
   }
 
   more <= @guaranteed + @returnable - (@booked + @resold + @returned)

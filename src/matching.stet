@@ -128,7 +128,12 @@ fn check_rooms(
   // A change is taken exactly when each block that it touches can take its net effect.
   claim succeeds == every taken in claimed + freed {
     found.get(taken.room) is some(block)
-      and can_take(block, count_in(claimed, taken.room) - count_in(freed, taken.room), today, cutoff)
+      and can_take(
+        block,
+        count_in(claimed, taken.room) - count_in(freed, taken.room),
+        today,
+        cutoff,
+      )
   }
 
   // It leaves no block with more guests than rooms, or with one in a room that was resold or

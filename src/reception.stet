@@ -18,12 +18,14 @@ pub fn add_routes(edit router: access.Router) {
   router.change("POST /bookings/:id/no-show", record_no_show)
 }
 
-// This has no default, since guests who land at 02:00 arrive for the night of the day before.
-data When is Json { date: Date }
+// The date has no default, since guests who land at 02:00 arrive for the night of the day before.
+data Arrival is Json { date: Date, left_on: Date? }
 
-fn record_arrival(desk: Desk, edit tx: Tx, id: Int, when: When) -> BookingView {
+fn record_arrival(desk: Desk, edit tx: Tx, id: Int, when: Arrival) -> BookingView {
   error.check(when.date <= calendar.today(), "an arrival can't be in the future", "bad_dates")
-  change_stay(desk, edit tx, id, stay => stay.arrived(when.date))
+  change_stay(desk, edit tx, id, stay => {
+    if when.left_on is some(left) { stay.stayed(when.date, left) } else { stay.arrived(when.date) }
+  })
 }
 
 // Guests who are expected again need all their booked nights back. A no-show needs none.
@@ -37,8 +39,10 @@ fn undo_arrival(desk: Desk, edit tx: Tx, id: Int, undo: Undo) -> BookingView {
   })
 }
 
+data Departure is Json { date: Date }
+
 // The date may be in the future, so that a room is freed as soon as its guests give notice.
-fn record_departure(desk: Desk, edit tx: Tx, id: Int, when: When) -> BookingView {
+fn record_departure(desk: Desk, edit tx: Tx, id: Int, when: Departure) -> BookingView {
   change_stay(desk, edit tx, id, stay => stay.departed(when.date))
 }
 

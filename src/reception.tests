@@ -49,6 +49,7 @@ test "only the hotel records a stay, and only on dates that fit it" {
     _ = check_in(desk, booking, 10)
     for day in [10, 14] {
       expect refusal(check_out(desk, booking, day)) == "400 bad_dates"
+      expect refusal(check_in(desk, booking, 10, left_on: day)) == "400 bad_dates"
     }
 
     _ = check_out(desk, booking, 11)

@@ -227,6 +227,29 @@ pub fn Stay.departed(self, date: Date) -> Stay {
   Stay { ..self, left_on: if date < @departure { date } else { none } }
 }
 
+// Records an arrival and a departure at once, so the nights after they left needn't be free.
+pub fn Stay.stayed(self, came: Date, left: Date) -> Stay {
+  claim succeeds == (@status != :canceled and @arrival <= came < left <= @departure)
+  claim if succeeds {
+    result.is_booked_as(self)
+      and result.status == :arrived
+      and every night: Date { result.needs_room(night) == (came <= night < left) }
+  }
+
+  // It can put back any stay of this booking, whatever reception has recorded since.
+  claim if succeeds {
+    every earlier: Stay {
+      if earlier.is_booked_as(self)
+          and earlier.arrived_on == came
+          and (earlier.left_on else @departure) == left {
+        result == earlier
+      }
+    }
+  }
+
+  Stay { ..self, left_on: none }.arrived(came).departed(left)
+}
+
 pub fn Stay.missed(self, today: Date) -> Stay {
   claim succeeds == (today >= @arrival and @status != :arrived and @status != :canceled)
   claim if succeeds { result.is_booked_as(self) and result.status == :no_show }
