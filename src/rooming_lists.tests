@@ -3,8 +3,8 @@ import tasks
 import server/scenarios
 import server/test_db
 import ./scenes {
-  Deal, TestOperator, manager, new_operator, open_hotel, party, refusal, skip_to, test_keys,
-  with_server,
+  Deal, TestOperator, check_in, july, manager, new_operator, open_hotel, party, refusal, skip_to,
+  test_keys, with_july_booking, with_server,
 }
 
 with scenarios
@@ -90,6 +90,66 @@ test "lists that come at once can't overfill a block" {
     statuses = tasks.map_index(6, at => sender.send([party("{at}")]).status())
     expect statuses.count(status => status == 200) == held
     expect statuses.count(status => status == 409) == 6 - held
+  })
+}
+
+test "an operator can't cancel, move or retype guests who were due last night" {
+  with_july_booking((sun, _, _) => {
+    skip_to(july(11), "00:00")
+    for reply in [
+      sun.send([party("B", july(25), july(27))], ["A"]),
+      sun.send([party("A", july(25), july(28))]),
+      sun.send([party("A", july(10), july(13), "SEA")]),
+    ] {
+      expect reply.status() == 409
+      expect reply.text_at("code") == "past_night" and reply.text_at("field") == "A"
+    }
+
+    expect sun.client.get("/bookings?reference=B").int_at("items.size") == 0
+    expect sun.rooms(july(10), "booked_returnable") == 1
+  })
+}
+
+test "an operator may cancel a night until midnight, and the hotel afterward" {
+  with_july_booking((sun, desk, _) => {
+    (sender, day) = each((sun.client, 10), (desk, 11), (manager(), 11))
+    skip_to(july(day), "23:59")
+    expect sun.through(sender).send([party("B", july(25), july(27))], ["A"]).status() == 200
+    expect sun.rooms(july(10), "booked_returnable") == 0
+  })
+}
+
+test "an operator's line is taken if it leaves past nights as they are" {
+  with_july_booking((sun, desk, booking) => {
+    skip_to(july(11))
+    expect sun.send([party("A", july(10), july(13))]).status() == 200
+    shorter = scenes.Listed { ..party("A", july(10), july(12)), guests: ["Ayşe"] }
+    expect sun.send([shorter]).text_at("items.0.guests.0") == "Ayşe"
+    expect [10, 11, 12].map(day => sun.rooms(july(day), "booked_returnable")) == [1, 1, 0]
+
+    // New dates would have a no-show expected again, from last night.
+    _ = desk.post("{booking}/no-show", "")
+    expect refusal(sun.send([party("A", july(10), july(13))])) == "409 past_night"
+    expect sun.send([], ["A"]).text_at("items.0.status") == "canceled"
+  })
+}
+
+test "a past night is refused before its block is looked at, but after an arrival is" {
+  with_server(() => {
+    sun = open_hotel()
+    _ = sun.contract(Deal { guaranteed: 1 })
+    (arrived, _) = (sun.book(party("a", 10, 12)), sun.book(party("b", 12, 13)))
+    skip_to(14)
+    _ = (check_in(manager(), arrived, 10), sun.bill(10, 10))
+
+    // These nights have no block, an invoiced one, a full one, and one with a room.
+    for night in [9, 10, 11, 13] {
+      reply = sun.send([party("no block", 20, 21), party("c", night, night + 1)])
+      expect refusal(reply) == "409 past_night" and reply.text_at("field") == "c"
+    }
+
+    expect refusal(sun.send([party("c", 12, 13)], ["b"])) == "409 past_night"
+    expect refusal(sun.send([party("c", 13, 14)], ["a"])) == "409 already_arrived"
   })
 }
 
