@@ -164,12 +164,15 @@ pub fn Writing.operators(self) -> sql.Writable<Operators, sql.Everyone> { Operat
 // these, so its changes take turns, across all copies of the server.
 pub check Locked {
   pub id: Int,
-  pub view: User,   // Reads this operator's rows, and no other's.
+  pub view: User,  // Reads this operator's rows, and no other's.
   pub today: Date,  // As of taking the lock, so that a request that waited can't beat a cutoff.
+  pub is_by_hotel: Bool,  // False if the operator's own token took the lock.
 }
 
 // Fails with 404 unless the user may see this operator.
 pub fn User.lock(self, edit tx: Tx, operator_id: Int) -> Locked {
+  claim if succeeds { result.is_by_hotel == (@works_for is none) }
+
   if @works_for is some(own) and own != operator_id { fail error.not_found() }
   id = error.found(
     tx.one<Int>("select id from {Operators.rows()} where id = {operator_id} for update")
@@ -177,7 +180,12 @@ pub fn User.lock(self, edit tx: Tx, operator_id: Int) -> Locked {
 
   // This comes after the wait, so that a revocation doesn't have to wait too.
   @hold_token(edit tx)
-  Locked { id, view: User { identity: @identity, works_for: id }, today: calendar.today() }
+  Locked {
+    id,
+    view: User { identity: @identity, works_for: id },
+    today: calendar.today(),
+    is_by_hotel: @works_for is none,
+  }
 }
 
 fn User.visible<T: sql.Named>(self, rows: sql.Writable<T, sql.Everyone>) -> sql.Rows<T> {

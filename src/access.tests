@@ -15,7 +15,7 @@ with Keys, KeyChecks = test_keys()
 // Gives an operator guests and a resale, and returns its invoice for the one past night.
 fn trade(operator: TestOperator, guest: Str, price: Money, guaranteed: Int) -> Reply {
   _ = operator.contract(Deal { first: 0, last: 1, guaranteed, price, release_days: 0 })
-  booking = operator.book(Listed { ..party(guest, 0, 2), guests: [guest] })
+  booking = operator.through(manager()).book(Listed { ..party(guest, 0, 2), guests: [guest] })
   _ = (check_in(manager(), booking, 0), move_up(manager(), booking, "SEA", "hotel", 1))
   expect operator.resell("next to {guest}", 0, 1).status() == 201
   operator.bill(0, 0)

@@ -57,7 +57,7 @@ test "an upgrade is at the booked type's price only if the hotel chose it" {
 test "a night is billed once it's past and nobody is still expected for it" {
   with_guests((sun, desk, _) => {
     expect refusal(sun.bill(10, 14)) == "400 bad_dates"
-    missing = sun.book(party("b", 12, 14))
+    missing = sun.through(desk).book(party("b", 12, 14))
     expect refusal(sun.bill(12, 13)) == "409 guests_expected"
     expect desk.get("/bookings?night=2027-03-11").int_at("items.size") == 1
     expect desk.get("/bookings?status=expected&night=2027-03-12").text_at("items.0.reference")
@@ -81,7 +81,7 @@ test "invoiced nights can't change, though the rest of a stay can" {
   with_guests((sun, desk, booking) => {
     _ = (sun.contract(Deal { room_type: "SEA" }), sun.bill(10, 12))
     for reply in [
-      sun.send([party("b", 12, 14)]),
+      sun.through(desk).send([party("b", 12, 14)]),
       check_in(desk, booking, 11),
       check_out(desk, booking, 12),
       desk.delete("{booking}/arrival"),

@@ -28,7 +28,7 @@ fn set_up_operator(name: Str) -> Customer {
   deal = Deal { first: -2, last: 8, release_days: 1 }
   _ = (operator.contract(deal), operator.amend(deal), operator.give_back(1, 8, 8))
 
-  booking = operator.book(party("{name}-1", -1, 4))
+  booking = operator.through(desk).book(party("{name}-1", -1, 4))
   _ = (check_in(desk, booking, -1), check_out(desk, booking, 3))
   _ = (move_up(desk, booking, "SEA", "hotel", 1), desk.post("{booking}/upgrades/undo", ""))
   _ = desk.post("{operator.book(party("{name}-2", 1, 3))}/no-show", "")
@@ -109,7 +109,7 @@ test "whatever fails, a retried return or invoice is done once" {
   with_server(() => {
     sun = open_hotel()
     _ = sun.contract(Deal { first: -1, last: 10 })
-    _ = check_in(manager(), sun.book(party("a", -1, 2)), -1)
+    _ = check_in(manager(), sun.through(manager()).book(party("a", -1, 2)), -1)
     retrying = sun.with_key("k")
 
     simulate(() => { _ = (retrying.give_back(1, 10, 10), sun.bill(-1, 0)) })

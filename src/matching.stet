@@ -36,6 +36,11 @@ pub fn recount(edit tx: Tx, operator: Locked, changed: [Booking], cutoff: Cutoff
     }
   }
 
+  // Past nights are the hotel's, so an operator's token adds and removes no room on one.
+  claim before write_rooms(_, _, added, removed) {
+    operator.is_by_hotel or every taken in added + removed { taken.room.night >= operator.today }
+  }
+
   claim if succeeds { write_rooms returned _ }
 
   before = saved_rooms(edit tx, operator, changed)

@@ -4,7 +4,7 @@
 import json { Json }
 import keys { KeyChecks }
 import time { Date }
-import server/scenarios { Reply }
+import server/scenarios { Reply, TestClient }
 import ./billing { Money }
 import ./scenes {
   Deal, Listed, TestOperator, check_in, check_out, manager, march, move_up, new_operator,
@@ -131,11 +131,9 @@ fn Account.grounds_for(self, block: Block) -> (Terms, List<(Text, Status)>, Int)
   )
 }
 
-fn Account.keeps_invoices_of(self, earlier: Account) -> Bool {
+fn Account.keeps_grounds_of(self, earlier: Account, is_closed: fn(Block) -> Bool) -> Bool {
   for at, block in earlier.blocks {
-    if block.is_invoiced and @grounds_for(@blocks[at]) != earlier.grounds_for(block) {
-      return false
-    }
+    if is_closed(block) and @grounds_for(@blocks[at]) != earlier.grounds_for(block) { return false }
   }
 
   true
@@ -344,12 +342,17 @@ type BlockAction = resell | give_back | amend(guaranteed: Few, returnable: Few, 
 type Action =
   | send(Reference, Entry)
   | send_all(Entry, Entry, Entry)
+  | hotel_sends(Entry, Entry, Entry)
   | record(Reference, StayAction)
   | change(Kind, Run, BlockAction)
   | undo_oldest_resale
   | bill(Run)
   | next_day
   | switch_operator
+
+fn Action.is_operators(self) -> Bool {
+  self is :send(_, _) | :send_all(_, _, _) | :change(_, _, :give_back)
+}
 
 data Side { operator: TestOperator, account: Account }
 data Hotel { sides: List<Side>, today: Int = 1, current: Int = 0, steps: Int = 0 }
@@ -366,7 +369,7 @@ fn Account.party(self, reference: Reference) -> edit Party? {
 type Outcome = (Reply, Bool)
 
 // Sends one list, with `guest` in each of its lines.
-fn Side.send(edit self, entries: [(Reference, Entry)], guest: Str) -> Outcome {
+fn Side.send(edit self, entries: [(Reference, Entry)], guest: Str, sender: TestClient) -> Outcome {
   var lines = List<Listed>(), cancellations = List<Str>(), is_allowed = true
   for (reference, entry) in entries {
     known = copy @account.party(reference)
@@ -394,7 +397,7 @@ fn Side.send(edit self, entries: [(Reference, Entry)], guest: Str) -> Outcome {
     }
   }
 
-  (@operator.send(lines, cancellations), is_allowed)
+  (@operator.through(sender).send(lines, cancellations), is_allowed)
 }
 
 fn Party.record(edit self, action: StayAction, path: Str, today: Int) -> Outcome {
@@ -497,9 +500,11 @@ fn Side.bill(edit self, nights: Run, today: Int) -> Outcome {
 
 // Returns none if there's no request to send, as for a booking that isn't there.
 fn Side.act(edit self, action: Action, today: Int, step: Int) -> Outcome? {
+  sender = if action.is_operators() { copy @operator.client } else { manager() }
   match action {
-    :send(reference, entry) => @send([(reference, entry)], "Guest {step}")
-    :send_all(a, b, c) => @send([(:a, a), (:b, b), (:c, c)], "Guest {step}")
+    :send(reference, entry) => @send([(reference, entry)], "Guest {step}", sender)
+    :send_all(a, b, c) | :hotel_sends(a, b, c) =>
+      @send([(:a, a), (:b, b), (:c, c)], "Guest {step}", sender)
     :record(reference, what) => {
       edit guests = try @account.party(reference)
       guests.record(what, @operator.path_of(reference.name), today)
@@ -536,7 +541,9 @@ fn Hotel.take_step(edit self, action: Action) -> Bool {
 
     is_taken = is_allowed
       and next.account.has_room_for_all()
-      and next.account.keeps_invoices_of(@sides[@current].account)
+      and next.account.keeps_grounds_of(@sides[@current].account, block => {
+        block.is_invoiced or (action.is_operators() and block.night < @today)
+      })
 
     expect reply.status() / 100 == if is_taken { 2 } else { 4 }
     next.account.release_on_schedule(@today)
@@ -662,7 +669,7 @@ test "the server agrees with a plain model of the hotel" (actions: Actions) {
       :switch_operator,
       :send(:a, :stay(:standard, run(1, 3))),
       :switch_operator,
-      :send(:a, :stay(:standard, run(0, 2))),
+      :hotel_sends(:stay(:standard, run(0, 2)), :omit, :omit),
       :record(:a, :arrive(0)),
       :send(:b, :stay(:standard, run(1, 3))),
     ]
@@ -676,7 +683,7 @@ test "the server agrees with a plain model of the hotel" (actions: Actions) {
 // A model that refused an action every time would never show what it leads to.
 test "the server and the model both take each kind of action" {
   actions: List<Action> = [
-    :send_all(
+    :hotel_sends(
       :stay(:standard, run(0, 2)),
       :stay(:standard, run(1, 3)),
       :stay(:standard, run(1, 2)),
@@ -709,7 +716,7 @@ test "the server and the model both take each kind of action" {
     :change(:standard, run(1, 3), :resell),
     :undo_oldest_resale,
     :next_day,
-    :send_all(:omit, :cancel, :stay(:sea_view, run(2, 3))),
+    :hotel_sends(:omit, :cancel, :stay(:sea_view, run(2, 3))),
     :record(:c, :arrive(2)),
 
     // Reception gives up a returnable room and takes it back after the cutoff, in four ways.
@@ -734,7 +741,7 @@ test "the server and the model both take each kind of action" {
 // Generated actions seldom get this far.
 test "the server and the model both refuse a change that's partly on an invoice" {
   opening: List<Action> = [
-    :send(:a, :stay(:standard, run(0, 2))),
+    :hotel_sends(:stay(:standard, run(0, 2)), :omit, :omit),
     :record(:a, :arrive(0)),
     :record(:a, :upgrade(:operator, 0, 1)),
     :change(:standard, run(0, 1), :resell),
@@ -747,7 +754,7 @@ test "the server and the model both refuse a change that's partly on an invoice"
     :record(:a, :undo_arrival),
     :change(:standard, run(0, 1), :resell),
     :change(:sea_view, run(0, 1), :amend(2, 2, 0)),
-    :send_all(:omit, :stay(:standard, run(2, 3)), :stay(:standard, run(0, 1))),
+    :hotel_sends(:omit, :stay(:standard, run(2, 3)), :stay(:standard, run(0, 1))),
   ]
 
   with_server(() => {
@@ -756,4 +763,36 @@ test "the server and the model both refuse a change that's partly on an invoice"
     for action in refused { expect not hotel.take_step(action) }
     hotel.close()
   })
+}
+
+// Generated actions seldom change a booking whose nights have begun.
+test "the server and the model agree on each line for guests who were due last night" {
+  set_time_limit(5m)
+  entry = each(every_entry())
+  history: List<Action> = each([
+    [:send(:a, :cancel), :next_day],
+    [:next_day],
+    [:next_day, :record(:a, :no_show)],
+    [:next_day, :record(:a, :arrive(2))],
+  ])
+
+  with_server(() => {
+    var hotel = Hotel.open()
+    expect hotel.take_step(:send(:a, :stay(:standard, run(1, 2))))
+    for action in history { expect hotel.take_step(action) }
+    if not hotel.take_step(:send(:a, entry)) {
+      _ = hotel.take_step(:hotel_sends(entry, :omit, :omit))
+    }
+  })
+}
+
+fn every_entry() -> List<Entry> {
+  var entries: List<Entry> = [:cancel]
+  for kind in Kind.all {
+    for first in 0..=3 {
+      for last in first..=3 { entries.push(:stay(kind, run(first, last))) }
+    }
+  }
+
+  entries
 }

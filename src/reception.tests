@@ -109,7 +109,7 @@ test "whatever became of their other nights, guests who never came can be taken 
 
     match first_night {
       "resold" => expect sun.resell("web", 10, 10).status() == 201
-      "rebooked" => expect sun.send([party("b", 10, 11)]).status() == 200
+      "rebooked" => expect sun.through(desk).send([party("b", 10, 11)]).status() == 200
       "invoiced" => expect sun.bill(10, 10).status() == 201
       else => {}
     }
