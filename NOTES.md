@@ -10,7 +10,6 @@ SPEC.md is silent on these. Each says what the program does today.
 - **May a stay go beyond its block?** No, it's refused, even at reception. A manager makes room first, by adding a block, raising its rooms or moving its cutoff. For a list or an upgrade on a night that's past, only raising the guarantee makes room. It can be lowered again afterward.
 - **May new terms take back rooms that were released?** Yes, with no warning, though the hotel may have sold them. A later cutoff or a larger guarantee does that.
 - **Should an upgrade move with a booking's dates?** It keeps its own. So if the operator upgrades the last night with no `last_night`, and then moves the booking a week later, it pays the better type's price for every night. The alternative is to drop the upgrades of a booking that's moved.
-- **May an operator book or cancel nights that are past?** Yes, until reception records the arrival or the night is invoiced. So it can cancel guests whom reception has yet to record, or hold up an invoice with guests who are still expected. The alternative is to leave past nights to the hotel.
 - **How much may an operator store?** There's no quota, and canceled bookings are kept for good, with their guests' names.
 - **Should contracts be limited by the rooms that the hotel has?** They aren't. The service doesn't know the building's rooms, and takes reception's word for a resale or an upgrade.
 - **How is a wrong invoice corrected?** Not here. An invoice is final, and there are no credit notes.
@@ -27,6 +26,7 @@ SPEC.md is silent on these. Each says what the program does today.
 8. Once a manager is told that a token has ended, nothing more is written with it.
 9. No guest gets a room that was resold or returned, and no rooming list or upgrade gets one that the cutoff released.
 10. Reception can always take back a slip that it has just made in an arrival, a departure or a no-show, if nothing else has changed. The bill is then as if there had been no slip.
+11. No request with an operator's token changes what's counted or billed for a past night.
 
 ## Other rules
 - Dates are Antalya's. A night goes by the date of its evening, and a week runs from Monday to Sunday.
@@ -34,6 +34,7 @@ SPEC.md is silent on these. Each says what the program does today.
 - An operator has one block, at one price, for each room type and night. A new price applies to all of the block's stays.
 - New terms have to cover the rooms that are booked or resold. Returned rooms stay returned, up to the new number of returnable ones.
 - A rooming list is taken whole or not at all, and leaves alone the bookings that it doesn't name.
+- A list that's sent with an operator's token gets 409 `past_night` if a booking would take or give up a room on a night before today, or count such a night against another type. Its `field` is that booking's reference. This comes before any refusal about the blocks, and after `already_arrived`. Reception and managers may send lists for past nights.
 - A room that a list cancels can go to another booking in the same list, even after the cutoff.
 - Sending a line again changes only its guests' names, unless the booking was canceled, which restores it.
 - A line that gives the recorded arrival or early departure, in place of the booked one, also counts as sent again.

@@ -47,8 +47,11 @@ pub fn recount(edit tx: Tx, operator: Locked, changed: [Booking], cutoff: Cutoff
   after = changed.flat_map(booking => taken_by(booking))
   (freed, claimed) = (without(before, after), without(after, before))
 
-  found = find_blocks(edit tx, operator, claimed + freed)
+  moved = claimed + freed
   references = Map.of(changed, booking => (booking.id, booking.reference))
+  if not operator.is_by_hotel { check_not_past(moved, operator.today, references) }
+
+  found = find_blocks(edit tx, operator, moved)
   check_rooms(claimed, freed, found, operator.today, cutoff, references)
   write_rooms(edit tx, operator, claimed, freed)
 }
@@ -95,6 +98,16 @@ fn without(all: [Taken], others: [Taken]) -> List<Taken> {
 
   unwanted = Set.of(others)
   all.filter(taken => not unwanted.has(taken))
+}
+
+fn check_not_past(moved: [Taken], today: Date, references: Map<Int, Text>) {
+  claim succeeds == every taken in moved { taken.room.night >= today }
+
+  past = moved.first_where(taken => taken.room.night < today) else return
+  fail error.with_field(
+    calendar.conflict_on(past.room.night, "only the hotel can now change the rooms", "past_night"),
+    references[past.booking_id],
+  )
 }
 
 fn find_blocks(edit tx: Tx, operator: Locked, moved: [Taken]) -> Map<RoomNight, Block> {
