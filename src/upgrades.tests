@@ -1,7 +1,8 @@
 import keys { KeyChecks }
 import server/scenarios { TestClient }
 import ./scenes {
-  Deal, TestOperator, move_up, new_receptionist, open_hotel, party, refusal, test_keys, with_server,
+  Deal, TestOperator, check_in, july, move_up, new_receptionist, open_hotel, party, refusal,
+  skip_to, test_keys, with_july_booking, with_server,
 }
 
 with scenarios
@@ -63,5 +64,35 @@ test "a booking that's changed to another type loses its upgrades" {
   with_booking((sun, desk, booking) => {
     _ = move_up(desk, booking, "SEA", "hotel", 10)
     expect sun.send([party("a", room_type: "SEA")]).int_at("items.0.upgrades.size") == 0
+  })
+}
+
+test "a booking that's moved loses its upgrades, and one that's extended keeps them" {
+  with_july_booking((sun, desk, booking) => {
+    expect move_up(desk, booking, "SEA", "operator", july(12)).status() == 200
+    (arrival, departure, kept, total) = each((17, 20, 0, "300.00"), (10, 15, 1, "650.00"))
+    reply = sun.send([party("A", july(arrival), july(departure))])
+    skip_to(july(arrival))
+    _ = check_in(desk, booking, july(arrival))
+    expect sun.bill_july() == total and reply.int_at("items.0.upgrades.size") == kept
+  })
+}
+
+test "a booking that's moved needs rooms of its booked type, or else stays as it was" {
+  with_july_booking((sun, desk, booking) => {
+    upgraded = move_up(desk, booking, "SEA", "operator", july(12))
+    expect sun.send(["B", "C"].map(name => party(name, july(12), july(13)))).status() == 200
+    reply = sun.send([party("A", july(11), july(14))])
+    expect desk.get(booking).body == upgraded.body
+    expect refusal(reply) == "409 block_full"
+  })
+}
+
+test "a line that gives the recorded arrival doesn't move the booking, and keeps its upgrades" {
+  with_booking((sun, desk, booking) => {
+    _ = move_up(desk, booking, "SEA", "operator", 12)
+    skip_to(11)
+    _ = check_in(desk, booking, 11)
+    expect sun.send([party("a", 11, each(13, 14))]).int_at("items.0.upgrades.size") == 1
   })
 }
