@@ -85,7 +85,7 @@ fn Party.relist(edit self, take line: Party) -> Bool {
     if not has_same_start or line.last < @last or @left_after is not none { return false }
     @last = line.last
   } else if not is_repeat {
-    self = Party { ..line, upgrades: @upgrades }
+    self = Party { ..line, upgrades: if line.first == @first { copy @upgrades } else { [] } }
   }
 
   true
@@ -765,15 +765,16 @@ test "the server and the model both refuse a change that's partly on an invoice"
   })
 }
 
-// Generated actions seldom change a booking whose nights have begun.
-test "the server and the model agree on each line for guests who were due last night" {
+// Generated actions seldom change a booking whose nights have begun, or that has upgrades.
+test "the server and the model agree on each line for a booking that's begun or upgraded" {
   set_time_limit(5m)
   entry = each(every_entry())
   history: List<Action> = each([
     [:send(:a, :cancel), :next_day],
     [:next_day],
-    [:next_day, :record(:a, :no_show)],
-    [:next_day, :record(:a, :arrive(2))],
+    [:record(:a, :upgrade(:operator, 2, 2)), :next_day, :record(:a, :no_show)],
+    [:next_day, :record(:a, :arrive(2)), :record(:a, :upgrade(:operator, 2, none))],
+    [:record(:a, :upgrade(:hotel, 1, 1)), :record(:a, :upgrade(:operator, 2, none))],
   ])
 
   with_server(() => {

@@ -12,7 +12,7 @@ import ./bookings { Booking, BookingView, Reference }
 import ./calendar { max_nights }
 import ./matching
 import ./room_types { Code }
-import ./stay { Status, Stay, Upgrade }
+import ./stay { Status, Stay }
 
 pub fn add_routes(edit router: access.Router) {
   // The longest list moves 183,000 room nights, and takes 12.5 MB if all its text is escaped. One
@@ -104,12 +104,12 @@ fn book(edit tx: Tx, operator: Locked, line: Line, known: read Booking?) -> Book
     """))
 
   listed = Stay { room_type: line.room_type, arrival: line.arrival, departure: line.departure }
-  starts_over = before.stay.status == :canceled or before.stay.room_type != line.room_type
+  relisted = before.stay.relisted(listed)
   after = Booking {
     ..copy before,
     guests: line.guests.map(name => name),
-    stay: before.stay.relisted(listed),
-    upgrades: if starts_over { json.AsText(List<Upgrade>()) } else { copy before.upgrades },
+    stay: relisted,
+    upgrades: json.AsText(before.stay.upgrades_kept(relisted, before.upgrades.value)),
   }
 
   tx.save(operator.bookings(), before, after)

@@ -167,6 +167,25 @@ pub fn Stay.relisted(self, listed: Stay) -> Stay {
   Stay { ..self, departure: listed.departure }
 }
 
+// Returns the upgrades that are left once a list has changed the stay to `after`.
+pub fn Stay.upgrades_kept(self, after: Stay, upgrades: [Upgrade]) -> List<Upgrade> {
+  // They're all kept if at most the departure has changed, and otherwise none is.
+  spec is_same_visit =
+    @status != :canceled and after.room_type == @room_type and after.arrival == @arrival
+  claim if is_same_visit { result == upgrades } else { result.is_empty() }
+
+  // A newly booked night only counts against a better type if it's added to the end of a stay that
+  // keeps all of its nights.
+  claim every room in after.room_nights(result) {
+    room.room_type == after.room_type
+      or @arrival <= room.night < @departure
+      or (after.arrival <= @arrival and @departure <= room.night)
+  }
+
+  starts_over = @status == :canceled or @room_type != after.room_type
+  if starts_over { [] } else { copy upgrades }
+}
+
 pub fn Stay.canceled(self) -> Stay {
   claim fails == (@status == :arrived)
   claim if succeeds { result.is_booked_as(self) and result.status == :canceled }
