@@ -9,7 +9,6 @@ SPEC.md is silent on these. Each says what the program does today.
 - **May the operator still fill a guaranteed room that was resold?** No, since two parties would have one room. The hotel can undo the resale to give it back. Until the cutoff a returnable room can take its place: the guests then count against the guarantee, so the invoice bills their stay and shows no credit.
 - **May a stay go beyond its block?** No, it's refused, even at reception. A manager makes room first, by adding a block, raising its rooms or moving its cutoff. For a list or an upgrade on a night that's past, only raising the guarantee makes room. It can be lowered again afterward.
 - **May new terms take back rooms that were released?** Yes, with no warning, though the hotel may have sold them. A later cutoff or a larger guarantee does that.
-- **Should an upgrade move with a booking's dates?** It keeps its own. So if the operator upgrades the last night with no `last_night`, and then moves the booking a week later, it pays the better type's price for every night. The alternative is to drop the upgrades of a booking that's moved.
 - **How much may an operator store?** There's no quota, and canceled bookings are kept for good, with their guests' names.
 - **Should contracts be limited by the rooms that the hotel has?** They aren't. The service doesn't know the building's rooms, and takes reception's word for a resale or an upgrade.
 - **How is a wrong invoice corrected?** Not here. An invoice is final, and there are no credit notes.
@@ -39,7 +38,7 @@ SPEC.md is silent on these. Each says what the program does today.
 - Sending a line again changes only its guests' names, unless the booking was canceled, which restores it.
 - A line that gives the recorded arrival or early departure, in place of the booked one, also counts as sent again.
 - A no-show whose dates or room type are changed by a list is expected again.
-- A booking that's restored, or changed to another room type, loses its upgrades.
+- A booking that's restored, or given another room type or booked arrival, loses all of its upgrades, whoever chose them. Its nights then need rooms of the booked type. A change to the departure alone keeps them, and so does a line that counts as sent again.
 - Once guests have arrived, a list can only rename them, or extend the stay if they haven't left early.
 - A stay runs from the recorded arrival to the booked departure, unless reception records an earlier one. It lasts at least a night.
 - An arrival or a no-show can't be recorded ahead of its day, but an early departure can. A no-show may still arrive if the block has room.

@@ -182,7 +182,7 @@ pub fn Stay.upgrades_kept(self, after: Stay, upgrades: [Upgrade]) -> List<Upgrad
       or (after.arrival <= @arrival and @departure <= room.night)
   }
 
-  starts_over = @status == :canceled or @room_type != after.room_type
+  starts_over = @status == :canceled or @room_type != after.room_type or @arrival != after.arrival
   if starts_over { [] } else { copy upgrades }
 }
 
