@@ -1,8 +1,8 @@
 import keys { KeyChecks }
 import server/scenarios { TestClient }
 import ./scenes {
-  Deal, TestOperator, check_in, july, move_up, new_receptionist, open_hotel, party, refusal,
-  skip_to, test_keys, with_july_booking, with_server,
+  Deal, TestOperator, check_in, check_out, july, move_up, new_receptionist, open_hotel, party,
+  refusal, skip_to, test_keys, with_july_booking, with_server,
 }
 
 with scenarios
@@ -94,5 +94,16 @@ test "a line that gives the recorded arrival doesn't move the booking, and keeps
     skip_to(11)
     _ = check_in(desk, booking, 11)
     expect sun.send([party("a", 11, each(13, 14))]).int_at("items.0.upgrades.size") == 1
+  })
+}
+
+test "nights that reception takes back count against the type that's paid for by then" {
+  with_booking((sun, desk, booking) => {
+    _ = sun.amend(Deal { room_type: "SEA", first: 11, guaranteed: 0 })
+    skip_to(10)
+    _ = check_in(desk, booking, 10, left_on: 11)
+    expect move_up(desk, booking, "SEA", "operator", 10).status() == 200
+    expect check_out(desk, booking, 13).status() == 200
+    expect [11, 12].map(day => sun.rooms(day, "booked_returnable", "SEA")) == [1, 1]
   })
 }

@@ -15,12 +15,12 @@ TODAY = date.today()
 PORTS = [int(os.environ["PORT"]), int(os.environ["PORT"]) + 1]
 
 
-def call(method, path, body=None, port=PORTS[0]):
+def call(method, path, body=None, port=PORTS[0], token=TOKEN):
     request = urllib.request.Request(
         f"http://127.0.0.1:{port}{path}",
         data=None if body is None else json.dumps(body).encode(),
         method=method,
-        headers={"Authorization": f"Bearer {TOKEN}", "Content-Type": "application/json"},
+        headers={"Authorization": f"Bearer {token}", "Content-Type": "application/json"},
     )
     try:
         with urllib.request.urlopen(request, timeout=150) as reply:
@@ -67,6 +67,11 @@ def add_operator(name):
     return f"/operators/{ok('POST', '/operators', {'name': name, 'currency': 'EUR'})['id']}"
 
 
+def token_for(operator):
+    account = {"name": "An agent", "role": "operator", "operator_id": ok("GET", operator)["id"]}
+    return ok("POST", f"/accounts/{ok('POST', '/accounts', account)['id']}/token")["token"]
+
+
 def bill_the_longest_list():
     operator = add_operator("Longest")
     period = {"first_night": day(-367), "last_night": day(-2)}
@@ -87,6 +92,8 @@ def bill_the_longest_list():
 
     booked = ok("POST", f"{operator}/rooming-lists", rooms)["items"]
     assert ok("POST", f"{operator}/rooming-lists", rooms)["items"] == booked
+    status, refusal = call("POST", f"{operator}/rooming-lists", elsewhere, token=token_for(operator))
+    assert status == 409 and json.loads(refusal)["code"] == "past_night", status
     assert ok("GET", f"/bookings?night={day(-2)}")["items"] == booked
     ok("PUT", f"{operator}/blocks", {**terms, "price": 10_000_000})
     no_rooms = {"room_type": "SEA", "guaranteed": 0, "returnable": 0, "price": 1}
@@ -108,6 +115,20 @@ def bill_the_longest_list():
     invoice = ok("POST", f"{operator}/invoices", period)
     assert invoice["amounts"]["total"] == 9999 * 366 * 10_000_000, invoice
     assert len(all_pages(f"/invoices/{invoice['id']}/lines?limit=500")) == 2 * 366
+
+
+def take_back_the_longest_stay():
+    operator = add_operator("Mistaken")
+    period = {"first_night": day(-367), "last_night": day(-2)}
+    terms = {**period, "room_type": "STD", "price": 100, "release_days": 7}
+    ok("POST", f"{operator}/blocks", {**terms, "guaranteed": 1, "returnable": 0})
+    line = {"reference": "a", "guests": ["A guest"], "room_type": "STD", "arrival": day(-367), "departure": day(-1)}
+    [booked] = ok("POST", f"{operator}/rooming-lists", {"bookings": [line]})["items"]
+    ok("PUT", f"{operator}/blocks", {**terms, "guaranteed": 0, "returnable": 1})
+
+    ok("POST", f"/bookings/{booked['id']}/no-show")
+    ok("PUT", f"/bookings/{booked['id']}/arrival", {"date": day(-367), "left_on": day(-1)})
+    assert ok("POST", f"{operator}/invoices", period)["amounts"]["total"] == 366 * 100
 
 
 def send_the_most_bytes():
@@ -178,6 +199,7 @@ try:
     # This comes first, so that statistics are gathered while all room nights are in one block.
     send_the_most_bytes()
     bill_the_longest_list()
+    take_back_the_longest_stay()
     report_on_a_large_hotel()
     race_two_copies()
 finally:
