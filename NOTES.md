@@ -1,18 +1,7 @@
 # Notes
 
 ## Open questions
-SPEC.md is silent on these. Each says what the program does today.
-
-- **Who pays for an upgrade that the hotel didn't choose?** One that the operator chose counts against the new type's block, at its price. One that a guest pays for at the desk isn't the operator's business, so reception records it as the hotel's.
-- **Is a returnable room billed if it's given up after the cutoff?** No. Only stays and guarantees are billed, so a late cancellation, a no-show or an early departure sends it back to the hotel.
-- **What is a resold room worth to the operator?** The block's price, whatever the hotel sold it for.
-- **May the operator still fill a guaranteed room that was resold?** No, since two parties would have one room. The hotel can undo the resale to give it back. Until the cutoff a returnable room can take its place: the guests then count against the guarantee, so the invoice bills their stay and shows no credit.
-- **May a stay go beyond its block?** No, it's refused, even at reception. A manager makes room first, by adding a block, raising its rooms or moving its cutoff. For a list or an upgrade on a night that's past, only raising the guarantee makes room. It can be lowered again afterward.
-- **May new terms take back rooms that were released?** Yes, with no warning, though the hotel may have sold them. A later cutoff or a larger guarantee does that.
-- **How much may an operator store?** There's no quota, and canceled bookings are kept for good, with their guests' names.
-- **Should contracts be limited by the rooms that the hotel has?** They aren't. The service doesn't know the building's rooms, and takes reception's word for a resale or an upgrade.
-- **How is a wrong invoice corrected?** Not here. An invoice is final, and there are no credit notes.
-- **May an operator tell how much business the others have?** It can, roughly. Bookings, blocks and invoices are numbered across all operators, so the gaps in its own ids show how many the others were given. The alternative is random ids, which every client would have to follow.
+- **Which type does a night count against if its upgrades changed while it was given up?** The one that the operator pays for when reception takes it back, even after the cutoff. Say that an early departure is recorded, the operator then upgrades the guests with no `last_night`, and the departure is corrected. The nights that come back get released rooms of the better type, which the booking never held. Undoing a no-show's upgrade before its arrival does the same with the booked type. The alternative is to remember each night's earlier type, and hold any other to the cutoff.
 
 ## Rules that must always hold
 1. A room night is never billed both as a stay and as an unused guarantee, and never on two invoices.
@@ -32,6 +21,9 @@ SPEC.md is silent on these. Each says what the program does today.
 - A night's cutoff is `release_days` before it. The operator holds its returnable rooms through that day, until midnight.
 - An operator has one block, at one price, for each room type and night. A new price applies to all of the block's stays.
 - New terms have to cover the rooms that are booked or resold. Returned rooms stay returned, up to the new number of returnable ones.
+- New terms with a later cutoff or a larger guarantee take back released rooms, with no warning, though the hotel may have sold them.
+- Contracts aren't limited by the rooms that the hotel has. The service doesn't know those, and takes reception's word for a resale or an upgrade.
+- A stay can't go beyond its block, even at reception. A manager makes room first, by adding a block, raising its rooms or moving its cutoff. For a list or an upgrade on a past night, only raising the guarantee makes room. It can be lowered again afterward.
 - A rooming list is taken whole or not at all, and leaves alone the bookings that it doesn't name.
 - A list that's sent with an operator's token gets 409 `past_night` if a booking would take or give up a room on a night before today, or count such a night against another type. Its `field` is that booking's reference. This comes before any refusal about the blocks, and after `already_arrived`. Reception and managers may send lists for past nights.
 - A room that a list cancels can go to another booking in the same list, even after the cutoff.
@@ -47,11 +39,18 @@ SPEC.md is silent on these. Each says what the program does today.
 - Undoing an arrival forgets its early departure. An arrival with `left_on` puts both back, and needs no room for the nights after they left.
 - An arrival can be undone into a no-show, until one of its own nights is invoiced.
 - An upgrade has to rank above the type that the operator pays for on each of its nights.
+- An upgrade that the operator chose counts against the new type's block, at its price. One that a guest pays for at the desk is recorded as the hotel's.
+- A returnable room that's given up after the cutoff isn't billed. A late cancellation, a no-show or an early departure sends it back to the hotel.
 - Only past nights are invoiced, and only once every booking for them has arrived, been canceled or been marked a no-show.
 - An invoice skips blocks that another has billed. Nothing that counts against an invoiced block can change.
+- An invoice is final, and there are no credit notes.
+- A resold room is credited at the block's price, whatever the hotel sold it for.
+- The operator can't fill a resold room, unless the hotel undoes the resale. A returnable room can take its place, until the cutoff or when reception takes a night back. The guests then count against the guarantee.
 - A resale is only credited against a guarantee that no stay fills. With two rooms guaranteed, one resold and two stays, the operator pays for the two stays.
 - Operators see how many of their rooms were resold, but not the hotel's references. No two resales have the same reference.
+- Bookings, blocks and invoices are numbered across all operators, so the gaps in an operator's ids show roughly how much business the others have.
+- There's no storage quota, and canceled bookings are kept for good, with their guests' names.
 - The admin account's only token is ADMIN_TOKEN, which is ended by changing that setting. The token routes refuse that account.
 - Ending a token waits for a write that's under way with it. One that's still waiting its turn gets 401.
-- Each copy of the server runs one write and three reads at a time for an operator. Its others wait, and get 503 after 30 s, with nothing done. A list has a minute to upload.
+- Each copy of the server runs one write and three reads at a time for an operator. Its others wait, and get 503 after 30 s, with nothing done. A list has a minute to upload. The hotel's own requests don't take turns.
 - A request or a stay spans at most 366 nights. A list names up to 500 bookings, in up to 16 MiB, and a booking has up to 20 guests and 50 upgrades. A block has up to 10,000 rooms of each kind, at up to 10,000,000 a night, and a cutoff up to 1,000 days ahead.

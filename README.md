@@ -2,7 +2,7 @@
 
 An HTTP service on Postgres for a resort hotel in Antalya. It counts tour operators' rooming lists and actual stays against their contracted blocks, hands unclaimed rooms back at the cutoff, bills for stays and unused guarantees less resold rooms, and shows managers what's unfilled each week.
 
-A *block* is one operator's rooms of one type on one night. Some are guaranteed, and are paid for whether or not they're used. The rest are returnable, and go back to the hotel unless they're claimed by the cutoff. NOTES.md has the finer rules, and the open questions.
+A *block* is one operator's rooms of one type on one night. Some are guaranteed, and are paid for whether or not they're used. The rest are returnable, and go back to the hotel unless they're claimed by the cutoff. NOTES.md has the finer rules, and any open question.
 
 ## Running it
 
@@ -69,6 +69,7 @@ The proofs are about the rules, given the blocks and bookings that were read fro
 - Every room is booked, unfilled, resold or released, and just one of those. Guaranteed rooms are used before returnable ones.
 - Until the cutoff only returned rooms are released, and after it every unclaimed returnable one. A claimed or guaranteed room never is.
 - A resale, or a return by the cutoff, fits exactly when the block has the rooms for it. A return releases just those rooms.
+- Reception can take a block back to any number of guests that it had, if nothing else has changed, and never into a resold or returned room.
 - New terms fit exactly when they cover what's booked and resold, and they keep both. Returned rooms stay returned, up to the new number of returnable ones.
 
 Reading a block's counts, applying these rules to each night of a request, saving the answer, and finding the hotel's date are only tested.
@@ -77,15 +78,18 @@ Reading a block's counts, applying these rules to each night of a request, savin
 - It takes a room for just the nights that its guests need one, and once for each. Those count as stays just when the guests have arrived.
 - A night counts against the type that the operator chose last, by booking or by an upgrade. An upgrade by the hotel leaves the counted rooms just as they were.
 - A stay takes an arrival, an early departure, a no-show or a cancellation exactly when its dates and status allow it, and is left with the right nights.
+- An arrival with its departure puts back just the stay that had those dates, whatever reception has recorded since.
 - Relisting or canceling never takes a night from guests who have arrived, or changes their booked type. A list can extend their stay unless they've left early, and adds no other night. Sending a line again as it was booked undoes no arrival, departure or no-show.
+- A list that restores a booking, or changes its type or booked arrival, leaves it no upgrades. Any other line keeps them all. So a newly booked night only counts against a better type if it extends the stay.
 
-An upgrade's rank and dates, which upgrades a relisted booking keeps, that an arrival isn't in the future, and that a line may give the recorded dates in place of the booked ones are only tested.
+An upgrade's rank and dates, that an arrival isn't in the future, and that a line may give the recorded dates in place of the booked ones are only tested.
 
 **Proved,** for a change to any number of bookings:
-- Its rooms are accepted exactly when each block that it touches exists, isn't invoiced, and has room for what's claimed less what's freed. So no guest gets a room that the hotel has resold or got back.
+- Its rooms are accepted exactly when each block that it touches exists, isn't invoiced, and has room for what's claimed less what's freed. So no guest gets a room that was resold or returned, nor, where the cutoff applies, one that it released.
+- With an operator's token, the recount adds and removes no room on a night before today. That check refuses no other night.
 - The recount goes on to write only after that check, and with just the rooms that were checked. Those are just the difference between the saved nights and those that the bookings now take.
 
-Reading the saved nights, finding their blocks, and the SQL that writes them are only tested.
+Reading the saved nights, finding their blocks, the SQL that writes them, and the order of refusals are only tested. So is that the cutoff applies to lists and upgrades, and not to arrivals and departures.
 
 **Proved,** for an invoice of any blocks:
 - Each block has one line, at its price. A line counts each stay once, and each guaranteed room as a stay or as unused, never both. Guaranteed rooms come first.
@@ -103,6 +107,7 @@ Choosing the period's unbilled blocks, and that its nights are past, are only te
 
 **Only tested,** besides the above:
 - The routes and both reports. An independent model of two operators makes random changes to blocks, bookings, resales and invoices, and compares what the server accepts and shows.
+- That taking back a slip at reception leaves the blocks and the bill as they were. Each slip is tried from each state of a three-night stay.
 - Keeping operators apart. Each route is tried with another operator's ids. An operator's replies are also compared between two hotels that differ only in another's guests, prices and invoices. Ids do show how much business others have (NOTES.md).
 - That a token which has ended writes nothing more, and that an operator's waiting requests don't hold up other callers. The hotel's own requests aren't limited, so many of those that wait for one operator still can.
 - Races, retries and crashes, and the largest requests, which test/season.py runs through the built program.
