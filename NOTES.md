@@ -1,10 +1,10 @@
 # Notes
 
 ## Open questions
-- **Which type does a night count against if its upgrades changed while it was given up?** The one that the operator pays for when reception takes it back, even after the cutoff. Say that an early departure is recorded, the operator then upgrades the guests with no `last_night`, and the departure is corrected. The nights that come back get released rooms of the better type, which the booking never held. Undoing a no-show's upgrade before its arrival does the same with the booked type. The alternative is to remember each night's earlier type, and hold any other to the cutoff.
+None.
 
 ## Rules that must always hold
-1. A room night is never billed both as a stay and as an unused guarantee, and never on two invoices.
+1. A room night is never billed both as a stay and as an unused guarantee.
 2. Guaranteed rooms are used before returnable ones.
 3. An upgrade chosen by the hotel counts against the room type that was booked, at that type's price.
 4. An operator doesn't pay for a guaranteed room that the hotel resold, and a resale never takes a stay off the bill.
@@ -15,6 +15,9 @@
 9. No guest gets a room that was resold or returned, and no rooming list or upgrade gets one that the cutoff released.
 10. Reception can always take back a slip that it has just made in an arrival, a departure or a no-show, if nothing else has changed. The bill is then as if there had been no slip.
 11. No request with an operator's token changes what's counted or billed for a past night.
+12. A room night is on at most one invoice line that isn't credited, and that line matches its block as it stands.
+13. No line is credited twice, and what an invoice or a credit note says was billed or credited never changes.
+14. Once every credited block has been billed again, the invoices less the credit notes come to just what one invoice would have, had it been made after all the corrections.
 
 ## Other rules
 - Dates are Antalya's. A night goes by the date of its evening, and a week runs from Monday to Sunday.
@@ -34,23 +37,28 @@
 - Once guests have arrived, a list can only rename them, or extend the stay if they haven't left early.
 - A stay runs from the recorded arrival to the booked departure, unless reception records an earlier one. It lasts at least a night.
 - An arrival or a no-show can't be recorded ahead of its day, but an early departure can. A no-show may still arrive if the block has room.
-- When reception records, corrects or undoes an arrival or a departure, the booking may take back any of its own booked nights, past or coming, even after the cutoff. Those rooms no longer show as released. It gets `block_full` if a block's booked, resold and returned rooms would exceed its guaranteed and returnable ones, and `already_invoiced` on an invoiced night.
+- When reception records, corrects or undoes an arrival or a departure, the booking may take back any of its own booked nights, past or coming, even after the cutoff. Those rooms no longer show as released. It gets `block_full` if a block's booked, resold and returned rooms would exceed its guaranteed and returnable ones, and `already_invoiced` if one is closed.
+- A night that reception takes back counts against the type that's paid for by then. If an upgrade was made or undone meanwhile, that can be a released room of a type that the booking never held.
 - A mistaken no-show is taken back by recording the arrival, and then undoing that if the guests are still to come.
 - Undoing an arrival forgets its early departure. An arrival with `left_on` puts both back, and needs no room for the nights after they left.
-- An arrival can be undone into a no-show, until one of its own nights is invoiced.
+- An arrival can be undone into a no-show, unless one of its own nights is in a closed block.
 - An upgrade has to rank above the type that the operator pays for on each of its nights.
 - An upgrade that the operator chose counts against the new type's block, at its price. One that a guest pays for at the desk is recorded as the hotel's.
 - A returnable room that's given up after the cutoff isn't billed. A late cancellation, a no-show or an early departure sends it back to the hotel.
 - Only past nights are invoiced, and only once every booking for them has arrived, been canceled or been marked a no-show.
-- An invoice skips blocks that another has billed. Nothing that counts against an invoiced block can change.
-- An invoice is final, and there are no credit notes.
+- A block is closed while it's on an invoice line that isn't credited. Other invoices skip it, and nothing that counts against it can change.
+- A credit note credits, whole and as billed, each line of its invoice that matches and isn't credited yet, even one of 0.00. If there's none, as for an unknown room type, it gets 409 `nothing_to_credit`. It's never changed or undone.
+- A credit note's reason has 1 to 200 characters, and isn't only whitespace. The operator can read it.
+- A block whose line is credited is open again, like one on a past night that was never invoiced, so the cutoff and `past_night` still apply. Crediting alone changes no count of rooms.
+- The next invoice that covers an open block bills it in full, as it then stands, even if nothing was corrected. That invoice can be credited in turn.
+- A statement goes by the nights of the lines, whenever they were invoiced or credited. Its `blocks_to_rebill` counts a block once, however often it was credited, and leaves out those that were never invoiced.
 - A resold room is credited at the block's price, whatever the hotel sold it for.
 - The operator can't fill a resold room, unless the hotel undoes the resale. A returnable room can take its place, until the cutoff or when reception takes a night back. The guests then count against the guarantee.
 - A resale is only credited against a guarantee that no stay fills. With two rooms guaranteed, one resold and two stays, the operator pays for the two stays.
 - Operators see how many of their rooms were resold, but not the hotel's references. No two resales have the same reference.
-- Bookings, blocks and invoices are numbered across all operators, so the gaps in an operator's ids show roughly how much business the others have.
+- Bookings, blocks, invoices and credit notes are numbered across all operators, so the gaps in an operator's ids show roughly how much business the others have.
 - There's no storage quota, and canceled bookings are kept for good, with their guests' names.
 - The admin account's only token is ADMIN_TOKEN, which is ended by changing that setting. The token routes refuse that account.
 - Ending a token waits for a write that's under way with it. One that's still waiting its turn gets 401.
 - Each copy of the server runs one write and three reads at a time for an operator. Its others wait, and get 503 after 30 s, with nothing done. A list has a minute to upload. The hotel's own requests don't take turns.
-- A request or a stay spans at most 366 nights. A list names up to 500 bookings, in up to 16 MiB, and a booking has up to 20 guests and 50 upgrades. A block has up to 10,000 rooms of each kind, at up to 10,000,000 a night, and a cutoff up to 1,000 days ahead.
+- A request or a stay spans at most 366 nights. That includes a statement, and a credit note that gives both of its dates. A list names up to 500 bookings, in up to 16 MiB, and a booking has up to 20 guests and 50 upgrades. A block has up to 10,000 rooms of each kind, at up to 10,000,000 a night, and a cutoff up to 1,000 days ahead.
