@@ -273,5 +273,89 @@ pub Migrations is db.Schema {
 
     // If its statistics show just one night, Postgres scans the whole table for each block.
     db.step("expect_many_nights", "alter table room_night alter night set (n_distinct = 366)"),
+    db.step(
+      "create_credit_note",
+      """
+        create table credit_note (
+          id bigserial primary key,
+          invoice_id bigint not null references invoice,
+          operator_id bigint not null,
+          issued_on date not null,
+          currency text not null,
+          reason text not null,
+          for_stays numeric(19, 2) not null,
+          for_unused_guarantees numeric(19, 2) not null,
+          resale_credit numeric(19, 2) not null,
+          total numeric(19, 2) not null,
+          unique (invoice_id, id, operator_id))
+        """,
+    ),
+
+    // A block may have any number of credited lines, and one that isn't. The rules find a block's
+    // lines whether or not they're credited, so they can't use billed_once.
+    db.step(
+      "credit_invoice_lines",
+      """
+        alter table invoice_line
+          add credit_note_id bigint,
+          add constraint credited_on_its_own_invoice foreign key (invoice_id, credit_note_id, operator_id)
+            references credit_note (invoice_id, id, operator_id),
+          drop constraint billed_once,
+          add primary key using index line_by_invoice;
+        create unique index billed_once on invoice_line (operator_id, night, room_type)
+          where credit_note_id is null;
+        create index line_by_block on invoice_line (operator_id, night, room_type);
+        create unique index line_by_credit_note on invoice_line (credit_note_id, night, room_type)
+          where credit_note_id is not null
+        """,
+    ),
+    db_rules.always(
+      "uncredited_line_matches_its_block",
+      "invoice_line",
+      """
+        credit_note_id is not null or (
+          guaranteed_stays + returnable_stays = (
+            select count(*) from room_night
+            where operator_id = invoice_line.operator_id and night = invoice_line.night
+              and room_type = invoice_line.room_type and is_stay)
+          and resold = least(unused_guarantees, (
+            select count(resale_id) from room_night
+            where operator_id = invoice_line.operator_id and night = invoice_line.night
+              and room_type = invoice_line.room_type))
+          and exists (
+            select 1 from block
+            where operator_id = invoice_line.operator_id and night = invoice_line.night
+              and room_type = invoice_line.room_type and price = invoice_line.price
+              and guaranteed = invoice_line.guaranteed_stays + invoice_line.unused_guarantees))
+        """,
+    ),
+    db_rules.drop("line_matches_its_block"),
+    db_rules.on_update(
+      "line_is_only_credited_once",
+      "invoice_line",
+      """
+        old.credit_note_id is null and new.credit_note_id is not null
+          and (new.invoice_id, new.operator_id, new.night, new.room_type, new.price, new.amount)
+            = (old.invoice_id, old.operator_id, old.night, old.room_type, old.price, old.amount)
+          and (new.guaranteed_stays, new.returnable_stays, new.unused_guarantees, new.resold)
+            = (old.guaranteed_stays, old.returnable_stays, old.unused_guarantees, old.resold)
+        """,
+    ),
+    db_rules.drop("line_is_final"),
+
+    // The sums of no lines are null, so each credit note has a line, which keeps it from being
+    // deleted.
+    db_rules.always(
+      "credit_note_matches_its_lines",
+      "credit_note",
+      """
+        (select credit_note.for_stays = sum(price * (guaranteed_stays + returnable_stays))
+            and credit_note.for_unused_guarantees = sum(price * unused_guarantees)
+            and credit_note.resale_credit = sum(price * resold)
+            and credit_note.total = sum(amount)
+          from invoice_line where credit_note_id = credit_note.id)
+        """,
+    ),
+    db_rules.on_update("credit_note_is_final", "credit_note", "false"),
   ]
 }

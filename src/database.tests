@@ -45,17 +45,18 @@ test "the database refuses to overfill a block, to bill a night twice or to alte
         values (1, '2027-03-12', 'SEA', 1)
         """,
     )
-    expect breaks("billed_once", "insert into invoice_line select * from invoice_line")
-    expect breaks("line_matches_its_block", "delete from room_night where is_stay")
-    expect breaks("line_matches_its_block", "delete from resale")
-    expect breaks("line_matches_its_block", "update block set price = 1")
-    expect breaks("line_matches_its_block", "update block set guaranteed = 3")
+    expect breaks("line_by_invoice", "insert into invoice_line select * from invoice_line")
+    expect breaks("billed_once", Forged {}.statement())
+    expect breaks("uncredited_line_matches_its_block", "delete from room_night where is_stay")
+    expect breaks("uncredited_line_matches_its_block", "delete from resale")
+    expect breaks("uncredited_line_matches_its_block", "update block set price = 1")
+    expect breaks("uncredited_line_matches_its_block", "update block set guaranteed = 3")
     expect breaks(
       "invoice_adds_up",
       "insert into invoice_line values (1, 1, '2027-03-12', 'STD', 100, 1, 0, 1, 0, 200)",
     )
     expect breaks("invoice_is_final", "update invoice set currency = 'TRY'")
-    expect breaks("line_is_final", "update invoice_line set price = price")
+    expect breaks("line_is_only_credited_once", "update invoice_line set price = price")
     expect breaks("line_is_kept", "with lines as (delete from invoice_line) delete from invoice")
   })
 }
@@ -118,6 +119,80 @@ test "the database refuses an invoice that's wrong, even if its total adds up" {
     }
 
     expect objection_to(Forged {}.statement()) is none
+  })
+}
+
+// A credit note for the first invoice's line for the 10th. As it stands, it's right.
+data ForgedCredit {
+  invoice_id: Int = 1,
+  operator_id: Int = 1,
+  parts: Sql = "0, 200, 0, 200",
+  night: Int = 10,
+  change: Sql = "price = price",
+}
+
+fn ForgedCredit.statement(self) -> Sql {
+  """
+    with added as (
+      insert into credit_note (invoice_id, operator_id, issued_on, currency, reason,
+        for_stays, for_unused_guarantees, resale_credit, total)
+      values ({@invoice_id}, {@operator_id}, '2027-03-20', 'EUR', 'Wrong', {@parts})
+      returning id)
+    update invoice_line set credit_note_id = (select id from added), {@change}
+    where invoice_id = 1 and night = {march(@night)}
+    """
+}
+
+// The first is for the 10th and the 11th, and the second for the 12th. Each line is for 200.00.
+fn with_two_invoices(scene: fn()) {
+  with_server(() => {
+    sun = open_hotel()
+    _ = sun.contract(Deal {})
+    skip_to(13)
+    _ = (sun.bill(10, 11), sun.bill(12, 12))
+    scene()
+  })
+}
+
+test "the database refuses a credit note that isn't for its own invoice's lines, as billed" {
+  with_two_invoices(() => {
+    for (rule, forged) in [
+      ("credited_on_its_own_invoice", ForgedCredit { invoice_id: 2 }),
+      ("credited_on_its_own_invoice", ForgedCredit { operator_id: new_operator("Sea").id }),
+      ("credit_note_matches_its_lines", ForgedCredit { parts: "1, 200, 0, 200" }),
+      ("credit_note_matches_its_lines", ForgedCredit { parts: "0, 201, 0, 200" }),
+      ("credit_note_matches_its_lines", ForgedCredit { parts: "0, 200, 1, 200" }),
+      ("credit_note_matches_its_lines", ForgedCredit { parts: "0, 200, 0, 201" }),
+      ("credit_note_matches_its_lines", ForgedCredit { parts: "0, 0, 0, 0", night: 9 }),
+      ("line_is_only_credited_once", ForgedCredit { change: "price = 200, unused_guarantees = 1" }),
+    ] {
+      expect breaks(rule, forged.statement())
+    }
+
+    expect objection_to(ForgedCredit {}.statement()) is none
+  })
+}
+
+test "the database keeps a credit for good, and lets only the credited block change" {
+  with_two_invoices(() => {
+    expect objection_to(ForgedCredit {}.statement()) is none
+
+    expect breaks("line_is_only_credited_once", ForgedCredit {}.statement())
+    expect breaks("credit_note_is_final", "update credit_note set reason = 'Right'")
+    expect breaks("credited_on_its_own_invoice", "delete from credit_note")
+    expect breaks(
+      "line_is_only_credited_once",
+      """
+        with undone as (update invoice_line set credit_note_id = null where credit_note_id = 1)
+        delete from credit_note
+        """,
+    )
+
+    expect objection_to("update block set price = 1 where night = '2027-03-10'") is none
+    expect breaks(
+      "uncredited_line_matches_its_block",
+      "update block set price = 1 where night = '2027-03-11'",
+    )
   })
 }
 
