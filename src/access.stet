@@ -270,3 +270,17 @@ pub fn User.invoice_lines(self) -> sql.Rows<InvoiceLines> { @visible(InvoiceLine
 pub fn Locked.invoice_lines(self) -> sql.Writable<InvoiceLines, sql.Everyone> {
   @own(InvoiceLines.rows())
 }
+
+pub type CreditNotes {}
+CreditNotes is tables.Shared { name = "credit_note" }
+
+pub CreditNotes is row_ids.Table {
+  Key = Int
+  fn column() -> row_ids.Column { CreditNotes.whole().ids_in("id") }
+}
+
+pub fn User.credit_notes(self) -> sql.Rows<CreditNotes> { @visible(CreditNotes.rows()) }
+
+pub fn Locked.credit_notes(self) -> sql.Writable<CreditNotes, sql.Everyone> {
+  @own(CreditNotes.rows())
+}

@@ -5,19 +5,21 @@ import server/scenarios { Reply }
 import server/two_worlds
 import ./billing { Money }
 import ./scenes {
-  Deal, Listed, TestOperator, check_in, manager, move_up, new_operator, open_hotel, party,
+  Deal, Listed, TestOperator, check_in, credit, manager, move_up, new_operator, open_hotel, party,
   test_keys, with_server,
 }
 
 with scenarios
 with Keys, KeyChecks = test_keys()
 
-// Gives an operator guests and a resale, and returns its invoice for the one past night.
+// Gives an operator guests, a resale and a credit note. Returns its last invoice, for the one past
+// night.
 fn trade(operator: TestOperator, guest: Str, price: Money, guaranteed: Int) -> Reply {
   _ = operator.contract(Deal { first: 0, last: 1, guaranteed, price, release_days: 0 })
   booking = operator.through(manager()).book(Listed { ..party(guest, 0, 2), guests: [guest] })
   _ = (check_in(manager(), booking, 0), move_up(manager(), booking, "SEA", "hotel", 1))
   expect operator.resell("next to {guest}", 0, 1).status() == 201
+  expect credit(operator.bill(0, 0).int_at("id"), reason: "{guest} disputes it").status() == 201
   operator.bill(0, 0)
 }
 

@@ -26,8 +26,8 @@ pub data Block is Row {
   night: Date,
   price: Price,
   allotment: Allotment,
-  stays: Count,  // The booked rooms whose guests have arrived.
-  is_invoiced: Bool,
+  stays: Count,       // The booked rooms whose guests have arrived.
+  is_invoiced: Bool,  // Whether it's on an invoice line that isn't credited.
 }
 
 pub fn Block.check_not_invoiced(self) {
@@ -42,7 +42,7 @@ pub fn seen_by(user: User) -> sql.Rows<Block> {
     select block.*, taken.*, exists (
       select 1 from {user.invoice_lines()}
       where invoice_line.operator_id = block.operator_id and invoice_line.night = block.night
-        and invoice_line.room_type = block.room_type) as is_invoiced
+        and invoice_line.room_type = block.room_type and credit_note_id is null) as is_invoiced
     from {user.blocks()} cross join lateral (
       select count(booking_id) as booked, count(resale_id) as resold,
         count(*) filter (where is_stay) as stays

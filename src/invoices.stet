@@ -1,5 +1,5 @@
-// An invoice bills those of an operator's blocks in a run of past nights that no other has billed.
-// It has a line for each, and those blocks can't change afterward.
+// An invoice bills an operator's open blocks in a run of past nights. It has a line for each, which
+// closes that block to changes and to other invoices, until the line is credited.
 import error
 import json { Json }
 import sql { Row }
@@ -11,7 +11,7 @@ import server/row
 import server/row_ids { Id }
 import server/verbs { Verbs }
 import ./access { Invoices, Locked, Manager, User }
-import ./billing { Charge, Totals }
+import ./billing { Charge, Money, Totals }
 import ./blocks { Block }
 import ./calendar
 import ./operators
@@ -25,7 +25,7 @@ pub fn add_routes(edit router: access.Router) {
 
 data Period is Json { first_night: Date, last_night: Date }
 
-data Invoice is Json, Row {
+pub data Invoice is Json, Row {
   id: Id<Invoices>,
   operator_id: Int,
   first_night: Date,
@@ -33,9 +33,25 @@ data Invoice is Json, Row {
   issued_on: Date,
   currency: Text,
   amounts: Totals,
+  credited: Money,  // The sum of its credit notes' totals.
 }
 
-data Line is Json, Row { night: Date, room_type: Text, charge: Charge }
+fn seen_by(user: User) -> sql.Rows<Invoice> {
+  """
+    select invoice.*, coalesce(
+      (select sum(credit_note.total) from {user.credit_notes()} where invoice_id = invoice.id),
+      0) as credited
+    from {user.invoices()}
+    """
+}
+
+pub data Line is Json, Row {
+  night: Date,
+  room_type: Text,
+  charge: Charge,
+  credit_note_id: Int? = none,
+}
+
 data NewLine is Row { invoice_id: Int, operator_id: Int, line: Line }
 
 fn issue(manager: Manager, edit tx: Tx, id: Int, period: Period) -> Created<Invoice> {
@@ -47,7 +63,7 @@ fn issue(manager: Manager, edit tx: Tx, id: Int, period: Period) -> Created<Invo
       for_stays, for_unused_guarantees, resale_credit, total)
     values ({operator.id}, {period.first_night}, {period.last_night}, {operator.today}, {currency},
       {amounts.for_stays}, {amounts.for_unused_guarantees}, {amounts.resale_credit}, {amounts.total})
-    returning *
+    returning *, 0.00 as credited
     """))
 
   _ = tx.insert_all(
@@ -68,7 +84,7 @@ fn unbilled_blocks(edit tx: Tx, operator: Locked, period: Period) -> List<Block>
     """)
 }
 
-data Bill { lines: List<Line>, amounts: Totals }
+pub data Bill { lines: List<Line>, amounts: Totals }
 
 spec fn unused_guarantees(block: Block) -> Int { max(block.allotment.guaranteed - block.stays, 0) }
 
@@ -155,13 +171,13 @@ fn list_invoices(
   filter: Filter,
   paging: owned.Wanted<500>,
 ) -> Page<Invoice> {
-  var rows = user.invoices()
+  var rows = seen_by(user)
   if filter.operator_id is some(id) { rows = rows.where("operator_id = {id}") }
   tx.page<Invoice>(rows, "id", paging.page())
 }
 
-fn find(user: User, edit tx: Tx, id: Int) -> Invoice {
-  error.found(tx.find<Invoice>(user.invoices(), id))
+pub fn find(user: User, edit tx: Tx, id: Int) -> Invoice {
+  error.found(tx.find<Invoice>(seen_by(user), id))
 }
 
 fn list_lines(user: User, edit tx: Tx, id: Int, paging: owned.Wanted<500>) -> Page<Line> {

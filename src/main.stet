@@ -13,6 +13,7 @@ import ./accounts
 import ./blocks
 import ./bookings
 import ./contracts
+import ./credit_notes
 import ./database
 import ./invoices
 import ./operators
@@ -36,6 +37,7 @@ fn add_routes(edit router: access.Router) {
   upgrades.add_routes(edit router)
   resales.add_routes(edit router)
   invoices.add_routes(edit router)
+  credit_notes.add_routes(edit router)
   reports.add_routes(edit router)
   router.health("/healthz", () => true)
 }

@@ -8,8 +8,8 @@ import server/request_search
 import server/scenarios { wait }
 import server/test_db
 import ./scenes {
-  Deal, Listed, TestOperator, check_in, check_out, manager, move_up, new_operator, new_receptionist,
-  open_hotel, party, test_keys, while_locked, with_server,
+  Deal, Listed, TestOperator, check_in, check_out, credit, manager, move_up, new_operator,
+  new_receptionist, open_hotel, party, test_keys, while_locked, with_server,
 }
 
 with scenarios
@@ -53,7 +53,16 @@ fn set_up_operator(name: Str) -> Customer {
   _ = (operator.resell("resold for {name}", 5, 6), operator.bill(-3, -1), operator.bill(0, 0))
 
   invoice = operator.client.get("/invoices").int_at("items.0.id")
-  for list in ["/bookings", "/invoices", "/invoices/{invoice}/lines", "{operator.path}/blocks"] {
+  note = credit(invoice, -3, -2, villa, reason: "{name} disputes it").int_at("id")
+  _ = credit(invoice, last: -2, reason: "{name} disputes more")
+  for list in [
+    "/bookings",
+    "/invoices",
+    "/invoices/{invoice}/lines",
+    "/credit-notes",
+    "/credit-notes/{note}/lines",
+    "{operator.path}/blocks",
+  ] {
     _ = operator.client.get("{list}?after={operator.client.get("{list}?limit=1").text_at("next")}")
   }
 
@@ -69,6 +78,7 @@ fn set_up_operator(name: Str) -> Customer {
       "POST PUT /operators/:id/blocks",
       "/operators/:id/resales",
       "/operators/:id/invoices",
+      "/invoices/:id/credit-notes",
       "POST PUT DELETE /bookings/*",
     ],
     refused: [
@@ -78,10 +88,13 @@ fn set_up_operator(name: Str) -> Customer {
       (desk, "POST /operators"),
       (desk, "POST PUT /operators/:id/blocks"),
       (desk, "/operators/:id/invoices"),
+      (desk, "/invoices/:id/credit-notes"),
     ],
     never_changes: [
       ([operator.client], "select id, guaranteed, price, cutoff from block"),
       ([operator.client], "select * from invoice"),
+      ([operator.client], "select * from invoice_line"),
+      ([operator.client], "select * from credit_note"),
       ([operator.client], "select * from resale"),
       ([operator.client], "select * from room_night where is_stay and night <= '2027-03-02'"),
     ],

@@ -87,7 +87,7 @@ fn undo(desk: Desk, edit tx: Tx, id: Int) {
   resale = error.found(tx.find<Resale>(desk.resales(), id))
   operator = desk.user.lock(edit tx, resale.operator_id)
 
-  // This fails if an invoice has credited one of its nights.
+  // This fails if an invoice has closed one of its blocks.
   _ = blocks.for_nights(edit tx, operator, resale.room_type, resale.first_night, resale.last_night)
   tx.must_change("delete from {operator.resales()} where id = {id}")
 }

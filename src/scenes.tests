@@ -259,6 +259,53 @@ pub fn TestOperator.bill_july(self) -> Text {
   @bill(july(1), july(31)).json_at("amounts.total")
 }
 
+pub fn standard_deal() -> Deal {
+  Deal { first: july(10), last: july(12), guaranteed: 2, returnable: 1, release_days: 7 }
+}
+
+pub fn sea_deal() -> Deal {
+  Deal { ..standard_deal(), room_type: "SEA", guaranteed: 1, returnable: 0, price: 150 }
+}
+
+// Runs a scene on 1 August. The operator has those two deals, and the guests of "A" stayed in STD
+// for their three nights. Invoice 1 has billed all six blocks.
+pub fn with_july_invoice(scene: fn(TestOperator, TestClient, Str)) {
+  with_server(() => {
+    skip_to(july(32))
+    (sun, desk) = (open_hotel(), new_receptionist())
+    _ = (sun.contract(standard_deal()), sun.contract(sea_deal()))
+    booking = sun.through(desk).book(party("A", july(10), july(13)))
+    _ = check_in(desk, booking, july(10))
+    expect amounts(sun.bill(july(1), july(31))) == [300, 750, 0, 1050]
+    scene(sun, desk, booking)
+  })
+}
+
+// Asks for another invoice for all of July.
+pub fn TestOperator.bill_again(self) -> Reply { @bill(july(1), july(31)) }
+
+pub fn credit(
+  invoice_id: Int,
+  first: Int? = none,
+  last: Int? = none,
+  room_type: Str? = none,
+  reason: Str = "Disputed",
+  sender: TestClient = manager(),
+) -> Reply {
+  var body = json.object().put("reason", reason)
+  if first is some(day) { body = body.put("first_night", march(day)) }
+  if last is some(day) { body = body.put("last_night", march(day)) }
+  if room_type is some(code) { body = body.put("room_type", code) }
+  sender.post("/invoices/{invoice_id}/credit-notes", body.finish())
+}
+
+// Those of an invoice or a credit note, with the total last.
+pub fn amounts(reply: Reply) -> List<Money> {
+  ["for_stays", "for_unused_guarantees", "resale_credit", "total"].map(name => {
+    json.decode<Money>(reply.json_at("amounts.{name}"))
+  })
+}
+
 // Holds the operator's lock, as a long list would.
 pub fn TestOperator.while_busy(self, scene: fn()) { while_locked(@lock_statement(), scene) }
 

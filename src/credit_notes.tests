@@ -1,0 +1,168 @@
+import json
+import keys { KeyChecks }
+import server/scenarios { Reply }
+import ./scenes {
+  Deal, amounts, check_in, check_out, credit, july, manager, new_operator, party, refusal, sea_deal,
+  standard_deal, test_keys, with_july_invoice,
+}
+
+with scenarios
+with Keys, KeyChecks = test_keys()
+
+fn lines_at(path: Str) -> List<Line> {
+  json.decode<List<Line>>(manager().get("{path}/lines").json_at("items"))
+}
+
+test "a whole invoice is credited once, and can then be billed again" {
+  with_july_invoice((sun, _, _) => {
+    (before, billed) = (sun.client.get("/invoices/1"), lines_at("/invoices/1"))
+    blocks = sun.client.get("{sun.path}/blocks").body
+    expect before.json_at("credited") == "0.00" and billed.size == 6
+    expect not sun.client.get("/invoices/1/lines").contains("credit_note_id")
+
+    note = credit(1)
+    expect note.status() == 201
+    expect note.body
+      == `{"id":1,"invoice_id":1,"operator_id":1,"issued_on":"2027-08-01","currency":"EUR",`
+        + `"reason":"Disputed","amounts":`
+        + `{"for_stays":300.00,"for_unused_guarantees":750.00,"resale_credit":0.00,"total":1050.00}}`
+
+    expect sun.client.get("/invoices/1").body
+      == before.body.replace(`"credited":0.00`, `"credited":1050.00`)
+    expect lines_at("/invoices/1") == billed.map(line => Line { ..copy line, credit_note_id: 1 })
+    expect lines_at("/credit-notes/1") == lines_at("/invoices/1")
+    expect sun.client.get("{sun.path}/blocks").body == blocks
+
+    expect refusal(credit(1)) == "409 nothing_to_credit"
+    expect amounts(sun.bill_again()) == [300, 750, 0, 1050]
+  })
+}
+
+test "a wrong price is put right for one room type" {
+  with_july_invoice((sun, _, _) => {
+    expect amounts(credit(1, room_type: "SEA")) == [0, 450, 0, 450]
+    expect refusal(sun.amend(standard_deal())) == "409 already_invoiced"
+    expect sun.amend(Deal { ..sea_deal(), price: 120 }).status() == 200
+
+    credited = lines_at("/credit-notes/1")
+    expect credited.size == 3 and credited.all(line => line.charge.price == 150)
+    expect lines_at("/invoices/1").filter(line => line.room_type == "SEA") == credited
+
+    expect amounts(sun.bill_again()) == [0, 360, 0, 360] and lines_at("/invoices/2").size == 3
+  })
+}
+
+test "a late resale is billed on a new invoice, which the first one's credit notes leave alone" {
+  with_july_invoice((sun, desk, _) => {
+    expect amounts(credit(1, july(11), july(11), "STD")) == [100, 100, 0, 200]
+    expect refusal(sun.resell("late", july(11), july(12))) == "409 already_invoiced"
+    expect sun.resell("late", july(11), july(11)).status() == 201
+    expect amounts(sun.bill_again()) == [100, 100, 100, 100]
+
+    expect amounts(credit(1)) == [200, 650, 0, 850] and lines_at("/credit-notes/2").size == 5
+    expect refusal(desk.delete("/resales/1")) == "409 already_invoiced"
+    issued = sun.client.get("/invoices")
+    expect [0, 1].map(at => issued.json_at("items.{at}.credited")) == ["1050.00", "0.00"]
+
+    expect amounts(credit(2)) == [100, 100, 100, 100]
+    expect desk.delete("/resales/1").status() == 204
+  })
+}
+
+test "an early departure that's reported late can only give up credited nights" {
+  with_july_invoice((sun, desk, booking) => {
+    expect amounts(credit(1, first: july(12))) == [100, 250, 0, 350]
+    expect lines_at("/credit-notes/1").size == 2
+    expect refusal(check_out(desk, booking, july(11))) == "409 already_invoiced"
+    expect check_out(desk, booking, july(12)).status() == 200
+    expect amounts(sun.bill_again()) == [0, 350, 0, 350]
+  })
+}
+
+test "a credited block is still past, and past its cutoff" {
+  with_july_invoice((sun, desk, _) => {
+    _ = credit(1)
+    late = party("B", july(10), july(11))
+    expect refusal(sun.send([late])) == "409 past_night"
+    booking = sun.through(desk).book(late)
+    expect refusal(sun.through(desk).send([party("C", july(10), july(11))])) == "409 block_full"
+
+    expect refusal(sun.bill_again()) == "409 guests_expected"
+    expect check_in(desk, booking, july(10)).status() == 200
+    expect amounts(sun.bill_again()) == [400, 650, 0, 1050]
+  })
+}
+
+test "a line of 0.00 is credited like any other" {
+  with_july_invoice((sun, _, _) => {
+    spare = Deal { ..standard_deal(), first: july(20), last: july(20), guaranteed: 0 }
+    _ = sun.contract(spare)
+    expect amounts(sun.bill_again()) == [0, 0, 0, 0] and lines_at("/invoices/2").size == 1
+    expect amounts(credit(2)) == [0, 0, 0, 0]
+
+    expect sun.amend(Deal { ..spare, guaranteed: 1 }).status() == 200
+    expect amounts(sun.bill_again()) == [0, 100, 0, 100]
+  })
+}
+
+test "a credit note needs a reason, a valid span and a line that matches" {
+  with_july_invoice((_, _, _) => {
+    for reason in ["", " ", "\t\u{a0}\n", "a\u{0}", "ş".repeat(201)] {
+      expect credit(1, reason: reason).status() == 400
+    }
+
+    expect refusal(credit(1, july(12), july(10))) == "400 bad_dates"
+    expect refusal(credit(1, july(12), july(12) + 366)) == "400 bad_dates"
+    for reply in [
+      credit(1, july(20), july(25)),
+      credit(1, first: july(13)),
+      credit(1, last: july(9)),
+      credit(1, room_type: "CAVE"),
+    ] {
+      expect refusal(reply) == "409 nothing_to_credit"
+    }
+
+    expect credit(2).status() == 404
+    expect amounts(credit(1, july(12), july(12) + 365)) == [100, 250, 0, 350]
+    expect amounts(credit(1, last: july(10), reason: "ş".repeat(200))) == [100, 250, 0, 350]
+    expect amounts(credit(1, first: -1000)) == [100, 250, 0, 350]
+  })
+}
+
+test "only a manager credits, and no other operator reads the credit note" {
+  with_july_invoice((sun, desk, _) => {
+    for sender in [desk, sun.client] { expect credit(1, sender: sender).status() == 403 }
+
+    (note, rival) = (credit(1), new_operator("Sea").client)
+    expect sun.client.get("/credit-notes/1").body == note.body
+    for path in ["/credit-notes/1", "/credit-notes/1/lines"] {
+      expect [sun.client, desk, rival].map(reader => reader.get(path).status()) == [200, 200, 404]
+    }
+
+    for filter in ["", "invoice_id=1", "operator_id={sun.id}"] {
+      expect sun.client.get("/credit-notes?{filter}").json_at("items") == "[{note.body}]"
+      expect rival.get("/credit-notes?{filter}").json_at("items") == "[]"
+    }
+  })
+}
+
+test "credit notes are filtered, and they and their lines are paged in order" {
+  with_july_invoice((sun, desk, _) => {
+    sea = new_operator("Sea")
+    _ = (sea.contract(sea_deal()), sea.bill(july(1), july(31)))
+    _ = (credit(1, first: july(11)), credit(2), credit(1))
+
+    for (filter, second) in [("", 2), ("invoice_id=1", 3), ("operator_id={sun.id}", 3)] {
+      page = desk.get("/credit-notes?limit=1&{filter}")
+      expect page.int_at("items.0.id") == 1
+      expect desk.get("/credit-notes?after={page.text_at("next")}&{filter}").int_at("items.0.id")
+        == second
+    }
+
+    expect desk.get("/credit-notes?invoice_id=1&operator_id={sea.id}").json_at("items") == "[]"
+
+    next = desk.get("/credit-notes/1/lines?limit=3").text_at("next")
+    rest = desk.get("/credit-notes/1/lines?after={next}")
+    expect rest.json_at("items") == "[{desk.get("/invoices/1/lines").json_at("items.5")}]"
+  })
+}
