@@ -35,6 +35,7 @@ test "an operator's replies are the same whatever another's guests, prices and i
     )
 
     expect trade(sea, "Clara", 100, guaranteed: 2).status() == 201
+    expect sea.statement(0, 1) == [200, 100, 100, 0]
 
     // Sea guesses a reference, and tries it in its own lists and in Sun's.
     for operator in [sea, TestOperator { ..copy sun, client: sea.client }] {
@@ -63,6 +64,7 @@ test "an operator's other replies don't show whether another has any business at
         () => trade(sun, "Anna", 71.50, guaranteed: 2),
       )
 
+      expect sea.statement(0, 1) == [200, 100, 100, 0]
       expect sea.give_back(1, 1, 1).status() == 200
       _ = TestOperator { ..copy sun, client: sea.client }.give_back(1, 1, 1)
     },

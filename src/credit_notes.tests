@@ -32,9 +32,11 @@ test "a whole invoice is credited once, and can then be billed again" {
     expect lines_at("/invoices/1") == billed.map(line => Line { ..copy line, credit_note_id: 1 })
     expect lines_at("/credit-notes/1") == lines_at("/invoices/1")
     expect sun.client.get("{sun.path}/blocks").body == blocks
+    expect sun.statement() == [1050, 1050, 0, 6]
 
     expect refusal(credit(1)) == "409 nothing_to_credit"
     expect amounts(sun.bill_again()) == [300, 750, 0, 1050]
+    expect sun.statement() == [2100, 1050, 1050, 0]
   })
 }
 
@@ -49,6 +51,9 @@ test "a wrong price is put right for one room type" {
     expect lines_at("/invoices/1").filter(line => line.room_type == "SEA") == credited
 
     expect amounts(sun.bill_again()) == [0, 360, 0, 360] and lines_at("/invoices/2").size == 3
+    expect sun.statement() == [1410, 450, 960, 0]
+    expect sun.statement(july(11), july(11)) == [470, 150, 320, 0]
+    expect sun.statement(july(1) - 30, july(1) - 1) == [0, 0, 0, 0]
   })
 }
 
@@ -58,13 +63,16 @@ test "a late resale is billed on a new invoice, which the first one's credit not
     expect refusal(sun.resell("late", july(11), july(12))) == "409 already_invoiced"
     expect sun.resell("late", july(11), july(11)).status() == 201
     expect amounts(sun.bill_again()) == [100, 100, 100, 100]
+    expect sun.statement() == [1150, 200, 950, 0]
 
     expect amounts(credit(1)) == [200, 650, 0, 850] and lines_at("/credit-notes/2").size == 5
     expect refusal(desk.delete("/resales/1")) == "409 already_invoiced"
     issued = sun.client.get("/invoices")
     expect [0, 1].map(at => issued.json_at("items.{at}.credited")) == ["1050.00", "0.00"]
+    expect sun.statement() == [1150, 1050, 100, 5]
 
     expect amounts(credit(2)) == [100, 100, 100, 100]
+    expect sun.statement() == [1150, 1150, 0, 6]
     expect desk.delete("/resales/1").status() == 204
   })
 }
@@ -97,11 +105,14 @@ test "a line of 0.00 is credited like any other" {
   with_july_invoice((sun, _, _) => {
     spare = Deal { ..standard_deal(), first: july(20), last: july(20), guaranteed: 0 }
     _ = sun.contract(spare)
+    expect sun.statement() == [1050, 0, 1050, 0]
     expect amounts(sun.bill_again()) == [0, 0, 0, 0] and lines_at("/invoices/2").size == 1
     expect amounts(credit(2)) == [0, 0, 0, 0]
+    expect sun.statement() == [1050, 0, 1050, 1]
 
     expect sun.amend(Deal { ..spare, guaranteed: 1 }).status() == 200
     expect amounts(sun.bill_again()) == [0, 100, 0, 100]
+    expect sun.statement() == [1150, 0, 1150, 0]
   })
 }
 

@@ -22,6 +22,7 @@ import ./reports
 import ./resales
 import ./room_types
 import ./rooming_lists
+import ./statements
 import ./turns
 import ./upgrades
 
@@ -38,6 +39,7 @@ fn add_routes(edit router: access.Router) {
   resales.add_routes(edit router)
   invoices.add_routes(edit router)
   credit_notes.add_routes(edit router)
+  statements.add_routes(edit router)
   reports.add_routes(edit router)
   router.health("/healthz", () => true)
 }

@@ -54,7 +54,7 @@ fn set_up_operator(name: Str) -> Customer {
 
   invoice = operator.client.get("/invoices").int_at("items.0.id")
   note = credit(invoice, -3, -2, villa, reason: "{name} disputes it").int_at("id")
-  _ = credit(invoice, last: -2, reason: "{name} disputes more")
+  _ = (credit(invoice, last: -2, reason: "{name} disputes more"), operator.statement(-3, 0))
   for list in [
     "/bookings",
     "/invoices",
@@ -139,7 +139,12 @@ test "dates at the ends of the calendar are served or refused" {
   with_server(() => {
     sun = open_hotel()
     for (date, status) in [("0000-01-01", 400), ("0001-01-01", 200), ("9999-12-31", 200)] {
-      for path in ["/reports/unfilled", "/reports/released", "{sun.path}/blocks"] {
+      for path in [
+        "/reports/unfilled",
+        "/reports/released",
+        "{sun.path}/blocks",
+        "{sun.path}/statement",
+      ] {
         expect manager().get("{path}?first_night={date}&last_night={date}").status() == status
       }
     }

@@ -299,11 +299,21 @@ pub fn credit(
   sender.post("/invoices/{invoice_id}/credit-notes", body.finish())
 }
 
+fn number_at(reply: Reply, path: Str) -> Money {
+  json.try_decode<Money>(reply.json_at(path)) else panic("the reply has a number there")
+}
+
 // Those of an invoice or a credit note, with the total last.
 pub fn amounts(reply: Reply) -> List<Money> {
-  ["for_stays", "for_unused_guarantees", "resale_credit", "total"].map(name => {
-    json.decode<Money>(reply.json_at("amounts.{name}"))
-  })
+  ["for_stays", "for_unused_guarantees", "resale_credit", "total"].map(
+    name => number_at(reply, "amounts.{name}")
+  )
+}
+
+// Returns its four figures, for all of July unless other nights are given.
+pub fn TestOperator.statement(self, first: Int = july(1), last: Int = july(31)) -> List<Money> {
+  reply = @client.get("{@path}/statement?first_night={march(first)}&last_night={march(last)}")
+  ["invoiced", "credited", "net", "blocks_to_rebill"].map(name => number_at(reply, name))
 }
 
 // Holds the operator's lock, as a long list would.
