@@ -1,6 +1,6 @@
 // Runs generated actions on the server and on a plain model, which is written from the words of
 // SPEC.md and NOTES.md and calls none of the server's code. They have to accept the same actions,
-// and show the same blocks, bookings, reports and invoices.
+// and show the same blocks, bookings, reports, invoices, credit notes and statements.
 import json { Json }
 import keys { KeyChecks }
 import time { Date }
@@ -34,6 +34,7 @@ data Block {
   returned: Int = 0,
   lapsed: Int = 0,  // Rooms that the hotel has taken back since the cutoff.
   is_invoiced: Bool = false,
+  was_credited: Bool = false,
 }
 
 fn Block.cutoff(self) -> Int { @night - @terms.release_days }
@@ -103,6 +104,7 @@ data Account {
   parties: List<Party> = [],
   resales: List<Resale> = [],
   invoices: List<Invoice> = [],
+  credit_notes: List<CreditNote> = [],
 }
 
 fn Account.guests_in(self, block: Block) -> List<Party> {
@@ -266,7 +268,7 @@ data Charge is Json {
   amount: Money = 0,
 }
 
-data Line is Json { night: Date, room_type: Text, charge: Charge }
+data Line is Json { night: Date, room_type: Text, charge: Charge, credit_note_id: Int? = none }
 
 data Amounts is Json {
   for_stays: Money = 0,
@@ -275,10 +277,20 @@ data Amounts is Json {
   total: Money = 0,
 }
 
-data Issued is Json { id: Int, amounts: Amounts }
-data Invoice { lines: List<Line>, amounts: Amounts }
+fn Amounts.add(edit self, other: Amounts, sign: Int) {
+  @for_stays += other.for_stays * sign
+  @for_unused_guarantees += other.for_unused_guarantees * sign
+  @resale_credit += other.resale_credit * sign
+  @total += other.total * sign
+}
 
-fn Account.invoice_for(self, blocks: [Block]) -> Invoice {
+data Bill { lines: List<Line>, amounts: Amounts }
+
+// The server shows their lines separately.
+data Invoice is Json { id: Int, amounts: Amounts, credited: Money, lines: List<Line> = [] }
+data CreditNote is Json { id: Int, invoice_id: Int, amounts: Amounts, lines: List<Line> = [] }
+
+fn Account.bill_for(self, blocks: [Block]) -> Bill {
   var lines = List<Line>(), amounts = Amounts {}
   for block in blocks {
     Terms { guaranteed, returnable, price, .. } = block.terms
@@ -305,7 +317,24 @@ fn Account.invoice_for(self, blocks: [Block]) -> Invoice {
     lines.push(Line { night: march(block.night), room_type: block.kind.code, charge })
   }
 
-  Invoice { lines, amounts }
+  Bill { lines, amounts }
+}
+
+data Statement is Json { invoiced: Money, credited: Money, net: Money, blocks_to_rebill: Int }
+
+// Its net comes from the closed blocks as they stand, and not from what was billed and credited.
+fn Account.statement(self, nights: Run) -> Statement {
+  blocks = @blocks.filter(block => nights.has(block.night))
+  lines = @invoices.flat_map(invoice => {
+    invoice.lines.filter(line => march(nights.first()) <= line.night <= march(nights.last()))
+  })
+
+  Statement {
+    invoiced: lines.sum(line => line.charge.amount),
+    credited: lines.filter(line => line.credit_note_id is not none).sum(line => line.charge.amount),
+    net: @bill_for(blocks.filter(block => block.is_invoiced)).amounts.total,
+    blocks_to_rebill: blocks.count(block => block.was_credited and not block.is_invoiced),
+  }
 }
 
 // ## Taking each action in both
@@ -347,6 +376,7 @@ type Action =
   | change(Kind, Run, BlockAction)
   | undo_oldest_resale
   | bill(Run)
+  | credit(invoices_back: Few, first: Night?, last: Night?, kind: Kind?)
   | next_day
   | switch_operator
 
@@ -367,6 +397,11 @@ fn Account.party(self, reference: Reference) -> edit Party? {
 
 // The server's reply, and whether the model allows the action if there's room.
 type Outcome = (Reply, Bool)
+
+// If the request was refused, the model's change is thrown away, so any id will do.
+fn new_id(reply: Reply) -> Int {
+  if reply.status() == 201 { reply.int_at("id") } else { 0 }
+}
 
 // Sends one list, with `guest` in each of its lines.
 fn Side.send(edit self, entries: [(Reference, Entry)], guest: Str, sender: TestClient) -> Outcome {
@@ -460,8 +495,7 @@ fn Side.change(
       }
 
       reply = @operator.resell("sale {step}", first, last, kind.code)
-      id = if reply.status() == 201 { reply.int_at("id") } else { 0 }
-      @account.resales.push(Resale { id, kind, nights: span(first, last) })
+      @account.resales.push(Resale { id: new_id(reply), kind, nights: span(first, last) })
       (reply, is_allowed)
     }
     :give_back => {
@@ -489,13 +523,46 @@ fn Side.bill(edit self, nights: Run, today: Int) -> Outcome {
   unbilled = @account.blocks.filter(block => nights.has(block.night) and not block.is_invoiced)
   is_settled =
     unbilled.all(block => @account.guests_in(block).all(guests => guests.status == :arrived))
-  @account.invoices.push(@account.invoice_for(unbilled))
+  reply = @operator.bill(nights.first(), nights.last())
+  Bill { lines, amounts } = @account.bill_for(unbilled)
+  @account.invoices.push(Invoice { id: new_id(reply), amounts, credited: 0, lines })
   for edit block in @account.blocks {
     if nights.has(block.night) { block.is_invoiced = true }
   }
 
   is_allowed = nights.last() < today and not unbilled.is_empty() and is_settled
-  (@operator.bill(nights.first(), nights.last()), is_allowed)
+  (reply, is_allowed)
+}
+
+// The amounts come from the blocks as they stand, which have to be as they were billed.
+fn Side.credit(edit self, at: Int, first: Int?, last: Int?, kind: Kind?) -> Outcome {
+  var invoice = copy @account.invoices[at], opened = List<Block>(), lines = List<Line>()
+  reply = scenes.credit(invoice.id, first, last, kind?.code)
+  for edit block in @account.blocks {
+    if first is some(night) and block.night < night { continue }
+    if last is some(night) and block.night > night { continue }
+    if kind is some(wanted) and block.kind != wanted { continue }
+    for edit line in invoice.lines {
+      is_its_line = line.night == march(block.night) and line.room_type == block.kind.code
+      if not is_its_line or line.credit_note_id is not none { continue }
+      line.credit_note_id = new_id(reply)
+      block = Block { ..block, is_invoiced: false, was_credited: true }
+      opened.push(block)
+      lines.push(line)
+    }
+  }
+
+  amounts = @account.bill_for(opened).amounts
+  @account.credit_notes.push(CreditNote {
+    id: new_id(reply),
+    invoice_id: invoice.id,
+    amounts,
+    lines,
+  })
+
+  invoice.credited += amounts.total
+  @account.invoices[at] = invoice
+  (reply, not opened.is_empty())
 }
 
 // Returns none if there's no request to send, as for a booking that isn't there.
@@ -515,6 +582,10 @@ fn Side.act(edit self, action: Action, today: Int, step: Int) -> Outcome? {
       (manager().delete("/resales/{@account.resales.remove(0).id}"), true)
     }
     :bill(nights) => @bill(nights, today)
+    :credit(back, first, last, kind) => {
+      if @account.invoices.is_empty() { return none }
+      @credit((-1 - back).floor_mod(@account.invoices.size), first, last, kind)
+    }
     :next_day | :switch_operator => none
   }
 }
@@ -563,6 +634,12 @@ fn Side.compare(self) {
     == @account.shown_blocks()
   expect items<ShownBooking>(@operator.client.get("/bookings"))
     == @account.parties.map(guests => guests.shown())
+
+  for nights in [run(0, 3), run(1, 1)] {
+    period = "first_night={march(nights.first())}&last_night={march(nights.last())}"
+    expect json.decode<Statement>(@operator.client.get("{@operator.path}/statement?{period}").body)
+      == @account.statement(nights)
+  }
 }
 
 fn Hotel.compare_reports(self) {
@@ -591,12 +668,24 @@ fn Hotel.compare_reports(self) {
 
 fn Side.compare_invoices(self) {
   client = @operator.client
-  issued = items<Issued>(client.get("/invoices")).map(invoice => Invoice {
+  issued = items<Invoice>(client.get("/invoices")).map(invoice => Invoice {
+    ..invoice,
     lines: items<Line>(client.get("/invoices/{invoice.id}/lines")),
-    amounts: invoice.amounts,
+  })
+
+  notes = items<CreditNote>(client.get("/credit-notes")).map(note => CreditNote {
+    ..note,
+    lines: items<Line>(client.get("/credit-notes/{note.id}/lines")),
   })
 
   expect issued == @account.invoices
+  expect notes == @account.credit_notes
+
+  // Every block is closed by now, so they come to just what one invoice would.
+  var net = Amounts {}
+  for invoice in issued { net.add(invoice.amounts, 1) }
+  for note in notes { net.add(note.amounts, -1) }
+  expect net == @account.bill_for(@account.blocks).amounts
 }
 
 // Lets every night pass, gives up on those who never came, and bills each operator for the rest.
@@ -676,6 +765,80 @@ test "the server agrees with a plain model of the hotel" (actions: Actions) {
 
     for action in opening { expect hotel.take_step(action) }
     for action in actions { _ = hotel.take_step(action) }
+    hotel.close()
+  })
+}
+
+// Reception has recorded two stays and a resale, and all four nights are past and invoiced.
+fn Hotel.invoiced() -> Hotel {
+  var hotel = Hotel.open()
+  expect hotel.take_step(
+    :hotel_sends(:stay(:standard, run(0, 2)), :stay(:standard, run(1, 3)), :omit)
+  )
+  hotel.let_days_pass(3)
+  history: List<Action> = [
+    :record(:a, :arrive(0)),
+    :record(:b, :arrive(1)),
+    :change(:sea_view, run(0, 1), :resell),
+    :bill(run(0, 3)),
+  ]
+
+  for action in history { expect hotel.take_step(action) }
+  hotel
+}
+
+// A credit note, some tries at a correction, and a new invoice.
+data Dispute {
+  invoices_back: Few,
+  first: Night?,
+  last: Night?,
+  kind: Kind?,
+  corrections: Corrections,
+  billed: Run,
+}
+
+type Corrections = List<Action> where it.size <= 8
+type Disputes = List<Dispute> where it.size <= 5
+
+test "the server agrees with the model through any run of disputes" (disputes: Disputes) {
+  set_time_limit(5m)
+  with_server(() => {
+    var hotel = Hotel.invoiced()
+    for dispute in disputes {
+      _ = hotel.take_step(:credit(dispute.invoices_back, dispute.first, dispute.last, dispute.kind))
+      for action in dispute.corrections { _ = hotel.take_step(action) }
+      _ = hotel.take_step(:bill(dispute.billed))
+    }
+
+    hotel.close()
+  })
+}
+
+test "the server and the model take each correction just once its blocks are credited" {
+  set_time_limit(5m)
+  corrections: List<Action> = [
+    :change(:standard, run(0, 3), :amend(2, 2, 1)),
+    :undo_oldest_resale,
+    :record(:a, :upgrade(:operator, 0, none)),
+    :change(:standard, run(0, 3), :resell),
+    :record(:b, :leave_after(1)),
+    :record(:b, :never_came),
+    :record(:a, :undo_upgrade),
+    :record(:b, :stay_for(1, 3)),
+    :record(:a, :arrive(2)),
+  ]
+
+  with_server(() => {
+    var hotel = Hotel.invoiced()
+    for correction in corrections {
+      expect not hotel.take_step(correction)
+      expect hotel.take_step(:credit(0, 3, none, :standard))
+      expect not hotel.take_step(correction)
+      expect hotel.take_step(:credit(0, none, none, none))
+      expect hotel.take_step(correction)
+      expect hotel.take_step(:bill(run(0, 3)))
+    }
+
     hotel.close()
   })
 }
