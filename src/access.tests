@@ -83,7 +83,7 @@ test "an operator isn't sent another's reply by repeating its idempotency key" {
   })
 }
 
-// The access test can't try these two against its queries, since each only works once.
+// The access test may not try these two against its queries, since each only works once.
 test "no operator can undo an arrival or issue an invoice, even its own" {
   with_server(() => {
     (sun, sea) = (open_hotel(), new_operator("Sea"))

@@ -1,9 +1,14 @@
 import json
 import keys { KeyChecks }
-import server/scenarios { Reply }
+import tasks
+import server/db { Schema }
+import server/scenarios
+import server/test_db
+import ./database
+import ./main
 import ./scenes {
-  Deal, amounts, check_in, check_out, credit, july, manager, new_operator, party, refusal, sea_deal,
-  standard_deal, test_keys, with_july_invoice,
+  Deal, TestOperator, amounts, check_in, check_out, credit, july, manager, new_manager,
+  new_operator, party, refusal, sea_deal, standard_deal, test_keys, with_july_invoice,
 }
 
 with scenarios
@@ -175,5 +180,94 @@ test "credit notes are filtered, and they and their lines are paged in order" {
     next = desk.get("/credit-notes/1/lines?limit=3").text_at("next")
     rest = desk.get("/credit-notes/1/lines?after={next}")
     expect rest.json_at("items") == "[{desk.get("/invoices/1/lines").json_at("items.5")}]"
+  })
+}
+
+test "of two managers who credit at once, one gets the credit note, and again when it retries" {
+  with_july_invoice((sun, _, _) => {
+    managers = [
+      manager().with_header("idempotency-key", "one"),
+      new_manager().with_header("idempotency-key", "other"),
+    ]
+
+    simulate(only: [], () => {
+      replies = tasks.map_index(2, at => credit(1, sender: managers[at]))
+      winner = if replies[0].status() == 201 { 0 } else { 1 }
+      expect replies[winner].status() == 201
+      expect refusal(replies[1 - winner]) == "409 nothing_to_credit"
+
+      retried = credit(1, sender: managers[winner])
+      expect retried.status() == 201 and retried.body == replies[winner].body
+    })
+
+    expect sun.client.get("/credit-notes").int_at("items.size") == 1
+    expect sun.client.get("/invoices/1").json_at("credited") == "1050.00"
+  })
+}
+
+test "credit notes that overlap, and wait together for the operator, share out its lines" {
+  with_july_invoice((sun, _, _) => {
+    sun.while_busy(() => {
+      totals = tasks.map_index(2, at => amounts(credit(1, july(10 + at), july(11 + at)))[3])
+      expect totals.sorted() == [350, 700]
+    })
+
+    expect sun.statement() == [1050, 1050, 0, 6]
+  })
+}
+
+test "a correction that races a credit note and an invoice is either billed or refused" {
+  with_july_invoice((sun, _, _) => {
+    simulate(only: [], () => {
+      replies = tasks.map_index(3, at => match at {
+        0 => credit(1)
+        1 => sun.amend(Deal { ..sea_deal(), price: 120 })
+        else => sun.bill_again()
+      })
+
+      expect amounts(replies[0]) == [300, 750, 0, 1050]
+      if replies[2].status() != 201 {
+        expect refusal(replies[2]) == "409 nothing_to_bill" and sun.bill_again().status() == 201
+      }
+
+      if replies[1].status() == 200 {
+        expect sun.statement() == [2010, 1050, 960, 0]
+      } else {
+        expect refusal(replies[1]) == "409 already_invoiced"
+        expect sun.statement() == [2100, 1050, 1050, 0]
+      }
+    })
+  })
+}
+
+// The migrations that had run before there were credit notes.
+const earlier_steps = 26
+
+const earlier_invoice: Sql = """
+  with room_types as (insert into room_type values ('STD', 'Standard', 0)),
+    operators as (insert into tour_operator (name, currency) values ('Sun', 'TRY')),
+    blocks as (
+      insert into block (operator_id, room_type, night, price, guaranteed, returnable, cutoff)
+      select 1, 'STD', date '2027-02-10' + day, 1000, 2, 0, '2027-02-01' from generate_series(0, 6) day),
+    invoices as (
+      insert into invoice values
+        (default, 1, '2027-02-10', '2027-02-16', '2027-02-20', 'TRY', 0, 14000, 0, 14000))
+  insert into invoice_line
+  select 1, 1, date '2027-02-10' + day, 'STD', 1000, 0, 0, 2, 0, 2000 from generate_series(0, 6) day
+  """
+
+test "an invoice from before there were credit notes is put right" {
+  steps = database.Migrations.steps[..earlier_steps]
+  test_db.run(main.main, steps, inserts: [earlier_invoice], () => {
+    sun = TestOperator { id: 1, path: "/operators/1", client: manager() }
+    week = Deal { first: -18, last: -12, price: 100 }
+    expect sun.client.get("/invoices/1").json_at("credited") == "0.00"
+    expect refusal(sun.amend(week)) == "409 already_invoiced"
+
+    note = credit(1)
+    expect amounts(note) == [0, 14_000, 0, 14_000] and note.text_at("currency") == "TRY"
+    expect sun.amend(week).status() == 200
+    expect amounts(sun.bill(week.first, week.last)) == [0, 1400, 0, 1400]
+    expect sun.statement(week.first, week.last) == [15_400, 14_000, 1400, 0]
   })
 }

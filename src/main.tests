@@ -8,8 +8,8 @@ import server/request_search
 import server/scenarios { wait }
 import server/test_db
 import ./scenes {
-  Deal, Listed, TestOperator, check_in, check_out, credit, manager, move_up, new_operator,
-  new_receptionist, open_hotel, party, test_keys, while_locked, with_server,
+  Deal, Listed, TestOperator, amounts, check_in, check_out, credit, manager, move_up, new_operator,
+  new_receptionist, open_hotel, party, test_keys, while_locked, with_july_invoice, with_server,
 }
 
 with scenarios
@@ -55,6 +55,7 @@ fn set_up_operator(name: Str) -> Customer {
   invoice = operator.client.get("/invoices").int_at("items.0.id")
   note = credit(invoice, -3, -2, villa, reason: "{name} disputes it").int_at("id")
   _ = (credit(invoice, last: -2, reason: "{name} disputes more"), operator.statement(-3, 0))
+  _ = operator.amend(Deal { ..copy deal, room_type: villa, first: -3, last: -2, price: 90 })
   for list in [
     "/bookings",
     "/invoices",
@@ -132,6 +133,20 @@ test "whatever fails, a retried return or invoice is done once" {
     expect sun.rooms(10, "released") == 1
     issued = sun.client.get("/invoices")
     expect issued.int_at("items.size") == 1 and issued.json_at("items.0.amounts.total") == "400.00"
+  })
+}
+
+test "whatever fails, a retried credit note is made once, and its blocks are billed again once" {
+  set_time_limit(10m)
+  with_july_invoice((sun, _, _) => {
+    retrying = manager().with_header("idempotency-key", "k")
+
+    simulate(() => { _ = (credit(1, sender: retrying), sun.bill_again()) })
+    expect amounts(credit(1, sender: retrying)) == [300, 750, 0, 1050]
+    _ = sun.bill_again()
+
+    expect sun.client.get("/credit-notes").int_at("items.size") == 1
+    expect sun.statement() == [2100, 1050, 1050, 0]
   })
 }
 
