@@ -66,8 +66,38 @@ fn issue(manager: Manager, edit tx: Tx, id: Int, new: NewCreditNote) -> Created<
   Created(note)
 }
 
+// This is for claims. It's written apart from `covers`, so that it can judge it.
+spec fn NewCreditNote.takes(self, line: Line) -> Bool {
+  line.credit_note_id is none
+    and not (@first_night is some(first) and line.night < first)
+    and not (@last_night is some(last) and line.night > last)
+    and not (@room_type is some(code) and line.room_type != code)
+}
+
 // Returns the part of an invoice that's to be credited.
 fn credit_for(billed: [Line], new: NewCreditNote) -> Bill {
+  // It has each line that matches and isn't credited yet, just as it was billed.
+  claim succeeds == billed.any(line => new.takes(line))
+  claim if succeeds { result.lines == billed.filter(line => new.takes(line)) }
+
+  // The hotel never gives back what it didn't bill, or what it has given back already.
+  claim if succeeds {
+    every line in result.lines { billed.has(line) and line.credit_note_id is none }
+  }
+
+  // The amounts are just what those lines come to.
+  claim if succeeds {
+    charges = result.lines.map(line => line.charge)
+    result.amounts.for_stays.units == charges.sum(
+      charge => charge.price.units * (charge.guaranteed_stays + charge.returnable_stays)
+    )
+      and result.amounts.for_unused_guarantees.units
+        == charges.sum(charge => charge.price.units * charge.unused_guarantees)
+      and result.amounts.resale_credit.units
+        == charges.sum(charge => charge.price.units * charge.resold)
+      and result.amounts.total.units == charges.sum(charge => charge.amount.units)
+  }
+
   lines = billed.filter(line => line.credit_note_id is none and new.covers(line))
   if lines.is_empty() {
     fail error.conflict("no such line is left to credit", "nothing_to_credit")

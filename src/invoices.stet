@@ -102,6 +102,7 @@ spec fn Line.bills(self, block: Block) -> Bool {
     and @charge.unused_guarantees == unused_guarantees(block)
     and @charge.resold == credited_resales(block)
     and @charge.amount.units == owed_for(block)
+    and @credit_note_id is none
 }
 
 // The operator pays for its stays, or if it's more, for the guaranteed rooms that weren't resold.
