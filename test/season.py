@@ -59,6 +59,10 @@ def wait_for(port):
     raise SystemExit("the server didn't start")
 
 
+def analyze():
+    subprocess.run(["psql", os.environ["DATABASE_URL"], "-qc", "analyze"], check=True)
+
+
 def day(offset):
     return str(TODAY + timedelta(offset))
 
@@ -85,7 +89,7 @@ def bill_the_longest_list():
     elsewhere = {"bookings": [{**room, "room_type": "SEA"} for room in rooms["bookings"]]}
 
     # Statistics that are gathered before a long list commits make its tables look empty.
-    analysis = threading.Timer(2, subprocess.run, [["psql", os.environ["DATABASE_URL"], "-qc", "analyze"]])
+    analysis = threading.Timer(2, analyze)
     analysis.start()
     ok("POST", f"{operator}/rooming-lists", elsewhere)
     analysis.join()
@@ -115,6 +119,9 @@ def bill_the_longest_list():
     invoice = ok("POST", f"{operator}/invoices", period)
     assert invoice["amounts"]["total"] == 9999 * 366 * 10_000_000, invoice
     assert len(all_pages(f"/invoices/{invoice['id']}/lines?limit=500")) == 2 * 366
+
+    note = ok("POST", f"/invoices/{invoice['id']}/credit-notes", {**period, "reason": "𠮷" * 200})
+    assert note["amounts"] == invoice["amounts"], note
 
 
 def take_back_the_longest_stay():
@@ -166,7 +173,24 @@ def report_on_a_large_hotel():
     weeks = all_pages(f"/reports/unfilled?{span}")
     assert sum(week["rooms"]["unfilled_guaranteed"] for week in weeks) == 20 * 20 * 366 * 5
     assert ok("GET", f"/reports/released?{span}")["items"][0]["released"] == 20 * 3
-    assert ok("POST", f"{operators[0]}/invoices", period)["amounts"]["total"] == 20 * 366 * 500
+    total = 20 * 366 * 500
+
+    def statement():
+        shown = ok("GET", f"{operators[0]}/statement?{span}")
+        return [shown[name] for name in ["invoiced", "credited", "net", "blocks_to_rebill"]]
+
+    # Statistics are gathered when every line is credited, so they're stale for the next invoice.
+    for times in [1, 2]:
+        invoice = ok("POST", f"{operators[0]}/invoices", period)
+        assert invoice["amounts"]["total"] == total
+        assert statement() == [times * total, (times - 1) * total, total, 0]
+        note = ok("POST", f"/invoices/{invoice['id']}/credit-notes", {"reason": "Disputed"})
+        assert note["amounts"] == invoice["amounts"], note
+        assert statement() == [times * total, times * total, 0, 20 * 366]
+        analyze()
+
+    lines = all_pages(f"/credit-notes/{note['id']}/lines?limit=500")
+    assert len(lines) == 20 * 366 and lines == all_pages(f"/invoices/{invoice['id']}/lines?limit=500")
 
 
 def race_two_copies():
