@@ -1,6 +1,6 @@
 # Tour operator room blocks
 
-An HTTP service on Postgres for a resort hotel in Antalya. It counts tour operators' rooming lists and actual stays against their contracted blocks, hands unclaimed rooms back at the cutoff, bills for stays and unused guarantees less resold rooms, and shows managers what's unfilled each week.
+An HTTP service on Postgres for a resort hotel in Antalya. It counts tour operators' rooming lists and actual stays against their contracted blocks, hands unclaimed rooms back at the cutoff, bills for stays and unused guarantees less resold rooms, puts wrong invoices right with credit notes, and shows managers what's unfilled each week.
 
 A *block* is one operator's rooms of one type on one night. Some are guaranteed, and are paid for whether or not they're used. The rest are returnable, and go back to the hotel unless they're claimed by the cutoff. NOTES.md has the finer rules, and any open question.
 
@@ -30,6 +30,17 @@ api GET '/reports/unfilled?first_night=2026-07-06&last_night=2026-07-12'
 api POST /operators/1/invoices '{"first_night": "2026-07-01", "last_night": "2026-07-31"}'
 ```
 
+To put an invoice right, credit the wrong nights, correct them, and bill them again. This records a second resale, and leaves a net of 400.00:
+
+```sh
+api POST /invoices/1/credit-notes '{"reason": "A resale was reported late", "first_night": "2026-07-08"}'
+api POST /operators/1/resales '{"reference": "WEB-8", "room_type": "STD", "first_night": "2026-07-08", "last_night": "2026-07-08"}'
+api POST /operators/1/invoices '{"first_night": "2026-07-01", "last_night": "2026-07-31"}'
+api GET '/operators/1/statement?first_night=2026-07-01&last_night=2026-07-31'
+```
+
+A build from before credit notes shows no credits, and takes a credited block to be closed. So replace every copy before you make one.
+
 ## Routes
 
 Each account has a bearer token and a role: `operator`, `reception` or `manager`. A role may do all that those before it may, and an operator's account reaches only its own operator's data. `?` marks an optional input.
@@ -55,6 +66,9 @@ Each account has a bearer token and a role: `operator`, `reception` or `manager`
 | `GET /resales`, `DELETE /resales/:id` | reception | `operator_id?` |
 | `POST /operators/:id/invoices` | manager | `first_night`, `last_night` |
 | `GET /invoices`, `/invoices/:id`, `/invoices/:id/lines` | operator | `operator_id?` |
+| `POST /invoices/:id/credit-notes` | manager | `reason`, `first_night?`, `last_night?`, `room_type?`. Adds to the invoice's `credited`, and gives each line that it credits a `credit_note_id` |
+| `GET /credit-notes`, `/credit-notes/:id`, `/credit-notes/:id/lines` | operator | `operator_id?`, `invoice_id?` |
+| `GET /operators/:id/statement` | operator | `first_night`, `last_night`. Gives `currency`, `invoiced`, `credited`, `net` and `blocks_to_rebill` for those nights |
 | `GET /reports/released` | reception | Rooms back on sale each night: `first_night`, `last_night` |
 | `GET /reports/unfilled` | manager | Room nights by week, operator and type: `first_night`, `last_night`, `operator_id?` |
 | `GET /healthz` | none | Says that the server is running, without asking the database |
@@ -85,7 +99,7 @@ Reading a block's counts, applying these rules to each night of a request, savin
 An upgrade's rank and dates, that an arrival isn't in the future, and that a line may give the recorded dates in place of the booked ones are only tested.
 
 **Proved,** for a change to any number of bookings:
-- Its rooms are accepted exactly when each block that it touches exists, isn't invoiced, and has room for what's claimed less what's freed. So no guest gets a room that was resold or returned, nor, where the cutoff applies, one that it released.
+- Its rooms are accepted exactly when each block that it touches exists, isn't closed by an invoice, and has room for what's claimed less what's freed. So no guest gets a room that was resold or returned, nor, where the cutoff applies, one that it released.
 - With an operator's token, the recount adds and removes no room on a night before today. That check refuses no other night.
 - The recount goes on to write only after that check, and with just the rooms that were checked. Those are just the difference between the saved nights and those that the bookings now take.
 
@@ -97,16 +111,25 @@ Reading the saved nights, finding their blocks, the SQL that writes them, and th
 - The three parts and the total are just what those blocks come to.
 - It's refused exactly when there's no block, or guests are still expected in one.
 
-Choosing the period's unbilled blocks, and that its nights are past, are only tested. It isn't proved that the sums are small enough to store. One that isn't gets an error, which takes over a thousand room types at the highest price.
+Choosing the period's open blocks, and that its nights are past, are only tested. It isn't proved that the sums are small enough to store. One that isn't gets an error, which takes over a thousand room types at the highest price. A statement's sums have the same limit, and count a block each time that it's billed.
+
+**Proved,** for a credit note on any invoice's lines:
+- It takes just the lines that match its nights and room type and aren't credited yet, as they were billed. Choosing them fails exactly when there's none.
+- Its three parts and its total are just what those lines come to.
+
+Reading the invoice's lines under the operator's lock, marking them as credited, and that this opens their blocks are only tested. So are the checks on its reason and dates.
 
 **Checked by the database** at each commit, whatever the route:
 - No block has more guests and resales than rooms, or more resales than guaranteed rooms. The database doesn't check the cutoff.
 - No booking has a night twice. A booking that's saved is counted for just its nights, under its own operator and the type that's paid for. That check doesn't see nights that are changed without their booking, as by hand. In the program, only the recount and resales may write them (package.stet).
-- No block is on two invoices. A line matches its block's price, guarantee, stays and resales, puts guaranteed rooms first, and has the right amount.
-- An invoice's lines are its own operator's, and in its period. They add up to its total and to each of its parts. Neither an invoice nor a line is altered or deleted.
+- A block is on at most one invoice line that isn't credited, and that line matches its price, guarantee, stays and resales. Every line puts guaranteed rooms first, and has the right amount.
+- An invoice's lines are its own operator's, and in its period. They add up to its total and to each of its parts. Neither an invoice nor a line is altered or deleted, except that a line may be credited, once and for good.
+- A credit note's lines are its own invoice's, and add up to its total and to each of its parts. It isn't altered or deleted.
 
 **Only tested,** besides the above:
-- The routes and both reports. An independent model of two operators makes random changes to blocks, bookings, resales and invoices, and compares what the server accepts and shows.
+- The routes, the statement and both reports. An independent model of two operators makes random changes to blocks, bookings, resales, invoices and credit notes, and compares what the server accepts and shows.
+- That once every credited block is billed again, the invoices less the credit notes come to what one invoice would. Each of the model's random runs ends with that check, on all four amounts.
+- That an invoice from before there were credit notes can be credited.
 - That taking back a slip at reception leaves the blocks and the bill as they were. Each slip is tried from each state of a three-night stay.
 - Keeping operators apart. Each route is tried with another operator's ids. An operator's replies are also compared between two hotels that differ only in another's guests, prices and invoices. Ids do show how much business others have (NOTES.md).
 - That a token which has ended writes nothing more, and that an operator's waiting requests don't hold up other callers. The hotel's own requests aren't limited, so many of those that wait for one operator still can.
