@@ -1,7 +1,8 @@
 # Notes
 
 ## Open questions
-None.
+- Should an operator be able to cancel its own no-show on the day? Its night isn't past until midnight, so until then the operator can cancel or move it, as any booking, and isn't charged.
+- Should an operator be kept from canceling a past no-show that costs it nothing? It still may, if the block doesn't have `charge_no_shows` or unused guarantees cover all of its no-shows. If a manager later changes that block's terms, the booking is no longer there to charge.
 
 ## Rules that must always hold
 1. A room night is never billed both as a stay and as an unused guarantee.
@@ -18,17 +19,20 @@ None.
 12. A room night is on at most one invoice line that isn't credited, and that line matches its block as it stands.
 13. No line is credited twice, and what an invoice or a credit note says was billed or credited never changes.
 14. Once every credited block has been billed again, the invoices less the credit notes come to just what one invoice would have, had it been made after all the corrections.
+15. A no-show adds at most one night's price to the bill, and nothing where its block doesn't have `charge_no_shows`.
+16. A total is always the stays, unused guarantees and no-shows, less the resale credit.
 
 ## Other rules
 - Dates are Antalya's. A night goes by the date of its evening, and a week runs from Monday to Sunday.
 - A night's cutoff is `release_days` before it. The operator holds its returnable rooms through that day, until midnight.
 - An operator has one block, at one price, for each room type and night. A new price applies to all of the block's stays.
+- If `charge_no_shows` is left out or null, it's false for a new block, and an amendment leaves each block's as it was. A change to it applies to all of the block's no-shows, whenever they were recorded.
 - New terms have to cover the rooms that are booked or resold. Returned rooms stay returned, up to the new number of returnable ones.
 - New terms with a later cutoff or a larger guarantee take back released rooms, with no warning, though the hotel may have sold them.
 - Contracts aren't limited by the rooms that the hotel has. The service doesn't know those, and takes reception's word for a resale or an upgrade.
 - A stay can't go beyond its block, even at reception. A manager makes room first, by adding a block, raising its rooms or moving its cutoff. For a list or an upgrade on a past night, only raising the guarantee makes room. It can be lowered again afterward.
 - A rooming list is taken whole or not at all, and leaves alone the bookings that it doesn't name.
-- A list that's sent with an operator's token gets 409 `past_night` if a booking would take or give up a room on a night before today, or count such a night against another type. Its `field` is that booking's reference. This comes before any refusal about the blocks, and after `already_arrived`. Reception and managers may send lists for past nights.
+- A list that's sent with an operator's token gets 409 `past_night` if a booking would take or give up a room on a night before today, count such a night against another type, or change the number of no-shows charged for it. Its `field` is that booking's reference. This comes before any refusal about the blocks, and after `already_arrived`. Reception and managers may send lists for past nights.
 - A room that a list cancels can go to another booking in the same list, even after the cutoff.
 - Sending a line again changes only its guests' names, unless the booking was canceled, which restores it.
 - A line that gives the recorded arrival or early departure, in place of the booked one, also counts as sent again.
@@ -36,15 +40,20 @@ None.
 - A booking that's restored, or given another room type or booked arrival, loses all of its upgrades, whoever chose them. Its nights then need rooms of the booked type. A change to the departure alone keeps them, and so does a line that counts as sent again.
 - Once guests have arrived, a list can only rename them, or extend the stay if they haven't left early.
 - A stay runs from the recorded arrival to the booked departure, unless reception records an earlier one. It lasts at least a night.
-- An arrival or a no-show can't be recorded ahead of its day, but an early departure can. A no-show may still arrive if the block has room.
+- An arrival or a no-show can't be recorded ahead of its day, but an early departure can. A no-show may still arrive if the block has room, unless that takes a charge off an invoice.
 - When reception records, corrects or undoes an arrival or a departure, the booking may take back any of its own booked nights, past or coming, even after the cutoff. Those rooms no longer show as released. It gets `block_full` if a block's booked, resold and returned rooms would exceed its guaranteed and returnable ones, and `already_invoiced` if one is closed.
 - A night that reception takes back counts against the type that's paid for by then. If an upgrade was made or undone meanwhile, that can be a released room of a type that the booking never held.
 - A mistaken no-show is taken back by recording the arrival, and then undoing that if the guests are still to come.
 - Undoing an arrival forgets its early departure. An arrival with `left_on` puts both back, and needs no room for the nights after they left.
-- An arrival can be undone into a no-show, unless one of its own nights is in a closed block.
+- An arrival can be undone into a no-show, unless one of its own nights is in a closed block, or the no-show would be charged in one.
 - An upgrade has to rank above the type that the operator pays for on each of its nights.
 - An upgrade that the operator chose counts against the new type's block, at its price. One that a guest pays for at the desk is recorded as the hotel's.
-- A returnable room that's given up after the cutoff isn't billed. A late cancellation, a no-show or an early departure sends it back to the hotel.
+- A late cancellation, a no-show or an early departure sends a returnable room back to the hotel, even after the cutoff. Only a no-show's first night can be billed.
+- A no-show belongs to the block of its first booked night, in the type that the operator pays for on that night. So undoing an upgrade can move it to another block.
+- A block with `charge_no_shows` charges its price for each no-show beyond its unused guarantees, even if the room went to other guests. An unused guarantee that was resold still covers a no-show.
+- A booking that's no longer a no-show isn't charged, so the hotel waives the charge by canceling it.
+- Whatever would change the number of no-shows charged in a closed block gets 409 `already_invoiced`, until a manager credits that line. That goes for a waiver, and for guests who turn up on a later night. A change that leaves the number as it is, as when unused guarantees cover them all, is taken.
+- In judging whether an operator's list changes the no-shows charged for a past night, guests who are still expected are taken to have come.
 - Only past nights are invoiced, and only once every booking for them has arrived, been canceled or been marked a no-show.
 - A block is closed while it's on an invoice line that isn't credited. Other invoices skip it, and nothing that counts against it can change.
 - A credit note credits, whole and as billed, each line of its invoice that matches and isn't credited yet, even one of 0.00. If there's none, as for an unknown room type, it gets 409 `nothing_to_credit`. It's never changed or undone.
