@@ -25,6 +25,7 @@ pub data Block is Row {
   room_type: Text,
   night: Date,
   price: Price,
+  charge_no_shows: Bool,
   allotment: Allotment,
   stays: Count,       // The booked rooms whose guests have arrived.
   is_invoiced: Bool,  // Whether it's on an invoice line that isn't credited.
@@ -78,7 +79,8 @@ pub fn save(edit tx: Tx, operator: Locked, block: Block) {
   Allotment { guaranteed, returnable, returned, cutoff, .. } = block.allotment
   tx.must_change("""
     update {operator.blocks()} set price = {block.price}, guaranteed = {guaranteed},
-      returnable = {returnable}, returned = {returned}, cutoff = {cutoff}
+      returnable = {returnable}, returned = {returned}, cutoff = {cutoff},
+      charge_no_shows = {block.charge_no_shows}
     where id = {block.id}
     """)
 }
@@ -95,6 +97,7 @@ pub data BlockView is Json {
   guaranteed: Int,
   returnable: Int,
   cutoff: Date,
+  charge_no_shows: Bool,
   rooms: Standing,
 }
 
@@ -107,6 +110,7 @@ pub fn Block.view(self, today: Date) -> BlockView {
     guaranteed: @allotment.guaranteed,
     returnable: @allotment.returnable,
     cutoff: @allotment.cutoff,
+    charge_no_shows: @charge_no_shows,
     rooms: @allotment.standing(today),
   }
 }

@@ -29,6 +29,7 @@ data Terms is Json {
   returnable: Rooms,
   price: Price,
   release_days: ReleaseDays,  // How long before each night its cutoff is.
+  charge_no_shows: Bool?,
 }
 
 fn Terms.cutoff(self, night: Date) -> Date {
@@ -50,6 +51,7 @@ data NewBlock is Row {
   guaranteed: Int,
   returnable: Int,
   cutoff: Date,
+  charge_no_shows: Bool,
 }
 
 fn add_blocks(manager: Manager, edit tx: Tx, id: Int, terms: Terms) -> Created<Changed> {
@@ -63,6 +65,7 @@ fn add_blocks(manager: Manager, edit tx: Tx, id: Int, terms: Terms) -> Created<C
     guaranteed: terms.guaranteed,
     returnable: terms.returnable,
     cutoff: terms.cutoff(night),
+    charge_no_shows: terms.charge_no_shows else false,
   })
 
   added = tx.insert_all(operator.blocks(), new, "(operator_id, night, room_type) do nothing")
@@ -84,7 +87,13 @@ fn amend_blocks(manager: Manager, edit tx: Tx, id: Int, terms: Terms) -> Changed
       terms.cutoff(block.night),
     ) else fail calendar.conflict_on(block.night, "more rooms are booked or resold", "rooms_in_use")
 
-    blocks.save(edit tx, operator, Block { ..block, price: terms.price, allotment })
+    charge_no_shows = terms.charge_no_shows else block.charge_no_shows
+    blocks.save(edit tx, operator, Block {
+      ..block,
+      price: terms.price,
+      charge_no_shows,
+      allotment,
+    })
   }
 
   show(edit tx, operator, terms.room_type, terms.first_night, terms.last_night)

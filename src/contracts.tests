@@ -1,6 +1,6 @@
 import keys { KeyChecks }
-import server/scenarios
-import ./scenes { Deal, open_hotel, party, refusal, skip_to, test_keys, with_server }
+import server/scenarios { Reply }
+import ./scenes { Deal, manager, open_hotel, party, refusal, skip_to, test_keys, with_server }
 
 with scenarios
 with Keys, KeyChecks = test_keys()
@@ -29,6 +29,32 @@ test "bad terms are refused" {
     expect sun.contract(Deal { price: -0.01 }).status() == 400
     expect sun.client.post("{sun.path}/blocks", Deal {}.body()).status() == 403
   })
+}
+
+test "a block charges for no-shows only if its terms say so, and until they say otherwise" {
+  with_server(() => {
+    sun = open_hotel()
+    expect charging(sun.contract(Deal { last: 10 })) == ["false"]
+    expect charging(sun.contract(Deal { first: 11, last: 12, charge_no_shows: true }))
+      == ["true", "true"]
+
+    expect charging(sun.amend(Deal { last: 12, price: 120 })) == ["false", "true", "true"]
+    expect charging(sun.give_back(1, 10, 12)) == ["false", "true", "true"]
+
+    _ = sun.amend(Deal { last: 10, charge_no_shows: true })
+    _ = sun.amend(Deal { first: 12, last: 12, charge_no_shows: false })
+    expect charging(sun.client.get("{sun.path}/blocks")) == ["true", "true", "false"]
+
+    (path, terms) = ("{sun.path}/blocks", Deal { last: 12, charge_no_shows: true }.body())
+    expect charging(manager().put(path, terms.replace("true", "null"))) == ["true", "true", "false"]
+    unsure = terms.replace("true", `"maybe"`)
+    expect manager().post(path, unsure).status() == 400
+    expect manager().put(path, unsure).status() == 400
+  })
+}
+
+fn charging(blocks: Reply) -> List<Text> {
+  List.filled_by(blocks.int_at("items.size"), at => blocks.json_at("items.{at}.charge_no_shows"))
 }
 
 test "unclaimed rooms go back at midnight in Antalya, even if the server was down" {

@@ -357,5 +357,9 @@ pub Migrations is db.Schema {
         """,
     ),
     db_rules.on_update("credit_note_is_final", "credit_note", "false"),
+    db.step(
+      "add_charge_no_shows",
+      "alter table block add charge_no_shows boolean not null default false",
+    ),
   ]
 }

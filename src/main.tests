@@ -92,7 +92,7 @@ fn set_up_operator(name: Str) -> Customer {
       (desk, "/invoices/:id/credit-notes"),
     ],
     never_changes: [
-      ([operator.client], "select id, guaranteed, price, cutoff from block"),
+      ([operator.client], "select id, guaranteed, price, cutoff, charge_no_shows from block"),
       ([operator.client], "select * from invoice"),
       ([operator.client], "select * from invoice_line"),
       ([operator.client], "select * from credit_note"),

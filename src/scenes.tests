@@ -102,10 +102,11 @@ pub data Deal {
   returnable: Int = 2,
   price: Money = 100,
   release_days: Int = 5,
+  charge_no_shows: Bool? = none,
 }
 
 pub fn Deal.body(self) -> Text {
-  json.object()
+  var body = json.object()
     .put("room_type", @room_type)
     .put("first_night", march(@first))
     .put("last_night", march(@last))
@@ -113,7 +114,9 @@ pub fn Deal.body(self) -> Text {
     .put("returnable", @returnable)
     .put("price", @price)
     .put("release_days", @release_days)
-    .finish()
+
+  if @charge_no_shows is some(charges) { body = body.put("charge_no_shows", charges) }
+  body.finish()
 }
 
 pub fn TestOperator.contract(self, deal: Deal) -> Reply {
