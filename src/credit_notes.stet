@@ -56,9 +56,10 @@ fn issue(manager: Manager, edit tx: Tx, id: Int, new: NewCreditNote) -> Created<
   Bill { lines, amounts } = credit_for(billed, new)
   note = row.required(tx.execute_one<CreditNote>("""
     insert into {operator.credit_notes()} (invoice_id, operator_id, issued_on, currency, reason,
-      for_stays, for_unused_guarantees, resale_credit, total)
+      for_stays, for_unused_guarantees, for_no_shows, resale_credit, total)
     values ({id}, {operator.id}, {operator.today}, {invoice.currency}, {new.reason},
-      {amounts.for_stays}, {amounts.for_unused_guarantees}, {amounts.resale_credit}, {amounts.total})
+      {amounts.for_stays}, {amounts.for_unused_guarantees}, {amounts.for_no_shows},
+      {amounts.resale_credit}, {amounts.total})
     returning *
     """))
 
@@ -93,6 +94,8 @@ fn credit_for(billed: [Line], new: NewCreditNote) -> Bill {
     )
       and result.amounts.for_unused_guarantees.units
         == charges.sum(charge => charge.price.units * charge.unused_guarantees)
+      and result.amounts.for_no_shows.units
+        == charges.sum(charge => charge.price.units * charge.no_shows)
       and result.amounts.resale_credit.units
         == charges.sum(charge => charge.price.units * charge.resold)
       and result.amounts.total.units == charges.sum(charge => charge.amount.units)

@@ -29,8 +29,8 @@ test "a whole invoice is credited once, and can then be billed again" {
     expect note.status() == 201
     expect note.body
       == `{"id":1,"invoice_id":1,"operator_id":1,"issued_on":"2027-08-01","currency":"EUR",`
-        + `"reason":"Disputed","amounts":`
-        + `{"for_stays":300.00,"for_unused_guarantees":750.00,"resale_credit":0.00,"total":1050.00}}`
+        + `"reason":"Disputed","amounts":{"for_stays":300.00,"for_unused_guarantees":750.00,`
+        + `"for_no_shows":0.00,"resale_credit":0.00,"total":1050.00}}`
 
     expect sun.client.get("/invoices/1").body
       == before.body.replace(`"credited":0.00`, `"credited":1050.00`)
@@ -40,14 +40,14 @@ test "a whole invoice is credited once, and can then be billed again" {
     expect sun.statement() == [1050, 1050, 0, 6]
 
     expect refusal(credit(1)) == "409 nothing_to_credit"
-    expect amounts(sun.bill_again()) == [300, 750, 0, 1050]
+    expect amounts(sun.bill_again()) == [300, 750, 0, 0, 1050]
     expect sun.statement() == [2100, 1050, 1050, 0]
   })
 }
 
 test "a wrong price is put right for one room type" {
   with_july_invoice((sun, _, _) => {
-    expect amounts(credit(1, room_type: "SEA")) == [0, 450, 0, 450]
+    expect amounts(credit(1, room_type: "SEA")) == [0, 450, 0, 0, 450]
     expect refusal(sun.amend(standard_deal())) == "409 already_invoiced"
     expect sun.amend(Deal { ..sea_deal(), price: 120 }).status() == 200
 
@@ -55,7 +55,7 @@ test "a wrong price is put right for one room type" {
     expect credited.size == 3 and credited.all(line => line.charge.price == 150)
     expect lines_at("/invoices/1").filter(line => line.room_type == "SEA") == credited
 
-    expect amounts(sun.bill_again()) == [0, 360, 0, 360] and lines_at("/invoices/2").size == 3
+    expect amounts(sun.bill_again()) == [0, 360, 0, 0, 360] and lines_at("/invoices/2").size == 3
     expect sun.statement() == [1410, 450, 960, 0]
     expect sun.statement(july(11), july(11)) == [470, 150, 320, 0]
     expect sun.statement(july(1) - 30, july(1) - 1) == [0, 0, 0, 0]
@@ -64,19 +64,19 @@ test "a wrong price is put right for one room type" {
 
 test "a late resale is billed on a new invoice, which the first one's credit notes leave alone" {
   with_july_invoice((sun, desk, _) => {
-    expect amounts(credit(1, july(11), july(11), "STD")) == [100, 100, 0, 200]
+    expect amounts(credit(1, july(11), july(11), "STD")) == [100, 100, 0, 0, 200]
     expect refusal(sun.resell("late", july(11), july(12))) == "409 already_invoiced"
     expect sun.resell("late", july(11), july(11)).status() == 201
-    expect amounts(sun.bill_again()) == [100, 100, 100, 100]
+    expect amounts(sun.bill_again()) == [100, 100, 0, 100, 100]
     expect sun.statement() == [1150, 200, 950, 0]
 
-    expect amounts(credit(1)) == [200, 650, 0, 850] and lines_at("/credit-notes/2").size == 5
+    expect amounts(credit(1)) == [200, 650, 0, 0, 850] and lines_at("/credit-notes/2").size == 5
     expect refusal(desk.delete("/resales/1")) == "409 already_invoiced"
     issued = sun.client.get("/invoices")
     expect [0, 1].map(at => issued.json_at("items.{at}.credited")) == ["1050.00", "0.00"]
     expect sun.statement() == [1150, 1050, 100, 5]
 
-    expect amounts(credit(2)) == [100, 100, 100, 100]
+    expect amounts(credit(2)) == [100, 100, 0, 100, 100]
     expect sun.statement() == [1150, 1150, 0, 6]
     expect desk.delete("/resales/1").status() == 204
   })
@@ -84,11 +84,11 @@ test "a late resale is billed on a new invoice, which the first one's credit not
 
 test "an early departure that's reported late can only give up credited nights" {
   with_july_invoice((sun, desk, booking) => {
-    expect amounts(credit(1, first: july(12))) == [100, 250, 0, 350]
+    expect amounts(credit(1, first: july(12))) == [100, 250, 0, 0, 350]
     expect lines_at("/credit-notes/1").size == 2
     expect refusal(check_out(desk, booking, july(11))) == "409 already_invoiced"
     expect check_out(desk, booking, july(12)).status() == 200
-    expect amounts(sun.bill_again()) == [0, 350, 0, 350]
+    expect amounts(sun.bill_again()) == [0, 350, 0, 0, 350]
   })
 }
 
@@ -102,7 +102,7 @@ test "a credited block is still past, and past its cutoff" {
 
     expect refusal(sun.bill_again()) == "409 guests_expected"
     expect check_in(desk, booking, july(10)).status() == 200
-    expect amounts(sun.bill_again()) == [400, 650, 0, 1050]
+    expect amounts(sun.bill_again()) == [400, 650, 0, 0, 1050]
   })
 }
 
@@ -111,12 +111,12 @@ test "a line of 0.00 is credited like any other" {
     spare = Deal { ..standard_deal(), first: july(20), last: july(20), guaranteed: 0 }
     _ = sun.contract(spare)
     expect sun.statement() == [1050, 0, 1050, 0]
-    expect amounts(sun.bill_again()) == [0, 0, 0, 0] and lines_at("/invoices/2").size == 1
-    expect amounts(credit(2)) == [0, 0, 0, 0]
+    expect amounts(sun.bill_again()) == [0, 0, 0, 0, 0] and lines_at("/invoices/2").size == 1
+    expect amounts(credit(2)) == [0, 0, 0, 0, 0]
     expect sun.statement() == [1050, 0, 1050, 1]
 
     expect sun.amend(Deal { ..spare, guaranteed: 1 }).status() == 200
-    expect amounts(sun.bill_again()) == [0, 100, 0, 100]
+    expect amounts(sun.bill_again()) == [0, 100, 0, 0, 100]
     expect sun.statement() == [1150, 0, 1150, 0]
   })
 }
@@ -139,9 +139,9 @@ test "a credit note needs a reason, a valid span and a line that matches" {
     }
 
     expect credit(2).status() == 404
-    expect amounts(credit(1, july(12), july(12) + 365)) == [100, 250, 0, 350]
-    expect amounts(credit(1, last: july(10), reason: "ş".repeat(200))) == [100, 250, 0, 350]
-    expect amounts(credit(1, first: -1000)) == [100, 250, 0, 350]
+    expect amounts(credit(1, july(12), july(12) + 365)) == [100, 250, 0, 0, 350]
+    expect amounts(credit(1, last: july(10), reason: "ş".repeat(200))) == [100, 250, 0, 0, 350]
+    expect amounts(credit(1, first: -1000)) == [100, 250, 0, 0, 350]
   })
 }
 
@@ -208,7 +208,7 @@ test "of two managers who credit at once, one gets the credit note, and again wh
 test "credit notes that overlap, and wait together for the operator, share out its lines" {
   with_july_invoice((sun, _, _) => {
     sun.while_busy(() => {
-      totals = tasks.map_index(2, at => amounts(credit(1, july(10 + at), july(11 + at)))[3])
+      totals = tasks.map_index(2, at => amounts(credit(1, july(10 + at), july(11 + at)))[4])
       expect totals.sorted() == [350, 700]
     })
 
@@ -225,7 +225,7 @@ test "a correction that races a credit note and an invoice is either billed or r
         else => sun.bill_again()
       })
 
-      expect amounts(replies[0]) == [300, 750, 0, 1050]
+      expect amounts(replies[0]) == [300, 750, 0, 0, 1050]
       if replies[2].status() != 201 {
         expect refusal(replies[2]) == "409 nothing_to_bill" and sun.bill_again().status() == 201
       }
@@ -265,9 +265,9 @@ test "an invoice from before there were credit notes is put right" {
     expect refusal(sun.amend(week)) == "409 already_invoiced"
 
     note = credit(1)
-    expect amounts(note) == [0, 14_000, 0, 14_000] and note.text_at("currency") == "TRY"
+    expect amounts(note) == [0, 14_000, 0, 0, 14_000] and note.text_at("currency") == "TRY"
     expect sun.amend(week).status() == 200
-    expect amounts(sun.bill(week.first, week.last)) == [0, 1400, 0, 1400]
+    expect amounts(sun.bill(week.first, week.last)) == [0, 1400, 0, 0, 1400]
     expect sun.statement(week.first, week.last) == [15_400, 14_000, 1400, 0]
   })
 }

@@ -361,5 +361,44 @@ pub Migrations is db.Schema {
       "add_charge_no_shows",
       "alter table block add charge_no_shows boolean not null default false",
     ),
+    db.step(
+      "index_no_shows",
+      """
+        create index concurrently if not exists no_show_by_night on booking (operator_id, arrival)
+          where status = 'no_show'
+        """,
+    ),
+    db.step(
+      "add_no_shows_to_lines",
+      """
+        alter table invoice_line
+          add no_shows bigint not null default 0 check (no_shows >= 0),
+          drop constraint amount_is_priced,
+          add constraint amount_is_priced check (amount
+            = price * (guaranteed_stays + returnable_stays + unused_guarantees + no_shows - resold))
+        """,
+    ),
+
+    // The rules above tie the total and the other three parts to the lines. So if it all adds up,
+    // for_no_shows matches them too.
+    db.step(
+      "add_no_shows_to_invoices",
+      """
+        alter table invoice
+          add for_no_shows numeric(19, 2) not null default 0,
+          drop constraint invoice_check1,
+          add constraint invoice_parts_add_up
+            check (total = for_stays + for_unused_guarantees + for_no_shows - resale_credit)
+        """,
+    ),
+    db.step(
+      "add_no_shows_to_credit_notes",
+      "alter table credit_note add for_no_shows numeric(19, 2) not null default 0",
+    ),
+    db_rules.on_insert(
+      "credit_note_parts_add_up",
+      "credit_note",
+      "new.total = new.for_stays + new.for_unused_guarantees + new.for_no_shows - new.resale_credit",
+    ),
   ]
 }

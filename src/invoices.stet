@@ -14,6 +14,7 @@ import ./access { Invoices, Locked, Manager, User }
 import ./billing { Charge, Money, Totals }
 import ./blocks { Block }
 import ./calendar
+import ./no_shows { Tally }
 import ./operators
 
 pub fn add_routes(edit router: access.Router) {
@@ -56,13 +57,15 @@ data NewLine is Row { invoice_id: Int, operator_id: Int, line: Line }
 
 fn issue(manager: Manager, edit tx: Tx, id: Int, period: Period) -> Created<Invoice> {
   operator = manager.user.lock(edit tx, id)
-  Bill { lines, amounts } = bill_for(unbilled_blocks(edit tx, operator, period))
+  unbilled = unbilled_blocks(edit tx, operator, period)
+  Bill { lines, amounts } = bill_for(unbilled, no_shows.find(edit tx, operator, unbilled))
   currency = operators.find(manager.user, edit tx, id).currency
   invoice = row.required(tx.execute_one<Invoice>("""
     insert into {operator.invoices()} (operator_id, first_night, last_night, issued_on, currency,
-      for_stays, for_unused_guarantees, resale_credit, total)
+      for_stays, for_unused_guarantees, for_no_shows, resale_credit, total)
     values ({operator.id}, {period.first_night}, {period.last_night}, {operator.today}, {currency},
-      {amounts.for_stays}, {amounts.for_unused_guarantees}, {amounts.resale_credit}, {amounts.total})
+      {amounts.for_stays}, {amounts.for_unused_guarantees}, {amounts.for_no_shows},
+      {amounts.resale_credit}, {amounts.total})
     returning *, 0.00 as credited
     """))
 
@@ -92,8 +95,13 @@ spec fn credited_resales(block: Block) -> Int {
   min(block.allotment.resold, unused_guarantees(block))
 }
 
-// Whether the line bills this block's stays, and the guaranteed rooms that are left after them.
-spec fn Line.bills(self, block: Block) -> Bool {
+spec fn charged_no_shows(block: Block, missed: Tally) -> Int {
+  if block.charge_no_shows { max(missed.of(block) - unused_guarantees(block), 0) } else { 0 }
+}
+
+// Whether the line bills this block's stays, the guaranteed rooms that are left after them, and the
+// no-shows that are left after those.
+spec fn Line.bills(self, block: Block, missed: Tally) -> Bool {
   @night == block.night
     and @room_type == block.room_type
     and @charge.price == block.price
@@ -101,23 +109,26 @@ spec fn Line.bills(self, block: Block) -> Bool {
     and @charge.returnable_stays == max(block.stays - block.allotment.guaranteed, 0)
     and @charge.unused_guarantees == unused_guarantees(block)
     and @charge.resold == credited_resales(block)
-    and @charge.amount.units == owed_for(block)
+    and @charge.no_shows == charged_no_shows(block, missed)
+    and @charge.amount.units == owed_for(block, missed)
     and @credit_note_id is none
 }
 
 // The operator pays for its stays, or if it's more, for the guaranteed rooms that weren't resold.
-spec fn owed_for(block: Block) -> Int {
-  block.price.units * max(block.stays, block.allotment.guaranteed - block.allotment.resold)
+// Each no-show that's charged adds a night.
+spec fn owed_for(block: Block, missed: Tally) -> Int {
+  rooms = max(block.stays, block.allotment.guaranteed - block.allotment.resold)
+  block.price.units * (rooms + charged_no_shows(block, missed))
 }
 
-fn bill_for(unbilled: [Block]) -> Bill {
+fn bill_for(unbilled: [Block], missed: Tally) -> Bill {
   claim fails
     == (unbilled.is_empty() or unbilled.any(block => block.stays < block.allotment.booked))
 
   // Each block has one line.
   claim if succeeds {
     result.lines.size == unbilled.size
-      and every at, block in unbilled { result.lines[at].bills(block) }
+      and every at, block in unbilled { result.lines[at].bills(block, missed) }
   }
 
   // The amounts are just what those blocks come to.
@@ -125,19 +136,22 @@ fn bill_for(unbilled: [Block]) -> Bill {
     result.amounts.for_stays.units == unbilled.sum(block => block.price.units * block.stays)
       and result.amounts.for_unused_guarantees.units
         == unbilled.sum(block => block.price.units * unused_guarantees(block))
+      and result.amounts.for_no_shows.units
+        == unbilled.sum(block => block.price.units * charged_no_shows(block, missed))
       and result.amounts.resale_credit.units
         == unbilled.sum(block => block.price.units * credited_resales(block))
-      and result.amounts.total.units == unbilled.sum(block => owed_for(block))
+      and result.amounts.total.units == unbilled.sum(block => owed_for(block, missed))
   }
 
   claim if succeeds {
     result.amounts.total.units
       == result.amounts.for_stays.units
         + result.amounts.for_unused_guarantees.units
+        + result.amounts.for_no_shows.units
         - result.amounts.resale_credit.units
   }
 
-  lines = unbilled.map(block => line_for(block))
+  lines = unbilled.map(block => line_for(block, missed))
   if lines.is_empty() {
     fail error.conflict("no block is left to bill", "nothing_to_bill")
   }
@@ -147,19 +161,20 @@ fn bill_for(unbilled: [Block]) -> Bill {
 }
 
 // An arrival that reception has yet to record would have its stay billed as an unused guarantee.
-fn line_for(block: Block) -> Line {
+fn line_for(block: Block, missed: Tally) -> Line {
   claim fails == (block.stays < block.allotment.booked)
-  claim if succeeds { result.bills(block) }
+  claim if succeeds { result.bills(block, missed) }
 
   if block.stays < block.allotment.booked {
     fail calendar.conflict_on(block.night, "guests are still expected", "guests_expected")
   }
 
+  chargeable = if block.charge_no_shows { missed.of(block) } else { 0 }
   Line {
     night: block.night,
     room_type: block.room_type,
     charge: billing.charge(
-      block.allotment.guaranteed, block.stays, block.allotment.resold, block.price,
+      block.allotment.guaranteed, block.stays, chargeable, block.allotment.resold, block.price,
     ),
   }
 }

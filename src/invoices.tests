@@ -28,7 +28,8 @@ test "an invoice bills stays and unused guarantees, less resold rooms" {
     invoice = sun.bill(1, 12)
     expect invoice.status() == 201 and invoice.text_at("currency") == "EUR"
     expect invoice.json_at("amounts")
-      == `{"for_stays":200.00,"for_unused_guarantees":400.00,"resale_credit":100.00,"total":500.00}`
+      == `{"for_stays":200.00,"for_unused_guarantees":400.00,"for_no_shows":0.00,`
+        + `"resale_credit":100.00,"total":500.00}`
 
     lines = sun.client.get("/invoices/1/lines")
     expect [0, 1, 2].map(at => lines.int_at("items.{at}.charge.unused_guarantees")) == [1, 1, 2]

@@ -142,7 +142,7 @@ test "whatever fails, a retried credit note is made once, and its blocks are bil
     retrying = manager().with_header("idempotency-key", "k")
 
     simulate(() => { _ = (credit(1, sender: retrying), sun.bill_again()) })
-    expect amounts(credit(1, sender: retrying)) == [300, 750, 0, 1050]
+    expect amounts(credit(1, sender: retrying)) == [300, 750, 0, 0, 1050]
     _ = sun.bill_again()
 
     expect sun.client.get("/credit-notes").int_at("items.size") == 1

@@ -279,7 +279,7 @@ pub fn with_july_invoice(scene: fn(TestOperator, TestClient, Str)) {
     _ = (sun.contract(standard_deal()), sun.contract(sea_deal()))
     booking = sun.through(desk).book(party("A", july(10), july(13)))
     _ = check_in(desk, booking, july(10))
-    expect amounts(sun.bill(july(1), july(31))) == [300, 750, 0, 1050]
+    expect amounts(sun.bill(july(1), july(31))) == [300, 750, 0, 0, 1050]
     scene(sun, desk, booking)
   })
 }
@@ -308,7 +308,7 @@ fn number_at(reply: Reply, path: Str) -> Money {
 
 // Those of an invoice or a credit note, with the total last.
 pub fn amounts(reply: Reply) -> List<Money> {
-  ["for_stays", "for_unused_guarantees", "resale_credit", "total"].map(
+  ["for_stays", "for_unused_guarantees", "for_no_shows", "resale_credit", "total"].map(
     name => number_at(reply, "amounts.{name}")
   )
 }

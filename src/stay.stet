@@ -110,6 +110,12 @@ pub fn Stay.room_nights(self, upgrades: [Upgrade]) -> List<RoomNight> {
     .map(night => RoomNight { night, room_type: @counted_type(upgrades, night) })
 }
 
+// Returns the block that a no-show belongs to, or none for any other booking.
+pub fn Stay.missed_night(self, upgrades: [Upgrade]) -> RoomNight? {
+  if @status != :no_show { return none }
+  RoomNight { night: @arrival, room_type: @counted_type(upgrades, @arrival) }
+}
+
 // An upgrade by the hotel leaves the counted rooms just as they were, whatever came before or
 // after.
 pub proof fn hotel_upgrade_is_free(stay: Stay, upgrades: [Upgrade], at: Int, others: [Upgrade]) {

@@ -1,0 +1,231 @@
+import keys { KeyChecks }
+import server/db { Schema }
+import server/scenarios { TestClient }
+import server/test_db
+import ./billing { Charge, Money }
+import ./database
+import ./invoices { Line }
+import ./main
+import ./scenes {
+  Deal, TestOperator, amounts, check_in, credit, july, manager, move_up, new_operator,
+  new_receptionist, open_hotel, party, skip_to, standard_deal, test_keys, with_server,
+}
+
+with scenarios
+with Keys, KeyChecks = test_keys()
+
+// Three STD rooms at 100, for the nights of 10 to 12 July.
+fn three_rooms(guaranteed: Int = 0, charge_no_shows: Bool? = true) -> Deal {
+  Deal { ..standard_deal(), guaranteed, returnable: 3 - guaranteed, charge_no_shows }
+}
+
+const a: Str = "/bookings/1"
+const b: Str = "/bookings/2"
+const c: Str = "/bookings/3"
+
+// Runs a scene on 1 June. The operator has this deal, and a returnable SEA room at 150 for the same
+// nights. It has listed this many of A, B and C, in STD for all three.
+fn in_june(deal: Deal, listed: Int, scene: fn(TestOperator, TestClient)) {
+  with_server(() => {
+    skip_to(july(1) - 30)
+    (sun, desk) = (open_hotel(), new_receptionist())
+    sea_view = Deal { ..copy deal, room_type: "SEA", guaranteed: 0, returnable: 1, price: 150 }
+    _ = (sun.contract(deal), sun.contract(sea_view))
+    lines = ["A", "B", "C"].map(reference => party(reference, july(10), july(13)))
+    expect sun.send(lines[..listed]).status() == 200
+    scene(sun, desk)
+  })
+}
+
+// The same on 10 July, once reception has recorded that A is a no-show.
+fn with_no_show(deal: Deal, listed: Int, scene: fn(TestOperator, TestClient)) {
+  in_june(deal, listed, (sun, desk) => {
+    skip_to(july(10))
+    give_up_on(desk, a)
+    scene(sun, desk)
+  })
+}
+
+fn give_up_on(desk: TestClient, booking: Str) {
+  expect desk.post("{booking}/no-show", "").status() == 200
+}
+
+// Waits until 1 August, and invoices all of July.
+fn july_amounts(operator: TestOperator) -> List<Money> {
+  skip_to(july(32))
+  amounts(operator.bill(july(1), july(31)))
+}
+
+// Each night has its SEA line first, and then its STD one.
+fn charges_at(path: Str) -> List<Charge> {
+  json.decode<List<Line>>(manager().get("{path}/lines").json_at("items")).map(line => line.charge)
+}
+
+fn no_shows_at(path: Str) -> List<Int> { charges_at(path).map(charge => charge.no_shows) }
+
+// ## What's charged
+
+test "a no-show frees all of its rooms, and is charged for its first night" {
+  with_no_show(three_rooms(), listed: 1, (sun, _) => {
+    for day in 10..=12 {
+      expect sun.rooms(july(day), "released") == 3
+      expect sun.rooms(july(day), "booked_returnable") == 0
+    }
+
+    expect july_amounts(sun) == [0, 0, 100, 0, 100]
+    expect no_shows_at("/invoices/1") == [0, 1, 0, 0, 0, 0]
+    expect charges_at("/invoices/1")[1] is Charge { guaranteed_stays: 0, returnable_stays: 0, .. }
+    expect charges_at("/invoices/1")[1].amount == 100
+  })
+}
+
+test "a no-show is free where the contract doesn't charge for it" {
+  with_no_show(three_rooms(charge_no_shows: none), listed: 1, (sun, _) => {
+    expect sun.block(july(10)).json_at("items.0.charge_no_shows") == "false"
+    expect sun.bill_july() == "0.00"
+  })
+}
+
+test "a no-show is charged by its own block's terms, as they are when it's billed" {
+  with_no_show(three_rooms(), listed: 1, (sun, _) => {
+    (terms, charged): (Deal, Money) = each(
+      (Deal { ..three_rooms(charge_no_shows: none), price: 120 }, 120),
+      (Deal { ..three_rooms(charge_no_shows: false), last: july(10) }, 0),
+      (Deal { ..three_rooms(charge_no_shows: false), first: july(11) }, 100),
+    )
+
+    expect sun.amend(terms).status() == 200
+    expect july_amounts(sun) == [0, 0, charged, 0, charged]
+  })
+}
+
+test "unused guarantees cover no-shows first" {
+  listed = each(2, 3)
+  in_june(three_rooms(guaranteed: 2), listed, (sun, desk) => {
+    skip_to(july(10))
+    _ = check_in(desk, a, july(10))
+    give_up_on(desk, b)
+    if listed == 2 {
+      expect july_amounts(sun) == [300, 300, 0, 0, 600]
+    } else {
+      give_up_on(desk, c)
+      expect july_amounts(sun) == [300, 300, 100, 0, 700]
+      charge = charges_at("/invoices/1")[1]
+      expect charge is Charge { guaranteed_stays: 1, unused_guarantees: 1, no_shows: 1, .. }
+      expect charge.amount == 300
+    }
+  })
+}
+
+test "a no-show's guaranteed room costs nothing once the hotel has resold it" {
+  with_no_show(three_rooms(guaranteed: 1), listed: 1, (sun, _) => {
+    expect sun.resell("walk-in", july(10), july(12)).status() == 201
+    expect july_amounts(sun) == [0, 300, 0, 300, 0]
+  })
+}
+
+test "a returnable room is charged for each no-show, though it then goes to other guests" {
+  one_room = Deal { ..three_rooms(), returnable: 1, release_days: 0 }
+  with_no_show(one_room, listed: 1, (sun, desk) => {
+    give_up_on(desk, sun.book(party("B", july(10), july(11))))
+    _ = check_in(desk, sun.book(party("C", july(10), july(11))), july(10))
+    expect july_amounts(sun) == [100, 0, 200, 0, 300]
+  })
+}
+
+test "an upgraded no-show is charged in the type that the operator pays for on its first night" {
+  in_june(three_rooms(), listed: 2, (sun, desk) => {
+    from = each(10, 11)
+    expect move_up(desk, a, "SEA", "hotel", july(10)).status() == 200
+    expect move_up(desk, b, "SEA", "operator", july(from)).status() == 200
+    skip_to(july(10))
+    for booking in [a, b] { give_up_on(desk, booking) }
+
+    if from == 10 {
+      expect july_amounts(sun) == [0, 0, 250, 0, 250]
+      expect no_shows_at("/invoices/1") == [1, 1, 0, 0, 0, 0]
+    } else {
+      expect july_amounts(sun) == [0, 0, 200, 0, 200]
+    }
+  })
+}
+
+test "a booking that's no longer a no-show isn't charged, and nor is a late cancellation" {
+  in_june(three_rooms(), listed: 3, (sun, desk) => {
+    skip_to(july(9))
+    expect sun.send([], ["B"]).status() == 200
+    skip_to(july(10))
+    for booking in [a, c] { give_up_on(desk, booking) }
+    skip_to(july(11))
+    expect check_in(desk, a, july(11)).status() == 200
+    skip_to(july(20))
+    expect sun.through(desk).send([], ["C"]).status() == 200
+    expect july_amounts(sun) == [200, 0, 0, 0, 200]
+  })
+}
+
+test "an operator isn't charged for another's no-show" {
+  with_no_show(three_rooms(), listed: 1, (_, _) => {
+    sea = new_operator("Sea")
+    _ = sea.contract(three_rooms())
+    expect sea.bill_july() == "0.00"
+  })
+}
+
+test "a no-show that was charged by mistake is credited, and billed again as a stay" {
+  with_no_show(three_rooms(), listed: 1, (sun, desk) => {
+    expect sun.bill_july() == "100.00"
+    expect amounts(credit(1)) == [0, 0, 100, 0, 100]
+    expect check_in(desk, a, july(10)).status() == 200
+    expect amounts(sun.bill_again()) == [300, 0, 0, 0, 300]
+    for path in ["/invoices/1", "/credit-notes/1"] {
+      expect no_shows_at(path) == [0, 1, 0, 0, 0, 0]
+    }
+
+    expect sun.statement() == [400, 100, 300, 0]
+  })
+}
+
+// The migrations that had run before no-shows could be charged.
+const earlier_steps = 34
+
+// A is a no-show, and July is invoiced. The lines for its guaranteed SEA room are credited.
+const earlier_rows: Sql = """
+  with room_types as (insert into room_type values ('STD', 'Standard', 0), ('SEA', 'Sea view', 1)),
+    operators as (insert into tour_operator (name, currency) values ('Sun', 'EUR')),
+    blocks as (
+      insert into block (operator_id, room_type, night, price, guaranteed, returnable, cutoff)
+      select 1, code, date '2027-07-10' + day, price, guaranteed, returnable, date '2027-07-03' + day
+      from generate_series(0, 2) day,
+        (values ('STD', 100, 0, 3), ('SEA', 150, 1, 0)) terms (code, price, guaranteed, returnable)
+      returning *),
+    bookings as (
+      insert into booking values
+        (default, 1, 'A', array['Guest A'], 'STD', '2027-07-10', '2027-07-13', 'no_show')),
+    invoices as (
+      insert into invoice values
+        (default, 1, '2027-07-01', '2027-07-31', '2027-08-01', 'EUR', 0, 450, 0, 450)),
+    credit_notes as (
+      insert into credit_note values (default, 1, 1, '2027-08-01', 'EUR', 'Disputed', 0, 450, 0, 450))
+  insert into invoice_line
+  select 1, 1, night, room_type, price, 0, 0, guaranteed, 0, price * guaranteed,
+    case when room_type = 'SEA' then 1 end
+  from blocks
+  """
+
+test "earlier bills show no no-shows, and an earlier no-show is only charged under new terms" {
+  steps = database.Migrations.steps[..earlier_steps]
+  test_db.run(main.main, steps, inserts: [earlier_rows], () => {
+    skip_to(july(32))
+    sun = TestOperator { id: 1, path: "/operators/1", client: manager() }
+    expect sun.client.get("{sun.path}/blocks").body.count(`"charge_no_shows":false`) == 6
+    for (path, lines) in [("/invoices/1", 6), ("/credit-notes/1", 3)] {
+      expect amounts(sun.client.get(path)) == [0, 450, 0, 0, 450]
+      expect sun.client.get(path).json_at("amounts.for_no_shows") == "0.00"
+      expect no_shows_at(path) == List.filled(lines, 0)
+    }
+
+    expect credit(1).status() == 201 and sun.amend(three_rooms()).status() == 200
+    expect amounts(sun.bill_again()) == [0, 450, 100, 0, 550]
+  })
+}
