@@ -4,9 +4,11 @@ import sql { Row }
 import time { Date }
 import server/db { Tx }
 import ./access { Locked }
+import ./billing
 import ./blocks { Block }
 import ./bookings { Booking }
 import ./calendar
+import ./no_shows { Tally }
 import ./stay { RoomNight }
 
 // A row of room_night: one room that a booking takes from a block. It isn't a stay until the
@@ -19,7 +21,14 @@ pub type Cutoff = applies | waived
 
 // Brings the rooms that these bookings take into line with what they now say. They're judged
 // together, so one may have a room that another gives up. A refusal names a booking's reference.
-pub fn recount(edit tx: Tx, operator: Locked, changed: [Booking], cutoff: Cutoff) {
+// `changed` has been saved already, and `earlier` has those that aren't new, as they were before.
+pub fn recount(
+  edit tx: Tx,
+  operator: Locked,
+  earlier: [Booking],
+  changed: [Booking],
+  cutoff: Cutoff,
+) {
   // It writes just the rooms that were checked, by the date on which the lock was taken.
   claim before write_rooms(_, _, added, removed) {
     check_rooms(added, removed, _, operator.today, cutoff, _) returned _
@@ -50,6 +59,7 @@ pub fn recount(edit tx: Tx, operator: Locked, changed: [Booking], cutoff: Cutoff
   moved = claimed + freed
   references = Map.of(changed, booking => (booking.id, booking.reference))
   if not operator.is_by_hotel { check_not_past(moved, operator.today, references) }
+  judge_no_shows(edit tx, operator, earlier, changed, references)
 
   found = find_blocks(edit tx, operator, moved)
   check_rooms(claimed, freed, found, operator.today, cutoff, references)
@@ -207,4 +217,60 @@ fn check_room(found: read Block?, room: RoomNight, more: Int, today: Date, cutof
   if not has_room {
     fail calendar.conflict_on(room.night, "the block has too few rooms left", "block_full")
   }
+}
+
+// ## Whether the charge for no-shows may change
+
+// A no-show takes no room, but a change to one can still alter a night's bill.
+fn judge_no_shows(
+  edit tx: Tx,
+  operator: Locked,
+  earlier: [Booking],
+  changed: [Booking],
+  references: Map<Int, Text>,
+) {
+  before = earlier.filter_map(booking => missed_by(booking))
+  after = changed.filter_map(booking => missed_by(booking))
+  (removed, added) = (without(before, after), without(after, before))
+
+  found = find_blocks(edit tx, operator, added + removed)
+  missed = no_shows.find(edit tx, operator, found.values())
+  check_no_shows(added, removed, found, missed, operator, references)
+}
+
+// The room that a no-show would have had on its first night.
+fn missed_by(booking: Booking) -> Taken? {
+  room = try booking.stay.missed_night(booking.upgrades.value)
+  Taken { operator_id: booking.operator_id, booking_id: booking.id, room, is_stay: false }
+}
+
+// `missed` is as the change leaves it.
+fn check_no_shows(
+  added: [Taken],
+  removed: [Taken],
+  found: Map<RoomNight, Block>,
+  missed: Tally,
+  operator: Locked,
+  references: Map<Int, Text>,
+) {
+  more = net_change(added, removed)
+  altering = (added + removed).filter(taken => {
+    found.get(taken.room) is some(block) and alters_bill(block, missed.of(block), more[taken.room])
+  })
+
+  if not operator.is_by_hotel { check_not_past(altering, operator.today, references) }
+  for taken in altering {
+    found[taken.room].check_not_invoiced() catch e {
+      fail error.with_field(e, references[taken.booking_id])
+    }
+  }
+}
+
+// It goes by booked rooms and not stays, since guests who are still expected may yet use up the
+// guarantee that covers a no-show.
+fn alters_bill(block: Block, now: Size, more: Int) -> Bool {
+  (guaranteed, booked) = (block.allotment.guaranteed, block.allotment.booked)
+  block.charge_no_shows
+    and billing.uncovered(guaranteed, booked, now)
+      != billing.uncovered(guaranteed, booked, now - more)
 }

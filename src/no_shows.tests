@@ -1,4 +1,5 @@
 import keys { KeyChecks }
+import tasks
 import server/db { Schema }
 import server/scenarios { TestClient }
 import server/test_db
@@ -8,7 +9,7 @@ import ./invoices { Line }
 import ./main
 import ./scenes {
   Deal, TestOperator, amounts, check_in, credit, july, manager, move_up, new_operator,
-  new_receptionist, open_hotel, party, skip_to, standard_deal, test_keys, with_server,
+  new_receptionist, open_hotel, party, refusal, skip_to, standard_deal, test_keys, with_server,
 }
 
 with scenarios
@@ -185,6 +186,116 @@ test "a no-show that was charged by mistake is credited, and billed again as a s
     expect sun.statement() == [400, 100, 300, 0]
   })
 }
+
+// ## Who may change the charge
+
+test "an operator can't cancel or move a no-show that's charged for a past night" {
+  with_no_show(three_rooms(), listed: 1, (sun, _) => {
+    _ = sun.contract(Deal { first: july(25), last: july(27), guaranteed: 0 })
+    skip_to(july(11), "00:00")
+    if each(false, true) { expect sun.bill(july(10), july(10)).status() == 201 }
+
+    for reply in [
+      sun.send([], ["A"]),
+      sun.send([party("A", july(25), july(28))]),
+      sun.send([party("no block", july(20), july(21))], ["A"]),
+    ] {
+      expect refusal(reply) == "409 past_night" and reply.text_at("field") == "A"
+    }
+
+    expect sun.send([party("A", july(10), july(13))]).text_at("items.0.status") == "no_show"
+    _ = sun.bill_july()
+    expect sun.statement() == [100, 0, 100, 0]
+  })
+}
+
+test "an operator may cancel a no-show until midnight, or later if it costs nothing" {
+  (deal, day) = each(
+    (three_rooms(), 10),
+    (three_rooms(charge_no_shows: false), 11),
+    (three_rooms(guaranteed: 1), 11),
+  )
+
+  with_no_show(deal, listed: 1, (sun, _) => {
+    skip_to(july(day), "23:59")
+    expect sun.send([], ["A"]).status() == 200
+    expect july_amounts(sun)[2] == 0
+  })
+}
+
+test "an operator can't cancel a no-show whose guarantee another booking may need" {
+  with_no_show(three_rooms(guaranteed: 1), listed: 2, (sun, desk) => {
+    skip_to(july(11))
+    expect refusal(sun.send([], ["A"])) == "409 past_night"
+
+    give_up_on(desk, b)
+    expect refusal(sun.send([], ["A"])) == "409 past_night"
+    expect refusal(sun.send([], ["A", "B"])) == "409 past_night"
+    expect july_amounts(sun) == [0, 300, 100, 0, 400]
+  })
+}
+
+test "a no-show that's on an invoice is waived or let in only once its line is credited" {
+  with_no_show(three_rooms(), listed: 1, (sun, desk) => {
+    skip_to(july(11))
+    _ = sun.bill(july(10), july(10))
+    for reply in [sun.through(desk).send([], ["A"]), check_in(desk, a, july(11))] {
+      expect refusal(reply) == "409 already_invoiced" and reply.text_at("field") == "A"
+    }
+
+    expect credit(1, room_type: "STD").status() == 201
+    expect check_in(desk, a, july(11)).status() == 200
+    expect sun.bill_july() == "200.00" and sun.statement() == [300, 100, 200, 0]
+  })
+}
+
+test "a closed block gains or loses a no-show only if that costs nothing" {
+  (deal, is_free) = each(
+    (three_rooms(), false),
+    (three_rooms(charge_no_shows: false), true),
+    (three_rooms(guaranteed: 1), true),
+  )
+
+  with_no_show(deal, listed: 1, (sun, desk) => {
+    skip_to(july(11))
+    _ = (check_in(desk, a, july(11)), sun.bill(july(10), july(10)))
+    undone = desk.delete("{a}/arrival?no_show=true")
+    if is_free {
+      expect undone.status() == 200 and check_in(desk, a, july(11)).status() == 200
+    } else {
+      expect refusal(undone) == "409 already_invoiced"
+    }
+  })
+}
+
+test "undoing an upgrade moves a no-show's charge, unless either block is closed" {
+  in_june(three_rooms(), listed: 1, (sun, desk) => {
+    _ = move_up(desk, a, "SEA", "operator", july(10))
+    skip_to(july(10))
+    give_up_on(desk, a)
+    expect sun.bill_july() == "150.00"
+
+    expect credit(1, room_type: each("STD", "SEA")).status() == 201
+    expect refusal(desk.post("{a}/upgrades/undo", "")) == "409 already_invoiced"
+    expect credit(1).status() == 201
+    expect desk.post("{a}/upgrades/undo", "").status() == 200
+    expect amounts(sun.bill_again()) == [0, 0, 100, 0, 100]
+  })
+}
+
+test "a waiver that races an invoice is either left off it or refused" {
+  with_no_show(three_rooms(), listed: 1, (sun, desk) => {
+    skip_to(july(32))
+    simulate(only: [], () => {
+      (invoice, waiver) = tasks.all(() => sun.bill_again(), () => sun.through(desk).send([], ["A"]))
+      is_waived = waiver.status() == 200
+      expect is_waived or refusal(waiver) == "409 already_invoiced"
+      expect invoice.json_at("amounts.total") == if is_waived { "0.00" } else { "100.00" }
+    })
+  })
+}
+
+// ## Earlier data
 
 // The migrations that had run before no-shows could be charged.
 const earlier_steps = 34

@@ -60,6 +60,6 @@ fn change_stay(
   (operator, before) = bookings.lock(desk.user, edit tx, id)
   after = Booking { ..copy before, stay: change(before.stay) }
   tx.save(operator.bookings(), before, after)
-  matching.recount(edit tx, operator, [after], cutoff: :waived)
+  matching.recount(edit tx, operator, [before], [after], cutoff: :waived)
   after.view()
 }

@@ -1,6 +1,7 @@
 import keys { KeyChecks }
 import tasks
 import server/scenarios { TestClient }
+import ./billing { Money }
 import ./scenes {
   Deal, TestOperator, check_in, check_out, july, july_deal, move_up, new_receptionist, open_hotel,
   party, refusal, skip_to, test_keys, with_july_booking, with_server,
@@ -266,10 +267,11 @@ test "any slip can be taken back, and leaves no trace in the booking, the blocks
   set_time_limit(5m)
   with_server(() => {
     (sun, desk) = (open_hotel(), new_receptionist())
-    deal = Deal { guaranteed: 0, returnable: 1 }
+    charges = each(false, true)
+    deal = Deal { guaranteed: 0, returnable: 1, charge_no_shows: charges }
     _ = (sun.contract(deal), sun.contract(Deal { ..copy deal, room_type: "SEA", price: 150 }))
     booking = sun.book(party("a"))
-    (room_type, price) = each(("STD", 100), ("SEA", 150))
+    (room_type, price): (Str, Money) = each(("STD", 100), ("SEA", 150))
     if room_type == "SEA" {
       expect move_up(desk, booking, "SEA", "operator", 10).status() == 200
     }
@@ -281,7 +283,7 @@ test "any slip can be taken back, and leaves no trace in the booking, the blocks
     record.enter(desk, booking, at_once)
 
     for night in [10, 11, 12].filter(day => not record.takes(day)) {
-      no_rooms = Deal { room_type, first: night, last: night, guaranteed: 0, returnable: 0 }
+      no_rooms = Deal { room_type, first: night, last: night, guaranteed: 0, returnable: 0, price }
       match other_nights {
         "resold" => {
           _ = sun.amend(Deal { ..no_rooms, guaranteed: 1 })
@@ -305,8 +307,10 @@ test "any slip can be taken back, and leaves no trace in the booking, the blocks
     invoice = sun.bill(10, 13)
     match record {
       :expected => expect refusal(invoice) == "409 guests_expected"
+      :no_show if charges and other_nights != "resold" =>
+        expect sun.statement(10, 13) == [price, 0, price, 0]
       :no_show => expect invoice.json_at("amounts.total") == "0.00"
-      :stayed(came, left) => expect invoice.json_at("amounts.total") == "{price * (left - came)}.00"
+      :stayed(came, left) => expect invoice.json_at("amounts.total") == "{price * (left - came)}"
     }
   })
 }

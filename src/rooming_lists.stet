@@ -74,7 +74,7 @@ fn receive(
     })
   }
 
-  matching.recount(edit tx, operator, changed, cutoff: :applies)
+  matching.recount(edit tx, operator, known.values(), changed, cutoff: :applies)
   http.Noted { note: (), reply: changed.map(booking => booking.id) }
 }
 

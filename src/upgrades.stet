@@ -61,6 +61,6 @@ fn save(
 ) -> BookingView {
   after = Booking { ..copy before, upgrades: json.AsText(upgrades) }
   tx.save(operator.bookings(), before, after)
-  matching.recount(edit tx, operator, [after], cutoff: :applies)
+  matching.recount(edit tx, operator, [before], [after], cutoff: :applies)
   after.view()
 }
