@@ -400,5 +400,55 @@ pub Migrations is db.Schema {
       "credit_note",
       "new.total = new.for_stays + new.for_unused_guarantees + new.for_no_shows - new.resale_credit",
     ),
+
+    // Each rule on invoice_line slows a long invoice, so these two take the place of earlier ones.
+    // They only add the line's no-shows.
+    db_rules.always(
+      "uncredited_line_bills_its_block",
+      "invoice_line",
+      """
+        credit_note_id is not null or (
+          guaranteed_stays + returnable_stays = (
+            select count(*) from room_night
+            where operator_id = invoice_line.operator_id and night = invoice_line.night
+              and room_type = invoice_line.room_type and is_stay)
+          and resold = least(unused_guarantees, (
+            select count(resale_id) from room_night
+            where operator_id = invoice_line.operator_id and night = invoice_line.night
+              and room_type = invoice_line.room_type))
+          and exists (
+            select 1 from block
+            where operator_id = invoice_line.operator_id and night = invoice_line.night
+              and room_type = invoice_line.room_type and price = invoice_line.price
+              and guaranteed = invoice_line.guaranteed_stays + invoice_line.unused_guarantees
+              and invoice_line.no_shows = case when not charge_no_shows then 0 else (
+                select greatest(count(*) - invoice_line.unused_guarantees, 0) from booking
+                where operator_id = invoice_line.operator_id and arrival = invoice_line.night
+                  and status = 'no_show'
+                  and invoice_line.room_type = coalesce(
+                    (select listed.upgrade ->> 'room_type'
+                      from jsonb_array_elements(booking.upgrades)
+                        with ordinality as listed (upgrade, place)
+                      where listed.upgrade ->> 'chosen_by' = 'operator'
+                        and booking.arrival between (listed.upgrade ->> 'first_night')::date
+                          and coalesce((listed.upgrade ->> 'last_night')::date, booking.arrival)
+                      order by listed.place desc limit 1),
+                    booking.room_type)) end))
+        """,
+    ),
+    db_rules.drop("uncredited_line_matches_its_block"),
+    db_rules.on_update(
+      "line_is_credited_once_as_billed",
+      "invoice_line",
+      """
+        old.credit_note_id is null and new.credit_note_id is not null
+          and (new.invoice_id, new.operator_id, new.night, new.room_type, new.price, new.amount)
+            = (old.invoice_id, old.operator_id, old.night, old.room_type, old.price, old.amount)
+          and (new.guaranteed_stays, new.returnable_stays, new.unused_guarantees, new.resold)
+            = (old.guaranteed_stays, old.returnable_stays, old.unused_guarantees, old.resold)
+          and new.no_shows = old.no_shows
+        """,
+    ),
+    db_rules.drop("line_is_only_credited_once"),
   ]
 }

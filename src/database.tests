@@ -47,16 +47,16 @@ test "the database refuses to overfill a block, to bill a night twice or to alte
     )
     expect breaks("line_by_invoice", "insert into invoice_line select * from invoice_line")
     expect breaks("billed_once", Forged {}.statement())
-    expect breaks("uncredited_line_matches_its_block", "delete from room_night where is_stay")
-    expect breaks("uncredited_line_matches_its_block", "delete from resale")
-    expect breaks("uncredited_line_matches_its_block", "update block set price = 1")
-    expect breaks("uncredited_line_matches_its_block", "update block set guaranteed = 3")
+    expect breaks("uncredited_line_bills_its_block", "delete from room_night where is_stay")
+    expect breaks("uncredited_line_bills_its_block", "delete from resale")
+    expect breaks("uncredited_line_bills_its_block", "update block set price = 1")
+    expect breaks("uncredited_line_bills_its_block", "update block set guaranteed = 3")
     expect breaks(
       "invoice_adds_up",
       "insert into invoice_line values (1, 1, '2027-03-12', 'STD', 100, 1, 0, 1, 0, 200)",
     )
     expect breaks("invoice_is_final", "update invoice set currency = 'TRY'")
-    expect breaks("line_is_only_credited_once", "update invoice_line set price = price")
+    expect breaks("line_is_credited_once_as_billed", "update invoice_line set price = price")
     expect breaks("line_is_kept", "with lines as (delete from invoice_line) delete from invoice")
   })
 }
@@ -164,7 +164,10 @@ test "the database refuses a credit note that isn't for its own invoice's lines,
       ("credit_note_matches_its_lines", ForgedCredit { parts: "0, 200, 1, 200" }),
       ("credit_note_matches_its_lines", ForgedCredit { parts: "0, 200, 0, 201" }),
       ("credit_note_matches_its_lines", ForgedCredit { parts: "0, 0, 0, 0", night: 9 }),
-      ("line_is_only_credited_once", ForgedCredit { change: "price = 200, unused_guarantees = 1" }),
+      (
+        "line_is_credited_once_as_billed",
+        ForgedCredit { change: "price = 200, unused_guarantees = 1" },
+      ),
     ] {
       expect breaks(rule, forged.statement())
     }
@@ -177,11 +180,22 @@ test "the database keeps a credit for good, and lets only the credited block cha
   with_two_invoices(() => {
     expect objection_to(ForgedCredit {}.statement()) is none
 
-    expect breaks("line_is_only_credited_once", ForgedCredit {}.statement())
+    // Crediting the line again leaves the first credit note with none, unless it's given another.
+    expect breaks("credit_note_matches_its_lines", ForgedCredit {}.statement())
+    expect breaks(
+      "line_is_credited_once_as_billed",
+      """
+        with added as (
+          insert into credit_note values (9, 1, 1, '2027-03-20', 'EUR', 'Again', 0, 200, 0, 200))
+        update invoice_line set credit_note_id = case when credit_note_id = 1 then 9 else 1 end
+        where invoice_id = 1
+        """,
+    )
+
     expect breaks("credit_note_is_final", "update credit_note set reason = 'Right'")
     expect breaks("credited_on_its_own_invoice", "delete from credit_note")
     expect breaks(
-      "line_is_only_credited_once",
+      "line_is_credited_once_as_billed",
       """
         with undone as (update invoice_line set credit_note_id = null where credit_note_id = 1)
         delete from credit_note
@@ -190,7 +204,7 @@ test "the database keeps a credit for good, and lets only the credited block cha
 
     expect objection_to("update block set price = 1 where night = '2027-03-10'") is none
     expect breaks(
-      "uncredited_line_matches_its_block",
+      "uncredited_line_bills_its_block",
       "update block set price = 1 where night = '2027-03-11'",
     )
   })
@@ -230,5 +244,80 @@ test "the database refuses a booking that isn't counted as it stands" {
     )
 
     expect objection_to("update booking set upgrades = upgrades - 1") is none
+  })
+}
+
+// An invoice for the 10th. As it stands, it's right for two no-shows and one unused guarantee.
+data ForgedNoShows { no_shows: Int = 1, for_no_shows: Int = 100, amount: Int = 200 }
+
+fn ForgedNoShows.statement(self) -> Sql {
+  """
+    with added as (
+      insert into invoice (operator_id, first_night, last_night, issued_on, currency,
+        for_stays, for_unused_guarantees, for_no_shows, resale_credit, total)
+      values (1, '2027-03-10', '2027-03-10', '2027-03-20', 'EUR', 0, 100, {@for_no_shows}, 0, {@amount})
+      returning id)
+    insert into invoice_line
+    select id, 1, '2027-03-10', 'SEA', 100, 0, 0, 1, 0, {@amount}, null, {@no_shows} from added
+    """
+}
+
+// Both are in SEA on the 10th: "a" as it was booked, and "b" by the operator's upgrade.
+fn with_two_no_shows(scene: fn()) {
+  with_server(() => {
+    sun = open_hotel()
+    _ = sun.contract(Deal {})
+    _ = sun.contract(Deal { room_type: "SEA", guaranteed: 1, charge_no_shows: true })
+    missing = [sun.book(party("a", room_type: "SEA")), sun.book(party("b"))]
+    _ = move_up(manager(), missing[1], "SEA", "operator", 10)
+    skip_to(11)
+    for booking in missing { _ = manager().post("{booking}/no-show", "") }
+    scene()
+  })
+}
+
+test "the database refuses a wrong charge for no-shows" {
+  with_two_no_shows(() => {
+    miscounted = "uncredited_line_bills_its_block"
+    for (rule, forged) in [
+      (miscounted, ForgedNoShows { no_shows: 0, for_no_shows: 0, amount: 100 }),
+      (miscounted, ForgedNoShows { no_shows: 2, for_no_shows: 200, amount: 300 }),
+      ("amount_is_priced", ForgedNoShows { for_no_shows: 200, amount: 300 }),
+      ("invoice_parts_add_up", ForgedNoShows { for_no_shows: 0 }),
+    ] {
+      expect breaks(rule, forged.statement())
+    }
+
+    expect objection_to(ForgedNoShows {}.statement()) is none
+  })
+}
+
+test "the database keeps no-shows as they were billed" {
+  with_two_no_shows(() => {
+    expect objection_to(ForgedNoShows {}.statement()) is none
+    changes: List<Sql> = [
+      "update block set charge_no_shows = false",
+      "update booking set status = 'canceled' where reference = 'a'",
+      "update booking set arrival = arrival + 1",
+      "update booking set upgrades = replace(upgrades::text, 'operator', 'hotel')::jsonb",
+      "update booking set upgrades = replace(upgrades::text, '03-10', '03-11')::jsonb",
+      "delete from booking",
+    ]
+
+    for change in changes { expect breaks("uncredited_line_bills_its_block", change) }
+
+    // This one leaves out for_no_shows.
+    expect breaks("credit_note_parts_add_up", ForgedCredit { parts: "0, 100, 0, 200" }.statement())
+  })
+}
+
+test "the database keeps a line's no-shows as it's credited, even at a price of zero" {
+  with_server(() => {
+    sun = open_hotel()
+    _ = sun.contract(Deal { price: 0 })
+    skip_to(11)
+    _ = sun.bill(10, 10)
+    forged = ForgedCredit { parts: "0, 0, 0, 0", change: "no_shows = 1" }
+    expect breaks("line_is_credited_once_as_billed", forged.statement())
   })
 }
