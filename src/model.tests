@@ -25,7 +25,13 @@ table Kind | code: Str {
 // A scene begins on Monday the 1st, so the first night is past, and is in another week.
 type Night = Int where 0 <= it <= 3
 
-data Terms { guaranteed: Int, returnable: Int, price: Money, release_days: Int = 0 }
+data Terms {
+  guaranteed: Int,
+  returnable: Int,
+  price: Money,
+  release_days: Int = 0,
+  charge_no_shows: Bool = false,
+}
 
 data Block {
   night: Int,
@@ -73,6 +79,13 @@ fn Party.nights(self) -> List<Int> {
 fn Party.is_in(self, night: Int, kind: Kind) -> Bool {
   is_upgraded = @upgrades.any(upgrade => upgrade.is_paid and upgrade.includes(night))
   @nights().has(night) and kind == if is_upgraded { Kind.sea_view } else { @kind }
+}
+
+// Whether they're a no-show who would have spent their first night in this block.
+fn Party.missed(self, block: Block) -> Bool {
+  @status == :no_show
+    and block.night == @first
+    and Party { ..copy self, status: :expected }.is_in(block.night, block.kind)
 }
 
 // Takes a line that names them again. Returns whether that's allowed.
@@ -124,12 +137,24 @@ fn Account.has_room_for_all(self) -> Bool {
     })
 }
 
+// Hands out the guaranteed rooms that no guests have, and counts the no-shows who don't get one.
+fn Account.no_shows_charged_in(self, block: Block) -> Int {
+  var spare = block.terms.guaranteed - @guests_in(block).size, charged = 0
+  for guests in @parties {
+    if not guests.missed(block) { continue }
+    if spare > 0 { spare -= 1 } else if block.terms.charge_no_shows { charged += 1 }
+  }
+
+  charged
+}
+
 // All that an invoice for this block rests on.
-fn Account.grounds_for(self, block: Block) -> (Terms, List<(Text, Status)>, Int) {
+fn Account.grounds_for(self, block: Block) -> (Terms, List<(Text, Status)>, Int, Int) {
   (
     block.terms,
     @guests_in(block).map(guests => (guests.reference, guests.status)),
     @resold_in(block),
+    @no_shows_charged_in(block),
   )
 }
 
@@ -192,7 +217,14 @@ fn Account.rooms_of(self, blocks: [Block]) -> Rooms {
   rooms
 }
 
-data ShownBlock is Json { night: Date, room_type: Text, price: Money, cutoff: Date, rooms: Rooms }
+data ShownBlock is Json {
+  night: Date,
+  room_type: Text,
+  price: Money,
+  cutoff: Date,
+  charge_no_shows: Bool,
+  rooms: Rooms,
+}
 
 fn Account.shown_blocks(self) -> List<ShownBlock> {
   @blocks.map(block => ShownBlock {
@@ -200,6 +232,7 @@ fn Account.shown_blocks(self) -> List<ShownBlock> {
     room_type: block.kind.code,
     price: block.terms.price,
     cutoff: march(block.cutoff()),
+    charge_no_shows: block.terms.charge_no_shows,
     rooms: @rooms_of([block]),
   })
 }
@@ -265,6 +298,7 @@ data Charge is Json {
   returnable_stays: Int = 0,
   unused_guarantees: Int = 0,
   resold: Int = 0,
+  no_shows: Int = 0,
   amount: Money = 0,
 }
 
@@ -273,6 +307,7 @@ data Line is Json { night: Date, room_type: Text, charge: Charge, credit_note_id
 data Amounts is Json {
   for_stays: Money = 0,
   for_unused_guarantees: Money = 0,
+  for_no_shows: Money = 0,
   resale_credit: Money = 0,
   total: Money = 0,
 }
@@ -280,6 +315,7 @@ data Amounts is Json {
 fn Amounts.add(edit self, other: Amounts, sign: Int) {
   @for_stays += other.for_stays * sign
   @for_unused_guarantees += other.for_unused_guarantees * sign
+  @for_no_shows += other.for_no_shows * sign
   @resale_credit += other.resale_credit * sign
   @total += other.total * sign
 }
@@ -311,6 +347,12 @@ fn Account.bill_for(self, blocks: [Block]) -> Bill {
           charge.amount += price
         }
       }
+    }
+
+    for _ in 0..@no_shows_charged_in(block) {
+      charge.no_shows += 1
+      amounts.for_no_shows += price
+      charge.amount += price
     }
 
     amounts.total += charge.amount
@@ -366,7 +408,10 @@ type StayAction =
   | upgrade(Chooser, first: Night, last: Night?)
   | undo_upgrade
 
-type BlockAction = resell | give_back | amend(guaranteed: Few, returnable: Few, release_days: Few)
+type BlockAction =
+  | resell
+  | give_back
+  | amend(guaranteed: Few, returnable: Few, release_days: Few, charge_no_shows: Bool?)
 
 type Action =
   | send(Reference, Entry)
@@ -507,14 +552,16 @@ fn Side.change(
 
       (@operator.give_back(1, first, last, kind.code), is_allowed)
     }
-    :amend(guaranteed, returnable, release_days) => {
+    :amend(guaranteed, returnable, release_days, charge_no_shows) => {
       terms = Terms { guaranteed, returnable, price: Money.units(7001 + step), release_days }
       for edit block in @account.blocks {
         if block.kind != kind or not nights.has(block.night) { continue }
+        charges = charge_no_shows else block.terms.charge_no_shows
         block = Block { ..block, terms, returned: min(block.returned, returnable), lapsed: 0 }
+        block.terms.charge_no_shows = charges
       }
 
-      (@operator.amend(terms.deal(kind, first, last)), true)
+      (@operator.amend(Deal { ..terms.deal(kind, first, last), charge_no_shows }), true)
     }
   }
 }
@@ -715,6 +762,7 @@ fn Terms.deal(self, kind: Kind, first: Int, last: Int) -> Deal {
     returnable: @returnable,
     price: @price,
     release_days: @release_days,
+    charge_no_shows: @charge_no_shows,
   }
 }
 
@@ -736,12 +784,12 @@ fn Hotel.open() -> Hotel {
   sun = open_side(
     open_hotel(),
     sea_view: Terms { guaranteed: 1, returnable: 1, price: 157 },
-    standard: Terms { guaranteed: 2, returnable: 1, price: 100 },
+    standard: Terms { guaranteed: 2, returnable: 1, price: 100, charge_no_shows: true },
   )
 
   sea = open_side(
     new_operator("Sea"),
-    sea_view: Terms { guaranteed: 0, returnable: 2, price: 131.25 },
+    sea_view: Terms { guaranteed: 0, returnable: 2, price: 131.25, charge_no_shows: true },
     standard: Terms { guaranteed: 1, returnable: 2, price: 89.99, release_days: 1 },
   )
 
@@ -817,7 +865,7 @@ test "the server agrees with the model through any run of disputes" (disputes: D
 test "the server and the model take each correction just once its blocks are credited" {
   set_time_limit(5m)
   corrections: List<Action> = [
-    :change(:standard, run(0, 3), :amend(2, 2, 1)),
+    :change(:standard, run(0, 3), :amend(2, 2, 1, none)),
     :undo_oldest_resale,
     :record(:a, :upgrade(:operator, 0, none)),
     :change(:standard, run(0, 3), :resell),
@@ -863,7 +911,7 @@ test "the server and the model both take each kind of action" {
     :send(:b, :cancel),
     :send(:b, :repeat),
     :change(:sea_view, run(2, 3), :give_back),
-    :change(:sea_view, run(1, 3), :amend(2, 2, 2)),
+    :change(:sea_view, run(1, 3), :amend(2, 2, 2, true)),
     :next_day,
     :record(:b, :arrive(1)),
     :record(:b, :undo_arrival),
@@ -916,7 +964,7 @@ test "the server and the model both refuse a change that's partly on an invoice"
     :record(:a, :undo_upgrade),
     :record(:a, :undo_arrival),
     :change(:standard, run(0, 1), :resell),
-    :change(:sea_view, run(0, 1), :amend(2, 2, 0)),
+    :change(:sea_view, run(0, 1), :amend(2, 2, 0, none)),
     :hotel_sends(:omit, :stay(:standard, run(2, 3)), :stay(:standard, run(0, 1))),
   ]
 
@@ -959,4 +1007,40 @@ fn every_entry() -> List<Entry> {
   }
 
   entries
+}
+
+// Generated actions seldom leave a block with more no-shows than unused guarantees.
+test "the server and the model agree on each change to a no-show, charged or not" {
+  set_time_limit(5m)
+  (guaranteed, charges): (Few, Bool) = each((0, true), (1, true), (2, true), (0, false))
+  history: List<Action> = [
+    :change(:standard, run(1, 3), :amend(0, 2, 0, charges)),
+    :change(:sea_view, run(1, 3), :amend(guaranteed, 2, 0, charges)),
+    :send_all(:stay(:standard, run(1, 2)), :stay(:sea_view, run(1, 1)), :omit),
+    :record(:a, :upgrade(:operator, 1, 1)),
+    :record(:a, :no_show),
+  ]
+
+  since: List<Action> = each([
+    [],
+    [:next_day],
+    [:record(:b, :arrive(1)), :next_day, :bill(run(0, 1))],
+    [:record(:b, :no_show), :next_day, :bill(run(0, 1))],
+  ])
+
+  change: Action = each(
+    :send(:a, :cancel),
+    :send(:a, :stay(:standard, run(2, 3))),
+    :hotel_sends(:cancel, :omit, :omit),
+    :hotel_sends(:stay(:standard, run(2, 3)), :omit, :omit),
+    :record(:a, :arrive(2)),
+    :record(:a, :undo_upgrade),
+  )
+
+  with_server(() => {
+    var hotel = Hotel.open()
+    for action in history + since { expect hotel.take_step(action) }
+    _ = hotel.take_step(change)
+    hotel.close()
+  })
 }
