@@ -163,7 +163,7 @@ fn bill_for(unbilled: [Block], missed: Tally) -> Bill {
 // An arrival that reception has yet to record would have its stay billed as an unused guarantee.
 fn line_for(block: Block, missed: Tally) -> Line {
   claim fails == (block.stays < block.allotment.booked)
-  claim if succeeds { result.bills(block, missed) }
+  claim if succeeds { result.bills(block, missed) and result.charge.adds_up() }
 
   if block.stays < block.allotment.booked {
     fail calendar.conflict_on(block.night, "guests are still expected", "guests_expected")
@@ -177,6 +177,15 @@ fn line_for(block: Block, missed: Tally) -> Line {
       block.allotment.guaranteed, block.stays, chargeable, block.allotment.resold, block.price,
     ),
   }
+}
+
+// A no-show adds at most one night's price, and nothing where its block doesn't charge for them.
+pub proof fn no_show_costs_a_night_at_most(block: Block, before: Tally, after: Tally) {
+  require block.stays >= block.allotment.booked and after.of(block) == before.of(block) + 1
+
+  claim 0
+    <= line_for(block, after).charge.amount.units - line_for(block, before).charge.amount.units
+    <= if block.charge_no_shows { block.price.units } else { 0 }
 }
 
 data Filter is http.Query { operator_id: Int? }

@@ -50,6 +50,10 @@ pub fn recount(
     operator.is_by_hotel or every taken in added + removed { taken.room.night >= operator.today }
   }
 
+  claim before write_rooms(_, _, _, _) {
+    judge_no_shows(_, operator, earlier, changed, _) returned _
+  }
+
   claim if succeeds { write_rooms returned _ }
 
   before = saved_rooms(edit tx, operator, changed)
@@ -229,6 +233,17 @@ fn judge_no_shows(
   changed: [Booking],
   references: Map<Int, Text>,
 ) {
+  // It checks just the no-shows that have come or gone.
+  claim if succeeds { check_no_shows(_, _, _, _, operator, _) returned _ }
+  claim before check_no_shows(come, gone, _, _, _, _) {
+    every taken: Taken {
+      was_missed = earlier.filter_map(booking => missed_by(booking)).has(taken)
+      is_missed = changed.filter_map(booking => missed_by(booking)).has(taken)
+      come.has(taken) == (is_missed and not was_missed)
+        and gone.has(taken) == (was_missed and not is_missed)
+    }
+  }
+
   before = earlier.filter_map(booking => missed_by(booking))
   after = changed.filter_map(booking => missed_by(booking))
   (removed, added) = (without(before, after), without(after, before))
@@ -240,8 +255,14 @@ fn judge_no_shows(
 
 // The room that a no-show would have had on its first night.
 fn missed_by(booking: Booking) -> Taken? {
+  claim result?.room == booking.stay.missed_night(booking.upgrades.value)
+
   room = try booking.stay.missed_night(booking.upgrades.value)
   Taken { operator_id: booking.operator_id, booking_id: booking.id, room, is_stay: false }
+}
+
+spec fn is_fixed_for(operator: Locked, block: Block, night: Date) -> Bool {
+  block.is_invoiced or (not operator.is_by_hotel and night < operator.today)
 }
 
 // `missed` is as the change leaves it.
@@ -253,6 +274,35 @@ fn check_no_shows(
   operator: Locked,
   references: Map<Int, Text>,
 ) {
+  // However many of its booked guests turn out to have come, a block that's closed, or past for an
+  // operator's token, is billed for as many rooms as before.
+  claim if succeeds {
+    every room, block in found {
+      now = missed.of(block)
+      was = now - count_in(added, room) + count_in(removed, room)
+      if block.charge_no_shows and is_fixed_for(operator, block, room.night) {
+        every stays in 0..=block.allotment.booked {
+          max(stays + now, block.allotment.guaranteed)
+            == max(stays + was, block.allotment.guaranteed)
+        }
+      }
+    }
+  }
+
+  // It's only refused if such a block gains or loses a no-show that its guarantee may not cover.
+  claim if fails {
+    any taken in added + removed {
+      found.get(taken.room) is some(block)
+        and block.charge_no_shows
+        and is_fixed_for(operator, block, taken.room.night)
+        and count_in(added, taken.room) != count_in(removed, taken.room)
+        and block.allotment.booked
+            + missed.of(block)
+            + max(count_in(removed, taken.room) - count_in(added, taken.room), 0)
+          > block.allotment.guaranteed
+    }
+  }
+
   more = net_change(added, removed)
   altering = (added + removed).filter(taken => {
     found.get(taken.room) is some(block) and alters_bill(block, missed.of(block), more[taken.room])
@@ -264,11 +314,35 @@ fn check_no_shows(
       fail error.with_field(e, references[taken.booking_id])
     }
   }
+
+  prove every taken in added + removed {
+    if found.get(taken.room) is some(block) and is_fixed_for(operator, block, taken.room.night) {
+      is_billed_alike(
+        block,
+        missed.of(block),
+        count_in(added, taken.room) - count_in(removed, taken.room),
+      )
+    }
+  }
+
+  prove every room, block in found {
+    if is_fixed_for(operator, block, room.night) {
+      is_billed_alike(block, missed.of(block), count_in(added, room) - count_in(removed, room))
+    }
+  }
+}
+
+spec fn is_billed_alike(block: Block, now: Int, more: Int) -> Bool {
+  not block.charge_no_shows
+    or more == 0
+    or block.allotment.booked + max(now, now - more) <= block.allotment.guaranteed
 }
 
 // It goes by booked rooms and not stays, since guests who are still expected may yet use up the
 // guarantee that covers a no-show.
 fn alters_bill(block: Block, now: Size, more: Int) -> Bool {
+  claim result == not is_billed_alike(block, now, more)
+
   (guaranteed, booked) = (block.allotment.guaranteed, block.allotment.booked)
   block.charge_no_shows
     and billing.uncovered(guaranteed, booked, now)

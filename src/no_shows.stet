@@ -31,7 +31,19 @@ pub fn find(edit tx: Tx, operator: Locked, wanted: [Block]) -> Tally {
 }
 
 fn tally(missed: [RoomNight]) -> Tally {
+  claim every block: Block {
+    result.of(block)
+      == missed.count(room => room == RoomNight { night: block.night, room_type: block.room_type })
+  }
+
   var counts = Map<RoomNight, Size>()
-  for room in missed { counts.get_or_insert(room, 0) += 1 }
+  for at, room in missed {
+    invariant every wanted: RoomNight {
+      (counts.get(wanted) else 0) == missed[..at].count(other => other == wanted)
+    }
+
+    counts.get_or_insert(room, 0) += 1
+  }
+
   Tally { counts }
 }

@@ -112,6 +112,13 @@ pub fn Stay.room_nights(self, upgrades: [Upgrade]) -> List<RoomNight> {
 
 // Returns the block that a no-show belongs to, or none for any other booking.
 pub fn Stay.missed_night(self, upgrades: [Upgrade]) -> RoomNight? {
+  claim (result is not none) == (@status == :no_show)
+
+  // It's the room that the booking took on its first night, while the guests were expected.
+  claim if result is some(room) {
+    room.night == @arrival and Stay { ..self, status: :expected }.room_nights(upgrades).has(room)
+  }
+
   if @status != :no_show { return none }
   RoomNight { night: @arrival, room_type: @counted_type(upgrades, @arrival) }
 }
