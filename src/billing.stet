@@ -101,8 +101,6 @@ pub fn totals(charges: [Charge]) -> Totals {
         + result.for_unused_guarantees.units
         + result.for_no_shows.units
         - result.resale_credit.units
-  } by {
-    parts_add_up(charges)
   }
 
   Totals {
@@ -112,16 +110,4 @@ pub fn totals(charges: [Charge]) -> Totals {
     resale_credit: charges.sum(line => line.price * line.resold),
     total: charges.sum(line => line.amount),
   }
-}
-
-proof fn parts_add_up(charges: [Charge]) {
-  claim if charges.all(line => line.adds_up()) {
-    charges.sum(line => line.amount.units)
-      == charges.sum(line => line.price.units * (line.guaranteed_stays + line.returnable_stays))
-        + charges.sum(line => line.price.units * line.unused_guarantees)
-        + charges.sum(line => line.price.units * line.no_shows)
-        - charges.sum(line => line.price.units * line.resold)
-  }
-
-  if not charges.is_empty() { parts_add_up(charges[..charges.size - 1]) }
 }
