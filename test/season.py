@@ -59,8 +59,12 @@ def wait_for(port):
     raise SystemExit("the server didn't start")
 
 
+def run_sql(statement):
+    subprocess.run(["psql", os.environ["DATABASE_URL"], "-qc", statement], check=True)
+
+
 def analyze():
-    subprocess.run(["psql", os.environ["DATABASE_URL"], "-qc", "analyze"], check=True)
+    run_sql("analyze")
 
 
 def day(offset):
@@ -138,6 +142,37 @@ def take_back_the_longest_stay():
     assert ok("POST", f"{operator}/invoices", period)["amounts"]["total"] == 366 * 100
 
 
+def charge_many_no_shows():
+    """One block has more no-shows than any has rooms. Of those, 500 have the most upgrades."""
+    operator = add_operator("Absent")
+    period = {"first_night": day(-367), "last_night": day(-2)}
+    terms = {**period, "guaranteed": 0, "returnable": 10_000, "price": 10_000_000, "release_days": 0}
+    for code in ["STD", "SEA"]:
+        ok("POST", f"{operator}/blocks", {**terms, "room_type": code, "charge_no_shows": True})
+
+    # Reception records them one at a time, which would take minutes.
+    upgrades = json.dumps([{"room_type": "SEA", "chosen_by": "hotel", "first_night": day(-367)}] * 50)
+    run_sql(f"""
+        insert into booking (operator_id, reference, guests, room_type, arrival, departure, status, upgrades)
+        select {ok("GET", operator)["id"]}, n, array['A guest'], 'STD', '{day(-367)}', '{day(-1)}',
+          'no_show', case when n <= 500 then '{upgrades}' else '[]' end::jsonb
+        from generate_series(1, 20500) n""")
+    analyze()
+
+    invoice = ok("POST", f"{operator}/invoices", period)
+    assert invoice["amounts"]["for_no_shows"] == 20_500 * 10_000_000, invoice
+
+    waivers = {"cancellations": [str(n) for n in range(1, 501)]}
+    for token, code in [(token_for(operator), "past_night"), (TOKEN, "already_invoiced")]:
+        status, refusal = call("POST", f"{operator}/rooming-lists", waivers, token=token)
+        assert status == 409 and json.loads(refusal)["code"] == code, refusal
+
+    note = ok("POST", f"/invoices/{invoice['id']}/credit-notes", {"reason": "Waived"})
+    assert note["amounts"] == invoice["amounts"], note
+    ok("POST", f"{operator}/rooming-lists", waivers)
+    assert ok("POST", f"{operator}/invoices", period)["amounts"]["total"] == 20_000 * 10_000_000
+
+
 def send_the_most_bytes():
     """Each text is as long as it may be, in the characters whose JSON escapes are longest."""
     operator, code = add_operator("Widest"), "\x01" * 32
@@ -163,7 +198,7 @@ def report_on_a_large_hotel():
     def contract(n):
         operator = add_operator(f"Operator {n}")
         for code in codes:
-            ok("POST", f"{operator}/blocks", {**terms, "room_type": code})
+            ok("POST", f"{operator}/blocks", {**terms, "room_type": code, "charge_no_shows": True})
         return operator
 
     with ThreadPoolExecutor(4) as pool:
@@ -224,6 +259,7 @@ try:
     send_the_most_bytes()
     bill_the_longest_list()
     take_back_the_longest_stay()
+    charge_many_no_shows()
     report_on_a_large_hotel()
     race_two_copies()
 finally:
