@@ -1,8 +1,8 @@
 # Tour operator room blocks
 
-An HTTP service on Postgres for a resort hotel in Antalya. It counts tour operators' rooming lists and actual stays against their contracted blocks, hands unclaimed rooms back at the cutoff, bills for stays and unused guarantees less resold rooms, puts wrong invoices right with credit notes, and shows managers what's unfilled each week.
+An HTTP service on Postgres for a resort hotel in Antalya. It counts tour operators' rooming lists and actual stays against their contracted blocks, hands unclaimed rooms back at the cutoff, bills for stays, unused guarantees and no-shows less resold rooms, puts wrong invoices right with credit notes, and shows managers what's unfilled each week.
 
-A *block* is one operator's rooms of one type on one night. Some are guaranteed, and are paid for whether or not they're used. The rest are returnable, and go back to the hotel unless they're claimed by the cutoff. NOTES.md has the finer rules, and any open question.
+A *block* is one operator's rooms of one type on one night. Some are guaranteed, and are paid for whether or not they're used. The rest are returnable, and go back to the hotel unless they're claimed by the cutoff. A block with `charge_no_shows` also charges for each no-show that was due on its night, beyond those that its unused guarantees cover. NOTES.md has the finer rules, and any open question.
 
 ## Running it
 
@@ -39,7 +39,9 @@ api POST /operators/1/invoices '{"first_night": "2026-07-01", "last_night": "202
 api GET '/operators/1/statement?first_night=2026-07-01&last_night=2026-07-31'
 ```
 
-A build from before credit notes shows no credits, and takes a credited block to be closed. So replace every copy before you make one.
+A build from before credit notes shows no credits, and takes a credited block to be closed. So replace every copy before you make one. Do the same before you set `charge_no_shows`, since an older build would let an operator cancel a charged no-show.
+
+To waive a no-show's charge, reception or a manager cancels the booking with a rooming list. If the charge is on an invoice, credit that line first. That's also needed before such guests can arrive on a later night.
 
 ## Routes
 
@@ -52,7 +54,7 @@ Each account has a bearer token and a role: `operator`, `reception` or `manager`
 | `POST /room-types` | manager | `code`, `name`, `rank` (higher is better) |
 | `POST /operators` | manager | `name`, `currency` |
 | `GET /room-types`, `/operators`, `/operators/:id` | operator | |
-| `POST`, `PUT /operators/:id/blocks` | manager | Contracts or amends: `room_type`, `first_night`, `last_night`, `guaranteed`, `returnable`, `price`, `release_days` |
+| `POST`, `PUT /operators/:id/blocks` | manager | Contracts or amends: `room_type`, `first_night`, `last_night`, `guaranteed`, `returnable`, `price`, `release_days`, `charge_no_shows?` |
 | `GET /operators/:id/blocks` | operator | `room_type?`, `first_night?`, `last_night?` |
 | `POST /operators/:id/returns` | operator | `room_type`, `first_night`, `last_night`, `rooms` |
 | `POST /operators/:id/rooming-lists` | operator | `bookings?` as above, `cancellations?` (a list of references) |
@@ -64,7 +66,7 @@ Each account has a bearer token and a role: `operator`, `reception` or `manager`
 | `POST /bookings/:id/upgrades/undo` | reception | Undoes the latest |
 | `POST /operators/:id/resales` | reception | One room: `reference`, `room_type`, `first_night`, `last_night` |
 | `GET /resales`, `DELETE /resales/:id` | reception | `operator_id?` |
-| `POST /operators/:id/invoices` | manager | `first_night`, `last_night` |
+| `POST /operators/:id/invoices` | manager | `first_night`, `last_night`. Its `amounts` are `for_stays`, `for_unused_guarantees`, `for_no_shows`, `resale_credit` and `total` |
 | `GET /invoices`, `/invoices/:id`, `/invoices/:id/lines` | operator | `operator_id?` |
 | `POST /invoices/:id/credit-notes` | manager | `reason`, `first_night?`, `last_night?`, `room_type?`. Adds to the invoice's `credited`, and gives each line that it credits a `credit_note_id` |
 | `GET /credit-notes`, `/credit-notes/:id`, `/credit-notes/:id/lines` | operator | `operator_id?`, `invoice_id?` |
@@ -91,6 +93,7 @@ Reading a block's counts, applying these rules to each night of a request, savin
 **Proved,** for a booking:
 - It takes a room for just the nights that its guests need one, and once for each. Those count as stays just when the guests have arrived.
 - A night counts against the type that the operator chose last, by booking or by an upgrade. An upgrade by the hotel leaves the counted rooms just as they were.
+- A no-show belongs to the block in which it had a room for its first booked night. No other booking counts as one.
 - A stay takes an arrival, an early departure, a no-show or a cancellation exactly when its dates and status allow it, and is left with the right nights.
 - An arrival with its departure puts back just the stay that had those dates, whatever reception has recorded since.
 - Relisting or canceling never takes a night from guests who have arrived, or changes their booked type. A list can extend their stay unless they've left early, and adds no other night. Sending a line again as it was booked undoes no arrival, departure or no-show.
@@ -102,34 +105,36 @@ An upgrade's rank and dates, that an arrival isn't in the future, and that a lin
 - Its rooms are accepted exactly when each block that it touches exists, isn't closed by an invoice, and has room for what's claimed less what's freed. So no guest gets a room that was resold or returned, nor, where the cutoff applies, one that it released.
 - With an operator's token, the recount adds and removes no room on a night before today. That check refuses no other night.
 - The recount goes on to write only after that check, and with just the rooms that were checked. Those are just the difference between the saved nights and those that the bookings now take.
+- No change to no-shows alters how many are charged in a closed block, or with an operator's token in a past one, however many of its expected guests came. That check only refuses a change that could.
 
-Reading the saved nights, finding their blocks, the SQL that writes them, and the order of refusals are only tested. So is that the cutoff applies to lists and upgrades, and not to arrivals and departures.
+Reading the saved nights and no-shows, giving the recount the bookings as they were, finding their blocks, the SQL that writes them, and the order of refusals are only tested. So is that the cutoff applies to lists and upgrades, and not to arrivals and departures.
 
 **Proved,** for an invoice of any blocks:
 - Each block has one line, at its price. A line counts each stay once, and each guaranteed room as a stay or as unused, never both. Guaranteed rooms come first.
-- The amount is the price of the stays and unused guarantees, less resold rooms. A resale never takes a stay off it.
-- The three parts and the total are just what those blocks come to.
+- A block with `charge_no_shows` charges for its no-shows beyond its unused guarantees. One more no-show adds at most the block's price, and nothing in a block without that term.
+- The amount is the price of the stays, unused guarantees and charged no-shows, less resold rooms. A resale never takes a stay off it.
+- The four parts and the total are just what those blocks come to, and the parts add up to the total.
 - It's refused exactly when there's no block, or guests are still expected in one.
 
-Choosing the period's open blocks, and that its nights are past, are only tested. It isn't proved that the sums are small enough to store. One that isn't gets an error, which takes over a thousand room types at the highest price. A statement's sums have the same limit, and count a block each time that it's billed.
+Choosing the period's open blocks, reading their no-shows, and that its nights are past, are only tested. It isn't proved that the sums are small enough to store. One that isn't gets an error, which takes over a thousand room types, or billions of no-shows, at the highest price. A statement's sums have the same limit, and count a block each time that it's billed.
 
 **Proved,** for a credit note on any invoice's lines:
 - It takes just the lines that match its nights and room type and aren't credited yet, as they were billed. Choosing them fails exactly when there's none.
-- Its three parts and its total are just what those lines come to.
+- Its four parts and its total are just what those lines come to.
 
 Reading the invoice's lines under the operator's lock, marking them as credited, and that this opens their blocks are only tested. So are the checks on its reason and dates.
 
 **Checked by the database** at each commit, whatever the route:
 - No block has more guests and resales than rooms, or more resales than guaranteed rooms. The database doesn't check the cutoff.
 - No booking has a night twice. A booking that's saved is counted for just its nights, under its own operator and the type that's paid for. That check doesn't see nights that are changed without their booking, as by hand. In the program, only the recount and resales may write them (package.stet).
-- A block is on at most one invoice line that isn't credited, and that line matches its price, guarantee, stays and resales. Every line puts guaranteed rooms first, and has the right amount.
+- A block is on at most one invoice line that isn't credited, and that line matches its price, guarantee, stays, resales and charged no-shows. Every line puts guaranteed rooms first, and has the right amount.
 - An invoice's lines are its own operator's, and in its period. They add up to its total and to each of its parts. Neither an invoice nor a line is altered or deleted, except that a line may be credited, once and for good.
 - A credit note's lines are its own invoice's, and add up to its total and to each of its parts. It isn't altered or deleted.
 
 **Only tested,** besides the above:
 - The routes, the statement and both reports. An independent model of two operators makes random changes to blocks, bookings, resales, invoices and credit notes, and compares what the server accepts and shows.
-- That once every credited block is billed again, the invoices less the credit notes come to what one invoice would. Each of the model's random runs ends with that check, on all four amounts.
-- That an invoice from before there were credit notes can be credited.
+- That once every credited block is billed again, the invoices less the credit notes come to what one invoice would. Each of the model's random runs ends with that check, on all five amounts.
+- That an invoice from before there were credit notes can be credited, and that bills from before no-shows were charged keep their totals.
 - That taking back a slip at reception leaves the blocks and the bill as they were. Each slip is tried from each state of a three-night stay.
 - Keeping operators apart. Each route is tried with another operator's ids. An operator's replies are also compared between two hotels that differ only in another's guests, prices and invoices. Ids do show how much business others have (NOTES.md).
 - That a token which has ended writes nothing more, and that an operator's waiting requests don't hold up other callers. The hotel's own requests aren't limited, so many of those that wait for one operator still can.
