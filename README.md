@@ -79,54 +79,54 @@ A list is `{"items": […], "next": …}`, and takes `limit`, and `after` set to
 
 ## What's proved, checked and tested
 
-The proofs are about the rules, given the blocks and bookings that were read from the database. None covers SQL, or a whole route.
+The proofs are about the rules, given the blocks and bookings that were read from the database. None covers SQL, or a whole route. So for every rule below, it's only tested that a route reads the right rows, knows who is calling and the hotel's date, applies the rule and saves the answer.
 
 **Proved,** for a block with any counts:
 - Every room is booked, unfilled, resold or released, and just one of those. Guaranteed rooms are used before returnable ones.
 - Until the cutoff only returned rooms are released, and after it every unclaimed returnable one. A claimed or guaranteed room never is.
 - A resale, or a return by the cutoff, fits exactly when the block has the rooms for it. A return releases just those rooms.
-- Reception can take a block back to any number of guests that it had, if nothing else has changed, and never into a resold or returned room.
+- When reception corrects a stay, the block has room for as many guests as before, if nothing else has changed. They never get a resold or returned room.
 - New terms fit exactly when they cover what's booked and resold, and they keep both. Returned rooms stay returned, up to the new number of returnable ones.
 
-Reading a block's counts, applying these rules to each night of a request, saving the answer, and finding the hotel's date are only tested.
+Working out the cutoff from `release_days` is only tested. So is refusing a resale, a return or new terms once an invoice has closed the block.
 
 **Proved,** for a booking:
 - It takes a room for just the nights that its guests need one, and once for each. Those count as stays just when the guests have arrived.
 - A night counts against the type that the operator chose last, by booking or by an upgrade. An upgrade by the hotel leaves the counted rooms just as they were.
 - A no-show belongs to the block in which it had a room for its first booked night. No other booking counts as one.
 - A stay takes an arrival, an early departure, a no-show or a cancellation exactly when its dates and status allow it, and is left with the right nights.
-- An arrival with its departure puts back just the stay that had those dates, whatever reception has recorded since.
+- Recording an arrival and a departure together restores the stay that had those dates, whatever reception has recorded since.
 - Relisting or canceling never takes a night from guests who have arrived, or changes their booked type. A list can extend their stay unless they've left early, and adds no other night. Sending a line again as it was booked undoes no arrival, departure or no-show.
 - A list that restores a booking, or changes its type or booked arrival, leaves it no upgrades. Any other line keeps them all. So a newly booked night only counts against a better type if it extends the stay.
 
-An upgrade's rank and dates, that an arrival isn't in the future, and that a line may give the recorded dates in place of the booked ones are only tested.
+The checks on an upgrade's rank and dates are only tested. So are refusing an arrival in the future, and taking a line that gives the recorded dates in place of the booked ones.
 
 **Proved,** for a change to any number of bookings:
 - Its rooms are accepted exactly when each block that it touches exists, isn't closed by an invoice, and has room for what's claimed less what's freed. So no guest gets a room that was resold or returned, nor, where the cutoff applies, one that it released.
-- With an operator's token, the recount adds and removes no room on a night before today. That check refuses no other night.
-- The recount goes on to write only after that check, and with just the rooms that were checked. Those are just the difference between the saved nights and those that the bookings now take.
-- No change to no-shows alters how many are charged in a closed block, or with an operator's token in a past one, however many of its expected guests came. That check only refuses a change that could.
+- With an operator's token, it takes and frees no room on a night before today. No later night is refused as past.
+- Rooms are saved only after those checks. The rooms that are checked and saved are just those that the bookings have gained or lost.
+- The no-shows that it adds or removes can't alter how many are charged in a closed block, nor with an operator's token on a night before today. That holds whether or not the block's expected guests come, and the check refuses nothing else. It goes by the block's present terms, and lets an operator cancel a no-show on the day (NOTES.md).
 
-Reading the saved nights and no-shows, giving the recount the bookings as they were, finding their blocks, the SQL that writes them, and the order of refusals are only tested. So is that the cutoff applies to lists and upgrades, and not to arrivals and departures.
+Counting the no-shows that a change adds and removes is only tested, as is the order of refusals. It's also only tested that the cutoff applies to lists and upgrades, and not to arrivals and departures.
 
 **Proved,** for an invoice of any blocks:
 - Each block has one line, at its price. A line counts each stay once, and each guaranteed room as a stay or as unused, never both. Guaranteed rooms come first.
-- A block with `charge_no_shows` charges for its no-shows beyond its unused guarantees. One more no-show adds at most the block's price, and nothing in a block without that term.
-- The amount is the price of the stays, unused guarantees and charged no-shows, less resold rooms. A resale never takes a stay off it.
+- A block with `charge_no_shows` charges for its no-shows beyond its unused guarantees. One more no-show adds at most the block's price, and nothing in a block without that term. A guaranteed room that it leaves empty is still billed as unused, on every night.
+- The amount is the price of the stays, unused guarantees and charged no-shows, less the unused guarantees that were resold. A resale never takes a stay off it.
 - The four parts and the total are just what those blocks come to, and the parts add up to the total.
 - It's refused exactly when there's no block, or guests are still expected in one.
 
-Choosing the period's open blocks, reading their no-shows, and that its nights are past, are only tested. It isn't proved that the sums are small enough to store. One that isn't gets an error, which takes over a thousand room types, or billions of no-shows, at the highest price. A statement's sums have the same limit, and count a block each time that it's billed.
+Finding the period's open blocks and their no-shows is only tested, as is refusing nights that aren't past. It isn't proved that the sums are small enough to store. A sum that's too large gets an error, but that takes over a thousand room types, or billions of no-shows, at the highest price. A statement's sums have the same limit, and count a block each time that it's billed.
 
 **Proved,** for a credit note on any invoice's lines:
-- It takes just the lines that match its nights and room type and aren't credited yet, as they were billed. Choosing them fails exactly when there's none.
+- It takes just the lines that match its nights and room type and aren't credited yet, as they were billed. It's refused exactly when there's no such line.
 - Its four parts and its total are just what those lines come to.
 
-Reading the invoice's lines under the operator's lock, marking them as credited, and that this opens their blocks are only tested. So are the checks on its reason and dates.
+Marking the lines as credited, which opens their blocks, is only tested. So are the checks on its reason and dates.
 
 **Checked by the database** at each commit, whatever the route:
 - No block has more guests and resales than rooms, or more resales than guaranteed rooms. The database doesn't check the cutoff.
-- No booking has a night twice. A booking that's saved is counted for just its nights, under its own operator and the type that's paid for. That check doesn't see nights that are changed without their booking, as by hand. In the program, only the recount and resales may write them (package.stet).
+- No booking has a night twice. A booking that's saved is counted for just its nights, under its own operator and the type that's paid for. That check doesn't see nights that are changed without their booking, as by hand. In the program, only the code that counts bookings and resales may write them (package.stet).
 - A block is on at most one invoice line that isn't credited, and that line matches its price, guarantee, stays, resales and charged no-shows. Every line puts guaranteed rooms first, and has the right amount.
 - An invoice's lines are its own operator's, and in its period. They add up to its total and to each of its parts. Neither an invoice nor a line is altered or deleted, except that a line may be credited, once and for good.
 - A credit note's lines are its own invoice's, and add up to its total and to each of its parts. It isn't altered or deleted.
