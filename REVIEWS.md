@@ -36,3 +36,36 @@ All of it went through the built program, on the real clock, so nothing crossed 
 - Twenty routes with no token, a wrong one, another operator's and too low a role. One Idempotency-Key twelve times at once, and two managers revoking each other.
 - Killing the server during the longest list. Nothing was saved, and the retry was done once.
 - A year of 45,000 bookings for 15 operators, invoiced by month, credited and billed again. No request took a second.
+
+## 2027-01-08, a second review, at 8e9286c
+
+One small bug. I looked where the review above didn't, and found no miscalculated bill, lost data or leak. The code hasn't changed since, so its two bugs are still open. I didn't try them again.
+
+### Bugs
+
+**1. A write that's retried with the same Idempotency-Key after a day is done twice.**
+- Input: at noon on 2027-03-01, an operator has 2 guaranteed and 6 returnable STD rooms for 2027-03-10, with `release_days` 5. It returns 2 of them, with `Idempotency-Key: r`. It sends the same request with the same key 23 hours later, and again at 25 hours. I ran this in a scene, on the tests' clock.
+- Right answer: 2 rooms released. README.md says that such a write is done once, and neither it nor NOTES.md gives a time limit.
+- What it did: 2 were released after the first retry, and 4 after the second. Both got 200. A day may be just what the owner wants, but then callers need to be told.
+
+### For the owner to decide
+I saw each of these. None breaks a written rule, but each could hurt someone.
+1. **A write ignores optional inputs that are in its query,** though README.md heads that column "Body or query". `POST /invoices/3/credit-notes?first_night=2027-01-07&last_night=2027-01-07`, with the reason in its body, credited all three nights, 300.00 and not 100.00. A credit note can't be undone. `?left_on=` on an arrival was dropped too, and one night was billed as three.
+2. **A list can drop a no-show's charge without canceling it.** Reception sent a list that moved last night's no-show to next week, as it might for one that came by mail. It got 200, and the night was billed at 0.00, not 100.00.
+3. An operator's cancellation can lower a past night's bill with no change of terms, which NOTES.md's second question leaves out. It canceled a no-show that the block's one guarantee covered. Reception then entered another party who had stayed that night. The invoice was 100.00, and without the cancellation 200.00.
+4. An operator needn't wait for a no-show to avoid its charge. On the day of arrival, 14 days after the cutoff, it canceled ten returnable bookings. Closing gap 1 of the first review wouldn't stop that.
+5. A resale or an operator's upgrade can't be cut short, only undone whole. Each ran from 29 December to 12 January, and December was invoiced. Undoing either got 409 `already_invoiced`, and moving the guests back got 400 `not_an_upgrade`. So to change January's nights, a manager has to credit December lines that were right.
+6. Once reception waives a past no-show, an operator's list that still has that line gets 409 `past_night`, and none of its new bookings is taken. Before the waiver, the same line was accepted.
+7. No route undoes a return, and one that's sent twice without a key counts twice. Returning 4 of 10 rooms twice released 8. Raising the block to 14 gave the operator its rooms, but the report still had 8 on sale. It took two amendments to put right, the first with a false guarantee.
+8. "ST-1", "ST-1 " and "st-1" are three bookings, even with the same guest and dates. With one checked in and the others marked no-shows, one night was billed at 300.00.
+9. A free upgrade from STD to SEA leaves the operator's own unused SEA guarantee on the bill, which came to 250.00. If the guests were put in that very room, it pays for a room that the hotel used, unless reception also records a resale.
+10. Nothing stops an older build from starting on today's database, beyond README.md's warning and a line in the log. Through 862691b, an operator canceled a charged no-show from three nights before, and its invoice was 0.00.
+
+### What I tried
+- Midnight in Antalya on a running server, in scenes: on an ordinary night, around Europe's clock changes, at New Year and around 29 February. Cutoffs, `past_night`, no-shows, arrivals and invoices all turned on time, as did requests that were waiting for the operator's lock.
+- Upgrading one database through the builds of 3e7828f, 79a9ea8, 862691b and today, with random writes going on during each migration. Then pg_dump and pg_restore, and another date style, time zone and default isolation in Postgres. Blocks, bookings, invoices and reports read the same after each. Once everything was credited and billed again, the totals matched what I worked out from the bookings.
+- Five years of 122,500 bookings, invoiced by year, credited and billed again. Each year's total matched mine, and no request took a second. Nor did one in a season's work after statistics were gathered on a nearly empty database, in six ways.
+- Cutting all of the database's connections 28 times during 600 returns that were retried with keys. Each was done once.
+- Eight of the longest lists at once, which took 23 s and didn't hold up reception. A list that took 50 s to upload, whose token was revoked meanwhile, saved nothing.
+- An invoice and a credit note of 43,920 lines, in about 5 s each, and both reports for 300 operators.
+- Another route's or a made-up `after`, repeated JSON names, other encodings, room types paged in Turkish order, and README.md's examples. A list of four million cancellations gets 500 for its memory, and not 400 `too_long`, but the server carries on.
