@@ -209,15 +209,54 @@ test "an operator can't cancel or move a no-show that's charged for a past night
   })
 }
 
-test "an operator may cancel a no-show until midnight, or later if it costs nothing" {
-  (deal, day) = each(
-    (three_rooms(), 10),
-    (three_rooms(charge_no_shows: false), 11),
-    (three_rooms(guaranteed: 1), 11),
-  )
+test "an operator can only rename a no-show, even on the day" {
+  with_no_show(Deal { ..three_rooms(), last: july(31) }, listed: 1, (sun, _) => {
+    for reply in [
+      sun.send([], ["A"]),
+      sun.send([party("A", july(25), july(28))]),
+      sun.send([party("A", july(10), july(12))]),
+      sun.send([party("A", july(10), july(13), "SEA")]),
+    ] {
+      expect reply.status() == 409
+      expect reply.text_at("code") == "past_night" and reply.text_at("field") == "A"
+    }
 
-  with_no_show(deal, listed: 1, (sun, _) => {
-    skip_to(july(day), "23:59")
+    renamed = sun.send([scenes.Listed { ..party("A", july(10), july(13)), guests: ["Ayşe"] }])
+    expect renamed.text_at("items.0.guests.0") == "Ayşe"
+    expect renamed.text_at("items.0.status") == "no_show"
+    expect sun.bill_july() == "100.00"
+  })
+}
+
+test "on the day, reception may cancel a no-show, and an operator guests who are still expected" {
+  in_june(three_rooms(), listed: 2, (sun, desk) => {
+    skip_to(july(10))
+    give_up_on(desk, a)
+    expect sun.send([], ["B"]).status() == 200
+    expect sun.through(desk).send([], ["A"]).status() == 200
+    expect sun.bill_july() == "0.00"
+  })
+}
+
+test "an operator can't cancel a no-show that a guarantee covers, if its block charges for them" {
+  charges = each(true, false)
+  in_june(three_rooms(charge_no_shows: charges), listed: 1, (sun, desk) => {
+    expect sun.amend(Deal { ..three_rooms(1, charges), last: july(10) }).status() == 200
+    skip_to(july(10))
+    give_up_on(desk, a)
+    skip_to(july(11))
+    reply = sun.send([], ["A"])
+    expect reply.status() == if charges { 409 } else { 200 }
+    if charges { expect reply.text_at("code") == "past_night" }
+
+    _ = check_in(desk, sun.through(desk).book(party("B", july(10), july(11))), july(10))
+    expect sun.bill_july() == if charges { "200.00" } else { "100.00" }
+  })
+}
+
+test "an operator may cancel a no-show whose block doesn't charge for them" {
+  with_no_show(three_rooms(charge_no_shows: false), listed: 1, (sun, _) => {
+    skip_to(july(each(10, 11)), "23:59")
     expect sun.send([], ["A"]).status() == 200
     expect july_amounts(sun)[2] == 0
   })
