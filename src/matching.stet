@@ -274,6 +274,13 @@ fn check_no_shows(
   operator: Locked,
   references: Map<Int, Text>,
 ) {
+  // An operator's token neither adds nor removes a no-show in a block that charges for them.
+  claim if succeeds and not operator.is_by_hotel {
+    every room, block in found {
+      if block.charge_no_shows { count_in(added, room) == 0 and count_in(removed, room) == 0 }
+    }
+  }
+
   // However many of its booked guests turn out to have come, a block that's closed, or past for an
   // operator's token, is billed for as many rooms as before.
   claim if succeeds {

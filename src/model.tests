@@ -166,6 +166,16 @@ fn Account.keeps_grounds_of(self, earlier: Account, is_closed: fn(Block) -> Bool
   true
 }
 
+// Whether each no-show in a block that charges for them is as it was, but for the guest's name.
+fn Account.keeps_no_shows_of(self, earlier: Account) -> Bool {
+  for at, was in earlier.parties {
+    is_hotels = earlier.blocks.any(block => block.terms.charge_no_shows and was.missed(block))
+    if is_hotels and Party { ..copy @parties[at], guest: was.guest } != was { return false }
+  }
+
+  true
+}
+
 fn Account.release_on_schedule(edit self, today: Int) {
   for at in 0..@blocks.size {
     taken = @taken_in(@blocks[at])
@@ -662,6 +672,7 @@ fn Hotel.take_step(edit self, action: Action) -> Bool {
       and next.account.keeps_grounds_of(@sides[@current].account, block => {
         block.is_invoiced or (action.is_operators() and block.night < @today)
       })
+      and (not action.is_operators() or next.account.keeps_no_shows_of(@sides[@current].account))
 
     expect reply.status() / 100 == if is_taken { 2 } else { 4 }
     next.account.release_on_schedule(@today)
@@ -1030,6 +1041,7 @@ test "the server and the model agree on each change to a no-show, charged or not
 
   change: Action = each(
     :send(:a, :cancel),
+    :send(:a, :extend),
     :send(:a, :stay(:standard, run(2, 3))),
     :hotel_sends(:cancel, :omit, :omit),
     :hotel_sends(:stay(:standard, run(2, 3)), :omit, :omit),
