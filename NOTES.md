@@ -1,9 +1,5 @@
 # Notes
 
-## Open questions
-- Should an operator be able to cancel its own no-show on the day? Its night isn't past until midnight, so until then the operator can cancel or move it, as any booking, and isn't charged.
-- Should an operator be kept from canceling a past no-show that costs it nothing? It still may, if the block doesn't have `charge_no_shows` or unused guarantees cover all of its no-shows. If a manager later changes that block's terms, the booking is no longer there to charge.
-
 ## Rules that must always hold
 1. A room night is never billed both as a stay and as an unused guarantee.
 2. Guaranteed rooms are used before returnable ones.
@@ -21,6 +17,7 @@
 14. Once every credited block has been billed again, the invoices less the credit notes come to just what one invoice would have, had it been made after all the corrections.
 15. A no-show adds at most one night's price to the bill, and nothing where its block doesn't have `charge_no_shows`.
 16. A total is always the stays, unused guarantees and no-shows, less the resale credit.
+17. No request with an operator's token cancels or moves a no-show whose block has `charge_no_shows`.
 
 ## Other rules
 - Dates are Antalya's. A night goes by the date of its evening, and a week runs from Monday to Sunday.
@@ -32,7 +29,7 @@
 - Contracts aren't limited by the rooms that the hotel has. The service doesn't know those, and takes reception's word for a resale or an upgrade.
 - A stay can't go beyond its block, even at reception. A manager makes room first, by adding a block, raising its rooms or moving its cutoff. For a list or an upgrade on a past night, only raising the guarantee makes room. It can be lowered again afterward.
 - A rooming list is taken whole or not at all, and leaves alone the bookings that it doesn't name.
-- A list that's sent with an operator's token gets 409 `past_night` if a booking would take or give up a room on a night before today, count such a night against another type, or change the number of no-shows charged for it. Its `field` is that booking's reference. This comes before any refusal about the blocks, and after `already_arrived`. Reception and managers may send lists for past nights.
+- A list that's sent with an operator's token gets 409 `past_night` if a booking would take or give up a room on a night before today, or count such a night against another type. So does one that would cancel a no-show whose block has `charge_no_shows`, or change its dates or type, even on the day or while a guarantee covers it. Its `field` is that booking's reference. This comes before any refusal about the blocks, and after `already_arrived`. Reception and managers may send lists for past nights.
 - A room that a list cancels can go to another booking in the same list, even after the cutoff.
 - Sending a line again changes only its guests' names, unless the booking was canceled, which restores it.
 - A line that gives the recorded arrival or early departure, in place of the booked one, also counts as sent again.
@@ -53,7 +50,7 @@
 - A block with `charge_no_shows` charges its price for each no-show beyond its unused guarantees, even if the room went to other guests. An unused guarantee that was resold still covers a no-show.
 - A booking that's no longer a no-show isn't charged, so the hotel waives the charge by canceling it.
 - Whatever would change the number of no-shows charged in a closed block gets 409 `already_invoiced`, until a manager credits that line. That goes for a waiver, and for guests who turn up on a later night. A change that leaves the number as it is, as when unused guarantees cover them all, is taken.
-- In judging whether an operator's list changes the no-shows charged for a past night, guests who are still expected are taken to have come.
+- An operator may cancel guests who are expected today, or a no-show whose block doesn't have `charge_no_shows`. If the block gets that term later, the booking is no longer there to charge.
 - Only past nights are invoiced, and only once every booking for them has arrived, been canceled or been marked a no-show.
 - A block is closed while it's on an invoice line that isn't credited. Other invoices skip it, and nothing that counts against it can change.
 - A credit note credits, whole and as billed, each line of its invoice that matches and isn't credited yet, even one of 0.00. If there's none, as for an unknown room type, it gets 409 `nothing_to_credit`. It's never changed or undone.

@@ -105,7 +105,8 @@ The checks on an upgrade's rank and dates are only tested. So are refusing an ar
 - Its rooms are accepted exactly when each block that it touches exists, isn't closed by an invoice, and has room for what's claimed less what's freed. So no guest gets a room that was resold or returned, nor, where the cutoff applies, one that it released.
 - With an operator's token, it takes and frees no room on a night before today. No later night is refused as past.
 - Rooms are saved only after those checks. The rooms that are checked and saved are just those that the bookings have gained or lost.
-- The no-shows that it adds or removes can't alter how many are charged in a closed block, nor with an operator's token on a night before today. That holds whether or not the block's expected guests come, and the check refuses nothing else. It goes by the block's present terms, and lets an operator cancel a no-show on the day (NOTES.md).
+- With an operator's token, it adds and removes no no-show in a block that has `charge_no_shows`. A list that cancels a no-show, or changes its dates or type, removes it.
+- The no-shows that it adds or removes can't alter how many are charged in a closed block, whether or not the block's expected guests come. These two checks on no-shows refuse nothing else.
 
 Counting the no-shows that a change adds and removes is only tested, as is the order of refusals. It's also only tested that the cutoff applies to lists and upgrades, and not to arrivals and departures.
 

@@ -223,7 +223,7 @@ fn check_room(found: read Block?, room: RoomNight, more: Int, today: Date, cutof
   }
 }
 
-// ## Whether the charge for no-shows may change
+// ## Whether the no-shows may change
 
 // A no-show takes no room, but a change to one can still alter a night's bill.
 fn judge_no_shows(
@@ -261,10 +261,6 @@ fn missed_by(booking: Booking) -> Taken? {
   Taken { operator_id: booking.operator_id, booking_id: booking.id, room, is_stay: false }
 }
 
-spec fn is_fixed_for(operator: Locked, block: Block, night: Date) -> Bool {
-  block.is_invoiced or (not operator.is_by_hotel and night < operator.today)
-}
-
 // `missed` is as the change leaves it.
 fn check_no_shows(
   added: [Taken],
@@ -281,13 +277,13 @@ fn check_no_shows(
     }
   }
 
-  // However many of its booked guests turn out to have come, a block that's closed, or past for an
-  // operator's token, is billed for as many rooms as before.
+  // However many of its booked guests turn out to have come, a closed block is billed for as many
+  // rooms as before.
   claim if succeeds {
     every room, block in found {
       now = missed.of(block)
       was = now - count_in(added, room) + count_in(removed, room)
-      if block.charge_no_shows and is_fixed_for(operator, block, room.night) {
+      if block.charge_no_shows and block.is_invoiced {
         every stays in 0..=block.allotment.booked {
           max(stays + now, block.allotment.guaranteed)
             == max(stays + was, block.allotment.guaranteed)
@@ -296,26 +292,30 @@ fn check_no_shows(
     }
   }
 
-  // It's only refused if such a block gains or loses a no-show that its guarantee may not cover.
+  // Only a block that charges for no-shows refuses one. It only refuses the hotel if it's closed,
+  // and gains or loses a no-show that its guarantee may not cover.
   claim if fails {
     any taken in added + removed {
       found.get(taken.room) is some(block)
         and block.charge_no_shows
-        and is_fixed_for(operator, block, taken.room.night)
-        and count_in(added, taken.room) != count_in(removed, taken.room)
-        and block.allotment.booked
-            + missed.of(block)
-            + max(count_in(removed, taken.room) - count_in(added, taken.room), 0)
-          > block.allotment.guaranteed
+        and if operator.is_by_hotel {
+          block.is_invoiced
+            and count_in(added, taken.room) != count_in(removed, taken.room)
+            and block.allotment.booked
+                + missed.of(block)
+                + max(count_in(removed, taken.room) - count_in(added, taken.room), 0)
+              > block.allotment.guaranteed
+        }
     }
   }
+
+  if not operator.is_by_hotel { check_not_chargeable(added + removed, found, references) }
 
   more = net_change(added, removed)
   altering = (added + removed).filter(taken => {
     found.get(taken.room) is some(block) and alters_bill(block, missed.of(block), more[taken.room])
   })
 
-  if not operator.is_by_hotel { check_not_past(altering, operator.today, references) }
   for taken in altering {
     found[taken.room].check_not_invoiced() catch e {
       fail error.with_field(e, references[taken.booking_id])
@@ -323,7 +323,7 @@ fn check_no_shows(
   }
 
   prove every taken in added + removed {
-    if found.get(taken.room) is some(block) and is_fixed_for(operator, block, taken.room.night) {
+    if found.get(taken.room) is some(block) and block.is_invoiced {
       is_billed_alike(
         block,
         missed.of(block),
@@ -333,10 +333,21 @@ fn check_no_shows(
   }
 
   prove every room, block in found {
-    if is_fixed_for(operator, block, room.night) {
+    if block.is_invoiced {
       is_billed_alike(block, missed.of(block), count_in(added, room) - count_in(removed, room))
     }
   }
+}
+
+// Such a no-show is the hotel's even while a guarantee covers it, since other guests may yet take
+// that room.
+fn check_not_chargeable(moved: [Taken], found: Map<RoomNight, Block>, references: Map<Int, Text>) {
+  kept = moved.first_where(taken => found.get(taken.room) is some(block) and block.charge_no_shows)
+    else return
+  fail error.with_field(
+    calendar.conflict_on(kept.room.night, "only the hotel can change a no-show", "past_night"),
+    references[kept.booking_id],
+  )
 }
 
 spec fn is_billed_alike(block: Block, now: Int, more: Int) -> Bool {

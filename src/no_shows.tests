@@ -270,6 +270,7 @@ test "an operator can't cancel a no-show whose guarantee another booking may nee
     give_up_on(desk, b)
     expect refusal(sun.send([], ["A"])) == "409 past_night"
     expect refusal(sun.send([], ["A", "B"])) == "409 past_night"
+    expect sun.send([], ["B", "A"]).text_at("field") == "B"
     expect july_amounts(sun) == [0, 300, 100, 0, 400]
   })
 }
@@ -330,6 +331,18 @@ test "a waiver that races an invoice is either left off it or refused" {
       is_waived = waiver.status() == 200
       expect is_waived or refusal(waiver) == "409 already_invoiced"
       expect invoice.json_at("amounts.total") == if is_waived { "0.00" } else { "100.00" }
+    })
+  })
+}
+
+test "of a no-show and an operator's cancellation that come at once, only one is taken" {
+  in_june(three_rooms(), listed: 1, (sun, desk) => {
+    skip_to(july(10))
+    simulate(only: [], () => {
+      (missed, canceled) = tasks.all(() => desk.post("{a}/no-show", ""), () => sun.send([], ["A"]))
+      expect [missed.status(), canceled.status()].sorted() == [200, 409]
+      expect desk.get(a).text_at("status")
+        == if missed.status() == 200 { "no_show" } else { "canceled" }
     })
   })
 }

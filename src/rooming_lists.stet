@@ -74,7 +74,8 @@ fn receive(
     })
   }
 
-  matching.recount(edit tx, operator, known.values(), changed, cutoff: :applies)
+  earlier = references.filter_map(reference => copy known.get(reference))
+  matching.recount(edit tx, operator, earlier, changed, cutoff: :applies)
   http.Noted { note: (), reply: changed.map(booking => booking.id) }
 }
 
