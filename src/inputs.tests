@@ -1,6 +1,11 @@
+import json
 import keys { KeyChecks }
-import server/scenarios
-import ./scenes { check_in, credit, july, manager, skip_to, test_keys, with_july_booking }
+import server/scenarios { anonymous, served_routes }
+import server/test_db
+import ./scenes {
+  Deal, check_in, credit, july, manager, open_hotel, party, skip_to, test_keys, with_july_booking,
+  with_server,
+}
 
 with scenarios
 with Keys, KeyChecks = test_keys()
@@ -34,5 +39,110 @@ test "an arrival isn't recorded or undone with a misplaced or misspelled input" 
     expect desk.get(booking).text_at("status") == "arrived"
     undone = desk.delete("{arrival}?{each("no_show", "no%5Fshow")}=true")
     expect undone.text_at("status") == "no_show"
+  })
+}
+
+// ## Every route that writes
+
+data Write { method: Text, route: Text, body: Text = "", query: Text = "" }
+
+fn post(route: Str, body: Str = "") -> Write { Write { method: "POST", route, body } }
+fn put(route: Str, body: Str) -> Write { Write { method: "PUT", route, body } }
+fn delete(route: Str, query: Str = "") -> Write { Write { method: "DELETE", route, query } }
+
+// A request for each route. They all work in this order, in a hotel that has just opened.
+fn writes() -> List<Write> {
+  terms = Deal { first: -1, last: 10 }.body()
+  list = json.object().put("bookings", [party("a", 1, 3)]).finish()
+  tenth = `{"room_type":"STD","first_night":"2027-03-10","last_night":"2027-03-10"}`
+  [
+    post("/room-types", `{"code":"VILLA","name":"Villa","rank":9}`),
+    post("/operators", `{"name":"Sea","currency":"EUR"}`),
+    post("/accounts", `{"name":"desk","role":"reception"}`),
+    post("/accounts/:id/token"),
+    delete("/accounts/:id/token"),
+    post("/operators/:id/blocks", terms),
+    put("/operators/:id/blocks", with_member(terms, "charge_no_shows", "true")),
+    post("/operators/:id/returns", with_member(tenth, "rooms", "1")),
+    post("/operators/:id/rooming-lists", list),
+    post("/bookings/:id/no-show"),
+    put("/bookings/:id/arrival", `{"date":"2027-03-01"}`),
+    put("/bookings/:id/departure", `{"date":"2027-03-02"}`),
+    post(
+      "/bookings/:id/upgrades",
+      `{"room_type":"SEA","chosen_by":"hotel","first_night":"2027-03-01"}`,
+    ),
+    post("/bookings/:id/upgrades/undo"),
+    delete("/bookings/:id/arrival", "no_show=true"),
+    post("/operators/:id/resales", with_member(tenth, "reference", `"web"`)),
+    delete("/resales/:id"),
+    post("/operators/:id/invoices", `{"first_night":"2027-02-27","last_night":"2027-02-28"}`),
+    post("/invoices/:id/credit-notes", `{"reason":"Disputed"}`),
+  ]
+}
+
+fn with_member(object: Str, name: Str, value: Str) -> Text {
+  rest = if object.is_empty() { "}" } else { ",{object[1..]}" }
+  "\{{json.quote(name)}:{value}{rest}"
+}
+
+// Returns the reply's status.
+fn Write.send(self, sender: scenarios.TestClient = manager()) -> Int {
+  // The first account is the admin's, whose token isn't stored.
+  path = @route.replace(":id", if @route.starts_with("/accounts") { "2" } else { "1" })
+  sender.call(@method, if @query.is_empty() { path } else { "{path}?{@query}" }, @body).status()
+}
+
+// The same request, with each kind of input that it has no use for.
+fn Write.with_strays(self) -> List<Write> {
+  var pairs: List<Text> = ["stray=1", "stray=", "stray", "=1", "id=1", "limit=1", "NO_SHOW=true"]
+  if @query.is_empty() { pairs.push("no_show=true") }
+
+  var bodies: List<Text> = [
+    with_member(@body, "no_show", "true"),
+    with_member(@body, "stray", "null"),
+  ]
+  if @body.is_empty() {
+    bodies += ["no_show=true", `[{"stray":1}]`, `{}{"stray":1}`]
+  } else {
+    for name, _ in json.decode<Map<Text, json.RawJson>>(@body) { pairs.push("{name}=1") }
+    if @body.contains(`[{`) { bodies.push(@body.replace(`[{`, `[{"stray":1,`)) }
+  }
+
+  pairs.map(pair => Write { ..copy self, query: "{@query}&{pair}".trim_prefix("&") })
+    + bodies.map(body => Write { ..copy self, body })
+}
+
+fn all_rows() -> List<List<Text?>> {
+  test_db.rows("""
+    select query_to_xml('table ' || tablename, false, true, '')::text from pg_tables
+    where schemaname = current_schema() order by tablename
+    """)
+}
+
+test "no route writes anything with one of its inputs ignored" {
+  with_server(() => {
+    _ = open_hotel()
+    expect Set.of(writes().map(write => (write.method, write.route)))
+      == Set.of(served_routes().filter(((method, _)) => method is not "GET" | "HEAD"))
+
+    no_body = each("", `{}`, "\{ }\n")
+    for write in writes() {
+      before = all_rows()
+      expect write.with_strays().filter(wrong => wrong.send() != 400) == []
+      expect all_rows() == before
+
+      right = Write { ..copy write, body: if write.body.is_empty() { no_body } else { write.body } }
+      expect right.send() / 100 == 2 and all_rows() != before
+    }
+  })
+}
+
+test "a stray input doesn't hide that its sender may not use the route" {
+  with_server(() => {
+    sun = open_hotel()
+    for wrong in post("/bookings/:id/no-show").with_strays() {
+      expect wrong.send(anonymous()) == 401 and wrong.send(sun.client) == 403
+    }
   })
 }
