@@ -18,6 +18,7 @@
 15. A no-show adds at most one night's price to the bill, and nothing where its block doesn't have `charge_no_shows`.
 16. A total is always the stays, unused guarantees and no-shows, less the resale credit.
 17. No request with an operator's token cancels or moves a no-show whose block has `charge_no_shows`.
+18. No write is done with one of its inputs ignored.
 
 ## Other rules
 - Dates are Antalya's. A night goes by the date of its evening, and a week runs from Monday to Sunday.

@@ -47,33 +47,38 @@ To waive a no-show's charge, reception or a manager cancels the booking with a r
 
 Each account has a bearer token and a role: `operator`, `reception` or `manager`. A role may do all that those before it may, and an operator's account reaches only its own operator's data. `?` marks an optional input.
 
-| Route | Least role | Body or query |
-|-|-|-|
-| `POST /accounts`, `GET /accounts` | manager | `name`, `role`, and for an operator's, `operator_id` |
-| `POST`, `DELETE /accounts/:id/token` | manager | Issues a token in place of the last, or revokes it |
-| `POST /room-types` | manager | `code`, `name`, `rank` (higher is better) |
-| `POST /operators` | manager | `name`, `currency` |
-| `GET /room-types`, `/operators`, `/operators/:id` | operator | |
-| `POST`, `PUT /operators/:id/blocks` | manager | Contracts or amends: `room_type`, `first_night`, `last_night`, `guaranteed`, `returnable`, `price`, `release_days`, `charge_no_shows?` |
-| `GET /operators/:id/blocks` | operator | `room_type?`, `first_night?`, `last_night?` |
-| `POST /operators/:id/returns` | operator | `room_type`, `first_night`, `last_night`, `rooms` |
-| `POST /operators/:id/rooming-lists` | operator | `bookings?` as above, `cancellations?` (a list of references) |
-| `GET /bookings`, `/bookings/:id` | operator | `operator_id?`, `reference?`, `arrival?`, `night?`, `status?` (`expected`, `arrived`, `no_show`, `canceled`) |
-| `PUT`, `DELETE /bookings/:id/arrival` | reception | `date`, and `left_on?` to record the departure too. Deleting undoes the arrival, and with `?no_show=true` leaves a no-show |
-| `PUT /bookings/:id/departure` | reception | `date`, for an early departure |
-| `POST /bookings/:id/no-show` | reception | |
-| `POST /bookings/:id/upgrades` | reception | `room_type`, `chosen_by` (`hotel`, `operator`), `first_night`, `last_night?` |
-| `POST /bookings/:id/upgrades/undo` | reception | Undoes the latest |
-| `POST /operators/:id/resales` | reception | One room: `reference`, `room_type`, `first_night`, `last_night` |
-| `GET /resales`, `DELETE /resales/:id` | reception | `operator_id?` |
-| `POST /operators/:id/invoices` | manager | `first_night`, `last_night`. Its `amounts` are `for_stays`, `for_unused_guarantees`, `for_no_shows`, `resale_credit` and `total` |
-| `GET /invoices`, `/invoices/:id`, `/invoices/:id/lines` | operator | `operator_id?` |
-| `POST /invoices/:id/credit-notes` | manager | `reason`, `first_night?`, `last_night?`, `room_type?`. Adds to the invoice's `credited`, and gives each line that it credits a `credit_note_id` |
-| `GET /credit-notes`, `/credit-notes/:id`, `/credit-notes/:id/lines` | operator | `operator_id?`, `invoice_id?` |
-| `GET /operators/:id/statement` | operator | `first_night`, `last_night`. Gives `currency`, `invoiced`, `credited`, `net` and `blocks_to_rebill` for those nights |
-| `GET /reports/released` | reception | Rooms back on sale each night: `first_night`, `last_night` |
-| `GET /reports/unfilled` | manager | Room nights by week, operator and type: `first_night`, `last_night`, `operator_id?` |
-| `GET /healthz` | none | Says that the server is running, without asking the database |
+| Route | Least role | JSON body | Query | Notes |
+|-|-|-|-|-|
+| `POST /accounts` | manager | `name`, `role`, and for an operator's, `operator_id` | | |
+| `GET /accounts` | manager | | | |
+| `POST`, `DELETE /accounts/:id/token` | manager | | | Issues a token in place of the last, or revokes it |
+| `POST /room-types` | manager | `code`, `name`, `rank` (higher is better) | | |
+| `POST /operators` | manager | `name`, `currency` | | |
+| `GET /room-types`, `/operators`, `/operators/:id` | operator | | | |
+| `POST`, `PUT /operators/:id/blocks` | manager | `room_type`, `first_night`, `last_night`, `guaranteed`, `returnable`, `price`, `release_days`, `charge_no_shows?` | | Contracts or amends |
+| `GET /operators/:id/blocks` | operator | | `room_type?`, `first_night?`, `last_night?` | |
+| `POST /operators/:id/returns` | operator | `room_type`, `first_night`, `last_night`, `rooms` | | |
+| `POST /operators/:id/rooming-lists` | operator | `bookings?` as above, `cancellations?` (a list of references) | | |
+| `GET /bookings`, `/bookings/:id` | operator | | `operator_id?`, `reference?`, `arrival?`, `night?`, `status?` (`expected`, `arrived`, `no_show`, `canceled`) | |
+| `PUT /bookings/:id/arrival` | reception | `date`, and `left_on?` to record the departure too | | |
+| `DELETE /bookings/:id/arrival` | reception | | `no_show?` | Undoes the arrival, and with `?no_show=true` leaves a no-show |
+| `PUT /bookings/:id/departure` | reception | `date` | | For an early departure |
+| `POST /bookings/:id/no-show` | reception | | | |
+| `POST /bookings/:id/upgrades` | reception | `room_type`, `chosen_by` (`hotel`, `operator`), `first_night`, `last_night?` | | |
+| `POST /bookings/:id/upgrades/undo` | reception | | | Undoes the latest |
+| `POST /operators/:id/resales` | reception | `reference`, `room_type`, `first_night`, `last_night` | | One room |
+| `GET /resales` | reception | | `operator_id?` | |
+| `DELETE /resales/:id` | reception | | | |
+| `POST /operators/:id/invoices` | manager | `first_night`, `last_night` | | Its `amounts` are `for_stays`, `for_unused_guarantees`, `for_no_shows`, `resale_credit` and `total` |
+| `GET /invoices`, `/invoices/:id`, `/invoices/:id/lines` | operator | | `operator_id?` | |
+| `POST /invoices/:id/credit-notes` | manager | `reason`, `first_night?`, `last_night?`, `room_type?` | | Adds to the invoice's `credited`, and gives each line that it credits a `credit_note_id` |
+| `GET /credit-notes`, `/credit-notes/:id`, `/credit-notes/:id/lines` | operator | | `operator_id?`, `invoice_id?` | |
+| `GET /operators/:id/statement` | operator | | `first_night`, `last_night` | Gives `currency`, `invoiced`, `credited`, `net` and `blocks_to_rebill` for those nights |
+| `GET /reports/released` | reception | | `first_night`, `last_night` | Rooms back on sale each night |
+| `GET /reports/unfilled` | manager | | `first_night`, `last_night`, `operator_id?` | Room nights by week, operator and type |
+| `GET /healthz` | none | | | Says that the server is running, without asking the database |
+
+A POST, PUT or DELETE that has any other name in its body or its query gets 400, and does nothing. One that reads no body takes none, or `{}`. A GET ignores names that it doesn't read.
 
 A list is `{"items": […], "next": …}`, and takes `limit`, and `after` set to the last page's `next`. A refusal has an `error`, and often a `code` such as `block_full` and a `field`, which names the bad input or the booking's reference. A write that's retried with the same `Idempotency-Key` header is done once, except on the token routes. A retried list shows its bookings as they are by then.
 

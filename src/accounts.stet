@@ -9,6 +9,7 @@ import server/owned
 import server/row
 import server/verbs { Verbs }
 import ./access { Manager, Role }
+import ./inputs { NoBody, NoQuery }
 import ./operators
 
 pub fn add_routes(edit router: access.Router) {
@@ -26,7 +27,7 @@ data NewAccount is Json { name: Name, role: Role, operator_id: Int? = none }
 data Added is Json, Row { id: Int }
 data Account is Json, Row { id: Int, name: Text, role: Role, operator_id: Int? }
 
-fn add_account(manager: Manager, edit tx: Tx, new: NewAccount) -> Created<Added> {
+fn add_account(manager: Manager, edit tx: Tx, new: NewAccount, _: NoQuery) -> Created<Added> {
   error.check(
     (new.role == :operator) == (new.operator_id is not none),
     "an operator's account needs an operator_id, and no other account may have one",
@@ -46,14 +47,14 @@ fn list_accounts(manager: Manager, edit tx: Tx, paging: owned.Wanted<500>) -> Pa
 }
 
 // The account's last token stops working.
-fn replace_token(manager: Manager, edit tx: Tx, id: Int) -> http.Response {
+fn replace_token(manager: Manager, edit tx: Tx, id: Int, _: NoQuery, _: NoBody) -> http.Response {
   check_token_is_stored(id)
   token = auth.new_token()
   manager.writing(edit tx).set_token(edit tx, id, token.hash)
   http.json_with_token(201, "token", token)
 }
 
-fn revoke_token(manager: Manager, edit tx: Tx, id: Int) {
+fn revoke_token(manager: Manager, edit tx: Tx, id: Int, _: NoQuery, _: NoBody) {
   check_token_is_stored(id)
   manager.writing(edit tx).set_token(edit tx, id, none)
 }

@@ -11,6 +11,7 @@ import ./allotment { Rooms }
 import ./billing { Price }
 import ./blocks { Block, BlockView }
 import ./calendar
+import ./inputs { NoQuery }
 import ./room_types { Code }
 
 pub fn add_routes(edit router: access.Router) {
@@ -54,7 +55,13 @@ data NewBlock is Row {
   charge_no_shows: Bool,
 }
 
-fn add_blocks(manager: Manager, edit tx: Tx, id: Int, terms: Terms) -> Created<Changed> {
+fn add_blocks(
+  manager: Manager,
+  edit tx: Tx,
+  id: Int,
+  terms: Terms,
+  _: NoQuery,
+) -> Created<Changed> {
   operator = manager.user.lock(edit tx, id)
   _ = room_types.find(edit tx, terms.room_type)
   new = calendar.nights(terms.first_night, terms.last_night).map(night => NewBlock {
@@ -77,7 +84,7 @@ fn add_blocks(manager: Manager, edit tx: Tx, id: Int, terms: Terms) -> Created<C
 }
 
 // A later cutoff takes released rooms back from the hotel, which is how it accepts a late booking.
-fn amend_blocks(manager: Manager, edit tx: Tx, id: Int, terms: Terms) -> Changed {
+fn amend_blocks(manager: Manager, edit tx: Tx, id: Int, terms: Terms, _: NoQuery) -> Changed {
   operator = manager.user.lock(edit tx, id)
   found = blocks.for_nights(edit tx, operator, terms.room_type, terms.first_night, terms.last_night)
   for block in found {
@@ -102,7 +109,7 @@ fn amend_blocks(manager: Manager, edit tx: Tx, id: Int, terms: Terms) -> Changed
 type SomeRooms = Rooms where it >= 1
 data Return is Json { room_type: Code, first_night: Date, last_night: Date, rooms: SomeRooms }
 
-fn return_rooms(user: User, edit tx: Tx, id: Int, back: Return) -> Changed {
+fn return_rooms(user: User, edit tx: Tx, id: Int, back: Return, _: NoQuery) -> Changed {
   operator = user.lock(edit tx, id)
   found = blocks.for_nights(edit tx, operator, back.room_type, back.first_night, back.last_night)
   for block in found {

@@ -13,6 +13,7 @@ import server/verbs { Verbs }
 import ./access { CreditNotes, Locked, Manager, User }
 import ./billing { Totals }
 import ./calendar
+import ./inputs { NoQuery }
 import ./invoices { Bill, Line }
 import ./room_types { Code }
 
@@ -45,7 +46,13 @@ data CreditNote is Json, Row {
   amounts: Totals,
 }
 
-fn issue(manager: Manager, edit tx: Tx, id: Int, new: NewCreditNote) -> Created<CreditNote> {
+fn issue(
+  manager: Manager,
+  edit tx: Tx,
+  id: Int,
+  new: NewCreditNote,
+  _: NoQuery,
+) -> Created<CreditNote> {
   invoice = invoices.find(manager.user, edit tx, id)
   if new.first_night is some(first) and new.last_night is some(last) {
     calendar.check_span(first, last)

@@ -14,6 +14,7 @@ import ./access { Invoices, Locked, Manager, User }
 import ./billing { Charge, Money, Totals }
 import ./blocks { Block }
 import ./calendar
+import ./inputs { NoQuery }
 import ./no_shows { Tally }
 import ./operators
 
@@ -55,7 +56,7 @@ pub data Line is Json, Row {
 
 data NewLine is Row { invoice_id: Int, operator_id: Int, line: Line }
 
-fn issue(manager: Manager, edit tx: Tx, id: Int, period: Period) -> Created<Invoice> {
+fn issue(manager: Manager, edit tx: Tx, id: Int, period: Period, _: NoQuery) -> Created<Invoice> {
   operator = manager.user.lock(edit tx, id)
   unbilled = unbilled_blocks(edit tx, operator, period)
   Bill { lines, amounts } = bill_for(unbilled, no_shows.find(edit tx, operator, unbilled))

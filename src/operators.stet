@@ -8,6 +8,7 @@ import server/owned
 import server/row_ids { Id }
 import server/verbs { Verbs }
 import ./access { Manager, Operators, User }
+import ./inputs { NoQuery }
 
 pub fn add_routes(edit router: access.Router) {
   router.change("POST /operators", add_operator)
@@ -26,7 +27,7 @@ data NewOperator is Json { name: Name, currency: Currency }
 // All of an operator's prices and invoices are in its currency.
 pub data Operator is Json, Row { id: Id<Operators>, name: Text, currency: Text }
 
-fn add_operator(manager: Manager, edit tx: Tx, new: NewOperator) -> Created<Operator> {
+fn add_operator(manager: Manager, edit tx: Tx, new: NewOperator, _: NoQuery) -> Created<Operator> {
   operators = manager.writing(edit tx).operators()
   added = tx.execute_one<Operator>("""
     insert into {operators} (name, currency) values ({new.name}, {new.currency})

@@ -8,6 +8,7 @@ import server/verbs { Verbs }
 import ./access { Desk }
 import ./bookings { Booking, BookingView }
 import ./calendar
+import ./inputs { NoBody, NoQuery }
 import ./matching
 import ./stay { Stay }
 
@@ -21,7 +22,7 @@ pub fn add_routes(edit router: access.Router) {
 // The date has no default, since guests who land at 02:00 arrive for the night of the day before.
 data Arrival is Json { date: Date, left_on: Date? }
 
-fn record_arrival(desk: Desk, edit tx: Tx, id: Int, when: Arrival) -> BookingView {
+fn record_arrival(desk: Desk, edit tx: Tx, id: Int, when: Arrival, _: NoQuery) -> BookingView {
   error.check(when.date <= calendar.today(), "an arrival can't be in the future", "bad_dates")
   change_stay(desk, edit tx, id, stay => {
     if when.left_on is some(left) { stay.stayed(when.date, left) } else { stay.arrived(when.date) }
@@ -31,22 +32,28 @@ fn record_arrival(desk: Desk, edit tx: Tx, id: Int, when: Arrival) -> BookingVie
 // Guests who are expected again need all their booked nights back. A no-show needs none.
 data Undo is http.Query { no_show: Bool = false }
 
-fn undo_arrival(desk: Desk, edit tx: Tx, id: Int, undo: Undo) -> BookingView {
+fn undo_arrival(
+  desk: Desk,
+  edit tx: Tx,
+  id: Int,
+  undo: inputs.Query<Undo>,
+  _: NoBody,
+) -> BookingView {
   today = calendar.today()
   change_stay(desk, edit tx, id, stay => {
     expected = stay.without_arrival()
-    if undo.no_show { expected.missed(today) } else { expected }
+    if undo.value.no_show { expected.missed(today) } else { expected }
   })
 }
 
 data Departure is Json { date: Date }
 
 // The date may be in the future, so that a room is freed as soon as its guests give notice.
-fn record_departure(desk: Desk, edit tx: Tx, id: Int, when: Departure) -> BookingView {
+fn record_departure(desk: Desk, edit tx: Tx, id: Int, when: Departure, _: NoQuery) -> BookingView {
   change_stay(desk, edit tx, id, stay => stay.departed(when.date))
 }
 
-fn record_no_show(desk: Desk, edit tx: Tx, id: Int) -> BookingView {
+fn record_no_show(desk: Desk, edit tx: Tx, id: Int, _: NoQuery, _: NoBody) -> BookingView {
   today = calendar.today()
   change_stay(desk, edit tx, id, stay => stay.missed(today))
 }

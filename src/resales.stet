@@ -13,6 +13,7 @@ import ./access { Desk, Resales }
 import ./blocks
 import ./bookings { Reference }
 import ./calendar
+import ./inputs { NoBody, NoQuery }
 import ./room_types { Code }
 
 pub fn add_routes(edit router: access.Router) {
@@ -40,7 +41,7 @@ data Resale is Json, Row {
 
 data ResoldNight is Row { operator_id: Int, night: Date, room_type: Text, resale_id: Int }
 
-fn resell(desk: Desk, edit tx: Tx, id: Int, new: NewResale) -> Created<Resale> {
+fn resell(desk: Desk, edit tx: Tx, id: Int, new: NewResale, _: NoQuery) -> Created<Resale> {
   operator = desk.user.lock(edit tx, id)
   sold = blocks.for_nights(edit tx, operator, new.room_type, new.first_night, new.last_night)
   resale = tx.execute_one<Resale>("""
@@ -83,7 +84,7 @@ fn list_resales(
 }
 
 // Its room nights are deleted with it.
-fn undo(desk: Desk, edit tx: Tx, id: Int) {
+fn undo(desk: Desk, edit tx: Tx, id: Int, _: NoQuery, _: NoBody) {
   resale = error.found(tx.find<Resale>(desk.resales(), id))
   operator = desk.user.lock(edit tx, resale.operator_id)
 

@@ -8,6 +8,7 @@ import server/owned
 import server/row_ids { Id }
 import server/verbs { Verbs }
 import ./access { Manager, RoomTypes, User }
+import ./inputs { NoQuery }
 
 pub fn add_routes(edit router: access.Router) {
   router.change("POST /room-types", add_room_type)
@@ -23,7 +24,7 @@ type Rank = Int where 0 <= it <= 1_000_000
 data NewRoomType is Json { code: Code, name: Name, rank: Rank }
 pub data RoomType is Json, Row { code: Id<RoomTypes>, name: Text, rank: Int }
 
-fn add_room_type(manager: Manager, edit tx: Tx, new: NewRoomType) -> Created<RoomType> {
+fn add_room_type(manager: Manager, edit tx: Tx, new: NewRoomType, _: NoQuery) -> Created<RoomType> {
   room_types = manager.writing(edit tx).room_types()
   added = tx.execute_one<RoomType>("""
     insert into {room_types} (code, name, rank)

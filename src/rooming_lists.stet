@@ -10,6 +10,7 @@ import server/verbs { Verbs }
 import ./access { Locked, User }
 import ./bookings { Booking, BookingView, Reference }
 import ./calendar { max_nights }
+import ./inputs { NoQuery }
 import ./matching
 import ./room_types { Code }
 import ./stay { Status, Stay }
@@ -46,6 +47,7 @@ fn receive(
   edit tx: Tx,
   id: Int,
   list: Installment,
+  _: NoQuery,
 ) -> http.Noted<db.NoNote, List<Int>> {
   references = list.bookings.map(line => line.reference) + list.cancellations
   error.check(references.size <= max_lines, "a list may name {max_lines} bookings", "too_long")

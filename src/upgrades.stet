@@ -5,6 +5,7 @@ import server/db { Tx }
 import server/verbs { Verbs }
 import ./access { Desk, Locked }
 import ./bookings { Booking, BookingView }
+import ./inputs { NoBody, NoQuery }
 import ./matching
 import ./room_types
 import ./stay { Upgrade }
@@ -16,7 +17,7 @@ pub fn add_routes(edit router: access.Router) {
 
 const max_upgrades = 50
 
-fn add_upgrade(desk: Desk, edit tx: Tx, id: Int, upgrade: Upgrade) -> BookingView {
+fn add_upgrade(desk: Desk, edit tx: Tx, id: Int, upgrade: Upgrade, _: NoQuery) -> BookingView {
   (operator, booking) = bookings.lock(desk.user, edit tx, id)
   earlier = booking.upgrades.value
   if earlier.size >= max_upgrades {
@@ -43,7 +44,7 @@ fn add_upgrade(desk: Desk, edit tx: Tx, id: Int, upgrade: Upgrade) -> BookingVie
   save(edit tx, operator, booking, earlier + [upgrade])
 }
 
-fn undo_latest(desk: Desk, edit tx: Tx, id: Int) -> BookingView {
+fn undo_latest(desk: Desk, edit tx: Tx, id: Int, _: NoQuery, _: NoBody) -> BookingView {
   (operator, booking) = bookings.lock(desk.user, edit tx, id)
   var kept = copy booking.upgrades.value
   if kept.pop() is none {
