@@ -1,12 +1,13 @@
 import keys { KeyChecks }
+import tasks
 import server/db { Schema }
 import server/scenarios { Reply }
 import server/test_db
 import ./database
 import ./main
 import ./scenes {
-  Listed, TestOperator, july, july_deal, manager, new_operator, party, refusal, skip_to, test_keys,
-  with_july_booking,
+  Deal, Listed, TestOperator, july, july_deal, manager, new_operator, open_hotel, party, refusal,
+  skip_to, test_keys, with_july_booking, with_server,
 }
 
 with scenarios
@@ -21,7 +22,7 @@ fn expect_similar(reply: Reply, reference: Str) {
 
 test "a retyped reference makes no second booking" {
   with_july_booking((sun, desk, _) => {
-    _ = sun.amend(scenes.Deal { ..july_deal(), returnable: 3 })
+    _ = sun.amend(Deal { ..july_deal(), returnable: 3 })
     expect sun.send([line("ST-1")], ["A"]).status() == 200
     if each(false, true) { expect sun.send([], ["ST-1"]).status() == 200 }
 
@@ -38,6 +39,80 @@ test "a retyped reference makes no second booking" {
     sea = new_operator("Sea")
     _ = sea.contract(july_deal())
     expect sea.send([line("st-1")]).status() == 200
+  })
+}
+
+test "of similar references that come at once, only one is taken" {
+  with_server(() => {
+    sun = open_hotel()
+    _ = sun.contract(Deal {})
+    statuses =
+      tasks.map_index(4, at => sun.through(manager()).send([party("a".pad_end(at + 1))]).status())
+    expect statuses.sorted() == [200, 409, 409, 409]
+  })
+}
+
+// ## Any spellings
+
+// No two of these are similar, since only spaces at the ends, and the case of A to Z, are ignored.
+table Stem        | letters: Str {
+  blank           | ""
+  plain           | "aiz"
+  spaced          | "a iz"
+  tabbed          | "aiz\t"
+  small_cedilla   | "aşz"
+  capital_cedilla | "aŞz"
+}
+
+type Spaces = Int where 0 <= it <= 2
+data Spelling { stem: Stem, is_in_capitals: Bool, before: Spaces, after: Spaces }
+
+fn Spelling.reference(self) -> Text {
+  letters = if @is_in_capitals { @stem.letters.upper_ascii() } else { copy @stem.letters }
+  "{" ".repeat(@before)}{letters}{" ".repeat(@after)}".pad_end(1)
+}
+
+type Spellings = List<Spelling> where 1 <= it.size <= 3
+data Sending { is_by_sun: Bool, spellings: Spellings, then_cancels: Bool }
+type Sendings = List<Sending> where 20 <= it.size <= 30
+
+test "a list is refused just if it has a new spelling of an operator's reference" (
+  lists: Sendings,
+) {
+  with_server(() => {
+    (sun, sea) = (open_hotel(), new_operator("Sea"))
+    for operator in [sun, sea] { _ = operator.contract(Deal { guaranteed: 50 }) }
+
+    // Each operator's one spelling of each stem.
+    var booked = Map<(Int, Stem), Text>()
+    for list in lists {
+      operator = if list.is_by_sun { sun } else { sea }
+      var next = copy booked, retyped = List<Text>()
+      for spelling in list.spellings {
+        reference = spelling.reference()
+        if next.get_or_insert((operator.id, spelling.stem), reference) != reference {
+          retyped.push(reference)
+        }
+      }
+
+      references = list.spellings.map(spelling => spelling.reference())
+      reply = operator.send(references.map(reference => party(reference)))
+      if Set.of(references).size < references.size {
+        expect refusal(reply) == "400 repeated_reference"
+      } else if retyped.first() is some(reference) {
+        expect_similar(reply, reference)
+      } else {
+        expect reply.status() == 200
+        booked = next
+        if list.then_cancels {
+          _ = operator.send([], references.map(reference => reference[..]))
+        }
+      }
+    }
+
+    all = manager().get("/bookings")
+    expect List.filled_by(all.int_at("items.size"), at => all.text_at("items.{at}.reference"))
+      == booked.values()
   })
 }
 

@@ -450,5 +450,25 @@ pub Migrations is db.Schema {
         """,
     ),
     db_rules.drop("line_is_only_credited_once"),
+
+    // Under the "C" collation, lower changes only A to Z, whatever the database's locale. The index
+    // can't be unique, since some references were similar before there was a rule against it.
+    db.step(
+      "index_similar_references",
+      """
+        create index concurrently if not exists booking_by_similar_reference
+          on booking (lower(btrim(reference) collate "C"), operator_id)
+        """,
+    ),
+    db_rules.on_insert(
+      "new_reference_is_not_similar",
+      "booking",
+      """
+        not exists (
+          select 1 from booking
+          where operator_id = new.operator_id and id <> new.id
+            and lower(btrim(reference) collate "C") = lower(btrim(new.reference) collate "C"))
+        """,
+    ),
   ]
 }

@@ -321,3 +321,20 @@ test "the database keeps a line's no-shows as it's credited, even at a price of 
     expect breaks("line_is_credited_once_as_billed", forged.statement())
   })
 }
+
+fn booking_by_hand(reference: Str) -> Sql {
+  """
+    insert into booking (operator_id, reference, guests, room_type, arrival, departure, status)
+    values (1, {reference}, array['Anna'], 'STD', '2027-03-10', '2027-03-13', 'canceled')
+    """
+}
+
+test "the database refuses a new reference that's similar to another of its operator's" {
+  with_server(() => {
+    _ = open_hotel()
+    for reference in ["ST-1", "ST 1"] { expect objection_to(booking_by_hand(reference)) is none }
+    for reference in ["st-1", " ST-1 "] {
+      expect breaks("new_reference_is_not_similar", booking_by_hand(reference))
+    }
+  })
+}
