@@ -19,6 +19,7 @@
 16. A total is always the stays, unused guarantees and no-shows, less the resale credit.
 17. No request with an operator's token cancels or moves a no-show whose block has `charge_no_shows`.
 18. No write is done with one of its inputs ignored.
+19. No list makes a new booking whose reference is similar to another of its operator's.
 
 ## Other rules
 - Dates are Antalya's. A night goes by the date of its evening, and a week runs from Monday to Sunday.
@@ -31,6 +32,8 @@
 - A stay can't go beyond its block, even at reception. A manager makes room first, by adding a block, raising its rooms or moving its cutoff. For a list or an upgrade on a past night, only raising the guarantee makes room. It can be lowered again afterward.
 - A rooming list is taken whole or not at all, and leaves alone the bookings that it doesn't name.
 - A list that's sent with an operator's token gets 409 `past_night` if a booking would take or give up a room on a night before today, or count such a night against another type. So does one that would cancel a no-show whose block has `charge_no_shows`, or change its dates or type, even on the day or while a guarantee covers it. Its `field` is that booking's reference. This comes before any refusal about the blocks, and after `already_arrived`. Reception and managers may send lists for past nights.
+- References are similar if they match when spaces at either end, and the case of A to Z, are ignored. A tab isn't a space, and Ş isn't similar to ş.
+- A line that would make a new booking gets 409 `similar_reference`, with its own reference as `field`, if that's similar to one that the operator has, even a canceled one, or to an earlier line's. References are kept and looked up exactly as sent, so similar ones from an earlier build are separate bookings.
 - A room that a list cancels can go to another booking in the same list, even after the cutoff.
 - Sending a line again changes only its guests' names, unless the booking was canceled, which restores it.
 - A line that gives the recorded arrival or early departure, in place of the booked one, also counts as sent again.

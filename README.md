@@ -133,12 +133,15 @@ Marking the lines as credited, which opens their blocks, is only tested. So are 
 **Checked by the database** at each commit, whatever the route:
 - No block has more guests and resales than rooms, or more resales than guaranteed rooms. The database doesn't check the cutoff.
 - No booking has a night twice. A booking that's saved is counted for just its nights, under its own operator and the type that's paid for. That check doesn't see nights that are changed without their booking, as by hand. In the program, only the code that counts bookings and resales may write them (package.stet).
+- A new booking's reference isn't similar to another of its operator's, as "st-1 " is to "ST-1".
 - A block is on at most one invoice line that isn't credited, and that line matches its price, guarantee, stays, resales and charged no-shows. Every line puts guaranteed rooms first, and has the right amount.
 - An invoice's lines are its own operator's, and in its period. They add up to its total and to each of its parts. Neither an invoice nor a line is altered or deleted, except that a line may be credited, once and for good.
 - A credit note's lines are its own invoice's, and add up to its total and to each of its parts. It isn't altered or deleted.
 
 **Only tested,** besides the above:
 - The routes, the statement and both reports. An independent model of two operators makes random changes to blocks, bookings, resales, invoices and credit notes, and compares what the server accepts and shows.
+- That no write ignores an input. Each route that writes is sent stray names in its query and its body.
+- That a list with a similar reference gets `similar_reference`, and that no other list does.
 - That once every credited block is billed again, the invoices less the credit notes come to what one invoice would. Each of the model's random runs ends with that check, on all five amounts.
 - That an invoice from before there were credit notes can be credited, and that bills from before no-shows were charged keep their totals.
 - That taking back a slip at reception leaves the blocks and the bill as they were. Each slip is tried from each state of a three-night stay.

@@ -12,6 +12,7 @@ import ./bookings { Booking, BookingView, Reference }
 import ./calendar { max_nights }
 import ./inputs { NoQuery }
 import ./matching
+import ./references { InUse }
 import ./room_types { Code }
 import ./stay { Status, Stay }
 
@@ -49,23 +50,24 @@ fn receive(
   list: Installment,
   _: NoQuery,
 ) -> http.Noted<db.NoNote, List<Int>> {
-  references = list.bookings.map(line => line.reference) + list.cancellations
-  error.check(references.size <= max_lines, "a list may name {max_lines} bookings", "too_long")
+  named = list.bookings.map(line => line.reference) + list.cancellations
+  error.check(named.size <= max_lines, "a list may name {max_lines} bookings", "too_long")
   error.check(
-    Set.of(references).size == references.size,
+    Set.of(named).size == named.size,
     "a list may name each booking only once",
     "repeated_reference",
   )
 
   operator = user.lock(edit tx, id)
   known = Map.of(
-    tx.all<Booking>("select * from {operator.bookings()} where reference = any({references})"),
+    tx.all<Booking>("select * from {operator.bookings()} where reference = any({named})"),
     booking => (booking.reference, booking),
   )
 
+  var in_use = references.find_similar(edit tx, operator, list.bookings.map(line => line.reference))
   var changed = List<Booking>()
   for line in list.bookings {
-    changed.push(book(edit tx, operator, line, known.get(line.reference)) catch e {
+    changed.push(book(edit tx, operator, line, known.get(line.reference), edit in_use) catch e {
       fail error.with_field(e, line.reference)
     })
   }
@@ -76,7 +78,7 @@ fn receive(
     })
   }
 
-  earlier = references.filter_map(reference => copy known.get(reference))
+  earlier = named.filter_map(reference => copy known.get(reference))
   matching.recount(edit tx, operator, earlier, changed, cutoff: :applies)
   http.Noted { note: (), reply: changed.map(booking => booking.id) }
 }
@@ -90,7 +92,13 @@ fn show(user: User, edit tx: Tx, ids: List<Int>) -> Received? {
   Received { items: ids.map(id => found[id].view()) }
 }
 
-fn book(edit tx: Tx, operator: Locked, line: Line, known: read Booking?) -> Booking {
+fn book(
+  edit tx: Tx,
+  operator: Locked,
+  line: Line,
+  known: read Booking?,
+  edit in_use: InUse,
+) -> Booking {
   _ = room_types.find(edit tx, line.room_type)
   error.check(
     1 <= time.days_between(line.arrival, line.departure) <= max_nights,
@@ -98,6 +106,7 @@ fn book(edit tx: Tx, operator: Locked, line: Line, known: read Booking?) -> Book
     "bad_dates",
   )
 
+  if known is none { in_use.add(line.reference) }
   before = known else return row.required(tx.execute_one<Booking>("""
     insert into {operator.bookings()}
       (operator_id, reference, guests, room_type, arrival, departure, status)
