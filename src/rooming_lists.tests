@@ -197,3 +197,23 @@ test "a list keeps a few bytes for each booking that it names, and can be repeat
     expect 0 < bytes_kept_for_repeats() <= 200 + 20 * bookings
   })
 }
+
+test "a late arrival's stay can be extended to 366 nights from the booked arrival, and no further" {
+  with_july_booking((sun, desk, booking) => {
+    _ = sun.amend(Deal { ..scenes.july_deal(), guaranteed: 1 })
+    _ = sun.contract(Deal { first: july(32), last: july(20) + 366, guaranteed: 1 })
+    skip_to(july(12))
+    _ = check_in(desk, booking, july(12))
+
+    too_long = sun.send([party("A", july(12), july(11) + 366)])
+    expect too_long.status() == 400
+    expect too_long.text_at("code") == "bad_dates" and too_long.text_at("field") == "A"
+    expect desk.get(booking).text_at("departure") == "2027-07-13"
+
+    longest = sun.send([party("A", july(12), july(10) + 366)])
+    expect longest.text_at("items.0.departure") == "2028-07-10"
+    expect check_in(desk, booking, july(10)).status() == 200
+    renamed = scenes.Listed { ..party("A", july(10), july(10) + 366), guests: ["Ayşe"] }
+    expect sun.send([renamed]).text_at("items.0.guests.0") == "Ayşe"
+  })
+}
