@@ -138,6 +138,8 @@ spec fn Stay.is_booked_as(self, other: Stay) -> Bool {
   @room_type == other.room_type and @arrival == other.arrival and @departure == other.departure
 }
 
+spec fn Stay.booked_nights(self) -> Int { time.days_between(@arrival, @departure) }
+
 // Returns the stay as it is once a rooming list names it again. Lists often repeat earlier lines,
 // so a line that says nothing new undoes nothing that reception has recorded.
 pub fn Stay.relisted(self, listed: Stay) -> Stay {
@@ -155,6 +157,11 @@ pub fn Stay.relisted(self, listed: Stay) -> Stay {
         @left_on is none and @departure <= night < listed.departure
       }
     }
+  }
+
+  // No line of up to 366 nights leads to a longer booking, whatever reception has recorded.
+  claim if succeeds and result != self and listed.booked_nights() <= 366 {
+    result.booked_nights() <= 366
   }
 
   // It can extend the stay of guests who haven't left early.
