@@ -101,10 +101,11 @@ Working out the cutoff from `release_days` is only tested. So is refusing a resa
 - A no-show belongs to the block in which it had a room for its first booked night. No other booking counts as one.
 - A stay takes an arrival, an early departure, a no-show or a cancellation exactly when its dates and status allow it, and is left with the right nights.
 - Recording an arrival and a departure together restores the stay that had those dates, whatever reception has recorded since.
-- Relisting or canceling never takes a night from guests who have arrived, or changes their booked type. A list can extend their stay unless they've left early, and adds no other night. Sending a line again as it was booked undoes no arrival, departure or no-show.
+- Relisting or canceling never takes a night from guests who have arrived, or changes their booked type. A list can extend their stay up to 366 nights unless they've left early, and adds no other night. Sending a line again as it was booked undoes no arrival, departure or no-show.
+- A line of up to 366 nights never makes a booking longer than that, counted from its booked arrival.
 - A list that restores a booking, or changes its type or booked arrival, leaves it no upgrades. Any other line keeps them all. So a newly booked night only counts against a better type if it extends the stay.
 
-The checks on an upgrade's rank and dates are only tested. So are refusing an arrival in the future, and taking a line that gives the recorded dates in place of the booked ones.
+The checks on an upgrade's rank and dates are only tested. So are refusing a longer line or an arrival in the future, and taking a line that gives the recorded dates in place of the booked ones.
 
 **Proved,** for a change to any number of bookings:
 - Its rooms are accepted exactly when each block that it touches exists, isn't closed by an invoice, and has room for what's claimed less what's freed. So no guest gets a room that was resold or returned, nor, where the cutoff applies, one that it released.

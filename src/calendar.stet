@@ -18,6 +18,14 @@ pub fn check_span(first_night: Date, last_night: Date) {
   )
 }
 
+pub fn check_stay(arrival: Date, departure: Date) {
+  error.check(
+    1 <= time.days_between(arrival, departure) <= max_nights,
+    "a stay must last 1 to {max_nights} nights",
+    code: "bad_dates",
+  )
+}
+
 // Lists a request's nights, or fails with 400 if there are none or too many.
 pub fn nights(first_night: Date, last_night: Date) -> List<Date> {
   check_span(first_night, last_night)

@@ -9,7 +9,7 @@ import server/row
 import server/verbs { Verbs }
 import ./access { Locked, User }
 import ./bookings { Booking, BookingView, Reference }
-import ./calendar { max_nights }
+import ./calendar
 import ./inputs { NoQuery }
 import ./matching
 import ./references { InUse }
@@ -100,11 +100,7 @@ fn book(
   edit in_use: InUse,
 ) -> Booking {
   _ = room_types.find(edit tx, line.room_type)
-  error.check(
-    1 <= time.days_between(line.arrival, line.departure) <= max_nights,
-    "a stay must last 1 to {max_nights} nights",
-    "bad_dates",
-  )
+  calendar.check_stay(line.arrival, line.departure)
 
   if known is none { in_use.add(line.reference) }
   before = known else return row.required(tx.execute_one<Booking>("""

@@ -50,6 +50,7 @@ test "a list with a bad line changes nothing, and says which line" {
       == "b: the operator has no block of that room type on 2027-03-17"
     expect refusal(sun.send(["a", "b", "c", "d", "e"].map(name => party(name)))) == "409 block_full"
     expect refusal(sun.send([party("a"), party("b", 12, 12)])) == "400 bad_dates"
+    expect refusal(sun.send([party("a", 10, 377)])) == "400 bad_dates"
     expect refusal(sun.send([party("a", room_type: "TENT")])) == "400 unknown_room_type"
     expect refusal(sun.send([party("a")], ["a"])) == "400 repeated_reference"
     expect refusal(sun.send([party("a")], ["z"])) == "409 unknown_reference"

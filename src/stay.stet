@@ -6,6 +6,7 @@ import error
 import json { Json }
 import sql { Row }
 import time { Date }
+import ./calendar
 import ./room_types { Code }
 
 pub type Status = expected | arrived | no_show | canceled
@@ -164,10 +165,14 @@ pub fn Stay.relisted(self, listed: Stay) -> Stay {
     result.booked_nights() <= 366
   }
 
-  // It can extend the stay of guests who haven't left early.
+  // It can extend the stay of guests who haven't left early, up to that limit.
   spec is_extension =
     listed.room_type == @room_type and listed.arrival == @arrival and listed.departure > @departure
-  claim if is_extension and @left_on is none { succeeds and result.departure == listed.departure }
+  claim if is_extension
+      and @left_on is none
+      and time.days_between(@arrival, listed.departure) <= 366 {
+    succeeds and result.departure == listed.departure
+  }
 
   // Sending a line again undoes nothing, and until the guests arrive any other line is taken.
   spec is_repeat = @is_booked_as(listed) and @status != :canceled
@@ -184,6 +189,8 @@ pub fn Stay.relisted(self, listed: Stay) -> Stay {
     fail already_arrived()
   }
 
+  // The line may give the recorded arrival, but the limit counts from the booked one.
+  calendar.check_stay(@arrival, listed.departure)
   Stay { ..self, departure: listed.departure }
 }
 
