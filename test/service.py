@@ -58,7 +58,7 @@ def wait_for(port):
 
 
 def run_sql(statement):
-    subprocess.run(["psql", os.environ["DATABASE_URL"], "-qc", statement], check=True)
+    return subprocess.check_output(["psql", os.environ["DATABASE_URL"], "-qAtc", statement], text=True)
 
 
 def analyze():
