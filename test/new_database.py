@@ -18,7 +18,7 @@ ROWS_READ = """
 
 
 @contextmanager
-def new_hotel(most_rows_read):
+def new_hotel(room_nights, most_reads_each):
     """Runs the program on an empty database, which only gathers statistics when it's told to."""
     run_sql("set client_min_messages = warning; drop schema public cascade; create schema public")
     with open_hotel(PORTS[:1]):
@@ -31,7 +31,7 @@ def new_hotel(most_rows_read):
         time.sleep(0.1)
     rows_read = int(run_sql(ROWS_READ))
     print(f"Postgres read {rows_read:,} rows", flush=True)
-    assert 0 < rows_read <= most_rows_read
+    assert 0 < rows_read <= room_nights * most_reads_each
 
 
 def terms(code, first, nights):
@@ -46,7 +46,7 @@ def send_list(operator, prefix, rooms, code, first, nights):
 
 
 def send_the_longest_lists():
-    with new_hotel(most_rows_read=10 * 2 * 500 * 366) as operator:
+    with new_hotel(room_nights=2 * 500 * 366, most_reads_each=10) as operator:
         for code in ["STD", "SEA"]:
             ok("POST", f"{operator}/blocks", terms(code, 1, 366))
         send_list(operator, "first", 1, "STD", 1, 60)
@@ -58,4 +58,36 @@ def send_the_longest_lists():
         assert [block["rooms"]["booked_guaranteed"] for block in blocks] == [500] * 366
 
 
+def trade(operator, rooms, first, nights):
+    """Sends each kind of write whose work grows with its rooms or nights."""
+    standard = terms("STD", first, nights)
+    period = {name: standard[name] for name in ["first_night", "last_night"]}
+    for code in ["SEA", "STD"]:
+        ok("POST", f"{operator}/blocks", terms(code, first, nights))
+        stay, *others = send_list(operator, first, rooms, code, first, nights)
+
+    ok("PUT", f"{operator}/blocks", {**standard, "charge_no_shows": True})
+    booking = f"/bookings/{stay['id']}"
+    ok("POST", f"{booking}/no-show")
+    ok("PUT", f"{booking}/arrival", {"date": day(first)})
+    ok("POST", f"{booking}/upgrades", {**period, "room_type": "SEA", "chosen_by": "operator"})
+    ok("POST", f"{operator}/resales", {**period, "room_type": "STD", "reference": day(first)})
+    ok("POST", f"{operator}/rooming-lists", {"cancellations": [other["reference"] for other in others]})
+
+    invoice = ok("POST", f"{operator}/invoices", period)
+    ok("POST", f"/invoices/{invoice['id']}/credit-notes", {"reason": "Disputed"})
+    ok("POST", f"{operator}/invoices", period)
+
+
+def outgrow_statistics(rooms, nights):
+    """They're gathered after that much trade, or none, and the season that follows is far larger."""
+    with new_hotel(room_nights=100 * 200, most_reads_each=100) as operator:
+        if rooms:
+            trade(operator, rooms, -500, nights)
+        run_sql("vacuum analyze")
+        trade(operator, 100, -400, 200)
+
+
 send_the_longest_lists()
+for rooms, nights in [(0, 0), (1, 1), (1, 60), (4, 14), (100, 1)]:
+    outgrow_statistics(rooms, nights)
