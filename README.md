@@ -149,3 +149,4 @@ Marking the lines as credited, which opens their blocks, is only tested. So are 
 - Keeping operators apart. Each route is tried with another operator's ids. An operator's replies are also compared between two hotels that differ only in another's guests, prices and invoices. Ids do show how much business others have (NOTES.md).
 - That a token which has ended writes nothing more, and that an operator's waiting requests don't hold up other callers. The hotel's own requests aren't limited, so many of those that wait for one operator still can.
 - Races, retries and crashes, and the largest requests, which test/season.py runs through the built program.
+- That long writes don't slow down on a new database. test/new_database.py sends them while its statistics are far out of date, and counts the rows that Postgres reads.

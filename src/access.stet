@@ -180,12 +180,20 @@ pub fn User.lock(self, edit tx: Tx, operator_id: Int) -> Locked {
 
   // This comes after the wait, so that a revocation doesn't have to wait too.
   @hold_token(edit tx)
+  keep_to_indexes(edit tx)
   Locked {
     id,
     view: User { identity: @identity, works_for: id },
     today: calendar.today(),
     is_by_hotel: @works_for is none,
   }
+}
+
+// Postgres scans the whole of a table that its statistics show to be tiny, and keeps that plan,
+// though one change can add 183,000 rows. A plan that has to scan now looks costly enough to be
+// compiled, which would only slow it. Both settings last through the commit's checks.
+fn keep_to_indexes(edit tx: Tx) {
+  tx.execute("select set_config('enable_seqscan', 'off', true), set_config('jit', 'off', true)")
 }
 
 fn User.visible<T: sql.Named>(self, rows: sql.Writable<T, sql.Everyone>) -> sql.Rows<T> {

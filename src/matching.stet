@@ -78,10 +78,11 @@ fn saved_rooms(edit tx: Tx, operator: Locked, changed: [Booking]) -> List<Taken>
 
 fn write_rooms(edit tx: Tx, operator: Locked, claimed: [Taken], freed: [Taken]) {
   // One join against all of the freed nights can take minutes if Postgres's statistics are stale.
+  // The `+ 0` keeps it from the index by night, where it would pass every other booking's rooms.
   for booking_id, rooms in freed.group_by(taken => taken.booking_id) {
     tx.execute("""
       delete from {operator.room_nights()}
-      where booking_id = {booking_id} and night = any({rooms.map(taken => taken.room.night)}::date[])
+      where booking_id = {booking_id} and night + 0 = any({rooms.map(taken => taken.room.night)}::date[])
       """)
   }
 
