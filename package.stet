@@ -11,3 +11,6 @@ limits src/main.stet
 
   // The database doesn't notice if a booking's nights are changed without it.
   only src/matching, src/resales may use src/access.Locked.room_nights
+
+  // A handler that read its request by hand could ignore one of its inputs.
+  only src/inputs may use server/http.Request.any_sent

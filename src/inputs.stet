@@ -33,8 +33,8 @@ pub NoQuery is Input {
 
 fn check_query(request: http.Request, known: [Str]) {
   (_, query) = request.target().cut('?')
-  stray =
-    url.parse_query(query else return).first_where(param => not known.has(param.name)) else return
+  params = url.parse_query(query else return)
+  stray = params.first_where(param => not known.has(param.name)) else return
   fail error.with_field(error.bad_request("this route doesn't read it from the query"), stray.name)
 }
 
