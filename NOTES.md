@@ -39,7 +39,7 @@
 - A line that gives the recorded arrival or early departure, in place of the booked one, also counts as sent again.
 - A no-show whose dates or room type are changed by a list is expected again.
 - A booking that's restored, or given another room type or booked arrival, loses all of its upgrades, whoever chose them. Its nights then need rooms of the booked type. A change to the departure alone keeps them, and so does a line that counts as sent again.
-- Once guests have arrived, a list can only rename them, or extend the stay if they haven't left early. An extension to over 366 nights from the booked arrival gets 400 `bad_dates`, even if they came later.
+- Once guests have arrived, a list can only rename them, or extend the stay if they haven't left early. An extension to over 366 nights from the booked arrival gets 400 `bad_dates`, even if they came later. A longer booking from an earlier build stays as it is, and a line that gives its full span gets `bad_dates` too.
 - A stay runs from the recorded arrival to the booked departure, unless reception records an earlier one. It lasts at least a night.
 - An arrival or a no-show can't be recorded ahead of its day, but an early departure can. A no-show may still arrive if the block has room, unless that takes a charge off an invoice.
 - When reception records, corrects or undoes an arrival or a departure, the booking may take back any of its own booked nights, past or coming, even after the cutoff. Those rooms no longer show as released. It gets `block_full` if a block's booked, resold and returned rooms would exceed its guaranteed and returnable ones, and `already_invoiced` if one is closed.

@@ -80,7 +80,7 @@ Each account has a bearer token and a role: `operator`, `reception` or `manager`
 
 A POST, PUT or DELETE that has any other name in its body or its query gets 400, and does nothing. One that reads no body takes none, or `{}`. A GET ignores names that it doesn't read.
 
-A list is `{"items": […], "next": …}`, and takes `limit`, and `after` set to the last page's `next`. A refusal has an `error`, and often a `code` such as `block_full` and a `field`, which names the bad input or the booking's reference. A write that's retried with the same `Idempotency-Key` header is done once, except on the token routes. A retried list shows its bookings as they are by then.
+A list is `{"items": […], "next": …}`, and takes `limit`, and `after` set to the last page's `next`. A refusal has an `error`, and often a `code` such as `block_full` and a `field`, which names the bad input or the booking's reference. A write that's retried within a day with the same `Idempotency-Key` header is done once, except on the token routes. A retried list shows its bookings as they are by then.
 
 ## What's proved, checked and tested
 
@@ -111,10 +111,10 @@ The checks on an upgrade's rank and dates are only tested. So are refusing a lon
 - Its rooms are accepted exactly when each block that it touches exists, isn't closed by an invoice, and has room for what's claimed less what's freed. So no guest gets a room that was resold or returned, nor, where the cutoff applies, one that it released.
 - With an operator's token, it takes and frees no room on a night before today. No later night is refused as past.
 - Rooms are saved only after those checks. The rooms that are checked and saved are just those that the bookings have gained or lost.
-- With an operator's token, it adds and removes no no-show in a block that has `charge_no_shows`. A list that cancels a no-show, or changes its dates or type, removes it.
+- With an operator's token, it adds and removes no no-show in a block that has `charge_no_shows`. It goes by the block's present terms.
 - The no-shows that it adds or removes can't alter how many are charged in a closed block, whether or not the block's expected guests come. These two checks on no-shows refuse nothing else.
 
-Counting the no-shows that a change adds and removes is only tested, as is the order of refusals. It's also only tested that the cutoff applies to lists and upgrades, and not to arrivals and departures.
+Counting the no-shows that a change adds and removes, as by canceling or moving one, is only tested. So is the order of refusals. It's also only tested that the cutoff applies to lists and upgrades, and not to arrivals and departures.
 
 **Proved,** for an invoice of any blocks:
 - Each block has one line, at its price. A line counts each stay once, and each guaranteed room as a stay or as unused, never both. Guaranteed rooms come first.
