@@ -35,7 +35,10 @@ fn check_query(request: http.Request, known: [Str]) {
   (_, query) = request.target().cut('?')
   params = url.parse_query(query else return)
   stray = params.first_where(param => not known.has(param.name)) else return
-  fail error.with_field(error.bad_request("this route doesn't read it from the query"), stray.name)
+  fail error.with_field(
+    error.bad_request("this route doesn't read it from the query", code: "unknown_name"),
+    stray.name,
+  )
 }
 
 // A body that's left out, or is `{}`.

@@ -17,7 +17,8 @@ test "a credit note whose dates are in the query is refused" {
     expect sun.bill_july() == "300.00"
 
     path = "/invoices/1/credit-notes?first_night=2027-07-12&last_night=2027-07-12"
-    expect manager().post(path, `{"reason":"Disputed"}`).status() == 400
+    reply = manager().post(path, `{"reason":"Disputed"}`)
+    expect scenes.refusal(reply) == "400 unknown_name" and reply.text_at("field") == "first_night"
     expect manager().get("/credit-notes").int_at("items.size") == 0
     expect credit(1, july(12), july(12)).json_at("amounts.total") == "100.00"
   })
