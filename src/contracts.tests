@@ -1,6 +1,9 @@
 import keys { KeyChecks }
 import server/scenarios { Reply }
-import ./scenes { Deal, manager, open_hotel, party, refusal, skip_to, test_keys, with_server }
+import ./scenes {
+  Deal, july, manager, open_hotel, party, refusal, skip_to, test_keys, with_july_booking,
+  with_server,
+}
 
 with scenarios
 with Keys, KeyChecks = test_keys()
@@ -81,6 +84,18 @@ test "an operator returns only unclaimed returnable rooms, before the cutoff and
     skip_to(10)
     expect refusal(sun.give_back(1, 14, 14)) == "409 not_returnable"
     expect sun.give_back(1, 15, 15).status() == 200
+  })
+}
+
+test "a return that's repeated with its idempotency key is done once, until a day has passed" {
+  with_july_booking((sun, _, _) => {
+    keyed = sun.with_key("k")
+    expect keyed.give_back(1, july(20), july(20)).status() == 200
+    for (clock, released) in [("11:00", 1), ("13:00", 2)] {
+      skip_to(july(1) - 29, clock)
+      expect keyed.give_back(1, july(20), july(20)).status() == 200
+      expect sun.rooms(july(20), "released") == released
+    }
   })
 }
 

@@ -43,6 +43,17 @@ test "an arrival isn't recorded or undone with a misplaced or misspelled input" 
   })
 }
 
+test "a write that reads no body refuses null, but a read ignores a stray name" {
+  with_july_booking((_, desk, booking) => {
+    skip_to(july(10))
+    expect desk.post("{booking}/no-show", "null").status() == 400
+    expect desk.get(booking).text_at("status") == "expected"
+
+    with_stray = desk.get("/bookings?stray=1")
+    expect with_stray.status() == 200 and with_stray.body == desk.get("/bookings").body
+  })
+}
+
 // ## Every route that writes
 
 data Write { method: Text, route: Text, body: Text = "", query: Text = "" }

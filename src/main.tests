@@ -5,7 +5,7 @@ import sql
 import tasks
 import server/access_test { Customer }
 import server/request_search
-import server/scenarios { wait }
+import server/scenarios { anonymous, wait }
 import server/test_db
 import ./scenes {
   Deal, Listed, TestOperator, amounts, check_in, check_out, credit, manager, move_up, new_operator,
@@ -148,6 +148,10 @@ test "whatever fails, a retried credit note is made once, and its blocks are bil
     expect sun.client.get("/credit-notes").int_at("items.size") == 1
     expect sun.statement() == [2100, 1050, 1050, 0]
   })
+}
+
+test "the health check needs no token" {
+  with_server(() => { expect anonymous().get("/healthz").status() == 200 })
 }
 
 test "dates at the ends of the calendar are served or refused" {

@@ -186,6 +186,21 @@ test "reception's lists and upgrades get no room that the cutoff released" {
   })
 }
 
+test "a canceled booking has no stay to record or upgrade, and isn't billed" {
+  with_july_booking((sun, desk, booking) => {
+    expect sun.send([], ["A"]).status() == 200
+    skip_to(july(10))
+    expect refusal(check_in(desk, booking, july(10))) == "409 canceled"
+    expect refusal(desk.post("{booking}/no-show", "")) == "409 canceled"
+
+    skip_to(july(11))
+    expect refusal(check_out(desk, booking, july(11))) == "409 not_arrived"
+    expect refusal(move_up(desk, booking, "SEA", "hotel", july(10))) == "400 bad_dates"
+    expect sun.send([], ["A"]).status() == 200
+    expect sun.bill_july() == "0.00"
+  })
+}
+
 // ## Taking back a slip
 
 test "a short stay that's undone into a no-show can be put back, though its last night was resold" {

@@ -2,7 +2,8 @@ import keys { KeyChecks }
 import tasks
 import server/scenarios
 import ./scenes {
-  Deal, manager, new_receptionist, open_hotel, party, refusal, test_keys, with_server,
+  Deal, july, manager, new_operator, new_receptionist, open_hotel, party, refusal, test_keys,
+  with_july_booking, with_server,
 }
 
 with scenarios
@@ -31,6 +32,23 @@ test "the operator can't fill a resold room until the resale is undone" {
     expect refusal(sun.send([party("a")])) == "409 block_full"
     expect manager().delete("/resales/{id}").status() == 204
     expect sun.send([party("a")]).status() == 200
+  })
+}
+
+test "a resale's reference is taken for every operator, until the resale is undone" {
+  with_july_booking((sun, desk, _) => {
+    (sea, night) = (new_operator("Sea"), july(32))
+    for operator in [sun, sea] {
+      _ = operator.contract(Deal { first: night, last: night, guaranteed: 1, returnable: 0 })
+    }
+
+    resale = "/resales/{sun.resell("WEB-7", night, night).int_at("id")}"
+    expect refusal(sea.resell("WEB-7", night, night)) == "409 reference_taken"
+    for status in [204, 404] { expect desk.delete(resale).status() == status }
+    expect sea.resell("WEB-7", night, night).status() == 201
+
+    listed = desk.get("/resales")
+    expect listed.int_at("items.size") == 1 and listed.int_at("items.0.operator_id") == sea.id
   })
 }
 

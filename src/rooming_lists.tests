@@ -154,6 +154,20 @@ test "a past night is refused before its block is looked at, but after an arriva
   })
 }
 
+test "a list that's repeated with its idempotency key shows a cancellation, and doesn't undo it" {
+  with_july_booking((sun, _, _) => {
+    (keyed, line) = (sun.with_key("k"), party("B", july(20), july(22)))
+    expect keyed.send([line]).status() == 200 and sun.send([], ["B"]).status() == 200
+
+    repeated = keyed.send([line])
+    expect repeated.status() == 200 and repeated.text_at("items.0.status") == "canceled"
+    expect sun.rooms(july(20), "booked_returnable") == 0
+
+    expect sun.send([line]).text_at("items.0.status") == "expected"
+    expect sun.rooms(july(20), "booked_returnable") == 1
+  })
+}
+
 fn bytes_kept_for_repeats() -> Int {
   rows = test_db.rows("select body, encode(response, 'base64'), outcome, stood from acted_once")
   rows.sum(row => row.sum(cell => cell?.size else 0))

@@ -1,8 +1,8 @@
 import keys { KeyChecks }
 import server/scenarios { TestClient }
 import ./scenes {
-  Deal, TestOperator, check_in, check_out, july, move_up, new_receptionist, open_hotel, party,
-  refusal, skip_to, test_keys, with_july_booking, with_server,
+  Deal, TestOperator, check_in, check_out, july, july_deal, move_up, new_receptionist, open_hotel,
+  party, refusal, skip_to, test_keys, with_july_booking, with_server,
 }
 
 with scenarios
@@ -105,5 +105,40 @@ test "nights that reception takes back count against the type that's paid for by
     expect move_up(desk, booking, "SEA", "operator", 10).status() == 200
     expect check_out(desk, booking, 13).status() == 200
     expect [11, 12].map(day => sun.rooms(day, "booked_returnable", "SEA")) == [1, 1]
+  })
+}
+
+test "an upgrade has to beat the operator's latest choice on each night, which is what's billed" {
+  with_july_booking((sun, desk, booking) => {
+    _ = sun.contract(Deal { ..july_deal(), room_type: "SUITE", price: 250 })
+    expect move_up(desk, booking, "SEA", "operator", july(10)).status() == 200
+    expect move_up(desk, booking, "SUITE", "operator", july(11), july(11)).status() == 200
+    expect refusal(move_up(desk, booking, "SUITE", "hotel", july(10))) == "400 not_an_upgrade"
+
+    (is_undone, total) = each((false, "550.00"), (true, "450.00"))
+    if is_undone {
+      expect desk.post("{booking}/upgrades/undo", "").status() == 200
+    }
+
+    skip_to(july(10))
+    _ = check_in(desk, booking, july(10))
+    expect sun.bill_july() == total
+  })
+}
+
+test "a booking has up to 50 upgrades at a time" {
+  with_july_booking((sun, desk, booking) => {
+    for _ in 0..50 {
+      expect move_up(desk, booking, "SEA", "hotel", july(10)).status() == 200
+    }
+
+    expect refusal(move_up(desk, booking, "SEA", "hotel", july(10))) == "409 too_many_upgrades"
+    expect desk.post("{booking}/upgrades/undo", "").status() == 200
+    expect move_up(desk, booking, "SEA", "hotel", july(10)).status() == 200
+    expect desk.get(booking).int_at("upgrades.size") == 50
+
+    skip_to(july(10))
+    _ = check_in(desk, booking, july(10))
+    expect sun.bill_july() == "300.00"
   })
 }
