@@ -14,6 +14,7 @@ import ./billing { Money, Price }
 import ./calendar
 import ./operators
 import ./room_types { Code }
+import ./stay { RoomNight }
 
 pub fn add_routes(edit router: access.Router) {
   router.query("GET /operators/:id/blocks", list_blocks)
@@ -30,6 +31,9 @@ pub data Block is Row {
   stays: Count,       // The booked rooms whose guests have arrived.
   is_invoiced: Bool,  // Whether it's on an invoice line that isn't credited.
 }
+
+// What tells it from its operator's other blocks.
+pub fn Block.room_night(self) -> RoomNight { RoomNight { night: @night, room_type: @room_type } }
 
 pub fn Block.check_not_invoiced(self) {
   if @is_invoiced {
@@ -73,6 +77,19 @@ pub fn for_nights(
   }
 
   found
+}
+
+// Returns the blocks that these rooms count against, and leaves out any that's missing.
+pub fn for_rooms(edit tx: Tx, operator: Locked, rooms: [RoomNight]) -> Map<RoomNight, Block> {
+  var found = List<Block>()
+  for room_type, wanted in Set.of(rooms).keys().group_by(room => room.room_type) {
+    found += tx.all<Block>("""
+      select * from {seen_by(operator.view)} block
+      where room_type = {room_type} and night = any({wanted.map(room => room.night)}::date[])
+      """)
+  }
+
+  Map.of(found, block => (block.room_night(), block))
 }
 
 pub fn save(edit tx: Tx, operator: Locked, block: Block) {
