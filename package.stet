@@ -9,6 +9,9 @@ limits src/main.stet
   only src/access may use server/tables
   nobody may use db.unchecked
 
+  // One file saves bookings, and has each one recounted.
+  only src/booking_changes may use src/access.Locked.bookings, src/matching.recount
+
   // The database doesn't notice if a booking's nights are changed without it.
   only src/matching, src/resales may use src/access.Locked.room_nights
 

@@ -18,6 +18,8 @@ pub fn add_routes(edit router: access.Router) {
 }
 
 pub type Reference = Text where 1 <= it.size <= 100
+pub type GuestName = Text where 1 <= it.char_count() <= 100
+pub type Guests = List<GuestName> where 1 <= it.size <= 20
 
 pub data Booking is Row {
   id: Int,

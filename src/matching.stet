@@ -1,4 +1,4 @@
-// Counts bookings against blocks. Every change to a booking ends by calling `recount`.
+// Counts bookings against blocks. booking_changes.stet ends every change by calling `recount`.
 import error
 import sql { Row }
 import time { Date }

@@ -6,10 +6,10 @@ import server/db { Tx }
 import server/http
 import server/verbs { Verbs }
 import ./access { Desk }
+import ./booking_changes
 import ./bookings { Booking, BookingView }
 import ./calendar
 import ./inputs { NoBody, NoQuery }
-import ./matching
 import ./stay { Stay }
 
 pub fn add_routes(edit router: access.Router) {
@@ -66,7 +66,6 @@ fn change_stay(
 ) -> BookingView {
   (operator, before) = bookings.lock(desk.user, edit tx, id)
   after = Booking { ..copy before, stay: change(before.stay) }
-  tx.save(operator.bookings(), before, after)
-  matching.recount(edit tx, operator, [before], [after], cutoff: :waived)
+  booking_changes.save(edit tx, operator, before, after, cutoff: :waived)
   after.view()
 }

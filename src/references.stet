@@ -13,7 +13,7 @@ pub type InUse { keys: Set<Text> }
 // It only covers the operator's references that are similar to these.
 pub fn find_similar(edit tx: Tx, operator: Locked, wanted: [Text]) -> InUse {
   found = tx.all<Text>("""
-    select reference from {operator.bookings()}
+    select reference from {operator.view.bookings()}
     where lower(btrim(reference) collate "C") = any({wanted.map(reference => key_of(reference))})
     """)
 

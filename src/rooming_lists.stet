@@ -5,16 +5,15 @@ import json { Json }
 import time { Date }
 import server/db { Tx }
 import server/http
-import server/row
 import server/verbs { Verbs }
 import ./access { Locked, User }
-import ./bookings { Booking, BookingView, Reference }
+import ./booking_changes { Batch }
+import ./bookings { Booking, BookingView, Guests, Reference }
 import ./calendar
 import ./inputs { NoQuery }
-import ./matching
 import ./references { InUse }
 import ./room_types { Code }
-import ./stay { Status, Stay }
+import ./stay { Stay }
 
 pub fn add_routes(edit router: access.Router) {
   // The longest list moves 183,000 room nights, and takes 12.5 MB if all its text is escaped. One
@@ -24,9 +23,6 @@ pub fn add_routes(edit router: access.Router) {
     group.change_then("POST /operators/:id/rooming-lists", receive, show)
   })
 }
-
-type GuestName = Text where 1 <= it.char_count() <= 100
-type Guests = List<GuestName> where 1 <= it.size <= 20
 
 data Line is Json {
   reference: Reference,
@@ -39,7 +35,10 @@ data Line is Json {
 const max_lines = 500
 
 data Installment is Json { bookings: List<Line> = [], cancellations: List<Reference> = [] }
-data Received is Json { items: List<BookingView> }
+
+fn Installment.named(self) -> List<Reference> {
+  @bookings.map(line => line.reference) + @cancellations
+}
 
 // The hotel's staff may send one too, as for a list that came by mail. Only the bookings' ids are
 // kept for a repeat, since a short list can have a very long reply.
@@ -50,7 +49,7 @@ fn receive(
   list: Installment,
   _: NoQuery,
 ) -> http.Noted<db.NoNote, List<Int>> {
-  named = list.bookings.map(line => line.reference) + list.cancellations
+  named = list.named()
   error.check(named.size <= max_lines, "a list may name {max_lines} bookings", "too_long")
   error.check(
     Set.of(named).size == named.size,
@@ -59,29 +58,14 @@ fn receive(
   )
 
   operator = user.lock(edit tx, id)
-  known = Map.of(
-    tx.all<Booking>("select * from {operator.bookings()} where reference = any({named})"),
-    booking => (booking.reference, booking),
-  )
+  saved = booking_changes.save_together(edit tx, operator, cutoff: :applies, (same_tx, batch) => {
+    save_lines(edit same_tx, operator, edit batch, list)
+  })
 
-  var in_use = references.find_similar(edit tx, operator, list.bookings.map(line => line.reference))
-  var changed = List<Booking>()
-  for line in list.bookings {
-    changed.push(book(edit tx, operator, line, known.get(line.reference), edit in_use) catch e {
-      fail error.with_field(e, line.reference)
-    })
-  }
-
-  for reference in list.cancellations {
-    changed.push(cancel(edit tx, operator, known.get(reference)) catch e {
-      fail error.with_field(e, reference)
-    })
-  }
-
-  earlier = named.filter_map(reference => copy known.get(reference))
-  matching.recount(edit tx, operator, earlier, changed, cutoff: :applies)
-  http.Noted { note: (), reply: changed.map(booking => booking.id) }
+  http.Noted { note: (), reply: saved.map(booking => booking.id) }
 }
+
+data Received is Json { items: List<BookingView> }
 
 fn show(user: User, edit tx: Tx, ids: List<Int>) -> Received? {
   found = Map.of(
@@ -92,41 +76,57 @@ fn show(user: User, edit tx: Tx, ids: List<Int>) -> Received? {
   Received { items: ids.map(id => found[id].view()) }
 }
 
+fn save_lines(edit tx: Tx, operator: Locked, edit batch: Batch, list: Installment) {
+  found = tx.all<Booking>("""
+    select * from {operator.view.bookings()} where reference = any({list.named()})
+    """)
+
+  known = Map.of(found, booking => (booking.reference, booking))
+  var in_use = references.find_similar(edit tx, operator, list.bookings.map(line => line.reference))
+  for line in list.bookings {
+    book(edit tx, operator, edit batch, line, known.get(line.reference), edit in_use) catch e {
+      fail error.with_field(e, line.reference)
+    }
+  }
+
+  for reference in list.cancellations {
+    cancel(edit tx, operator, edit batch, known.get(reference)) catch e {
+      fail error.with_field(e, reference)
+    }
+  }
+}
+
 fn book(
   edit tx: Tx,
   operator: Locked,
+  edit batch: Batch,
   line: Line,
   known: read Booking?,
   edit in_use: InUse,
-) -> Booking {
+) {
   _ = room_types.find(edit tx, line.room_type)
   calendar.check_stay(line.arrival, line.departure)
 
-  if known is none { in_use.add(line.reference) }
-  before = known else return row.required(tx.execute_one<Booking>("""
-    insert into {operator.bookings()}
-      (operator_id, reference, guests, room_type, arrival, departure, status)
-    values ({operator.id}, {line.reference}, {line.guests}::text[],
-      {line.room_type}, {line.arrival}, {line.departure}, {Status.expected})
-    returning *
-    """))
-
   listed = Stay { room_type: line.room_type, arrival: line.arrival, departure: line.departure }
-  relisted = before.stay.relisted(listed)
-  after = Booking {
-    ..copy before,
-    guests: line.guests.map(name => name),
-    stay: relisted,
-    upgrades: json.AsText(before.stay.upgrades_kept(relisted, before.upgrades.value)),
+  if known is some(before) {
+    batch.update(edit tx, operator, before, relisted(before, line.guests, listed))
+  } else {
+    in_use.add(line.reference)
+    batch.insert(edit tx, operator, line.reference, line.guests, listed)
   }
-
-  tx.save(operator.bookings(), before, after)
-  after
 }
 
-fn cancel(edit tx: Tx, operator: Locked, known: read Booking?) -> Booking {
+fn relisted(before: Booking, guests: Guests, listed: Stay) -> Booking {
+  after = before.stay.relisted(listed)
+  Booking {
+    ..copy before,
+    guests: guests.map(name => name),
+    stay: after,
+    upgrades: json.AsText(before.stay.upgrades_kept(after, before.upgrades.value)),
+  }
+}
+
+fn cancel(edit tx: Tx, operator: Locked, edit batch: Batch, known: read Booking?) {
   before = known else fail error.conflict("no booking has that reference", "unknown_reference")
-  after = Booking { ..copy before, stay: before.stay.canceled() }
-  tx.save(operator.bookings(), before, after)
-  after
+  batch.update(edit tx, operator, before, Booking { ..copy before, stay: before.stay.canceled() })
 }

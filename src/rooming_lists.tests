@@ -59,6 +59,21 @@ test "a list with a bad line changes nothing, and says which line" {
   })
 }
 
+test "a list is refused for its first bad line, even if that has a name that can't be stored" {
+  with_server(() => {
+    sun = open_hotel()
+    _ = (sun.contract(Deal {}), sun.send([party("known")]))
+    for (reference, message) in [
+      ("known", "a value is invalid"),
+      ("new", "new: a value is invalid"),
+    ] {
+      unstorable = scenes.Listed { ..party(reference), guests: ["a\u{0}"] }
+      reply = sun.send([unstorable, party("later", 12, 12)], ["unknown"])
+      expect reply.status() == 400 and reply.text_at("error") == message
+    }
+  })
+}
+
 test "after the cutoff a claimed room can change guests, but once given up it's the hotel's" {
   with_server(() => {
     sun = open_hotel()

@@ -4,9 +4,9 @@ import json
 import server/db { Tx }
 import server/verbs { Verbs }
 import ./access { Desk, Locked }
+import ./booking_changes
 import ./bookings { Booking, BookingView }
 import ./inputs { NoBody, NoQuery }
-import ./matching
 import ./room_types
 import ./stay { Upgrade }
 
@@ -41,7 +41,7 @@ fn add_upgrade(desk: Desk, edit tx: Tx, id: Int, upgrade: Upgrade, _: NoQuery) -
     )
   }
 
-  save(edit tx, operator, booking, earlier + [upgrade])
+  set_upgrades(edit tx, operator, booking, earlier + [upgrade])
 }
 
 fn undo_latest(desk: Desk, edit tx: Tx, id: Int, _: NoQuery, _: NoBody) -> BookingView {
@@ -51,17 +51,16 @@ fn undo_latest(desk: Desk, edit tx: Tx, id: Int, _: NoQuery, _: NoBody) -> Booki
     fail error.conflict("the booking has no upgrade", "no_upgrade")
   }
 
-  save(edit tx, operator, booking, kept)
+  set_upgrades(edit tx, operator, booking, kept)
 }
 
-fn save(
+fn set_upgrades(
   edit tx: Tx,
   operator: Locked,
   before: Booking,
   take upgrades: List<Upgrade>,
 ) -> BookingView {
   after = Booking { ..copy before, upgrades: json.AsText(upgrades) }
-  tx.save(operator.bookings(), before, after)
-  matching.recount(edit tx, operator, [before], [after], cutoff: :applies)
+  booking_changes.save(edit tx, operator, before, after, cutoff: :applies)
   after.view()
 }
