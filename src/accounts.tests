@@ -3,8 +3,8 @@ import tasks
 import server/scenarios { Reply, TestClient, wait }
 import server/test_db
 import ./scenes {
-  Deal, while_locked, check_in, open_hotel, party, manager, new_manager, new_operator,
-  new_receptionist, refusal, test_keys, with_server, with_token,
+  Deal, manager, new_manager, new_operator, new_receptionist, open_hotel, party, refusal, test_keys,
+  while_locked, with_server, with_token,
 }
 
 with scenarios

@@ -1,7 +1,7 @@
 import keys { KeyChecks }
 import server/scenarios { Reply }
 import ./scenes {
-  Deal, july, manager, open_hotel, party, refusal, skip_to, test_keys, with_july_booking,
+  Deal, july, june, manager, open_hotel, party, refusal, skip_to, test_keys, with_july_booking,
   with_server,
 }
 
@@ -92,7 +92,7 @@ test "a return that's repeated with its idempotency key is done once, until a da
     keyed = sun.with_key("k")
     expect keyed.give_back(1, july(20), july(20)).status() == 200
     for (clock, released) in [("11:00", 1), ("13:00", 2)] {
-      skip_to(july(1) - 29, clock)
+      skip_to(june(2), clock)
       expect keyed.give_back(1, july(20), july(20)).status() == 200
       expect sun.rooms(july(20), "released") == released
     }

@@ -7,8 +7,8 @@ import server/test_db
 import ./database
 import ./main
 import ./scenes {
-  Deal, TestOperator, amounts, check_in, check_out, credit, july, manager, new_manager,
-  new_operator, party, refusal, sea_deal, standard_deal, test_keys, with_july_invoice,
+  Deal, TestOperator, amounts, check_in, check_out, credit, july, july_deal, june, manager,
+  new_manager, new_operator, party, refusal, test_keys, with_july_invoice,
 }
 
 with scenarios
@@ -48,8 +48,9 @@ test "a whole invoice is credited once, and can then be billed again" {
 test "a wrong price is put right for one room type" {
   with_july_invoice((sun, _, _) => {
     expect amounts(credit(1, room_type: "SEA")) == [0, 450, 0, 0, 450]
-    expect refusal(sun.amend(standard_deal())) == "409 already_invoiced"
-    expect sun.amend(Deal { ..sea_deal(), price: 120 }).status() == 200
+    expect refusal(sun.amend(july_deal(guaranteed: 2))) == "409 already_invoiced"
+    expect sun.amend(Deal { ..july_deal("SEA", rooms: 1, guaranteed: 1), price: 120 }).status()
+      == 200
 
     credited = lines_at("/credit-notes/1")
     expect credited.size == 3 and credited.all(line => line.charge.price == 150)
@@ -58,7 +59,7 @@ test "a wrong price is put right for one room type" {
     expect amounts(sun.bill_again()) == [0, 360, 0, 0, 360] and lines_at("/invoices/2").size == 3
     expect sun.statement() == [1410, 450, 960, 0]
     expect sun.statement(july(11), july(11)) == [470, 150, 320, 0]
-    expect sun.statement(july(1) - 30, july(1) - 1) == [0, 0, 0, 0]
+    expect sun.statement(june(1), june(30)) == [0, 0, 0, 0]
   })
 }
 
@@ -108,7 +109,7 @@ test "a credited block is still past, and past its cutoff" {
 
 test "a line of 0.00 is credited like any other" {
   with_july_invoice((sun, _, _) => {
-    spare = Deal { ..standard_deal(), first: july(20), last: july(20), guaranteed: 0 }
+    spare = Deal { ..july_deal(rooms: 1), first: july(20), last: july(20) }
     _ = sun.contract(spare)
     expect sun.statement() == [1050, 0, 1050, 0]
     expect amounts(sun.bill_again()) == [0, 0, 0, 0, 0] and lines_at("/invoices/2").size == 1
@@ -165,7 +166,7 @@ test "only a manager credits, and no other operator reads the credit note" {
 test "credit notes are filtered, and they and their lines are paged in order" {
   with_july_invoice((sun, desk, _) => {
     sea = new_operator("Sea")
-    _ = (sea.contract(sea_deal()), sea.bill(july(1), july(31)))
+    _ = (sea.contract(july_deal("SEA", rooms: 1, guaranteed: 1)), sea.bill(july(1), july(31)))
     _ = (credit(1, first: july(11)), credit(2), credit(1))
 
     for (filter, second) in [("", 2), ("invoice_id=1", 3), ("operator_id={sun.id}", 3)] {
@@ -221,7 +222,7 @@ test "a correction that races a credit note and an invoice is either billed or r
     simulate(only: [], () => {
       replies = tasks.map_index(3, at => match at {
         0 => credit(1)
-        1 => sun.amend(Deal { ..sea_deal(), price: 120 })
+        1 => sun.amend(Deal { ..july_deal("SEA", rooms: 1, guaranteed: 1), price: 120 })
         else => sun.bill_again()
       })
 

@@ -4,7 +4,7 @@ import sql
 import server/scenarios
 import server/test_db
 import ./scenes {
-  move_up, Deal, march, new_operator, check_in, manager, open_hotel, party, skip_to, test_keys,
+  Deal, check_in, date_of, manager, move_up, new_operator, open_hotel, party, skip_to, test_keys,
   with_server,
 }
 
@@ -85,7 +85,7 @@ fn Forged.statement(self) -> Sql {
     with added as (
       insert into invoice (operator_id, first_night, last_night, issued_on, currency,
         for_stays, for_unused_guarantees, resale_credit, total)
-      values ({@operator_id}, '2027-03-01', {march(@last_night)}, '2027-03-20', 'EUR', {@parts})
+      values ({@operator_id}, '2027-03-01', {date_of(@last_night)}, '2027-03-20', 'EUR', {@parts})
       returning id)
     insert into invoice_line select id, 1, '2027-03-10', 'STD', 100, {@counts}, {@amount} from added
     """
@@ -139,7 +139,7 @@ fn ForgedCredit.statement(self) -> Sql {
       values ({@invoice_id}, {@operator_id}, '2027-03-20', 'EUR', 'Wrong', {@parts})
       returning id)
     update invoice_line set credit_note_id = (select id from added), {@change}
-    where invoice_id = 1 and night = {march(@night)}
+    where invoice_id = 1 and night = {date_of(@night)}
     """
 }
 

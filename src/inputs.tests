@@ -3,8 +3,8 @@ import keys { KeyChecks }
 import server/scenarios { anonymous, served_routes }
 import server/test_db
 import ./scenes {
-  Deal, check_in, credit, july, manager, open_hotel, party, skip_to, test_keys, with_july_booking,
-  with_server,
+  Deal, check_in, credit, july, manager, open_hotel, party, refusal, skip_to, test_keys,
+  with_july_booking, with_server,
 }
 
 with scenarios
@@ -18,7 +18,7 @@ test "a credit note whose dates are in the query is refused" {
 
     path = "/invoices/1/credit-notes?first_night=2027-07-12&last_night=2027-07-12"
     reply = manager().post(path, `{"reason":"Disputed"}`)
-    expect scenes.refusal(reply) == "400 unknown_name" and reply.text_at("field") == "first_night"
+    expect refusal(reply) == "400 unknown_name" and reply.text_at("field") == "first_night"
     expect manager().get("/credit-notes").int_at("items.size") == 0
     expect credit(1, july(12), july(12)).json_at("amounts.total") == "100.00"
   })

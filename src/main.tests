@@ -8,8 +8,9 @@ import server/request_search
 import server/scenarios { anonymous, wait }
 import server/test_db
 import ./scenes {
-  Deal, Listed, TestOperator, amounts, check_in, check_out, credit, manager, move_up, new_operator,
-  new_receptionist, open_hotel, party, test_keys, while_locked, with_july_invoice, with_server,
+  Deal, Listed, add_room_types, amounts, check_in, check_out, credit, manager, move_up,
+  new_operator, new_receptionist, open_hotel, party, post_room_type, test_keys, while_locked,
+  with_july_invoice, with_server,
 }
 
 with scenarios
@@ -17,7 +18,7 @@ with Keys, KeyChecks = test_keys()
 
 fn with_room_types(scene: fn()) {
   with_server(() => {
-    scenes.add_room_types()
+    add_room_types()
     scene()
   })
 }
@@ -47,7 +48,7 @@ fn set_up_operator(name: Str) -> Customer {
   // An invoice has no text of its own, so the test knows whose its lines are by this room type. It
   // begins a night early, or both operators would get one cursor, which the test takes for a leak.
   villa = "{name} villa"
-  _ = scenes.post_room_type(villa, 9)
+  _ = post_room_type(villa, 9)
   _ = operator.contract(Deal { ..copy deal, room_type: villa, first: -3 })
   _ = (move_up(desk, booking, villa, "operator", 2), desk.post("{booking}/upgrades/undo", ""))
   _ = (operator.resell("resold for {name}", 5, 6), operator.bill(-3, -1), operator.bill(0, 0))

@@ -7,7 +7,7 @@ import time { Date }
 import server/scenarios { Reply, TestClient }
 import ./billing { Money }
 import ./scenes {
-  Deal, Listed, TestOperator, check_in, check_out, manager, march, move_up, new_operator,
+  Deal, Listed, TestOperator, check_in, check_out, credit, date_of, manager, move_up, new_operator,
   open_hotel, party, skip_to, test_keys, with_server,
 }
 
@@ -238,10 +238,10 @@ data ShownBlock is Json {
 
 fn Account.shown_blocks(self) -> List<ShownBlock> {
   @blocks.map(block => ShownBlock {
-    night: march(block.night),
+    night: date_of(block.night),
     room_type: block.kind.code,
     price: block.terms.price,
-    cutoff: march(block.cutoff()),
+    cutoff: date_of(block.cutoff()),
     charge_no_shows: block.terms.charge_no_shows,
     rooms: @rooms_of([block]),
   })
@@ -267,11 +267,11 @@ fn Party.shown(self) -> ShownBooking {
     guests: [@guest],
     status: @status.name,
     room_type: @kind.code,
-    arrival: march(@first),
-    departure: march(@last + 1),
-    arrived_on: @came.map(night => march(night)),
-    left_on: @left_after.map(night => march(night + 1)),
-    upgrades: @upgrades.map(upgrade => ShownUpgrade { first_night: march(upgrade.first) }),
+    arrival: date_of(@first),
+    departure: date_of(@last + 1),
+    arrived_on: @came.map(night => date_of(night)),
+    left_on: @left_after.map(night => date_of(night + 1)),
+    upgrades: @upgrades.map(upgrade => ShownUpgrade { first_night: date_of(upgrade.first) }),
   }
 }
 
@@ -288,7 +288,7 @@ data Week is Json {
 fn Account.week(self, operator_id: Int, monday: Int, kind: Kind) -> Week {
   blocks = @blocks.filter(block => block.kind == kind and monday <= block.night < monday + 7)
   Week {
-    week: march(monday),
+    week: date_of(monday),
     operator_id,
     room_type: kind.code,
     guaranteed: blocks.sum(block => block.terms.guaranteed),
@@ -366,7 +366,7 @@ fn Account.bill_for(self, blocks: [Block]) -> Bill {
     }
 
     amounts.total += charge.amount
-    lines.push(Line { night: march(block.night), room_type: block.kind.code, charge })
+    lines.push(Line { night: date_of(block.night), room_type: block.kind.code, charge })
   }
 
   Bill { lines, amounts }
@@ -378,7 +378,7 @@ data Statement is Json { invoiced: Money, credited: Money, net: Money, blocks_to
 fn Account.statement(self, nights: Run) -> Statement {
   blocks = @blocks.filter(block => nights.has(block.night))
   lines = @invoices.flat_map(invoice => {
-    invoice.lines.filter(line => march(nights.first()) <= line.night <= march(nights.last()))
+    invoice.lines.filter(line => date_of(nights.first()) <= line.night <= date_of(nights.last()))
   })
 
   Statement {
@@ -594,13 +594,13 @@ fn Side.bill(edit self, nights: Run, today: Int) -> Outcome {
 // The amounts come from the blocks as they stand, which have to be as they were billed.
 fn Side.credit(edit self, at: Int, first: Int?, last: Int?, kind: Kind?) -> Outcome {
   var invoice = copy @account.invoices[at], opened = List<Block>(), lines = List<Line>()
-  reply = scenes.credit(invoice.id, first, last, kind?.code)
+  reply = credit(invoice.id, first, last, kind?.code)
   for edit block in @account.blocks {
     if first is some(night) and block.night < night { continue }
     if last is some(night) and block.night > night { continue }
     if kind is some(wanted) and block.kind != wanted { continue }
     for edit line in invoice.lines {
-      is_its_line = line.night == march(block.night) and line.room_type == block.kind.code
+      is_its_line = line.night == date_of(block.night) and line.room_type == block.kind.code
       if not is_its_line or line.credit_note_id is not none { continue }
       line.credit_note_id = new_id(reply)
       block = Block { ..block, is_invoiced: false, was_credited: true }
@@ -694,14 +694,14 @@ fn Side.compare(self) {
     == @account.parties.map(guests => guests.shown())
 
   for nights in [run(0, 3), run(1, 1)] {
-    period = "first_night={march(nights.first())}&last_night={march(nights.last())}"
+    period = "first_night={date_of(nights.first())}&last_night={date_of(nights.last())}"
     expect json.decode<Statement>(@operator.client.get("{@operator.path}/statement?{period}").body)
       == @account.statement(nights)
   }
 }
 
 fn Hotel.compare_reports(self) {
-  nights = "first_night={march(0)}&last_night={march(3)}"
+  nights = "first_night={date_of(0)}&last_night={date_of(3)}"
   var weeks = List<Week>()
   for monday in [-6, 1] {
     for side in @sides {
@@ -712,7 +712,7 @@ fn Hotel.compare_reports(self) {
   expect items<Week>(manager().get("/reports/unfilled?{nights}")) == weeks
 
   var releases = @sides[0].account.blocks.map(block => Release {
-    night: march(block.night),
+    night: date_of(block.night),
     room_type: block.kind.code,
     released: 0,
   })

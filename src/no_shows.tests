@@ -8,42 +8,21 @@ import ./database
 import ./invoices { Line }
 import ./main
 import ./scenes {
-  Deal, TestOperator, amounts, check_in, credit, july, manager, move_up, new_operator,
-  new_receptionist, open_hotel, party, refusal, skip_to, standard_deal, test_keys, with_server,
+  Deal, Listed, TestOperator, amounts, august, check_in, credit, july, july_deal, july_party,
+  manager, move_up, new_operator, party, refusal, skip_to, test_keys, with_july_booking,
 }
 
 with scenarios
 with Keys, KeyChecks = test_keys()
 
-// Three STD rooms at 100, for the nights of 10 to 12 July.
-fn three_rooms(guaranteed: Int = 0, charge_no_shows: Bool? = true) -> Deal {
-  Deal { ..standard_deal(), guaranteed, returnable: 3 - guaranteed, charge_no_shows }
-}
+const charging = july_deal(charge_no_shows: true)
 
-const a: Str = "/bookings/1"
-const b: Str = "/bookings/2"
-const c: Str = "/bookings/3"
-
-// Runs a scene on 1 June. The operator has this deal, and a returnable SEA room at 150 for the same
-// nights. It has listed this many of A, B and C, in STD for all three.
-fn in_june(deal: Deal, listed: Int, scene: fn(TestOperator, TestClient)) {
-  with_server(() => {
-    skip_to(july(1) - 30)
-    (sun, desk) = (open_hotel(), new_receptionist())
-    sea_view = Deal { ..copy deal, room_type: "SEA", guaranteed: 0, returnable: 1, price: 150 }
-    _ = (sun.contract(deal), sun.contract(sea_view))
-    lines = ["A", "B", "C"].map(reference => party(reference, july(10), july(13)))
-    expect sun.send(lines[..listed]).status() == 200
-    scene(sun, desk)
-  })
-}
-
-// The same on 10 July, once reception has recorded that A is a no-show.
-fn with_no_show(deal: Deal, listed: Int, scene: fn(TestOperator, TestClient)) {
-  in_june(deal, listed, (sun, desk) => {
+// As `with_july_booking`, but on 10 July, once reception has recorded that A is a no-show.
+fn with_no_show(deal: Deal, scene: fn(TestOperator, TestClient, Str)) {
+  with_july_booking(deal, (sun, desk, a) => {
     skip_to(july(10))
     give_up_on(desk, a)
-    scene(sun, desk)
+    scene(sun, desk, a)
   })
 }
 
@@ -53,7 +32,7 @@ fn give_up_on(desk: TestClient, booking: Str) {
 
 // Waits until 1 August, and invoices all of July.
 fn july_amounts(operator: TestOperator) -> List<Money> {
-  skip_to(july(32))
+  skip_to(august(1))
   amounts(operator.bill(july(1), july(31)))
 }
 
@@ -67,7 +46,7 @@ fn no_shows_at(path: Str) -> List<Int> { charges_at(path).map(charge => charge.n
 // ## What's charged
 
 test "a no-show frees all of its rooms, and is charged for its first night" {
-  with_no_show(three_rooms(), listed: 1, (sun, _) => {
+  with_no_show(charging, (sun, _, _) => {
     for day in 10..=12 {
       expect sun.rooms(july(day), "released") == 3
       expect sun.rooms(july(day), "booked_returnable") == 0
@@ -81,18 +60,18 @@ test "a no-show frees all of its rooms, and is charged for its first night" {
 }
 
 test "a no-show is free where the contract doesn't charge for it" {
-  with_no_show(three_rooms(charge_no_shows: none), listed: 1, (sun, _) => {
+  with_no_show(july_deal(charge_no_shows: none), (sun, _, _) => {
     expect sun.block(july(10)).json_at("items.0.charge_no_shows") == "false"
     expect sun.bill_july() == "0.00"
   })
 }
 
 test "a no-show is charged by its own block's terms, as they are when it's billed" {
-  with_no_show(three_rooms(), listed: 1, (sun, _) => {
+  with_no_show(charging, (sun, _, _) => {
     (terms, charged): (Deal, Money) = each(
-      (Deal { ..three_rooms(charge_no_shows: none), price: 120 }, 120),
-      (Deal { ..three_rooms(charge_no_shows: false), last: july(10) }, 0),
-      (Deal { ..three_rooms(charge_no_shows: false), first: july(11) }, 100),
+      (Deal { ..july_deal(charge_no_shows: none), price: 120 }, 120),
+      (Deal { ..july_deal(charge_no_shows: false), last: july(10) }, 0),
+      (Deal { ..july_deal(charge_no_shows: false), first: july(11) }, 100),
     )
 
     expect sun.amend(terms).status() == 200
@@ -101,15 +80,14 @@ test "a no-show is charged by its own block's terms, as they are when it's bille
 }
 
 test "unused guarantees cover no-shows first" {
-  listed = each(2, 3)
-  in_june(three_rooms(guaranteed: 2), listed, (sun, desk) => {
+  with_july_booking(july_deal(guaranteed: 2, charge_no_shows: true), (sun, desk, a) => {
+    missing = ["B", "C"][..each(1, 2)].map(reference => sun.book(july_party(reference)))
     skip_to(july(10))
     _ = check_in(desk, a, july(10))
-    give_up_on(desk, b)
-    if listed == 2 {
+    for booking in missing { give_up_on(desk, booking) }
+    if missing.size == 1 {
       expect july_amounts(sun) == [300, 300, 0, 0, 600]
     } else {
-      give_up_on(desk, c)
       expect july_amounts(sun) == [300, 300, 100, 0, 700]
       charge = charges_at("/invoices/1")[1]
       expect charge is Charge { guaranteed_stays: 1, unused_guarantees: 1, no_shows: 1, .. }
@@ -119,15 +97,15 @@ test "unused guarantees cover no-shows first" {
 }
 
 test "a no-show's guaranteed room costs nothing once the hotel has resold it" {
-  with_no_show(three_rooms(guaranteed: 1), listed: 1, (sun, _) => {
+  with_no_show(july_deal(guaranteed: 1, charge_no_shows: true), (sun, _, _) => {
     expect sun.resell("walk-in", july(10), july(12)).status() == 201
     expect july_amounts(sun) == [0, 300, 0, 300, 0]
   })
 }
 
 test "a returnable room is charged for each no-show, though it then goes to other guests" {
-  one_room = Deal { ..three_rooms(), returnable: 1, release_days: 0 }
-  with_no_show(one_room, listed: 1, (sun, desk) => {
+  one_room = Deal { ..charging, returnable: 1, release_days: 0 }
+  with_no_show(one_room, (sun, desk, _) => {
     give_up_on(desk, sun.book(party("B", july(10), july(11))))
     _ = check_in(desk, sun.book(party("C", july(10), july(11))), july(10))
     expect july_amounts(sun) == [100, 0, 200, 0, 300]
@@ -135,7 +113,9 @@ test "a returnable room is charged for each no-show, though it then goes to othe
 }
 
 test "an upgraded no-show is charged in the type that the operator pays for on its first night" {
-  in_june(three_rooms(), listed: 2, (sun, desk) => {
+  with_july_booking(charging, (sun, desk, a) => {
+    _ = sun.amend(july_deal("SEA", rooms: 1))
+    b = sun.book(july_party("B"))
     from = each(10, 11)
     expect move_up(desk, a, "SEA", "hotel", july(10)).status() == 200
     expect move_up(desk, b, "SEA", "operator", july(from)).status() == 200
@@ -152,7 +132,8 @@ test "an upgraded no-show is charged in the type that the operator pays for on i
 }
 
 test "a booking that's no longer a no-show isn't charged, and nor is a late cancellation" {
-  in_june(three_rooms(), listed: 3, (sun, desk) => {
+  with_july_booking(charging, (sun, desk, a) => {
+    (_, c) = (sun.book(july_party("B")), sun.book(july_party("C")))
     skip_to(july(9))
     expect sun.send([], ["B"]).status() == 200
     skip_to(july(10))
@@ -166,15 +147,15 @@ test "a booking that's no longer a no-show isn't charged, and nor is a late canc
 }
 
 test "an operator isn't charged for another's no-show" {
-  with_no_show(three_rooms(), listed: 1, (_, _) => {
+  with_no_show(charging, (_, _, _) => {
     sea = new_operator("Sea")
-    _ = sea.contract(three_rooms())
+    _ = sea.contract(charging)
     expect sea.bill_july() == "0.00"
   })
 }
 
 test "a no-show that was charged by mistake is credited, and billed again as a stay" {
-  with_no_show(three_rooms(), listed: 1, (sun, desk) => {
+  with_no_show(charging, (sun, desk, a) => {
     expect sun.bill_july() == "100.00"
     expect amounts(credit(1)) == [0, 0, 100, 0, 100]
     expect check_in(desk, a, july(10)).status() == 200
@@ -190,7 +171,7 @@ test "a no-show that was charged by mistake is credited, and billed again as a s
 // ## Who may change the charge
 
 test "an operator can't cancel or move a no-show that's charged for a past night" {
-  with_no_show(three_rooms(), listed: 1, (sun, _) => {
+  with_no_show(charging, (sun, _, _) => {
     _ = sun.contract(Deal { first: july(25), last: july(27), guaranteed: 0 })
     skip_to(july(11), "00:00")
     if each(false, true) { expect sun.bill(july(10), july(10)).status() == 201 }
@@ -203,14 +184,14 @@ test "an operator can't cancel or move a no-show that's charged for a past night
       expect refusal(reply) == "409 past_night" and reply.text_at("field") == "A"
     }
 
-    expect sun.send([party("A", july(10), july(13))]).text_at("items.0.status") == "no_show"
+    expect sun.send([july_party("A")]).text_at("items.0.status") == "no_show"
     _ = sun.bill_july()
     expect sun.statement() == [100, 0, 100, 0]
   })
 }
 
 test "an operator can only rename a no-show, even on the day" {
-  with_no_show(Deal { ..three_rooms(), last: july(31) }, listed: 1, (sun, _) => {
+  with_no_show(Deal { ..charging, last: july(31) }, (sun, _, _) => {
     for reply in [
       sun.send([], ["A"]),
       sun.send([party("A", july(25), july(28))]),
@@ -221,7 +202,7 @@ test "an operator can only rename a no-show, even on the day" {
       expect reply.text_at("code") == "past_night" and reply.text_at("field") == "A"
     }
 
-    renamed = sun.send([scenes.Listed { ..party("A", july(10), july(13)), guests: ["Ayşe"] }])
+    renamed = sun.send([Listed { ..july_party("A"), guests: ["Ayşe"] }])
     expect renamed.text_at("items.0.guests.0") == "Ayşe"
     expect renamed.text_at("items.0.status") == "no_show"
     expect sun.bill_july() == "100.00"
@@ -229,7 +210,8 @@ test "an operator can only rename a no-show, even on the day" {
 }
 
 test "on the day, reception may cancel a no-show, and an operator guests who are still expected" {
-  in_june(three_rooms(), listed: 2, (sun, desk) => {
+  with_july_booking(charging, (sun, desk, a) => {
+    _ = sun.book(july_party("B"))
     skip_to(july(10))
     give_up_on(desk, a)
     expect sun.send([], ["B"]).status() == 200
@@ -240,8 +222,10 @@ test "on the day, reception may cancel a no-show, and an operator guests who are
 
 test "an operator can't cancel a no-show that a guarantee covers, if its block charges for them" {
   charges = each(true, false)
-  in_june(three_rooms(charge_no_shows: charges), listed: 1, (sun, desk) => {
-    expect sun.amend(Deal { ..three_rooms(1, charges), last: july(10) }).status() == 200
+  with_july_booking(july_deal(charge_no_shows: charges), (sun, desk, a) => {
+    expect sun.amend(Deal { ..july_deal(guaranteed: 1, charge_no_shows: charges), last: july(10) })
+        .status()
+      == 200
     skip_to(july(10))
     give_up_on(desk, a)
     skip_to(july(11))
@@ -255,7 +239,7 @@ test "an operator can't cancel a no-show that a guarantee covers, if its block c
 }
 
 test "an operator may cancel a no-show whose block doesn't charge for them" {
-  with_no_show(three_rooms(charge_no_shows: false), listed: 1, (sun, _) => {
+  with_no_show(july_deal(charge_no_shows: false), (sun, _, _) => {
     skip_to(july(each(10, 11)), "23:59")
     expect sun.send([], ["A"]).status() == 200
     expect july_amounts(sun)[2] == 0
@@ -263,7 +247,10 @@ test "an operator may cancel a no-show whose block doesn't charge for them" {
 }
 
 test "an operator can't cancel a no-show whose guarantee another booking may need" {
-  with_no_show(three_rooms(guaranteed: 1), listed: 2, (sun, desk) => {
+  with_july_booking(july_deal(guaranteed: 1, charge_no_shows: true), (sun, desk, a) => {
+    b = sun.book(july_party("B"))
+    skip_to(july(10))
+    give_up_on(desk, a)
     skip_to(july(11))
     expect refusal(sun.send([], ["A"])) == "409 past_night"
 
@@ -276,7 +263,7 @@ test "an operator can't cancel a no-show whose guarantee another booking may nee
 }
 
 test "a no-show that's on an invoice is waived or let in only once its line is credited" {
-  with_no_show(three_rooms(), listed: 1, (sun, desk) => {
+  with_no_show(charging, (sun, desk, a) => {
     skip_to(july(11))
     _ = sun.bill(july(10), july(10))
     for reply in [sun.through(desk).send([], ["A"]), check_in(desk, a, july(11))] {
@@ -291,12 +278,12 @@ test "a no-show that's on an invoice is waived or let in only once its line is c
 
 test "a closed block gains or loses a no-show only if that costs nothing" {
   (deal, is_free) = each(
-    (three_rooms(), false),
-    (three_rooms(charge_no_shows: false), true),
-    (three_rooms(guaranteed: 1), true),
+    (charging, false),
+    (july_deal(charge_no_shows: false), true),
+    (july_deal(guaranteed: 1, charge_no_shows: true), true),
   )
 
-  with_no_show(deal, listed: 1, (sun, desk) => {
+  with_no_show(deal, (sun, desk, a) => {
     skip_to(july(11))
     _ = (check_in(desk, a, july(11)), sun.bill(july(10), july(10)))
     undone = desk.delete("{a}/arrival?no_show=true")
@@ -309,7 +296,7 @@ test "a closed block gains or loses a no-show only if that costs nothing" {
 }
 
 test "undoing an upgrade moves a no-show's charge, unless either block is closed" {
-  in_june(three_rooms(), listed: 1, (sun, desk) => {
+  with_july_booking(charging, (sun, desk, a) => {
     _ = move_up(desk, a, "SEA", "operator", july(10))
     skip_to(july(10))
     give_up_on(desk, a)
@@ -324,8 +311,8 @@ test "undoing an upgrade moves a no-show's charge, unless either block is closed
 }
 
 test "a waiver that races an invoice is either left off it or refused" {
-  with_no_show(three_rooms(), listed: 1, (sun, desk) => {
-    skip_to(july(32))
+  with_no_show(charging, (sun, desk, _) => {
+    skip_to(august(1))
     simulate(only: [], () => {
       (invoice, waiver) = tasks.all(() => sun.bill_again(), () => sun.through(desk).send([], ["A"]))
       is_waived = waiver.status() == 200
@@ -336,7 +323,7 @@ test "a waiver that races an invoice is either left off it or refused" {
 }
 
 test "of a no-show and an operator's cancellation that come at once, only one is taken" {
-  in_june(three_rooms(), listed: 1, (sun, desk) => {
+  with_july_booking(charging, (sun, desk, a) => {
     skip_to(july(10))
     simulate(only: [], () => {
       (missed, canceled) = tasks.all(() => desk.post("{a}/no-show", ""), () => sun.send([], ["A"]))
@@ -379,7 +366,7 @@ const earlier_rows: Sql = """
 test "earlier bills show no no-shows, and an earlier no-show is only charged under new terms" {
   steps = database.Migrations.steps[..earlier_steps]
   test_db.run(main.main, steps, inserts: [earlier_rows], () => {
-    skip_to(july(32))
+    skip_to(august(1))
     sun = TestOperator { id: 1, path: "/operators/1", client: manager() }
     expect sun.client.get("{sun.path}/blocks").body.count(`"charge_no_shows":false`) == 6
     for (path, lines) in [("/invoices/1", 6), ("/credit-notes/1", 3)] {
@@ -388,7 +375,7 @@ test "earlier bills show no no-shows, and an earlier no-show is only charged und
       expect no_shows_at(path) == List.filled(lines, 0)
     }
 
-    expect credit(1).status() == 201 and sun.amend(three_rooms()).status() == 200
+    expect credit(1).status() == 201 and sun.amend(charging).status() == 200
     expect amounts(sun.bill_again()) == [0, 450, 100, 0, 550]
   })
 }

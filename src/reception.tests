@@ -164,7 +164,7 @@ test "a no-show can't arrive into a room that was returned" {
     expect sun.give_back(1, july(11), july(11)).status() == 200
     skip_to(july(10))
     _ = desk.post("{booking}/no-show", "")
-    fewer = Deal { ..july_deal(), first: july(11), last: july(11), returnable: 1 }
+    fewer = Deal { ..july_deal(rooms: 1), first: july(11), last: july(11) }
     expect sun.amend(fewer).status() == 200
     expect refusal(check_in(desk, booking, july(10))) == "409 block_full"
     expect desk.get(booking).text_at("status") == "no_show"

@@ -7,14 +7,12 @@ import server/test_db
 import ./database
 import ./main
 import ./scenes {
-  Deal, Listed, TestOperator, july, july_deal, manager, new_operator, open_hotel, party, refusal,
-  skip_to, test_keys, with_july_booking, with_server,
+  Deal, Listed, TestOperator, july_deal, july_party, june, manager, new_operator, open_hotel, party,
+  refusal, skip_to, test_keys, with_july_booking, with_server,
 }
 
 with scenarios
 with Keys, KeyChecks = test_keys()
-
-fn line(reference: Str) -> Listed { party(reference, july(10), july(13)) }
 
 fn expect_similar(reply: Reply, reference: Str) {
   expect reply.status() == 409
@@ -23,23 +21,23 @@ fn expect_similar(reply: Reply, reference: Str) {
 
 test "a retyped reference makes no second booking" {
   with_july_booking((sun, desk, _) => {
-    _ = sun.amend(Deal { ..july_deal(), returnable: 3 })
-    expect sun.send([line("ST-1")], ["A"]).status() == 200
+    _ = sun.amend(july_deal(rooms: 3).all_july())
+    expect sun.send([july_party("ST-1")], ["A"]).status() == 200
     if each(false, true) { expect sun.send([], ["ST-1"]).status() == 200 }
 
     for retyped in ["st-1", "ST-1 ", " st-1"] {
       for sender in [sun, sun.through(desk)] {
-        expect_similar(sender.send([line("ST-2"), line(retyped)]), retyped)
+        expect_similar(sender.send([july_party("ST-2"), july_party(retyped)]), retyped)
       }
     }
 
-    expect_similar(sun.send([line("K-9"), line("k-9")]), "k-9")
+    expect_similar(sun.send([july_party("K-9"), july_party("k-9")]), "k-9")
     expect sun.client.get("/bookings").int_at("items.size") == 2
-    expect sun.send([line("ST 1")]).status() == 200
+    expect sun.send([july_party("ST 1")]).status() == 200
 
     sea = new_operator("Sea")
-    _ = sea.contract(july_deal())
-    expect sea.send([line("st-1")]).status() == 200
+    _ = sea.contract(july_deal(rooms: 2).all_july())
+    expect sea.send([july_party("st-1")]).status() == 200
   })
 }
 
@@ -142,10 +140,10 @@ const earlier_rows: Sql = """
 test "similar references from an earlier build go on working, each by its exact spelling" {
   steps = database.Migrations.steps[..earlier_steps]
   test_db.run(main.main, steps, inserts: [earlier_rows], () => {
-    skip_to(july(1) - 29)
+    skip_to(june(2))
     sun = TestOperator { id: 1, path: "/operators/1", client: manager() }.new_colleague("Sun")
     shown = ["items.0.guests.0", "items.0.status", "items.1.guests.0", "items.1.status"]
-    renamed = Listed { ..line("st-1"), guests: ["Ayşe"] }
+    renamed = Listed { ..july_party("st-1"), guests: ["Ayşe"] }
 
     expect sun.send([renamed]).text_at("items.0.reference") == "st-1"
     expect refusal(sun.send([], ["St-1"])) == "409 unknown_reference"
@@ -153,7 +151,7 @@ test "similar references from an earlier build go on working, each by its exact 
     expect shown.map(path => sun.client.get("/bookings").text_at(path))
       == ["Anna", "expected", "Ayşe", "canceled"]
 
-    expect sun.send([line("ST-1"), renamed]).text_at("items.1.status") == "expected"
-    expect_similar(sun.send([line("St-1")]), "St-1")
+    expect sun.send([july_party("ST-1"), renamed]).text_at("items.1.status") == "expected"
+    expect_similar(sun.send([july_party("St-1")]), "St-1")
   })
 }

@@ -1,7 +1,8 @@
 import keys { KeyChecks }
 import server/scenarios
 import ./scenes {
-  Deal, manager, new_operator, new_receptionist, open_hotel, party, skip_to, test_keys, with_server,
+  Deal, date_of, manager, new_operator, new_receptionist, open_hotel, party, skip_to, test_keys,
+  with_server,
 }
 
 with scenarios
@@ -26,7 +27,7 @@ test "managers see what's unfilled in each week, from Monday to Sunday" {
     report = manager().get(path)
     expect report.int_at("items.size") == 4
     expect json.decode<Week>(report.json_at("items.0")) == Week {
-      week: scenes.march(8),
+      week: date_of(8),
       operator_id: 1,
       operator_name: "Sun",
       room_type: "STD",

@@ -2,7 +2,7 @@ import keys { KeyChecks }
 import tasks
 import server/scenarios
 import ./scenes {
-  Deal, july, manager, new_operator, new_receptionist, open_hotel, party, refusal, test_keys,
+  Deal, august, manager, new_operator, new_receptionist, open_hotel, party, refusal, test_keys,
   with_july_booking, with_server,
 }
 
@@ -37,7 +37,7 @@ test "the operator can't fill a resold room until the resale is undone" {
 
 test "a resale's reference is taken for every operator, until the resale is undone" {
   with_july_booking((sun, desk, _) => {
-    (sea, night) = (new_operator("Sea"), july(32))
+    (sea, night) = (new_operator("Sea"), august(1))
     for operator in [sun, sea] {
       _ = operator.contract(Deal { first: night, last: night, guaranteed: 1, returnable: 0 })
     }

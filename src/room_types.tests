@@ -1,6 +1,6 @@
 import keys { KeyChecks }
 import server/scenarios { anonymous }
-import ./scenes { post_room_type, manager, refusal, test_keys, with_server }
+import ./scenes { manager, post_room_type, refusal, test_keys, with_server }
 
 with scenarios
 with Keys, KeyChecks = test_keys()

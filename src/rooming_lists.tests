@@ -3,8 +3,8 @@ import tasks
 import server/scenarios
 import server/test_db
 import ./scenes {
-  Deal, TestOperator, check_in, july, manager, new_operator, open_hotel, party, refusal, skip_to,
-  test_keys, with_july_booking, with_server,
+  Deal, Listed, TestOperator, august, check_in, july, july_deal, july_party, manager, new_operator,
+  open_hotel, party, refusal, skip_to, test_keys, with_july_booking, with_server,
 }
 
 with scenarios
@@ -30,7 +30,7 @@ test "a later installment moves, renames, cancels or restores a booking" {
   with_server(() => {
     sun = open_hotel()
     _ = (sun.contract(Deal {}), sun.send([party("a")]))
-    _ = sun.send([scenes.Listed { ..party("a", 12, 14), guests: ["Ayşe", "O'Neil, \"Jo\""] }])
+    _ = sun.send([Listed { ..party("a", 12, 14), guests: ["Ayşe", "O'Neil, \"Jo\""] }])
     expect [10, 13].map(day => sun.rooms(day, "booked_guaranteed")) == [0, 1]
     expect sun.client.get("/bookings?reference=a").text_at("items.0.guests.1") == "O'Neil, \"Jo\""
 
@@ -67,7 +67,7 @@ test "a list is refused for its first bad line, even if that has a name that can
       ("known", "a value is invalid"),
       ("new", "new: a value is invalid"),
     ] {
-      unstorable = scenes.Listed { ..party(reference), guests: ["a\u{0}"] }
+      unstorable = Listed { ..party(reference), guests: ["a\u{0}"] }
       reply = sun.send([unstorable, party("later", 12, 12)], ["unknown"])
       expect reply.status() == 400 and reply.text_at("error") == message
     }
@@ -138,14 +138,14 @@ test "an operator may cancel a night until midnight, and the hotel afterward" {
 test "an operator's line is taken if it leaves past nights as they are" {
   with_july_booking((sun, desk, booking) => {
     skip_to(july(11))
-    expect sun.send([party("A", july(10), july(13))]).status() == 200
-    shorter = scenes.Listed { ..party("A", july(10), july(12)), guests: ["Ayşe"] }
+    expect sun.send([july_party("A")]).status() == 200
+    shorter = Listed { ..party("A", july(10), july(12)), guests: ["Ayşe"] }
     expect sun.send([shorter]).text_at("items.0.guests.0") == "Ayşe"
     expect [10, 11, 12].map(day => sun.rooms(july(day), "booked_returnable")) == [1, 1, 0]
 
     // New dates would have a no-show expected again, from last night.
     _ = desk.post("{booking}/no-show", "")
-    expect refusal(sun.send([party("A", july(10), july(13))])) == "409 past_night"
+    expect refusal(sun.send([july_party("A")])) == "409 past_night"
     expect sun.send([], ["A"]).text_at("items.0.status") == "canceled"
   })
 }
@@ -192,7 +192,7 @@ test "a short list doesn't store its long reply under its idempotency key" {
   with_server(() => {
     sun = open_hotel()
     _ = sun.contract(Deal {})
-    _ = sun.send([scenes.Listed { ..party("a"), guests: List.filled(20, "x".repeat(100)) }])
+    _ = sun.send([Listed { ..party("a"), guests: List.filled(20, "x".repeat(100)) }])
     expect sun.with_key("k").send([], ["a"]).status() == 200
     expect bytes_kept_for_repeats() < 1000
   })
@@ -211,7 +211,7 @@ test "a list keeps a few bytes for each booking that it names, and can be repeat
     sun = open_hotel()
     _ = sun.contract(Deal { guaranteed: 20 })
     names = List.filled(guests, "x".repeat(name_size))
-    lines = List.filled_by(bookings, at => scenes.Listed { ..party("{at}"), guests: names })
+    lines = List.filled_by(bookings, at => Listed { ..party("{at}"), guests: names })
     _ = sun.send(lines)
 
     keyed = sun.with_key("k")
@@ -230,8 +230,8 @@ test "a list keeps a few bytes for each booking that it names, and can be repeat
 
 test "a late arrival's stay can be extended to 366 nights from the booked arrival, and no further" {
   with_july_booking((sun, desk, booking) => {
-    _ = sun.amend(Deal { ..scenes.july_deal(), guaranteed: 1 })
-    _ = sun.contract(Deal { first: july(32), last: july(20) + 366, guaranteed: 1 })
+    _ = sun.amend(july_deal(guaranteed: 1).all_july())
+    _ = sun.contract(Deal { first: august(1), last: july(20) + 366, guaranteed: 1 })
     skip_to(july(12))
     _ = check_in(desk, booking, july(12))
 
@@ -243,7 +243,7 @@ test "a late arrival's stay can be extended to 366 nights from the booked arriva
     longest = sun.send([party("A", july(12), july(10) + 366)])
     expect longest.text_at("items.0.departure") == "2028-07-10"
     expect check_in(desk, booking, july(10)).status() == 200
-    renamed = scenes.Listed { ..party("A", july(10), july(10) + 366), guests: ["Ayşe"] }
+    renamed = Listed { ..party("A", july(10), july(10) + 366), guests: ["Ayşe"] }
     expect sun.send([renamed]).text_at("items.0.guests.0") == "Ayşe"
   })
 }

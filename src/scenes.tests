@@ -81,15 +81,20 @@ pub fn open_hotel() -> TestOperator {
   new_operator("Sun")
 }
 
-// Tests give each date as a day of March 2027, which may run on past the month's end.
-pub fn march(day: Int) -> Date {
+// Tests give each date as the number of its day. A bare number is that day of March 2027, and may
+// run past either end of the month.
+pub fn june(day: Int) -> Int { 92 + day }
+pub fn july(day: Int) -> Int { june(30) + day }
+pub fn august(day: Int) -> Int { july(31) + day }
+
+pub fn date_of(day: Int) -> Date {
   Date { year: 2027, month: 3, day: 1 }.plus_days(day - 1) else panic("tests stay near 2027")
 }
 
 // Moves the clock to a time in Antalya. Time passes quickest while the server is off.
 pub fn skip_to(day: Int, clock: Str = "12:00") {
   kill()
-  wait((time.parse("{march(day)}T{clock}:00+03:00") else panic("that's a time")) - Clock.now())
+  wait((time.parse("{date_of(day)}T{clock}:00+03:00") else panic("that's a time")) - Clock.now())
   start([])
 }
 
@@ -108,8 +113,8 @@ pub data Deal {
 pub fn Deal.body(self) -> Text {
   var body = json.object()
     .put("room_type", @room_type)
-    .put("first_night", march(@first))
-    .put("last_night", march(@last))
+    .put("first_night", date_of(@first))
+    .put("last_night", date_of(@last))
     .put("guaranteed", @guaranteed)
     .put("returnable", @returnable)
     .put("price", @price)
@@ -125,7 +130,7 @@ pub fn TestOperator.contract(self, deal: Deal) -> Reply {
 
 pub fn TestOperator.block(self, day: Int, room_type: Str = "STD") -> Reply {
   @client.get(
-    "{@path}/blocks?room_type={room_type}&first_night={march(day)}&last_night={march(day)}"
+    "{@path}/blocks?room_type={room_type}&first_night={date_of(day)}&last_night={date_of(day)}"
   )
 }
 
@@ -153,8 +158,8 @@ pub fn party(
     reference,
     guests: ["Guest {reference}"],
     room_type,
-    arrival: march(arrival),
-    departure: march(departure),
+    arrival: date_of(arrival),
+    departure: date_of(departure),
   }
 }
 
@@ -169,13 +174,13 @@ pub fn TestOperator.book(self, line: Listed) -> Text {
 }
 
 pub fn check_in(desk: TestClient, booking: Str, day: Int, left_on: Int? = none) -> Reply {
-  var body = json.object().put("date", march(day))
-  if left_on is some(left) { body = body.put("left_on", march(left)) }
+  var body = json.object().put("date", date_of(day))
+  if left_on is some(left) { body = body.put("left_on", date_of(left)) }
   desk.put("{booking}/arrival", body.finish())
 }
 
 pub fn check_out(desk: TestClient, booking: Str, day: Int) -> Reply {
-  desk.put("{booking}/departure", json.object().put("date", march(day)).finish())
+  desk.put("{booking}/departure", json.object().put("date", date_of(day)).finish())
 }
 
 pub fn move_up(
@@ -189,8 +194,8 @@ pub fn move_up(
   body = json.object()
     .put("room_type", room_type)
     .put("chosen_by", chosen_by)
-    .put("first_night", march(first))
-    .put("last_night", last.map(day => march(day)))
+    .put("first_night", date_of(first))
+    .put("last_night", last.map(day => date_of(day)))
 
   desk.post("{booking}/upgrades", body.finish())
 }
@@ -205,8 +210,8 @@ pub fn TestOperator.resell(
   body = json.object()
     .put("reference", reference)
     .put("room_type", room_type)
-    .put("first_night", march(first))
-    .put("last_night", march(last))
+    .put("first_night", date_of(first))
+    .put("last_night", date_of(last))
 
   manager().post("{@path}/resales", body.finish())
 }
@@ -225,59 +230,80 @@ pub fn TestOperator.give_back(
   body = json.object()
     .put("rooms", rooms)
     .put("room_type", room_type)
-    .put("first_night", march(first))
-    .put("last_night", march(last))
+    .put("first_night", date_of(first))
+    .put("last_night", date_of(last))
 
   @client.post("{@path}/returns", body.finish())
 }
 
 pub fn TestOperator.bill(self, first: Int, last: Int) -> Reply {
-  body = json.object().put("first_night", march(first)).put("last_night", march(last))
+  body = json.object().put("first_night", date_of(first)).put("last_night", date_of(last))
   manager().post("{@path}/invoices", body.finish())
 }
 
-// The day of March that a day of July comes to.
-pub fn july(day: Int) -> Int { 122 + day }
-
-// Two returnable rooms and no guaranteed ones for each night of July, with a week's cutoff.
-pub fn july_deal() -> Deal {
-  Deal { first: july(1), last: july(31), guaranteed: 0, returnable: 2, release_days: 7 }
+// A deal for the nights of 10 to 12 July, with a week's cutoff. Those of its rooms that aren't
+// guaranteed are returnable.
+pub fn july_deal(
+  room_type: Str = "STD",
+  rooms: Int = 3,
+  guaranteed: Int = 0,
+  charge_no_shows: Bool? = none,
+) -> Deal {
+  Deal {
+    room_type,
+    first: july(10),
+    last: july(12),
+    guaranteed,
+    returnable: rooms - guaranteed,
+    price: july_price(room_type),
+    release_days: 7,
+    charge_no_shows,
+  }
 }
 
-// Runs a scene on 1 June. The operator has that deal for STD at 100 and SEA at 150, and a STD
-// booking "A" for the nights of 10 to 12 July.
-pub fn with_july_booking(scene: fn(TestOperator, TestClient, Str)) {
+table july_price(room_type: Str) -> Money {
+  "SUITE" => 250
+  "SEA"   => 150
+  else    => 100
+}
+
+pub fn Deal.all_july(self) -> Deal { Deal { ..copy self, first: july(1), last: july(31) } }
+
+// A line in STD for the nights of 10 to 12 July.
+pub fn july_party(reference: Str) -> Listed { party(reference, july(10), july(13)) }
+
+// Runs a scene on 1 June. The operator has this deal for STD, and two returnable SEA rooms at 150
+// on the same nights and terms. It has listed `july_party("A")`.
+pub fn with_july_booking(
+  deal: Deal = july_deal(rooms: 2).all_july(),
+  scene: fn(TestOperator, TestClient, Str),
+) {
   with_server(() => {
-    skip_to(july(1) - 30)
+    skip_to(june(1))
     (sun, desk) = (open_hotel(), new_receptionist())
-    _ = sun.contract(july_deal())
-    _ = sun.contract(Deal { ..july_deal(), room_type: "SEA", price: 150 })
-    scene(sun, desk, sun.book(party("A", july(10), july(13))))
+    sea_view = Deal { ..copy deal, room_type: "SEA", guaranteed: 0, returnable: 2, price: 150 }
+    _ = (sun.contract(deal), sun.contract(sea_view))
+    scene(sun, desk, sun.book(july_party("A")))
   })
 }
 
 // Waits until 1 August, and returns the total of an invoice for all of July.
 pub fn TestOperator.bill_july(self) -> Text {
-  skip_to(july(32))
+  skip_to(august(1))
   @bill(july(1), july(31)).json_at("amounts.total")
 }
 
-pub fn standard_deal() -> Deal {
-  Deal { first: july(10), last: july(12), guaranteed: 2, returnable: 1, release_days: 7 }
-}
-
-pub fn sea_deal() -> Deal {
-  Deal { ..standard_deal(), room_type: "SEA", guaranteed: 1, returnable: 0, price: 150 }
-}
-
-// Runs a scene on 1 August. The operator has those two deals, and the guests of "A" stayed in STD
-// for their three nights. Invoice 1 has billed all six blocks.
+// Runs a scene on 1 August. The guests of "A" stayed in STD for their three nights, and invoice 1
+// has billed all six of the operator's blocks.
 pub fn with_july_invoice(scene: fn(TestOperator, TestClient, Str)) {
   with_server(() => {
-    skip_to(july(32))
+    skip_to(august(1))
     (sun, desk) = (open_hotel(), new_receptionist())
-    _ = (sun.contract(standard_deal()), sun.contract(sea_deal()))
-    booking = sun.through(desk).book(party("A", july(10), july(13)))
+    _ = (
+      sun.contract(july_deal(guaranteed: 2)),
+      sun.contract(july_deal("SEA", rooms: 1, guaranteed: 1)),
+    )
+    booking = sun.through(desk).book(july_party("A"))
     _ = check_in(desk, booking, july(10))
     expect amounts(sun.bill(july(1), july(31))) == [300, 750, 0, 0, 1050]
     scene(sun, desk, booking)
@@ -296,8 +322,8 @@ pub fn credit(
   sender: TestClient = manager(),
 ) -> Reply {
   var body = json.object().put("reason", reason)
-  if first is some(day) { body = body.put("first_night", march(day)) }
-  if last is some(day) { body = body.put("last_night", march(day)) }
+  if first is some(day) { body = body.put("first_night", date_of(day)) }
+  if last is some(day) { body = body.put("last_night", date_of(day)) }
   if room_type is some(code) { body = body.put("room_type", code) }
   sender.post("/invoices/{invoice_id}/credit-notes", body.finish())
 }
@@ -315,7 +341,7 @@ pub fn amounts(reply: Reply) -> List<Money> {
 
 // Returns its four figures, for all of July unless other nights are given.
 pub fn TestOperator.statement(self, first: Int = july(1), last: Int = july(31)) -> List<Money> {
-  reply = @client.get("{@path}/statement?first_night={march(first)}&last_night={march(last)}")
+  reply = @client.get("{@path}/statement?first_night={date_of(first)}&last_night={date_of(last)}")
   ["invoiced", "credited", "net", "blocks_to_rebill"].map(name => number_at(reply, name))
 }
 

@@ -2,7 +2,7 @@
 import keys { KeyChecks }
 import server/scenarios
 import ./scenes {
-  credit, july, manager, new_operator, refusal, sea_deal, test_keys, with_july_invoice,
+  credit, july, july_deal, manager, new_operator, refusal, test_keys, with_july_invoice,
 }
 
 with scenarios
@@ -11,7 +11,11 @@ with Keys, KeyChecks = test_keys()
 test "a statement has only its own operator's lines, and no other operator reads it" {
   with_july_invoice((sun, desk, _) => {
     sea = new_operator("Sea")
-    _ = (sea.contract(sea_deal()), sea.bill(july(1), july(31)), credit(1))
+    _ = (
+      sea.contract(july_deal("SEA", rooms: 1, guaranteed: 1)),
+      sea.bill(july(1), july(31)),
+      credit(1),
+    )
 
     path = "{sun.path}/statement?first_night=2027-07-01&last_night=2027-07-31"
     for reader in [sun.client, desk, manager()] {

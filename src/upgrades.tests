@@ -110,7 +110,7 @@ test "nights that reception takes back count against the type that's paid for by
 
 test "an upgrade has to beat the operator's latest choice on each night, which is what's billed" {
   with_july_booking((sun, desk, booking) => {
-    _ = sun.contract(Deal { ..july_deal(), room_type: "SUITE", price: 250 })
+    _ = sun.contract(july_deal("SUITE", rooms: 2).all_july())
     expect move_up(desk, booking, "SEA", "operator", july(10)).status() == 200
     expect move_up(desk, booking, "SUITE", "operator", july(11), july(11)).status() == 200
     expect refusal(move_up(desk, booking, "SUITE", "hotel", july(10))) == "400 not_an_upgrade"
