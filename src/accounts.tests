@@ -3,8 +3,8 @@ import tasks
 import server/scenarios { Reply, TestClient, wait }
 import server/test_db
 import ./scenes {
-  Deal, manager, new_manager, new_operator, new_receptionist, open_hotel, party, refusal, test_keys,
-  while_locked, with_server, with_token,
+  Deal, all_rows, manager, new_manager, new_operator, new_receptionist, open_hotel, party, refusal,
+  test_keys, while_locked, with_server, with_token,
 }
 
 with scenarios
@@ -124,11 +124,6 @@ test "a list that's still waiting when its token is revoked cancels nothing" {
   })
 }
 
-fn saved_rows() -> List<List<Text?>> {
-  tables: List<Sql> = ["account", "room_type", "tour_operator", "block", "booking", "invoice"]
-  tables.flat_map(name => test_db.rows("select {name}::text from {name} order by 1"))
-}
-
 test "whatever a token was writing, no row changes once a manager is told that it has ended" {
   with_server(() => {
     (deputy, sun) = (new_manager(), open_hotel())
@@ -151,12 +146,12 @@ test "whatever a token was writing, no row changes once a manager is told that i
         () => {
           wait(500ms)
           expect action.send(manager(), 2).status() < 300
-          saved_rows()
+          all_rows()
         },
       )
 
       expect written.status() < 300 or written.status() == 401
-      expect saved_rows() == rows
+      expect all_rows() == rows
     })
   })
 }

@@ -1,4 +1,3 @@
-import json
 import keys { KeyChecks }
 import tasks
 import server/db { Schema }
@@ -7,16 +6,12 @@ import server/test_db
 import ./database
 import ./main
 import ./scenes {
-  Deal, TestOperator, amounts, check_in, check_out, credit, july, july_deal, june, manager,
-  new_manager, new_operator, party, refusal, test_keys, with_july_invoice,
+  Deal, TestOperator, amounts, check_in, check_out, credit, july, july_deal, june, lines_at,
+  manager, new_manager, new_operator, party, refusal, test_keys, with_july_invoice,
 }
 
 with scenarios
 with Keys, KeyChecks = test_keys()
-
-fn lines_at(path: Str) -> List<Line> {
-  json.decode<List<Line>>(manager().get("{path}/lines").json_at("items"))
-}
 
 test "a whole invoice is credited once, and can then be billed again" {
   with_july_invoice((sun, _, _) => {
@@ -40,7 +35,7 @@ test "a whole invoice is credited once, and can then be billed again" {
     expect sun.statement() == [1050, 1050, 0, 6]
 
     expect refusal(credit(1)) == "409 nothing_to_credit"
-    expect amounts(sun.bill_again()) == [300, 750, 0, 0, 1050]
+    expect amounts(sun.bill_july()) == [300, 750, 0, 0, 1050]
     expect sun.statement() == [2100, 1050, 1050, 0]
   })
 }
@@ -56,7 +51,7 @@ test "a wrong price is put right for one room type" {
     expect credited.size == 3 and credited.all(line => line.charge.price == 150)
     expect lines_at("/invoices/1").filter(line => line.room_type == "SEA") == credited
 
-    expect amounts(sun.bill_again()) == [0, 360, 0, 0, 360] and lines_at("/invoices/2").size == 3
+    expect amounts(sun.bill_july()) == [0, 360, 0, 0, 360] and lines_at("/invoices/2").size == 3
     expect sun.statement() == [1410, 450, 960, 0]
     expect sun.statement(july(11), july(11)) == [470, 150, 320, 0]
     expect sun.statement(june(1), june(30)) == [0, 0, 0, 0]
@@ -68,7 +63,7 @@ test "a late resale is billed on a new invoice, which the first one's credit not
     expect amounts(credit(1, july(11), july(11), "STD")) == [100, 100, 0, 0, 200]
     expect refusal(sun.resell("late", july(11), july(12))) == "409 already_invoiced"
     expect sun.resell("late", july(11), july(11)).status() == 201
-    expect amounts(sun.bill_again()) == [100, 100, 0, 100, 100]
+    expect amounts(sun.bill_july()) == [100, 100, 0, 100, 100]
     expect sun.statement() == [1150, 200, 950, 0]
 
     expect amounts(credit(1)) == [200, 650, 0, 0, 850] and lines_at("/credit-notes/2").size == 5
@@ -89,7 +84,7 @@ test "an early departure that's reported late can only give up credited nights" 
     expect lines_at("/credit-notes/1").size == 2
     expect refusal(check_out(desk, booking, july(11))) == "409 already_invoiced"
     expect check_out(desk, booking, july(12)).status() == 200
-    expect amounts(sun.bill_again()) == [0, 350, 0, 0, 350]
+    expect amounts(sun.bill_july()) == [0, 350, 0, 0, 350]
   })
 }
 
@@ -101,9 +96,9 @@ test "a credited block is still past, and past its cutoff" {
     booking = sun.through(desk).book(late)
     expect refusal(sun.through(desk).send([party("C", july(10), july(11))])) == "409 block_full"
 
-    expect refusal(sun.bill_again()) == "409 guests_expected"
+    expect refusal(sun.bill_july()) == "409 guests_expected"
     expect check_in(desk, booking, july(10)).status() == 200
-    expect amounts(sun.bill_again()) == [400, 650, 0, 0, 1050]
+    expect amounts(sun.bill_july()) == [400, 650, 0, 0, 1050]
   })
 }
 
@@ -112,12 +107,12 @@ test "a line of 0.00 is credited like any other" {
     spare = Deal { ..july_deal(rooms: 1), first: july(20), last: july(20) }
     _ = sun.contract(spare)
     expect sun.statement() == [1050, 0, 1050, 0]
-    expect amounts(sun.bill_again()) == [0, 0, 0, 0, 0] and lines_at("/invoices/2").size == 1
+    expect amounts(sun.bill_july()) == [0, 0, 0, 0, 0] and lines_at("/invoices/2").size == 1
     expect amounts(credit(2)) == [0, 0, 0, 0, 0]
     expect sun.statement() == [1050, 0, 1050, 1]
 
     expect sun.amend(Deal { ..spare, guaranteed: 1 }).status() == 200
-    expect amounts(sun.bill_again()) == [0, 100, 0, 0, 100]
+    expect amounts(sun.bill_july()) == [0, 100, 0, 0, 100]
     expect sun.statement() == [1150, 0, 1150, 0]
   })
 }
@@ -166,7 +161,7 @@ test "only a manager credits, and no other operator reads the credit note" {
 test "credit notes are filtered, and they and their lines are paged in order" {
   with_july_invoice((sun, desk, _) => {
     sea = new_operator("Sea")
-    _ = (sea.contract(july_deal("SEA", rooms: 1, guaranteed: 1)), sea.bill(july(1), july(31)))
+    _ = (sea.contract(july_deal("SEA", rooms: 1, guaranteed: 1)), sea.bill_july())
     _ = (credit(1, first: july(11)), credit(2), credit(1))
 
     for (filter, second) in [("", 2), ("invoice_id=1", 3), ("operator_id={sun.id}", 3)] {
@@ -223,12 +218,12 @@ test "a correction that races a credit note and an invoice is either billed or r
       replies = tasks.map_index(3, at => match at {
         0 => credit(1)
         1 => sun.amend(Deal { ..july_deal("SEA", rooms: 1, guaranteed: 1), price: 120 })
-        else => sun.bill_again()
+        else => sun.bill_july()
       })
 
       expect amounts(replies[0]) == [300, 750, 0, 0, 1050]
       if replies[2].status() != 201 {
-        expect refusal(replies[2]) == "409 nothing_to_bill" and sun.bill_again().status() == 201
+        expect refusal(replies[2]) == "409 nothing_to_bill" and sun.bill_july().status() == 201
       }
 
       if replies[1].status() == 200 {

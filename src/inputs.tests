@@ -1,10 +1,9 @@
 import json
 import keys { KeyChecks }
 import server/scenarios { anonymous, served_routes }
-import server/test_db
 import ./scenes {
-  Deal, check_in, credit, july, manager, open_hotel, party, refusal, skip_to, test_keys,
-  with_july_booking, with_server,
+  Deal, all_rows, check_in, credit, july, manager, open_hotel, party, refusal, skip_to, test_keys,
+  total_of, with_july_booking, with_server,
 }
 
 with scenarios
@@ -14,13 +13,13 @@ test "a credit note whose dates are in the query is refused" {
   with_july_booking((sun, desk, booking) => {
     skip_to(july(10))
     _ = check_in(desk, booking, july(10))
-    expect sun.bill_july() == "300.00"
+    expect total_of(sun.bill_july()) == "300.00"
 
     path = "/invoices/1/credit-notes?first_night=2027-07-12&last_night=2027-07-12"
     reply = manager().post(path, `{"reason":"Disputed"}`)
     expect refusal(reply) == "400 unknown_name" and reply.text_at("field") == "first_night"
     expect manager().get("/credit-notes").int_at("items.size") == 0
-    expect credit(1, july(12), july(12)).json_at("amounts.total") == "100.00"
+    expect total_of(credit(1, july(12), july(12))) == "100.00"
   })
 }
 
@@ -123,13 +122,6 @@ fn Write.with_strays(self) -> List<Write> {
 
   pairs.map(pair => Write { ..copy self, query: "{@query}&{pair}".trim_prefix("&") })
     + bodies.map(body => Write { ..copy self, body })
-}
-
-fn all_rows() -> List<List<Text?>> {
-  test_db.rows("""
-    select query_to_xml('table ' || tablename, false, true, '')::text from pg_tables
-    where schemaname = current_schema() order by tablename
-    """)
 }
 
 test "no route writes anything with one of its inputs ignored" {

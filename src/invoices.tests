@@ -3,7 +3,7 @@ import tasks
 import server/scenarios { TestClient }
 import ./scenes {
   Deal, TestOperator, check_in, check_out, move_up, new_operator, new_receptionist, open_hotel,
-  party, refusal, skip_to, test_keys, with_server,
+  party, refusal, skip_to, test_keys, total_of, with_server,
 }
 
 with scenarios
@@ -51,7 +51,7 @@ test "an upgrade is at the booked type's price only if the hotel chose it" {
     (chosen_by, total) = each(("hotel", "100.00"), ("operator", "150.00"))
     expect move_up(desk, booking, "SEA", chosen_by, 14).status() == 200
     skip_to(15)
-    expect sun.bill(14, 14).json_at("amounts.total") == total
+    expect total_of(sun.bill(14, 14)) == total
   })
 }
 
@@ -72,7 +72,7 @@ test "a night is billed once it's past and nobody is still expected for it" {
 test "no night is on two invoices, even if they overlap or are asked for at once" {
   with_guests((sun, _, _) => {
     expect tasks.map_index(3, _ => sun.bill(10, 12).status()).sorted() == [201, 409, 409]
-    expect sun.bill(11, 13).json_at("amounts.total") == "200.00"
+    expect total_of(sun.bill(11, 13)) == "200.00"
     expect refusal(sun.bill(10, 13)) == "409 nothing_to_bill"
     expect sun.client.get("/invoices").int_at("items.size") == 2
   })
@@ -113,7 +113,7 @@ test "a change that races an invoice is either on it or refused" {
 
       is_on_it = replies[1].status() < 300
       expect is_on_it or refusal(replies[1]) == "409 already_invoiced"
-      expect replies[0].json_at("amounts.total") == if is_on_it { total } else { "500.00" }
+      expect total_of(replies[0]) == if is_on_it { total } else { "500.00" }
     })
   })
 }

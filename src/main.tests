@@ -142,9 +142,9 @@ test "whatever fails, a retried credit note is made once, and its blocks are bil
   with_july_invoice((sun, _, _) => {
     retrying = manager().with_header("idempotency-key", "k")
 
-    simulate(() => { _ = (credit(1, sender: retrying), sun.bill_again()) })
+    simulate(() => { _ = (credit(1, sender: retrying), sun.bill_july()) })
     expect amounts(credit(1, sender: retrying)) == [300, 750, 0, 0, 1050]
-    _ = sun.bill_again()
+    _ = sun.bill_july()
 
     expect sun.client.get("/credit-notes").int_at("items.size") == 1
     expect sun.statement() == [2100, 1050, 1050, 0]

@@ -7,8 +7,8 @@ import time { Date }
 import server/scenarios { Reply, TestClient }
 import ./billing { Money }
 import ./scenes {
-  Deal, Listed, TestOperator, check_in, check_out, credit, date_of, manager, move_up, new_operator,
-  open_hotel, party, skip_to, test_keys, with_server,
+  Deal, Listed, TestOperator, check_in, check_out, credit, date_of, items, manager, move_up,
+  new_operator, open_hotel, party, skip_to, test_keys, with_server,
 }
 
 with scenarios
@@ -684,8 +684,6 @@ fn Hotel.take_step(edit self, action: Action) -> Bool {
 }
 
 // ## Comparing them
-
-fn items<T: Json + Owned>(reply: Reply) -> List<T> { json.decode<List<T>>(reply.json_at("items")) }
 
 fn Side.compare(self) {
   expect items<ShownBlock>(@operator.client.get("{@operator.path}/blocks"))

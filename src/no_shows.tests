@@ -5,11 +5,11 @@ import server/scenarios { TestClient }
 import server/test_db
 import ./billing { Charge, Money }
 import ./database
-import ./invoices { Line }
 import ./main
 import ./scenes {
   Deal, Listed, TestOperator, amounts, august, check_in, credit, july, july_deal, july_party,
-  manager, move_up, new_operator, party, refusal, skip_to, test_keys, with_july_booking,
+  lines_at, manager, move_up, new_operator, party, refusal, skip_to, test_keys, total_of,
+  with_july_booking,
 }
 
 with scenarios
@@ -30,18 +30,8 @@ fn give_up_on(desk: TestClient, booking: Str) {
   expect desk.post("{booking}/no-show", "").status() == 200
 }
 
-// Waits until 1 August, and invoices all of July.
-fn july_amounts(operator: TestOperator) -> List<Money> {
-  skip_to(august(1))
-  amounts(operator.bill(july(1), july(31)))
-}
-
 // Each night has its SEA line first, and then its STD one.
-fn charges_at(path: Str) -> List<Charge> {
-  json.decode<List<Line>>(manager().get("{path}/lines").json_at("items")).map(line => line.charge)
-}
-
-fn no_shows_at(path: Str) -> List<Int> { charges_at(path).map(charge => charge.no_shows) }
+fn no_shows_at(path: Str) -> List<Int> { lines_at(path).map(line => line.charge.no_shows) }
 
 // ## What's charged
 
@@ -52,17 +42,18 @@ test "a no-show frees all of its rooms, and is charged for its first night" {
       expect sun.rooms(july(day), "booked_returnable") == 0
     }
 
-    expect july_amounts(sun) == [0, 0, 100, 0, 100]
+    expect amounts(sun.bill_july()) == [0, 0, 100, 0, 100]
     expect no_shows_at("/invoices/1") == [0, 1, 0, 0, 0, 0]
-    expect charges_at("/invoices/1")[1] is Charge { guaranteed_stays: 0, returnable_stays: 0, .. }
-    expect charges_at("/invoices/1")[1].amount == 100
+    expect lines_at("/invoices/1")[1].charge
+      is Charge { guaranteed_stays: 0, returnable_stays: 0, .. }
+    expect lines_at("/invoices/1")[1].charge.amount == 100
   })
 }
 
 test "a no-show is free where the contract doesn't charge for it" {
   with_no_show(july_deal(charge_no_shows: none), (sun, _, _) => {
     expect sun.block(july(10)).json_at("items.0.charge_no_shows") == "false"
-    expect sun.bill_july() == "0.00"
+    expect total_of(sun.bill_july()) == "0.00"
   })
 }
 
@@ -75,7 +66,7 @@ test "a no-show is charged by its own block's terms, as they are when it's bille
     )
 
     expect sun.amend(terms).status() == 200
-    expect july_amounts(sun) == [0, 0, charged, 0, charged]
+    expect amounts(sun.bill_july()) == [0, 0, charged, 0, charged]
   })
 }
 
@@ -86,10 +77,10 @@ test "unused guarantees cover no-shows first" {
     _ = check_in(desk, a, july(10))
     for booking in missing { give_up_on(desk, booking) }
     if missing.size == 1 {
-      expect july_amounts(sun) == [300, 300, 0, 0, 600]
+      expect amounts(sun.bill_july()) == [300, 300, 0, 0, 600]
     } else {
-      expect july_amounts(sun) == [300, 300, 100, 0, 700]
-      charge = charges_at("/invoices/1")[1]
+      expect amounts(sun.bill_july()) == [300, 300, 100, 0, 700]
+      charge = lines_at("/invoices/1")[1].charge
       expect charge is Charge { guaranteed_stays: 1, unused_guarantees: 1, no_shows: 1, .. }
       expect charge.amount == 300
     }
@@ -99,7 +90,7 @@ test "unused guarantees cover no-shows first" {
 test "a no-show's guaranteed room costs nothing once the hotel has resold it" {
   with_no_show(july_deal(guaranteed: 1, charge_no_shows: true), (sun, _, _) => {
     expect sun.resell("walk-in", july(10), july(12)).status() == 201
-    expect july_amounts(sun) == [0, 300, 0, 300, 0]
+    expect amounts(sun.bill_july()) == [0, 300, 0, 300, 0]
   })
 }
 
@@ -108,7 +99,7 @@ test "a returnable room is charged for each no-show, though it then goes to othe
   with_no_show(one_room, (sun, desk, _) => {
     give_up_on(desk, sun.book(party("B", july(10), july(11))))
     _ = check_in(desk, sun.book(party("C", july(10), july(11))), july(10))
-    expect july_amounts(sun) == [100, 0, 200, 0, 300]
+    expect amounts(sun.bill_july()) == [100, 0, 200, 0, 300]
   })
 }
 
@@ -123,10 +114,10 @@ test "an upgraded no-show is charged in the type that the operator pays for on i
     for booking in [a, b] { give_up_on(desk, booking) }
 
     if from == 10 {
-      expect july_amounts(sun) == [0, 0, 250, 0, 250]
+      expect amounts(sun.bill_july()) == [0, 0, 250, 0, 250]
       expect no_shows_at("/invoices/1") == [1, 1, 0, 0, 0, 0]
     } else {
-      expect july_amounts(sun) == [0, 0, 200, 0, 200]
+      expect amounts(sun.bill_july()) == [0, 0, 200, 0, 200]
     }
   })
 }
@@ -142,7 +133,7 @@ test "a booking that's no longer a no-show isn't charged, and nor is a late canc
     expect check_in(desk, a, july(11)).status() == 200
     skip_to(july(20))
     expect sun.through(desk).send([], ["C"]).status() == 200
-    expect july_amounts(sun) == [200, 0, 0, 0, 200]
+    expect amounts(sun.bill_july()) == [200, 0, 0, 0, 200]
   })
 }
 
@@ -150,16 +141,16 @@ test "an operator isn't charged for another's no-show" {
   with_no_show(charging, (_, _, _) => {
     sea = new_operator("Sea")
     _ = sea.contract(charging)
-    expect sea.bill_july() == "0.00"
+    expect total_of(sea.bill_july()) == "0.00"
   })
 }
 
 test "a no-show that was charged by mistake is credited, and billed again as a stay" {
   with_no_show(charging, (sun, desk, a) => {
-    expect sun.bill_july() == "100.00"
+    expect total_of(sun.bill_july()) == "100.00"
     expect amounts(credit(1)) == [0, 0, 100, 0, 100]
     expect check_in(desk, a, july(10)).status() == 200
-    expect amounts(sun.bill_again()) == [300, 0, 0, 0, 300]
+    expect amounts(sun.bill_july()) == [300, 0, 0, 0, 300]
     for path in ["/invoices/1", "/credit-notes/1"] {
       expect no_shows_at(path) == [0, 1, 0, 0, 0, 0]
     }
@@ -205,7 +196,7 @@ test "an operator can only rename a no-show, even on the day" {
     renamed = sun.send([Listed { ..july_party("A"), guests: ["Ayşe"] }])
     expect renamed.text_at("items.0.guests.0") == "Ayşe"
     expect renamed.text_at("items.0.status") == "no_show"
-    expect sun.bill_july() == "100.00"
+    expect total_of(sun.bill_july()) == "100.00"
   })
 }
 
@@ -216,7 +207,7 @@ test "on the day, reception may cancel a no-show, and an operator guests who are
     give_up_on(desk, a)
     expect sun.send([], ["B"]).status() == 200
     expect sun.through(desk).send([], ["A"]).status() == 200
-    expect sun.bill_july() == "0.00"
+    expect total_of(sun.bill_july()) == "0.00"
   })
 }
 
@@ -234,7 +225,7 @@ test "an operator can't cancel a no-show that a guarantee covers, if its block c
     if charges { expect reply.text_at("code") == "past_night" }
 
     _ = check_in(desk, sun.through(desk).book(party("B", july(10), july(11))), july(10))
-    expect sun.bill_july() == if charges { "200.00" } else { "100.00" }
+    expect total_of(sun.bill_july()) == if charges { "200.00" } else { "100.00" }
   })
 }
 
@@ -242,7 +233,7 @@ test "an operator may cancel a no-show whose block doesn't charge for them" {
   with_no_show(july_deal(charge_no_shows: false), (sun, _, _) => {
     skip_to(july(each(10, 11)), "23:59")
     expect sun.send([], ["A"]).status() == 200
-    expect july_amounts(sun)[2] == 0
+    expect amounts(sun.bill_july())[2] == 0
   })
 }
 
@@ -258,7 +249,7 @@ test "an operator can't cancel a no-show whose guarantee another booking may nee
     expect refusal(sun.send([], ["A"])) == "409 past_night"
     expect refusal(sun.send([], ["A", "B"])) == "409 past_night"
     expect sun.send([], ["B", "A"]).text_at("field") == "B"
-    expect july_amounts(sun) == [0, 300, 100, 0, 400]
+    expect amounts(sun.bill_july()) == [0, 300, 100, 0, 400]
   })
 }
 
@@ -272,7 +263,7 @@ test "a no-show that's on an invoice is waived or let in only once its line is c
 
     expect credit(1, room_type: "STD").status() == 201
     expect check_in(desk, a, july(11)).status() == 200
-    expect sun.bill_july() == "200.00" and sun.statement() == [300, 100, 200, 0]
+    expect total_of(sun.bill_july()) == "200.00" and sun.statement() == [300, 100, 200, 0]
   })
 }
 
@@ -300,13 +291,13 @@ test "undoing an upgrade moves a no-show's charge, unless either block is closed
     _ = move_up(desk, a, "SEA", "operator", july(10))
     skip_to(july(10))
     give_up_on(desk, a)
-    expect sun.bill_july() == "150.00"
+    expect total_of(sun.bill_july()) == "150.00"
 
     expect credit(1, room_type: each("STD", "SEA")).status() == 201
     expect refusal(desk.post("{a}/upgrades/undo", "")) == "409 already_invoiced"
     expect credit(1).status() == 201
     expect desk.post("{a}/upgrades/undo", "").status() == 200
-    expect amounts(sun.bill_again()) == [0, 0, 100, 0, 100]
+    expect amounts(sun.bill_july()) == [0, 0, 100, 0, 100]
   })
 }
 
@@ -314,10 +305,10 @@ test "a waiver that races an invoice is either left off it or refused" {
   with_no_show(charging, (sun, desk, _) => {
     skip_to(august(1))
     simulate(only: [], () => {
-      (invoice, waiver) = tasks.all(() => sun.bill_again(), () => sun.through(desk).send([], ["A"]))
+      (invoice, waiver) = tasks.all(() => sun.bill_july(), () => sun.through(desk).send([], ["A"]))
       is_waived = waiver.status() == 200
       expect is_waived or refusal(waiver) == "409 already_invoiced"
-      expect invoice.json_at("amounts.total") == if is_waived { "0.00" } else { "100.00" }
+      expect total_of(invoice) == if is_waived { "0.00" } else { "100.00" }
     })
   })
 }
@@ -376,6 +367,6 @@ test "earlier bills show no no-shows, and an earlier no-show is only charged und
     }
 
     expect credit(1).status() == 201 and sun.amend(charging).status() == 200
-    expect amounts(sun.bill_again()) == [0, 450, 100, 0, 550]
+    expect amounts(sun.bill_july()) == [0, 450, 100, 0, 550]
   })
 }

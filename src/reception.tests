@@ -4,7 +4,7 @@ import server/scenarios { TestClient }
 import ./billing { Money }
 import ./scenes {
   Deal, TestOperator, check_in, check_out, july, july_deal, move_up, new_receptionist, open_hotel,
-  party, refusal, skip_to, test_keys, with_july_booking, with_server,
+  party, refusal, skip_to, test_keys, total_of, with_july_booking, with_server,
 }
 
 with scenarios
@@ -129,7 +129,7 @@ test "guests who were marked a no-show by mistake get their returnable room back
     expect_released(sun, desk, 2)
     expect check_in(desk, booking, july(10)).status() == 200
     expect_released(sun, desk, 1)
-    expect sun.bill_july() == "300.00"
+    expect total_of(sun.bill_july()) == "300.00"
   })
 }
 
@@ -154,7 +154,7 @@ test "a mistyped departure from a returnable room can be corrected until it's in
       expect refusal(check_out(desk, booking, july(13))) == "409 already_invoiced"
     } else {
       expect check_out(desk, booking, july(13)).status() == 200
-      expect sun.bill_july() == "300.00"
+      expect total_of(sun.bill_july()) == "300.00"
     }
   })
 }
@@ -197,7 +197,7 @@ test "a canceled booking has no stay to record or upgrade, and isn't billed" {
     expect refusal(check_out(desk, booking, july(11))) == "409 not_arrived"
     expect refusal(move_up(desk, booking, "SEA", "hotel", july(10))) == "400 bad_dates"
     expect sun.send([], ["A"]).status() == 200
-    expect sun.bill_july() == "0.00"
+    expect total_of(sun.bill_july()) == "0.00"
   })
 }
 
@@ -215,7 +215,7 @@ test "a short stay that's undone into a no-show can be put back, though its last
     expect desk.delete("{booking}/arrival?no_show=true").status() == 200
     expect refusal(check_in(desk, booking, 10)) == "409 block_full"
     expect check_in(desk, booking, 10, left_on: 12).status() == 200
-    expect sun.bill(10, 12).json_at("amounts.total") == "200.00"
+    expect total_of(sun.bill(10, 12)) == "200.00"
   })
 }
 
@@ -324,8 +324,8 @@ test "any slip can be taken back, and leaves no trace in the booking, the blocks
       :expected => expect refusal(invoice) == "409 guests_expected"
       :no_show if charges and other_nights != "resold" =>
         expect sun.statement(10, 13) == [price, 0, price, 0]
-      :no_show => expect invoice.json_at("amounts.total") == "0.00"
-      :stayed(came, left) => expect invoice.json_at("amounts.total") == "{price * (left - came)}"
+      :no_show => expect total_of(invoice) == "0.00"
+      :stayed(came, left) => expect total_of(invoice) == "{price * (left - came)}"
     }
   })
 }

@@ -1,8 +1,8 @@
 import keys { KeyChecks }
 import server/scenarios
 import ./scenes {
-  Deal, date_of, manager, new_operator, new_receptionist, open_hotel, party, skip_to, test_keys,
-  with_server,
+  Deal, date_of, items, manager, new_operator, new_receptionist, open_hotel, party, skip_to,
+  test_keys, with_server,
 }
 
 with scenarios
@@ -57,7 +57,7 @@ test "the hotel sees how many rooms have come back for each night, from all oper
   with_two_operators(() => {
     report =
       new_receptionist().get("/reports/released?first_night=2027-03-10&last_night=2027-03-13")
-    releases = json.decode<List<Release>>(report.json_at("items"))
+    releases = items<Release>(report)
     expect releases.map(release => release.released) == [6, 7, 0, 1]
   })
 }

@@ -10,6 +10,7 @@ import server/scenarios { Reply, TestClient, as_user, kill, start, wait }
 import server/test_db
 import ./billing { Money }
 import ./database
+import ./invoices { Line }
 import ./main
 
 const admin_token: Str = "the admin's token for tests"
@@ -91,10 +92,14 @@ pub fn date_of(day: Int) -> Date {
   Date { year: 2027, month: 3, day: 1 }.plus_days(day - 1) else panic("tests stay near 2027")
 }
 
+fn moment_of(day: Int, clock: Str) -> Moment {
+  time.parse("{date_of(day)}T{clock}:00+03:00") else panic("that's a time")
+}
+
 // Moves the clock to a time in Antalya. Time passes quickest while the server is off.
 pub fn skip_to(day: Int, clock: Str = "12:00") {
   kill()
-  wait((time.parse("{date_of(day)}T{clock}:00+03:00") else panic("that's a time")) - Clock.now())
+  wait(moment_of(day, clock) - Clock.now())
   start([])
 }
 
@@ -287,10 +292,10 @@ pub fn with_july_booking(
   })
 }
 
-// Waits until 1 August, and returns the total of an invoice for all of July.
-pub fn TestOperator.bill_july(self) -> Text {
-  skip_to(august(1))
-  @bill(july(1), july(31)).json_at("amounts.total")
+// Asks for an invoice for all of July, and waits until 1 August first if July isn't over.
+pub fn TestOperator.bill_july(self) -> Reply {
+  if Clock.now() < moment_of(august(1), "00:00") { skip_to(august(1)) }
+  @bill(july(1), july(31))
 }
 
 // Runs a scene on 1 August. The guests of "A" stayed in STD for their three nights, and invoice 1
@@ -305,13 +310,10 @@ pub fn with_july_invoice(scene: fn(TestOperator, TestClient, Str)) {
     )
     booking = sun.through(desk).book(july_party("A"))
     _ = check_in(desk, booking, july(10))
-    expect amounts(sun.bill(july(1), july(31))) == [300, 750, 0, 0, 1050]
+    expect amounts(sun.bill_july()) == [300, 750, 0, 0, 1050]
     scene(sun, desk, booking)
   })
 }
-
-// Asks for another invoice for all of July.
-pub fn TestOperator.bill_again(self) -> Reply { @bill(july(1), july(31)) }
 
 pub fn credit(
   invoice_id: Int,
@@ -339,10 +341,28 @@ pub fn amounts(reply: Reply) -> List<Money> {
   )
 }
 
+pub fn total_of(reply: Reply) -> Text { reply.json_at("amounts.total") }
+
+// The items of one page of a list.
+pub fn items<T: Json + Owned>(page: Reply) -> List<T> {
+  json.decode<List<T>>(page.json_at("items"))
+}
+
+// The lines of the invoice or the credit note at this path.
+pub fn lines_at(path: Str) -> List<Line> { items<Line>(manager().get("{path}/lines")) }
+
 // Returns its four figures, for all of July unless other nights are given.
 pub fn TestOperator.statement(self, first: Int = july(1), last: Int = july(31)) -> List<Money> {
   reply = @client.get("{@path}/statement?first_night={date_of(first)}&last_night={date_of(last)}")
   ["invoiced", "credited", "net", "blocks_to_rebill"].map(name => number_at(reply, name))
+}
+
+// Everything that the database holds.
+pub fn all_rows() -> List<List<Text?>> {
+  test_db.rows("""
+    select query_to_xml('table ' || tablename, false, true, '')::text from pg_tables
+    where schemaname = current_schema() order by tablename
+    """)
 }
 
 // Holds the operator's lock, as a long list would.

@@ -11,11 +11,7 @@ with Keys, KeyChecks = test_keys()
 test "a statement has only its own operator's lines, and no other operator reads it" {
   with_july_invoice((sun, desk, _) => {
     sea = new_operator("Sea")
-    _ = (
-      sea.contract(july_deal("SEA", rooms: 1, guaranteed: 1)),
-      sea.bill(july(1), july(31)),
-      credit(1),
-    )
+    _ = (sea.contract(july_deal("SEA", rooms: 1, guaranteed: 1)), sea.bill_july(), credit(1))
 
     path = "{sun.path}/statement?first_night=2027-07-01&last_night=2027-07-31"
     for reader in [sun.client, desk, manager()] {
@@ -34,7 +30,7 @@ test "a block is to be billed again once, however often it's credited" {
     for round in 1..=4 {
       _ = credit(round)
       expect sun.statement() == [total * round, total * round, 0, 6]
-      _ = sun.bill_again()
+      _ = sun.bill_july()
       expect sun.statement() == [total * (round + 1), total * round, total, 0]
     }
   })

@@ -2,7 +2,7 @@ import keys { KeyChecks }
 import server/scenarios { TestClient }
 import ./scenes {
   Deal, TestOperator, check_in, check_out, july, july_deal, move_up, new_receptionist, open_hotel,
-  party, refusal, skip_to, test_keys, with_july_booking, with_server,
+  party, refusal, skip_to, test_keys, total_of, with_july_booking, with_server,
 }
 
 with scenarios
@@ -74,7 +74,7 @@ test "a booking that's moved loses its upgrades, and one that's extended keeps t
     reply = sun.send([party("A", july(arrival), july(departure))])
     skip_to(july(arrival))
     _ = check_in(desk, booking, july(arrival))
-    expect sun.bill_july() == total and reply.int_at("items.0.upgrades.size") == kept
+    expect total_of(sun.bill_july()) == total and reply.int_at("items.0.upgrades.size") == kept
   })
 }
 
@@ -122,7 +122,7 @@ test "an upgrade has to beat the operator's latest choice on each night, which i
 
     skip_to(july(10))
     _ = check_in(desk, booking, july(10))
-    expect sun.bill_july() == total
+    expect total_of(sun.bill_july()) == total
   })
 }
 
@@ -139,6 +139,6 @@ test "a booking has up to 50 upgrades at a time" {
 
     skip_to(july(10))
     _ = check_in(desk, booking, july(10))
-    expect sun.bill_july() == "300.00"
+    expect total_of(sun.bill_july()) == "300.00"
   })
 }
