@@ -38,7 +38,7 @@ test "an operator's replies are the same whatever another's guests, prices and i
     expect sea.statement(0, 1) == [200, 100, 100, 0]
 
     // Sea guesses a reference, and tries it in its own lists and in Sun's.
-    for operator in [sea, TestOperator { ..copy sun, client: sea.client }] {
+    for operator in [sea, sun.through(sea.client)] {
       _ = operator.client.get("/bookings?reference=Anna&operator_id={operator.id}")
       _ = (
         operator.send([], ["Anna"]),
@@ -66,7 +66,7 @@ test "an operator's other replies don't show whether another has any business at
 
       expect sea.statement(0, 1) == [200, 100, 100, 0]
       expect sea.give_back(1, 1, 1).status() == 200
-      _ = TestOperator { ..copy sun, client: sea.client }.give_back(1, 1, 1)
+      _ = sun.through(sea.client).give_back(1, 1, 1)
     },
     except: ["POST /operators/:id/rooming-lists"],
   )
@@ -77,7 +77,7 @@ test "an operator isn't sent another's reply by repeating its idempotency key" {
     (sun, sea) = (open_hotel(), new_operator("Sea"))
     _ = sun.contract(Deal {})
     for (caller, status) in [(sun, 200), (sea, 404)] {
-      keyed = TestOperator { ..copy sun, client: caller.client.with_header("idempotency-key", "k") }
+      keyed = sun.through(caller.client).with_key("k")
       expect keyed.send([party("a")]).status() == status
     }
   })

@@ -7,11 +7,14 @@ import ./database
 import ./main
 import ./scenes {
   Deal, TestOperator, amounts, check_in, check_out, credit, july, july_deal, june, lines_at,
-  manager, new_manager, new_operator, party, refusal, test_keys, with_july_invoice,
+  manager, new_manager, new_operator, party, refusal, test_keys, with_july_invoice, with_key,
 }
 
 with scenarios
 with Keys, KeyChecks = test_keys()
+
+// The first invoice has this room at 150.
+const cheaper_sea_view = Deal { ..july_deal("SEA", rooms: 1, guaranteed: 1), price: 120 }
 
 test "a whole invoice is credited once, and can then be billed again" {
   with_july_invoice((sun, _, _) => {
@@ -44,8 +47,7 @@ test "a wrong price is put right for one room type" {
   with_july_invoice((sun, _, _) => {
     expect amounts(credit(1, room_type: "SEA")) == [0, 450, 0, 0, 450]
     expect refusal(sun.amend(july_deal(guaranteed: 2))) == "409 already_invoiced"
-    expect sun.amend(Deal { ..july_deal("SEA", rooms: 1, guaranteed: 1), price: 120 }).status()
-      == 200
+    expect sun.amend(cheaper_sea_view).status() == 200
 
     credited = lines_at("/credit-notes/1")
     expect credited.size == 3 and credited.all(line => line.charge.price == 150)
@@ -181,11 +183,7 @@ test "credit notes are filtered, and they and their lines are paged in order" {
 
 test "of two managers who credit at once, one gets the credit note, and again when it retries" {
   with_july_invoice((sun, _, _) => {
-    managers = [
-      manager().with_header("idempotency-key", "one"),
-      new_manager().with_header("idempotency-key", "other"),
-    ]
-
+    managers = [with_key(manager(), "one"), with_key(new_manager(), "other")]
     simulate(only: [], () => {
       replies = tasks.map_index(2, at => credit(1, sender: managers[at]))
       winner = if replies[0].status() == 201 { 0 } else { 1 }
@@ -217,7 +215,7 @@ test "a correction that races a credit note and an invoice is either billed or r
     simulate(only: [], () => {
       replies = tasks.map_index(3, at => match at {
         0 => credit(1)
-        1 => sun.amend(Deal { ..july_deal("SEA", rooms: 1, guaranteed: 1), price: 120 })
+        1 => sun.amend(cheaper_sea_view)
         else => sun.bill_july()
       })
 

@@ -10,7 +10,7 @@ import server/test_db
 import ./scenes {
   Deal, Listed, add_room_types, amounts, check_in, check_out, credit, manager, move_up,
   new_operator, new_receptionist, open_hotel, party, post_room_type, test_keys, while_locked,
-  with_july_invoice, with_server,
+  with_july_invoice, with_key, with_server,
 }
 
 with scenarios
@@ -140,7 +140,7 @@ test "whatever fails, a retried return or invoice is done once" {
 test "whatever fails, a retried credit note is made once, and its blocks are billed again once" {
   set_time_limit(10m)
   with_july_invoice((sun, _, _) => {
-    retrying = manager().with_header("idempotency-key", "k")
+    retrying = with_key(manager(), "k")
 
     simulate(() => { _ = (credit(1, sender: retrying), sun.bill_july()) })
     expect amounts(credit(1, sender: retrying)) == [300, 750, 0, 0, 1050]

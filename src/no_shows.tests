@@ -189,8 +189,7 @@ test "an operator can only rename a no-show, even on the day" {
       sun.send([party("A", july(10), july(12))]),
       sun.send([party("A", july(10), july(13), "SEA")]),
     ] {
-      expect reply.status() == 409
-      expect reply.text_at("code") == "past_night" and reply.text_at("field") == "A"
+      expect refusal(reply) == "409 past_night" and reply.text_at("field") == "A"
     }
 
     renamed = sun.send([Listed { ..july_party("A"), guests: ["Ayşe"] }])
@@ -214,15 +213,13 @@ test "on the day, reception may cancel a no-show, and an operator guests who are
 test "an operator can't cancel a no-show that a guarantee covers, if its block charges for them" {
   charges = each(true, false)
   with_july_booking(july_deal(charge_no_shows: charges), (sun, desk, a) => {
-    expect sun.amend(Deal { ..july_deal(guaranteed: 1, charge_no_shows: charges), last: july(10) })
-        .status()
-      == 200
+    covered = Deal { ..july_deal(guaranteed: 1, charge_no_shows: charges), last: july(10) }
+    expect sun.amend(covered).status() == 200
     skip_to(july(10))
     give_up_on(desk, a)
     skip_to(july(11))
     reply = sun.send([], ["A"])
-    expect reply.status() == if charges { 409 } else { 200 }
-    if charges { expect reply.text_at("code") == "past_night" }
+    if charges { expect refusal(reply) == "409 past_night" } else { expect reply.status() == 200 }
 
     _ = check_in(desk, sun.through(desk).book(party("B", july(10), july(11))), july(10))
     expect total_of(sun.bill_july()) == if charges { "200.00" } else { "100.00" }

@@ -15,8 +15,7 @@ with scenarios
 with Keys, KeyChecks = test_keys()
 
 fn expect_similar(reply: Reply, reference: Str) {
-  expect reply.status() == 409
-  expect reply.text_at("code") == "similar_reference" and reply.text_at("field") == reference
+  expect refusal(reply) == "409 similar_reference" and reply.text_at("field") == reference
 }
 
 test "a retyped reference makes no second booking" {

@@ -3,8 +3,8 @@ import tasks
 import server/scenarios
 import server/test_db
 import ./scenes {
-  Deal, Listed, TestOperator, august, check_in, july, july_deal, july_party, manager, new_operator,
-  open_hotel, party, refusal, skip_to, test_keys, with_july_booking, with_server,
+  Deal, Listed, august, check_in, july, july_deal, july_party, manager, new_operator, open_hotel,
+  party, refusal, skip_to, test_keys, with_july_booking, with_server,
 }
 
 with scenarios
@@ -17,7 +17,7 @@ test "installments add up, and each night counts against its own operator's bloc
     expect sun.send([party("a"), party("b", 11, 12)]).int_at("items.size") == 2
     expect sun.send([party("a"), party("c", 11, 12), party("d", room_type: "SEA")]).status() == 200
 
-    expect [10, 11, 12, 13].map(day => sun.rooms(day, "booked_guaranteed")) == [1, 2, 1, 0]
+    expect sun.booked() == [1, 2, 1, 0]
     expect [10, 11, 12, 13].map(day => sun.rooms(day, "booked_returnable")) == [0, 1, 0, 0]
     expect sun.rooms(11, "booked_guaranteed", "SEA") == 1
     expect sea.rooms(11, "booked_guaranteed") == 0
@@ -98,11 +98,7 @@ test "lists that come at once can't overfill a block" {
     held = if is_late { 2 } else { 4 }
 
     // The operator's own lists take turns before they reach its lock, and the hotel's don't.
-    sender = TestOperator {
-      ..copy sun,
-      client: if each(false, true) { manager() } else { copy sun.client },
-    }
-
+    sender = if each(false, true) { sun.through(manager()) } else { copy sun }
     statuses = tasks.map_index(6, at => sender.send([party("{at}")]).status())
     expect statuses.count(status => status == 200) == held
     expect statuses.count(status => status == 409) == 6 - held
@@ -117,8 +113,7 @@ test "an operator can't cancel, move or retype guests who were due last night" {
       sun.send([party("A", july(25), july(28))]),
       sun.send([party("A", july(10), july(13), "SEA")]),
     ] {
-      expect reply.status() == 409
-      expect reply.text_at("code") == "past_night" and reply.text_at("field") == "A"
+      expect refusal(reply) == "409 past_night" and reply.text_at("field") == "A"
     }
 
     expect sun.client.get("/bookings?reference=B").int_at("items.size") == 0
@@ -236,8 +231,7 @@ test "a late arrival's stay can be extended to 366 nights from the booked arriva
     _ = check_in(desk, booking, july(12))
 
     too_long = sun.send([party("A", july(12), july(11) + 366)])
-    expect too_long.status() == 400
-    expect too_long.text_at("code") == "bad_dates" and too_long.text_at("field") == "A"
+    expect refusal(too_long) == "400 bad_dates" and too_long.text_at("field") == "A"
     expect desk.get(booking).text_at("departure") == "2027-07-13"
 
     longest = sun.send([party("A", july(12), july(10) + 366)])

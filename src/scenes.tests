@@ -26,6 +26,10 @@ pub fn with_token(name: Str, token: Str) -> TestClient {
   as_user(name).with_header("authorization", "Bearer {token}")
 }
 
+pub fn with_key(client: TestClient, key: Str) -> TestClient {
+  client.with_header("idempotency-key", key)
+}
+
 pub fn manager() -> TestClient { with_token("admin", admin_token) }
 
 pub fn post_room_type(code: Str, rank: Int) -> Reply {
@@ -63,9 +67,7 @@ fn new_employee(name: Str, id: Int) -> TestOperator {
   TestOperator { id, path: "/operators/{id}", client: new_account(name, account.finish()) }
 }
 
-pub fn TestOperator.with_key(self, key: Str) -> TestOperator {
-  TestOperator { ..copy self, client: @client.with_header("idempotency-key", key) }
-}
+pub fn TestOperator.with_key(self, key: Str) -> TestOperator { @through(with_key(@client, key)) }
 
 // The same operator, with someone else sending its requests.
 pub fn TestOperator.through(self, client: TestClient) -> TestOperator {
@@ -142,6 +144,11 @@ pub fn TestOperator.block(self, day: Int, room_type: Str = "STD") -> Reply {
 // Returns how many of a block's rooms stand in one way, such as "released".
 pub fn TestOperator.rooms(self, day: Int, standing: Str, room_type: Str = "STD") -> Int {
   @block(day, room_type).int_at("items.0.rooms.{standing}")
+}
+
+// Returns how many guaranteed rooms are booked on each night from the 10th to the 13th.
+pub fn TestOperator.booked(self, room_type: Str = "STD") -> List<Int> {
+  [10, 11, 12, 13].map(day => @rooms(day, "booked_guaranteed", room_type))
 }
 
 // A line of a rooming list.
@@ -276,6 +283,21 @@ pub fn Deal.all_july(self) -> Deal { Deal { ..copy self, first: july(1), last: j
 
 // A line in STD for the nights of 10 to 12 July.
 pub fn july_party(reference: Str) -> Listed { party(reference, july(10), july(13)) }
+
+// Runs a scene on a day of March. The operator has these deals, and listed `party("a")` on the 1st.
+pub fn with_march_booking(
+  deals: [Deal] = [Deal {}],
+  today: Int = 1,
+  scene: fn(TestOperator, TestClient, Str),
+) {
+  with_server(() => {
+    (sun, desk) = (open_hotel(), new_receptionist())
+    for deal in deals { _ = sun.contract(deal) }
+    booking = sun.book(party("a"))
+    if today > 1 { skip_to(today) }
+    scene(sun, desk, booking)
+  })
+}
 
 // Runs a scene on 1 June. The operator has this deal for STD, and two returnable SEA rooms at 150
 // on the same nights and terms. It has listed `july_party("A")`.

@@ -1,53 +1,41 @@
 import keys { KeyChecks }
-import server/scenarios { TestClient }
+import server/scenarios
 import ./scenes {
-  Deal, TestOperator, check_in, check_out, july, july_deal, move_up, new_receptionist, open_hotel,
-  party, refusal, skip_to, test_keys, total_of, with_july_booking, with_server,
+  Deal, check_in, check_out, july, july_deal, move_up, party, refusal, skip_to, test_keys, total_of,
+  with_july_booking, with_march_booking,
 }
 
 with scenarios
 with Keys, KeyChecks = test_keys()
 
-// The operator has blocks of STD and SEA, and a STD booking "a" for the 10th to the 12th.
-fn with_booking(scene: fn(TestOperator, TestClient, Str)) {
-  with_server(() => {
-    (sun, desk) = (open_hotel(), new_receptionist())
-    _ = sun.contract(Deal {})
-    _ = sun.contract(Deal { room_type: "SEA", guaranteed: 1, returnable: 0 })
-    scene(sun, desk, sun.book(party("a")))
-  })
-}
-
-fn booked(operator: TestOperator, room_type: Str) -> List<Int> {
-  [10, 11, 12].map(day => operator.rooms(day, "booked_guaranteed", room_type))
-}
+const both_types: List<Deal> = [Deal {}, Deal { room_type: "SEA", guaranteed: 1, returnable: 0 }]
 
 test "the hotel's upgrade counts against the booked type, and needs no block of its own" {
-  with_booking((sun, desk, booking) => {
+  with_march_booking(both_types, (sun, desk, booking) => {
     better = each("SEA", "SUITE")
     expect move_up(desk, booking, better, "hotel", 10).text_at("upgrades.0.room_type") == better
-    expect booked(sun, "STD") == [1, 1, 1] and booked(sun, "SEA") == [0, 0, 0]
+    expect sun.booked("STD") == [1, 1, 1, 0] and sun.booked("SEA") == [0, 0, 0, 0]
   })
 }
 
 test "the operator's upgrade moves its nights, even under one of the hotel's, until it's undone" {
-  with_booking((sun, desk, booking) => {
+  with_march_booking(both_types, (sun, desk, booking) => {
     expect move_up(desk, booking, "SEA", "operator", 11, 11).status() == 200
     expect move_up(desk, booking, "SUITE", "hotel", 10).status() == 200
     expect sun.send([party("a")]).int_at("items.0.upgrades.size") == 2
-    expect booked(sun, "STD") == [1, 0, 1] and booked(sun, "SEA") == [0, 1, 0]
+    expect sun.booked("STD") == [1, 0, 1, 0] and sun.booked("SEA") == [0, 1, 0, 0]
 
     for _ in 0..2 {
       expect desk.post("{booking}/upgrades/undo", "").status() == 200
     }
 
     expect refusal(desk.post("{booking}/upgrades/undo", "")) == "409 no_upgrade"
-    expect booked(sun, "STD") == [1, 1, 1] and booked(sun, "SEA") == [0, 0, 0]
+    expect sun.booked("STD") == [1, 1, 1, 0] and sun.booked("SEA") == [0, 0, 0, 0]
   })
 }
 
 test "an upgrade needs a better type, nights of the stay, and room if the operator chose it" {
-  with_booking((sun, desk, booking) => {
+  with_march_booking(both_types, (sun, desk, booking) => {
     expect move_up(sun.client, booking, "SEA", "hotel", 10).status() == 403
     expect refusal(move_up(desk, booking, "STD", "hotel", 10)) == "400 not_an_upgrade"
     for (first, last) in [(9, 11), (11, 13), (12, 11)] {
@@ -61,7 +49,7 @@ test "an upgrade needs a better type, nights of the stay, and room if the operat
 }
 
 test "a booking that's changed to another type loses its upgrades" {
-  with_booking((sun, desk, booking) => {
+  with_march_booking(both_types, (sun, desk, booking) => {
     _ = move_up(desk, booking, "SEA", "hotel", 10)
     expect sun.send([party("a", room_type: "SEA")]).int_at("items.0.upgrades.size") == 0
   })
@@ -89,7 +77,7 @@ test "a booking that's moved needs rooms of its booked type, or else stays as it
 }
 
 test "a line that gives the recorded arrival doesn't move the booking, and keeps its upgrades" {
-  with_booking((sun, desk, booking) => {
+  with_march_booking(both_types, (sun, desk, booking) => {
     _ = move_up(desk, booking, "SEA", "operator", 12)
     skip_to(11)
     _ = check_in(desk, booking, 11)
@@ -98,7 +86,7 @@ test "a line that gives the recorded arrival doesn't move the booking, and keeps
 }
 
 test "nights that reception takes back count against the type that's paid for by then" {
-  with_booking((sun, desk, booking) => {
+  with_march_booking(both_types, (sun, desk, booking) => {
     _ = sun.amend(Deal { room_type: "SEA", first: 11, guaranteed: 0 })
     skip_to(10)
     _ = check_in(desk, booking, 10, left_on: 11)
