@@ -1,13 +1,9 @@
 import keys { KeyChecks }
 import tasks
-import server/db { Schema }
 import server/scenarios
-import server/test_db
-import ./database
-import ./main
 import ./scenes {
-  Deal, TestOperator, amounts, check_in, check_out, credit, july, july_deal, june, lines_at,
-  manager, new_manager, new_operator, party, refusal, test_keys, with_july_invoice, with_key,
+  Deal, amounts, check_in, check_out, credit, july, july_deal, june, lines_at, manager, new_manager,
+  new_operator, party, refusal, test_keys, with_database_before, with_july_invoice, with_key,
 }
 
 with scenarios
@@ -234,9 +230,6 @@ test "a correction that races a credit note and an invoice is either billed or r
   })
 }
 
-// The migrations that had run before there were credit notes.
-const earlier_steps = 26
-
 const earlier_invoice: Sql = """
   with room_types as (insert into room_type values ('STD', 'Standard', 0)),
     operators as (insert into tour_operator (name, currency) values ('Sun', 'TRY')),
@@ -251,9 +244,7 @@ const earlier_invoice: Sql = """
   """
 
 test "an invoice from before there were credit notes is put right" {
-  steps = database.Migrations.steps[..earlier_steps]
-  test_db.run(main.main, steps, inserts: [earlier_invoice], () => {
-    sun = TestOperator { id: 1, path: "/operators/1", client: manager() }
+  with_database_before(:credit_notes, earlier_invoice, sun => {
     week = Deal { first: -18, last: -12, price: 100 }
     expect sun.client.get("/invoices/1").json_at("credited") == "0.00"
     expect refusal(sun.amend(week)) == "409 already_invoiced"

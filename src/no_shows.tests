@@ -1,15 +1,11 @@
 import keys { KeyChecks }
 import tasks
-import server/db { Schema }
 import server/scenarios { TestClient }
-import server/test_db
 import ./billing { Charge, Money }
-import ./database
-import ./main
 import ./scenes {
   Deal, Listed, TestOperator, amounts, august, check_in, credit, july, july_deal, july_party,
-  lines_at, manager, move_up, new_operator, party, refusal, skip_to, test_keys, total_of,
-  with_july_booking,
+  lines_at, move_up, new_operator, party, refusal, skip_to, test_keys, total_of,
+  with_database_before, with_july_booking,
 }
 
 with scenarios
@@ -324,9 +320,6 @@ test "of a no-show and an operator's cancellation that come at once, only one is
 
 // ## Earlier data
 
-// The migrations that had run before no-shows could be charged.
-const earlier_steps = 34
-
 // A is a no-show, and July is invoiced. The lines for its guaranteed SEA room are credited.
 const earlier_rows: Sql = """
   with room_types as (insert into room_type values ('STD', 'Standard', 0), ('SEA', 'Sea view', 1)),
@@ -352,10 +345,8 @@ const earlier_rows: Sql = """
   """
 
 test "earlier bills show no no-shows, and an earlier no-show is only charged under new terms" {
-  steps = database.Migrations.steps[..earlier_steps]
-  test_db.run(main.main, steps, inserts: [earlier_rows], () => {
+  with_database_before(:no_show_charges, earlier_rows, sun => {
     skip_to(august(1))
-    sun = TestOperator { id: 1, path: "/operators/1", client: manager() }
     expect sun.client.get("{sun.path}/blocks").body.count(`"charge_no_shows":false`) == 6
     for (path, lines) in [("/invoices/1", 6), ("/credit-notes/1", 3)] {
       expect amounts(sun.client.get(path)) == [0, 450, 0, 0, 450]

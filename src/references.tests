@@ -1,14 +1,10 @@
 import keys { KeyChecks }
 import sql
 import tasks
-import server/db { Schema }
 import server/scenarios { Reply }
-import server/test_db
-import ./database
-import ./main
 import ./scenes {
-  Deal, Listed, TestOperator, july_deal, july_party, june, manager, new_operator, open_hotel, party,
-  refusal, skip_to, test_keys, with_july_booking, with_server,
+  Deal, Listed, july_deal, july_party, june, manager, new_operator, open_hotel, party, refusal,
+  skip_to, test_keys, with_database_before, with_july_booking, with_server,
 }
 
 with scenarios
@@ -116,9 +112,6 @@ test "a list is refused just if it has a new spelling of an operator's reference
 
 // ## Earlier data
 
-// The migrations that had run while references could be similar.
-const earlier_steps = 44
-
 const earlier_rows: Sql = """
   with room_types as (insert into room_type values ('STD', 'Standard', 0)),
     operators as (insert into tour_operator (name, currency) values ('Sun', 'EUR')),
@@ -137,10 +130,9 @@ const earlier_rows: Sql = """
   """
 
 test "similar references from an earlier build go on working, each by its exact spelling" {
-  steps = database.Migrations.steps[..earlier_steps]
-  test_db.run(main.main, steps, inserts: [earlier_rows], () => {
+  with_database_before(:reference_checks, earlier_rows, operator => {
     skip_to(june(2))
-    sun = TestOperator { id: 1, path: "/operators/1", client: manager() }.new_colleague("Sun")
+    sun = operator.new_colleague("Sun")
     shown = ["items.0.guests.0", "items.0.status", "items.1.guests.0", "items.1.status"]
     renamed = Listed { ..july_party("st-1"), guests: ["Ayşe"] }
 
