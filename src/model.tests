@@ -112,7 +112,7 @@ fn span(first: Int, last: Int) -> List<Int> {
 data Resale { id: Int, kind: Kind, nights: List<Int> }
 
 // All that the hotel has with one operator.
-data Account {
+data Ledger {
   blocks: List<Block>,
   parties: List<Party> = [],
   resales: List<Resale> = [],
@@ -120,17 +120,17 @@ data Account {
   credit_notes: List<CreditNote> = [],
 }
 
-fn Account.guests_in(self, block: Block) -> List<Party> {
+fn Ledger.guests_in(self, block: Block) -> List<Party> {
   @parties.filter(guests => guests.is_in(block.night, block.kind))
 }
 
-fn Account.resold_in(self, block: Block) -> Int {
+fn Ledger.resold_in(self, block: Block) -> Int {
   @resales.count(resale => resale.kind == block.kind and resale.nights.has(block.night))
 }
 
-fn Account.taken_in(self, block: Block) -> Int { @guests_in(block).size + @resold_in(block) }
+fn Ledger.taken_in(self, block: Block) -> Int { @guests_in(block).size + @resold_in(block) }
 
-fn Account.has_room_for_all(self) -> Bool {
+fn Ledger.has_room_for_all(self) -> Bool {
   @parties.all(guests => guests.nights().all(night => @blocks.any(block => block.night == night)))
     and @blocks.all(block => {
       @taken_in(block) <= block.held() and @resold_in(block) <= block.terms.guaranteed
@@ -138,7 +138,7 @@ fn Account.has_room_for_all(self) -> Bool {
 }
 
 // Hands out the guaranteed rooms that no guests have, and counts the no-shows who don't get one.
-fn Account.no_shows_charged_in(self, block: Block) -> Int {
+fn Ledger.no_shows_charged_in(self, block: Block) -> Int {
   var spare = block.terms.guaranteed - @guests_in(block).size, charged = 0
   for guests in @parties {
     if not guests.missed(block) { continue }
@@ -149,7 +149,7 @@ fn Account.no_shows_charged_in(self, block: Block) -> Int {
 }
 
 // All that an invoice for this block rests on.
-fn Account.grounds_for(self, block: Block) -> (Terms, List<(Text, Status)>, Int, Int) {
+fn Ledger.grounds_for(self, block: Block) -> (Terms, List<(Text, Status)>, Int, Int) {
   (
     block.terms,
     @guests_in(block).map(guests => (guests.reference, guests.status)),
@@ -158,7 +158,7 @@ fn Account.grounds_for(self, block: Block) -> (Terms, List<(Text, Status)>, Int,
   )
 }
 
-fn Account.keeps_grounds_of(self, earlier: Account, is_closed: fn(Block) -> Bool) -> Bool {
+fn Ledger.keeps_grounds_of(self, earlier: Ledger, is_closed: fn(Block) -> Bool) -> Bool {
   for at, block in earlier.blocks {
     if is_closed(block) and @grounds_for(@blocks[at]) != earlier.grounds_for(block) { return false }
   }
@@ -167,7 +167,7 @@ fn Account.keeps_grounds_of(self, earlier: Account, is_closed: fn(Block) -> Bool
 }
 
 // Whether each no-show in a block that charges for them is as it was, but for the guest's name.
-fn Account.keeps_no_shows_of(self, earlier: Account) -> Bool {
+fn Ledger.keeps_no_shows_of(self, earlier: Ledger) -> Bool {
   for at, was in earlier.parties {
     is_hotels = earlier.blocks.any(block => block.terms.charge_no_shows and was.missed(block))
     if is_hotels and Party { ..copy @parties[at], guest: was.guest } != was { return false }
@@ -176,7 +176,7 @@ fn Account.keeps_no_shows_of(self, earlier: Account) -> Bool {
   true
 }
 
-fn Account.release_on_schedule(edit self, today: Int) {
+fn Ledger.release_on_schedule(edit self, today: Int) {
   for at in 0..@blocks.size {
     taken = @taken_in(@blocks[at])
     edit block = @blocks[at]
@@ -187,7 +187,7 @@ fn Account.release_on_schedule(edit self, today: Int) {
 }
 
 // The hotel hands back rooms that it got at the cutoff, as far as guests now need them.
-fn Account.take_back_lapsed(edit self) {
+fn Ledger.take_back_lapsed(edit self) {
   for at in 0..@blocks.size {
     taken = @taken_in(@blocks[at])
     edit block = @blocks[at]
@@ -207,7 +207,7 @@ data Rooms is Json {
 }
 
 // Goes through each block a room at a time. Guests fill it from the guaranteed end.
-fn Account.rooms_of(self, blocks: [Block]) -> Rooms {
+fn Ledger.rooms_of(self, blocks: [Block]) -> Rooms {
   var rooms = Rooms {}
   for block in blocks {
     for room in 1..=block.terms.guaranteed + block.terms.returnable {
@@ -236,7 +236,7 @@ data ShownBlock is Json {
   rooms: Rooms,
 }
 
-fn Account.shown_blocks(self) -> List<ShownBlock> {
+fn Ledger.shown_blocks(self) -> List<ShownBlock> {
   @blocks.map(block => ShownBlock {
     night: date_of(block.night),
     room_type: block.kind.code,
@@ -285,7 +285,7 @@ data Week is Json {
   unfilled_guarantee_value: Money,
 }
 
-fn Account.week(self, operator_id: Int, monday: Int, kind: Kind) -> Week {
+fn Ledger.week(self, operator_id: Int, monday: Int, kind: Kind) -> Week {
   blocks = @blocks.filter(block => block.kind == kind and monday <= block.night < monday + 7)
   Week {
     week: date_of(monday),
@@ -336,7 +336,7 @@ data Bill { lines: List<Line>, amounts: Amounts }
 data Invoice is Json { id: Int, amounts: Amounts, credited: Money, lines: List<Line> = [] }
 data CreditNote is Json { id: Int, invoice_id: Int, amounts: Amounts, lines: List<Line> = [] }
 
-fn Account.bill_for(self, blocks: [Block]) -> Bill {
+fn Ledger.bill_for(self, blocks: [Block]) -> Bill {
   var lines = List<Line>(), amounts = Amounts {}
   for block in blocks {
     Terms { guaranteed, returnable, price, .. } = block.terms
@@ -375,7 +375,7 @@ fn Account.bill_for(self, blocks: [Block]) -> Bill {
 data Statement is Json { invoiced: Money, credited: Money, net: Money, blocks_to_rebill: Int }
 
 // Its net comes from the closed blocks as they stand, and not from what was billed and credited.
-fn Account.statement(self, nights: Run) -> Statement {
+fn Ledger.statement(self, nights: Run) -> Statement {
   blocks = @blocks.filter(block => nights.has(block.night))
   lines = @invoices.flat_map(invoice => {
     invoice.lines.filter(line => date_of(nights.first()) <= line.night <= date_of(nights.last()))
@@ -389,7 +389,7 @@ fn Account.statement(self, nights: Run) -> Statement {
   }
 }
 
-// ## Taking each action in both
+// ## The actions
 
 // Both operators use the same few references.
 type Reference = a | b | c
@@ -439,220 +439,309 @@ fn Action.is_operators(self) -> Bool {
   self is :send(_, _) | :send_all(_, _, _) | :change(_, _, :give_back)
 }
 
-data Side { operator: TestOperator, account: Account }
-data Hotel { sides: List<Side>, today: Int = 1, current: Int = 0, steps: Int = 0 }
-
-fn TestOperator.path_of(self, reference: Str) -> Text {
-  "/bookings/{@client.get("/bookings?reference={reference}").int_at("items.0.id")}"
+// What it says about each booking, if it's a rooming list.
+fn Action.entries(self) -> List<(Reference, Entry)> {
+  match self {
+    :send(reference, entry) => [(reference, entry)]
+    :send_all(a, b, c) | :hotel_sends(a, b, c) => [(:a, a), (:b, b), (:c, c)]
+    else => []
+  }
 }
 
-fn Account.party(self, reference: Reference) -> edit Party? {
+// When an action is taken. Each has a guest's name and a price of its own, so that it shows whether
+// they were saved.
+data Step { number: Int, today: Int }
+
+fn Step.guest(self) -> Text { "Guest {@number}" }
+fn Step.price(self) -> Money { Money.units(7001 + @number) }
+
+// ## What each action does
+
+// Returns the ledger as the action leaves it, or none if the action is refused. `new_id` is for the
+// resale, invoice or credit note that it makes.
+fn Ledger.after(self, action: Action, step: Step, new_id: Int) -> Ledger? {
+  var next = copy self
+  if not next.apply(action, step, new_id) { return none }
+
+  // Reception may take back a booking's own nights, even after the cutoff.
+  if action is :record(_, :arrive(_) | :stay_for(_, _) | :undo_arrival | :leave_after(_)) {
+    next.take_back_lapsed()
+  }
+
+  if not next.has_room_for_all() { return none }
+
+  // Nobody changes a closed block.
+  if not next.keeps_grounds_of(self, block => block.is_invoiced) { return none }
+
+  // An operator changes no past night, and no no-show whose block charges for them.
+  if action.is_operators() {
+    if not next.keeps_grounds_of(self, block => block.night < step.today) { return none }
+    if not next.keeps_no_shows_of(self) { return none }
+  }
+
+  next.release_on_schedule(step.today)
+  next
+}
+
+// This and the methods that it calls return whether the action's own rules allow it. If they don't,
+// what it has changed is thrown away.
+fn Ledger.apply(edit self, action: Action, step: Step, new_id: Int) -> Bool {
+  match action {
+    :send(_, _) | :send_all(_, _, _) | :hotel_sends(_, _, _) =>
+      @take_list(action.entries(), step.guest())
+    :record(reference, what) => {
+      edit guests = @party(reference) else return false
+      guests.record(what, step.today)
+    }
+    :change(kind, nights, :resell) => @resell(kind, nights, new_id)
+    :change(kind, nights, :give_back) => @give_back(kind, nights, step.today)
+    :change(kind, nights, :amend(guaranteed, returnable, release_days, charge_no_shows)) => {
+      terms = Terms { guaranteed, returnable, price: step.price(), release_days }
+      @amend(kind, nights, terms, charge_no_shows)
+      true
+    }
+    :undo_oldest_resale => @undo_oldest_resale()
+    :bill(nights) => @bill(nights, step.today, new_id)
+    :credit(back, first, last, kind) =>
+      @credit(@find_invoice(back) else return false, first, last, kind, new_id)
+    :next_day | :switch_operator => true
+  }
+}
+
+fn Ledger.party(self, reference: Reference) -> edit Party? {
   @parties.first_where(guests => guests.reference == reference.name)
 }
 
-// The server's reply, and whether the model allows the action if there's room.
-type Outcome = (Reply, Bool)
+// The line that an entry puts on a list, if it puts any.
+fn Ledger.line_for(self, reference: Reference, entry: Entry, guest: Str) -> Party? {
+  (kind, first, last) = match entry {
+    :stay(kind, nights) => (kind, nights.first(), nights.last())
+    :repeat | :extend => {
+      known = try @party(reference)
+      (known.kind, known.first, if entry == :extend { known.last + 1 } else { known.last })
+    }
+    :cancel | :omit => return none
+  }
 
-// If the request was refused, the model's change is thrown away, so any id will do.
-fn new_id(reply: Reply) -> Int {
-  if reply.status() == 201 { reply.int_at("id") } else { 0 }
+  Party { reference: reference.name, guest, kind, first, last }
 }
 
-// Sends one list, with `guest` in each of its lines.
-fn Side.send(edit self, entries: [(Reference, Entry)], guest: Str, sender: TestClient) -> Outcome {
-  var lines = List<Listed>(), cancellations = List<Str>(), is_allowed = true
+fn Ledger.take_list(edit self, entries: [(Reference, Entry)], guest: Str) -> Bool {
   for (reference, entry) in entries {
-    known = copy @account.party(reference)
-    (kind, first, last) = match entry {
-      :stay(kind, nights) => (kind, nights.first(), nights.last())
-      :repeat | :extend => {
-        guests = known else continue
-        (guests.kind, guests.first, if entry == :extend { guests.last + 1 } else { guests.last })
+    if entry == :cancel {
+      edit guests = @party(reference) else return false
+      if guests.status == :arrived { return false }
+      guests.status = :canceled
+    } else if @line_for(reference, entry, guest) is some(line) {
+      if edit @party(reference) is some(guests) {
+        if not guests.relist(line) { return false }
+      } else {
+        @parties.push(line)
       }
-      :cancel => {
-        cancellations.push(reference.name)
-        if known is none or known?.status == :arrived { is_allowed = false }
-        if edit @account.party(reference) is some(guests) { guests.status = :canceled }
-        continue
-      }
-      :omit => continue
-    }
-
-    lines.push(Listed { ..party(reference.name, first, last + 1, kind.code), guests: [guest] })
-    line = Party { reference: reference.name, guest, kind, first, last }
-    if edit @account.party(reference) is some(guests) {
-      if not guests.relist(line) { is_allowed = false }
-    } else {
-      @account.parties.push(line)
     }
   }
 
-  (@operator.through(sender).send(lines, cancellations), is_allowed)
+  true
 }
 
-fn Party.record(edit self, action: StayAction, path: Str, today: Int) -> Outcome {
-  (desk, before) = (manager(), copy self)
+// Takes what reception says of them. Returns whether that's allowed.
+fn Party.record(edit self, action: StayAction, today: Int) -> Bool {
+  before = copy self
   match action {
     :arrive(night) => {
       @status = :arrived
       @came = night
-      is_due = @first <= night <= min(today, @left_after else @last)
-      (check_in(desk, path, night), is_due and before.status != :canceled)
+      before.status != :canceled and @first <= night <= min(today, @left_after else @last)
     }
     :stay_for(first, last) => {
       @status = :arrived
       @came = first
       @left_after = if last == @last { none } else { last }
-      is_due = @first <= first <= min(today, last) and last <= @last
-      (check_in(desk, path, first, left_on: last + 1), is_due and before.status != :canceled)
+      before.status != :canceled and @first <= first <= min(today, last) and last <= @last
     }
     :undo_arrival => {
       self = Party { ..self, status: :expected, came: none, left_after: none }
-      (desk.delete("{path}/arrival"), before.status == :arrived)
+      before.status == :arrived
     }
     :never_came => {
       self = Party { ..self, status: :no_show, came: none, left_after: none }
-      (desk.delete("{path}/arrival?no_show=true"), before.status == :arrived)
+      before.status == :arrived
     }
     :leave_after(last) => {
       @left_after = if last == @last { none } else { last }
-      (check_out(desk, path, last + 1), @came is some(first) and first <= last <= @last)
+      @came is some(first) and first <= last <= @last
     }
     :no_show => {
       @status = :no_show
-      (desk.post("{path}/no-show", ""), @first <= today and before.status is :expected | :no_show)
+      @first <= today and before.status is :expected | :no_show
     }
     :upgrade(chooser, first, last) => {
       @upgrades.push(Upgrade { is_paid: chooser == :operator, first, last })
       nights = span(first, last else (@nights().last() else -1))
-      is_better = not nights.is_empty() and nights.all(night => before.is_in(night, :standard))
-      (move_up(desk, path, "SEA", chooser.name, first, last), is_better)
+      not nights.is_empty() and nights.all(night => before.is_in(night, :standard))
     }
-    :undo_upgrade => (desk.post("{path}/upgrades/undo", ""), @upgrades.pop() is not none)
+    :undo_upgrade => @upgrades.pop() is not none
   }
 }
 
-fn Side.change(
-  edit self,
-  kind: Kind,
-  nights: Run,
-  action: BlockAction,
-  today: Int,
-  step: Int,
-) -> Outcome {
-  (first, last) = (nights.first(), nights.last())
-  var is_allowed = true
-  match action {
-    :resell => {
-      for block in @account.blocks {
-        is_full = @account.taken_in(block) >= block.terms.guaranteed
-        if block.kind == kind and nights.has(block.night) and is_full { is_allowed = false }
-      }
+fn Block.is_among(self, kind: Kind, nights: Run) -> Bool { @kind == kind and nights.has(@night) }
 
-      reply = @operator.resell("sale {step}", first, last, kind.code)
-      @account.resales.push(Resale { id: new_id(reply), kind, nights: span(first, last) })
-      (reply, is_allowed)
-    }
-    :give_back => {
-      for edit block in @account.blocks {
-        if block.kind != kind or not nights.has(block.night) { continue }
-        block.returned += 1
-        if today > block.cutoff() or block.returned > block.terms.returnable { is_allowed = false }
-      }
+// Each night needs a guaranteed room that's unfilled.
+fn Ledger.resell(edit self, kind: Kind, nights: Run, id: Int) -> Bool {
+  for block in @blocks {
+    if block.is_among(kind, nights) and @taken_in(block) >= block.terms.guaranteed { return false }
+  }
 
-      (@operator.give_back(1, first, last, kind.code), is_allowed)
-    }
-    :amend(guaranteed, returnable, release_days, charge_no_shows) => {
-      terms = Terms { guaranteed, returnable, price: Money.units(7001 + step), release_days }
-      for edit block in @account.blocks {
-        if block.kind != kind or not nights.has(block.night) { continue }
-        charges = charge_no_shows else block.terms.charge_no_shows
-        block = Block { ..block, terms, returned: min(block.returned, returnable), lapsed: 0 }
-        block.terms.charge_no_shows = charges
-      }
+  @resales.push(Resale { id, kind, nights: span(nights.first(), nights.last()) })
+  true
+}
 
-      (@operator.amend(Deal { ..terms.deal(kind, first, last), charge_no_shows }), true)
+fn Ledger.undo_oldest_resale(edit self) -> Bool {
+  if @resales.is_empty() { return false }
+  _ = @resales.remove(0)
+  true
+}
+
+// Returns one room for each night.
+fn Ledger.give_back(edit self, kind: Kind, nights: Run, today: Int) -> Bool {
+  for edit block in @blocks {
+    if not block.is_among(kind, nights) { continue }
+    block.returned += 1
+    if today > block.cutoff() or block.returned > block.terms.returnable { return false }
+  }
+
+  true
+}
+
+// Each block keeps its own `charge_no_shows`, unless one is given here.
+fn Ledger.amend(edit self, kind: Kind, nights: Run, terms: Terms, charge_no_shows: Bool?) {
+  for edit block in @blocks {
+    if not block.is_among(kind, nights) { continue }
+    block.terms = Terms {
+      ..terms,
+      charge_no_shows: charge_no_shows else block.terms.charge_no_shows,
     }
+
+    block.returned = min(block.returned, terms.returnable)
+    block.lapsed = 0
   }
 }
 
-fn Side.bill(edit self, nights: Run, today: Int) -> Outcome {
-  unbilled = @account.blocks.filter(block => nights.has(block.night) and not block.is_invoiced)
-  is_settled =
-    unbilled.all(block => @account.guests_in(block).all(guests => guests.status == :arrived))
-  reply = @operator.bill(nights.first(), nights.last())
-  Bill { lines, amounts } = @account.bill_for(unbilled)
-  @account.invoices.push(Invoice { id: new_id(reply), amounts, credited: 0, lines })
-  for edit block in @account.blocks {
+fn Ledger.bill(edit self, nights: Run, today: Int, id: Int) -> Bool {
+  unbilled = @blocks.filter(block => nights.has(block.night) and not block.is_invoiced)
+  is_settled = unbilled.all(block => @guests_in(block).all(guests => guests.status == :arrived))
+  Bill { lines, amounts } = @bill_for(unbilled)
+  @invoices.push(Invoice { id, amounts, credited: 0, lines })
+  for edit block in @blocks {
     if nights.has(block.night) { block.is_invoiced = true }
   }
 
-  is_allowed = nights.last() < today and not unbilled.is_empty() and is_settled
-  (reply, is_allowed)
+  nights.last() < today and not unbilled.is_empty() and is_settled
+}
+
+// Returns the position of the invoice that's this many before the latest, going round if need be.
+fn Ledger.find_invoice(self, back: Int) -> Int? {
+  if @invoices.is_empty() { none } else { (-1 - back).floor_mod(@invoices.size) }
 }
 
 // The amounts come from the blocks as they stand, which have to be as they were billed.
-fn Side.credit(edit self, at: Int, first: Int?, last: Int?, kind: Kind?) -> Outcome {
-  var invoice = copy @account.invoices[at], opened = List<Block>(), lines = List<Line>()
-  reply = credit(invoice.id, first, last, kind?.code)
-  for edit block in @account.blocks {
+fn Ledger.credit(edit self, at: Int, first: Int?, last: Int?, kind: Kind?, id: Int) -> Bool {
+  var invoice = copy @invoices[at], opened = List<Block>(), lines = List<Line>()
+  for edit block in @blocks {
     if first is some(night) and block.night < night { continue }
     if last is some(night) and block.night > night { continue }
     if kind is some(wanted) and block.kind != wanted { continue }
     for edit line in invoice.lines {
       is_its_line = line.night == date_of(block.night) and line.room_type == block.kind.code
       if not is_its_line or line.credit_note_id is not none { continue }
-      line.credit_note_id = new_id(reply)
+      line.credit_note_id = id
       block = Block { ..block, is_invoiced: false, was_credited: true }
       opened.push(block)
       lines.push(line)
     }
   }
 
-  amounts = @account.bill_for(opened).amounts
-  @account.credit_notes.push(CreditNote {
-    id: new_id(reply),
-    invoice_id: invoice.id,
-    amounts,
-    lines,
-  })
-
+  amounts = @bill_for(opened).amounts
+  @credit_notes.push(CreditNote { id, invoice_id: invoice.id, amounts, lines })
   invoice.credited += amounts.total
-  @account.invoices[at] = invoice
-  (reply, not opened.is_empty())
+  @invoices[at] = invoice
+  not opened.is_empty()
 }
 
+// ## Sending each action to the server
+
+// One operator, on the server and in the model.
+data Side { operator: TestOperator, ledger: Ledger }
+
 // Returns none if there's no request to send, as for a booking that isn't there.
-fn Side.act(edit self, action: Action, today: Int, step: Int) -> Outcome? {
-  sender = if action.is_operators() { copy @operator.client } else { manager() }
+fn Side.request(self, action: Action, step: Step) -> Reply? {
   match action {
-    :send(reference, entry) => @send([(reference, entry)], "Guest {step}", sender)
-    :send_all(a, b, c) | :hotel_sends(a, b, c) =>
-      @send([(:a, a), (:b, b), (:c, c)], "Guest {step}", sender)
-    :record(reference, what) => {
-      edit guests = try @account.party(reference)
-      guests.record(what, @operator.path_of(reference.name), today)
-    }
-    :change(kind, nights, what) => @change(kind, nights, what, today, step)
-    :undo_oldest_resale => {
-      if @account.resales.is_empty() { return none }
-      (manager().delete("/resales/{@account.resales.remove(0).id}"), true)
-    }
-    :bill(nights) => @bill(nights, today)
-    :credit(back, first, last, kind) => {
-      if @account.invoices.is_empty() { return none }
-      @credit((-1 - back).floor_mod(@account.invoices.size), first, last, kind)
-    }
+    :send(_, _) | :send_all(_, _, _) => @send_list(@operator.client, action.entries(), step)
+    :hotel_sends(_, _, _) => @send_list(manager(), action.entries(), step)
+    :record(reference, what) => record_stay(try @path_of(reference), what)
+    :change(kind, nights, what) => @change_blocks(kind, nights, what, step)
+    :undo_oldest_resale => manager().delete("/resales/{(try @ledger.resales.first()).id}")
+    :bill(nights) => @operator.bill(nights.first(), nights.last())
+    :credit(back, first, last, kind) =>
+      credit(@ledger.invoices[try @ledger.find_invoice(back)].id, first, last, kind?.code)
     :next_day | :switch_operator => none
   }
 }
+
+fn Side.send_list(self, sender: TestClient, entries: [(Reference, Entry)], step: Step) -> Reply {
+  var lines = List<Listed>(), cancellations = List<Str>()
+  for (reference, entry) in entries {
+    if entry == :cancel { cancellations.push(reference.name) }
+    line = @ledger.line_for(reference, entry, step.guest()) else continue
+    booked = party(line.reference, line.first, line.last + 1, line.kind.code)
+    lines.push(Listed { ..booked, guests: [line.guest] })
+  }
+
+  @operator.through(sender).send(lines, cancellations)
+}
+
+fn Side.path_of(self, reference: Reference) -> Text? {
+  if @ledger.party(reference) is none { return none }
+  found = @operator.client.get("/bookings?reference={reference.name}")
+  "/bookings/{found.int_at("items.0.id")}"
+}
+
+fn record_stay(path: Str, action: StayAction) -> Reply {
+  desk = manager()
+  match action {
+    :arrive(night) => check_in(desk, path, night)
+    :stay_for(first, last) => check_in(desk, path, first, left_on: last + 1)
+    :undo_arrival => desk.delete("{path}/arrival")
+    :never_came => desk.delete("{path}/arrival?no_show=true")
+    :leave_after(last) => check_out(desk, path, last + 1)
+    :no_show => desk.post("{path}/no-show", "")
+    :upgrade(chooser, first, last) => move_up(desk, path, "SEA", chooser.name, first, last)
+    :undo_upgrade => desk.post("{path}/upgrades/undo", "")
+  }
+}
+
+fn Side.change_blocks(self, kind: Kind, nights: Run, action: BlockAction, step: Step) -> Reply {
+  (first, last) = (nights.first(), nights.last())
+  match action {
+    :resell => @operator.resell("sale {step.number}", first, last, kind.code)
+    :give_back => @operator.give_back(1, first, last, kind.code)
+    :amend(guaranteed, returnable, release_days, charge_no_shows) => {
+      terms = Terms { guaranteed, returnable, price: step.price(), release_days }
+      @operator.amend(Deal { ..terms.deal(kind, first, last), charge_no_shows })
+    }
+  }
+}
+
+// ## Taking each action in both
+
+data Hotel { sides: List<Side>, today: Int = 1, current: Int = 0, steps: Int = 0 }
 
 fn Hotel.let_days_pass(edit self, days: Int) {
   @compare_reports()
   today = @today + days
   skip_to(today)
   @today = today
-  for edit side in @sides { side.account.release_on_schedule(today) }
+  for edit side in @sides { side.ledger.release_on_schedule(today) }
 }
 
 // Returns whether the action was taken.
@@ -661,40 +750,37 @@ fn Hotel.take_step(edit self, action: Action) -> Bool {
   if action == :switch_operator { @current = 1 - @current }
   if action == :next_day { @let_days_pass(1) }
 
-  var next = copy @sides[@current], is_taken = action is :next_day | :switch_operator
-  if next.act(action, @today, @steps) is some((reply, is_allowed)) {
-    if action is :record(_, :arrive(_) | :stay_for(_, _) | :undo_arrival | :leave_after(_)) {
-      next.account.take_back_lapsed()
-    }
-
-    is_taken = is_allowed
-      and next.account.has_room_for_all()
-      and next.account.keeps_grounds_of(@sides[@current].account, block => {
-        block.is_invoiced or (action.is_operators() and block.night < @today)
-      })
-      and (not action.is_operators() or next.account.keeps_no_shows_of(@sides[@current].account))
-
+  step = Step { number: @steps, today: @today }
+  edit side = @sides[@current]
+  var is_taken = action is :next_day | :switch_operator
+  if side.request(action, step) is some(reply) {
+    next = side.ledger.after(action, step, new_id(reply))
+    is_taken = next is not none
     expect reply.status() / 100 == if is_taken { 2 } else { 4 }
-    next.account.release_on_schedule(@today)
-    if is_taken { @sides[@current] = next }
+    if next is some(ledger) { side.ledger = ledger }
   }
 
-  @sides[@current].compare()
+  side.compare()
   is_taken
+}
+
+// If the request was refused, the model has to refuse it too, so any id will do.
+fn new_id(reply: Reply) -> Int {
+  if reply.status() == 201 { reply.int_at("id") } else { 0 }
 }
 
 // ## Comparing them
 
 fn Side.compare(self) {
   expect items<ShownBlock>(@operator.client.get("{@operator.path}/blocks"))
-    == @account.shown_blocks()
+    == @ledger.shown_blocks()
   expect items<ShownBooking>(@operator.client.get("/bookings"))
-    == @account.parties.map(guests => guests.shown())
+    == @ledger.parties.map(guests => guests.shown())
 
   for nights in [run(0, 3), run(1, 1)] {
     period = "first_night={date_of(nights.first())}&last_night={date_of(nights.last())}"
     expect json.decode<Statement>(@operator.client.get("{@operator.path}/statement?{period}").body)
-      == @account.statement(nights)
+      == @ledger.statement(nights)
   }
 }
 
@@ -703,20 +789,20 @@ fn Hotel.compare_reports(self) {
   var weeks = List<Week>()
   for monday in [-6, 1] {
     for side in @sides {
-      weeks += Kind.all.map(kind => side.account.week(side.operator.id, monday, kind))
+      weeks += Kind.all.map(kind => side.ledger.week(side.operator.id, monday, kind))
     }
   }
 
   expect items<Week>(manager().get("/reports/unfilled?{nights}")) == weeks
 
-  var releases = @sides[0].account.blocks.map(block => Release {
+  var releases = @sides[0].ledger.blocks.map(block => Release {
     night: date_of(block.night),
     room_type: block.kind.code,
     released: 0,
   })
 
   for side in @sides {
-    for at, block in side.account.blocks { releases[at].released += block.returned + block.lapsed }
+    for at, block in side.ledger.blocks { releases[at].released += block.returned + block.lapsed }
   }
 
   expect items<Release>(manager().get("/reports/released?{nights}")) == releases
@@ -734,14 +820,14 @@ fn Side.compare_invoices(self) {
     lines: items<Line>(client.get("/credit-notes/{note.id}/lines")),
   })
 
-  expect issued == @account.invoices
-  expect notes == @account.credit_notes
+  expect issued == @ledger.invoices
+  expect notes == @ledger.credit_notes
 
   // Every block is closed by now, so they come to just what one invoice would.
   var net = Amounts {}
   for invoice in issued { net.add(invoice.amounts, 1) }
   for note in notes { net.add(note.amounts, -1) }
-  expect net == @account.bill_for(@account.blocks).amounts
+  expect net == @ledger.bill_for(@ledger.blocks).amounts
 }
 
 // Lets every night pass, gives up on those who never came, and bills each operator for the rest.
@@ -750,13 +836,13 @@ fn Hotel.close(edit self) {
   for _ in 0..2 {
     _ = @take_step(:switch_operator)
     for reference in Reference.all {
-      if @sides[@current].account.party(reference)?.status == :expected {
+      if @sides[@current].ledger.party(reference)?.status == :expected {
         expect @take_step(:record(reference, :no_show))
       }
     }
 
     _ = @take_step(:bill(run(0, 3)))
-    expect @sides[@current].account.blocks.all(block => block.is_invoiced)
+    expect @sides[@current].ledger.blocks.all(block => block.is_invoiced)
   }
 
   for side in @sides { side.compare_invoices() }
@@ -778,15 +864,15 @@ fn Terms.deal(self, kind: Kind, first: Int, last: Int) -> Deal {
 fn open_side(take operator: TestOperator, sea_view: Terms, standard: Terms) -> Side {
   _ = operator.contract(sea_view.deal(:sea_view, 0, 3))
   _ = operator.contract(standard.deal(:standard, 0, 3))
-  var account = Account {
+  var ledger = Ledger {
     blocks: span(0, 3).flat_map(night => [
       Block { night, kind: :sea_view, terms: sea_view },
       Block { night, kind: :standard, terms: standard },
     ]),
   }
 
-  account.release_on_schedule(1)
-  Side { operator, account }
+  ledger.release_on_schedule(1)
+  Side { operator, ledger }
 }
 
 fn Hotel.open() -> Hotel {
