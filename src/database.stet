@@ -1,4 +1,29 @@
-// The tables. `stet test` checks every statement in the program against them.
+// The tables, and the rules that Postgres checks. `stet test` checks every statement in the program
+// against them.
+//
+// The steps below are a history, so some make a rule that a later one drops. Besides each table's
+// own keys and constraints, these are the rules in force:
+//
+// On block
+// - block_holds_guests_and_resales: they fit its rooms, and only guaranteed rooms are resold.
+//
+// On booking
+// - booking_is_counted: it has just the right rows in room_night.
+// - new_reference_is_not_similar: a new one's reference isn't similar to another of its operator's.
+//
+// On invoice
+// - invoice_adds_up, invoice_parts_match_its_lines: its amounts are what its lines come to.
+// - invoice_is_final: it's never updated.
+//
+// On invoice_line
+// - line_belongs_to_its_invoice: it's for that invoice's operator, and in its period.
+// - uncredited_line_bills_its_block: until it's credited, it matches its block as that stands.
+// - line_is_credited_once_as_billed: its only update is to be credited, once.
+// - line_is_kept: it's never deleted.
+//
+// On credit_note
+// - credit_note_matches_its_lines, credit_note_parts_add_up: its amounts are its lines' sums.
+// - credit_note_is_final: it's never updated.
 import server/db
 import server/db_rules
 import server/idempotency_sql
@@ -7,7 +32,8 @@ pub type Migrations {}
 
 // At startup the server runs any of these that it hasn't run before. To change a table, add a step
 // at the end, and never edit one that has run. For a rule that spans rows, such as a total, add a
-// step from server/db_rules (`stet doc SQL-RULES.checked`).
+// step from server/db_rules (`stet doc SQL-RULES.checked`). When you add or drop a rule, change the
+// list above, and mark a dropped one where it was made.
 pub Migrations is db.Schema {
   steps = [
     // Another app has another id, so neither starts on the other's database. Only change it if you
@@ -86,6 +112,8 @@ pub Migrations is db.Schema {
         create index room_night_by_block on room_night (night, operator_id, room_type)
         """,
     ),
+
+    // DROPPED below. The rule in force is block_holds_guests_and_resales.
     db_rules.always(
       "block_holds_its_rooms",
       "block",
@@ -95,6 +123,7 @@ pub Migrations is db.Schema {
           where operator_id = block.operator_id and night = block.night and room_type = block.room_type)
         """,
     ),
+
     db.step(
       "record_stays",
       """
@@ -156,6 +185,8 @@ pub Migrations is db.Schema {
         create unique index line_by_invoice on invoice_line (invoice_id, night, room_type)
         """,
     ),
+
+    // DROPPED below. The rule in force is uncredited_line_bills_its_block.
     db_rules.always(
       "line_matches_its_block",
       "invoice_line",
@@ -175,16 +206,20 @@ pub Migrations is db.Schema {
             and guaranteed = invoice_line.guaranteed_stays + invoice_line.unused_guarantees)
         """,
     ),
+
     db_rules.always(
       "invoice_adds_up",
       "invoice",
       "total = (select sum(amount) from invoice_line where invoice_id = invoice.id)",
     ),
     db_rules.on_update("invoice_is_final", "invoice", "false"),
+
+    // DROPPED below. The rule in force is line_is_credited_once_as_billed.
     db_rules.on_update("line_is_final", "invoice_line", "false"),
+
     db_rules.on_delete("line_is_kept", "invoice_line", "false"),
     // Each rule that reads room_night slows the longest list by a fifth, so this one takes the
-    // place of the last on blocks. It adds that only guaranteed rooms are resold.
+    // place of block_holds_its_rooms. It adds that only guaranteed rooms are resold.
     db_rules.always(
       "block_holds_guests_and_resales",
       "block",
@@ -218,7 +253,8 @@ pub Migrations is db.Schema {
         """,
     ),
 
-    // An invoice and its lines are never updated, so this only has to hold of a new line.
+    // An invoice is never updated, and crediting a line changes nothing that this reads. So it only
+    // has to hold of a new line.
     db_rules.on_insert(
       "line_belongs_to_its_invoice",
       "invoice_line",
@@ -309,6 +345,8 @@ pub Migrations is db.Schema {
           where credit_note_id is not null
         """,
     ),
+
+    // DROPPED below. The rule in force is uncredited_line_bills_its_block.
     db_rules.always(
       "uncredited_line_matches_its_block",
       "invoice_line",
@@ -329,7 +367,10 @@ pub Migrations is db.Schema {
               and guaranteed = invoice_line.guaranteed_stays + invoice_line.unused_guarantees))
         """,
     ),
+
     db_rules.drop("line_matches_its_block"),
+
+    // DROPPED below. The rule in force is line_is_credited_once_as_billed.
     db_rules.on_update(
       "line_is_only_credited_once",
       "invoice_line",
@@ -341,6 +382,7 @@ pub Migrations is db.Schema {
             = (old.guaranteed_stays, old.returnable_stays, old.unused_guarantees, old.resold)
         """,
     ),
+
     db_rules.drop("line_is_final"),
 
     // The sums of no lines are null, so each credit note has a line, which keeps it from being
