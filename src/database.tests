@@ -46,7 +46,7 @@ test "the database refuses to overfill a block, to bill a night twice or to alte
         """,
     )
     expect breaks("line_by_invoice", "insert into invoice_line select * from invoice_line")
-    expect breaks("billed_once", Forged {}.statement())
+    expect breaks("billed_once", ForgedInvoice {}.statement())
     expect breaks("uncredited_line_bills_its_block", "delete from room_night where is_stay")
     expect breaks("uncredited_line_bills_its_block", "delete from resale")
     expect breaks("uncredited_line_bills_its_block", "update block set price = 1")
@@ -71,23 +71,39 @@ test "the database refuses a resale of a room that isn't guaranteed" {
   })
 }
 
-// An invoice of one line. As it stands, it's right for a stay in one of two guaranteed rooms.
-data Forged {
+// An invoice whose one line is for the 10th, at 100 a room. As it stands, it's right for a stay in
+// one of two guaranteed rooms.
+data ForgedInvoice {
   operator_id: Int = 1,
+  first_night: Int = 1,
   last_night: Int = 10,
-  parts: Sql = "100, 100, 0, 200",
-  counts: Sql = "1, 0, 1, 0",
-  amount: Int = 200,
+  for_stays: Int = 100,
+  for_unused_guarantees: Int = 100,
+  for_no_shows: Int = 0,
+  resale_credit: Int = 0,
+  total: Int = 200,  // This is the line's amount too.
+
+  // The rest of the line.
+  room_type: Text = "STD",
+  guaranteed_stays: Int = 1,
+  returnable_stays: Int = 0,
+  unused_guarantees: Int = 1,
+  no_shows: Int = 0,
 }
 
-fn Forged.statement(self) -> Sql {
+fn ForgedInvoice.statement(self) -> Sql {
   """
     with added as (
       insert into invoice (operator_id, first_night, last_night, issued_on, currency,
-        for_stays, for_unused_guarantees, resale_credit, total)
-      values ({@operator_id}, '2027-03-01', {date_of(@last_night)}, '2027-03-20', 'EUR', {@parts})
+        for_stays, for_unused_guarantees, for_no_shows, resale_credit, total)
+      values ({@operator_id}, {date_of(@first_night)}, {date_of(@last_night)}, '2027-03-20', 'EUR',
+        {@for_stays}, {@for_unused_guarantees}, {@for_no_shows}, {@resale_credit}, {@total})
       returning id)
-    insert into invoice_line select id, 1, '2027-03-10', 'STD', 100, {@counts}, {@amount} from added
+    insert into invoice_line (invoice_id, operator_id, night, room_type, price,
+      guaranteed_stays, returnable_stays, unused_guarantees, resold, no_shows, amount)
+    select id, 1, '2027-03-10', {@room_type}, 100,
+      {@guaranteed_stays}, {@returnable_stays}, {@unused_guarantees}, 0, {@no_shows}, {@total}
+    from added
     """
 }
 
@@ -99,26 +115,36 @@ test "the database refuses an invoice that's wrong, even if its total adds up" {
     skip_to(12)
     _ = check_in(manager(), booking, 10)
 
+    overbilled = ForgedInvoice { for_unused_guarantees: 200, total: 300 }
+    underbilled = ForgedInvoice { for_unused_guarantees: 0, total: 100, unused_guarantees: 0 }
     for (rule, forged) in [
-      ("amount_is_priced", Forged { parts: "100, 200, 0, 300", amount: 300 }),
+      ("amount_is_priced", overbilled),
       // The stay is billed in a returnable room, and its guaranteed one as unused.
       (
         "guarantees_come_first",
-        Forged { parts: "100, 200, 0, 300", counts: "0, 1, 2, 0", amount: 300 },
+        ForgedInvoice {
+          ..copy overbilled,
+          guaranteed_stays: 0,
+          returnable_stays: 1,
+          unused_guarantees: 2,
+        },
       ),
       (
         "counts_are_not_negative",
-        Forged { parts: "100, 0, 0, 100", counts: "2, -1, 0, 0", amount: 100 },
+        ForgedInvoice { ..underbilled, guaranteed_stays: 2, returnable_stays: -1 },
       ),
-      ("invoice_parts_match_its_lines", Forged { parts: "200, 0, 0, 200" }),
-      ("invoice_parts_match_its_lines", Forged { parts: "100, 200, 100, 200" }),
-      ("line_belongs_to_its_invoice", Forged { operator_id: sea.id }),
-      ("line_belongs_to_its_invoice", Forged { last_night: 9 }),
+      ("invoice_parts_match_its_lines", ForgedInvoice { for_stays: 200, for_unused_guarantees: 0 }),
+      (
+        "invoice_parts_match_its_lines",
+        ForgedInvoice { for_unused_guarantees: 200, resale_credit: 100 },
+      ),
+      ("line_belongs_to_its_invoice", ForgedInvoice { operator_id: sea.id }),
+      ("line_belongs_to_its_invoice", ForgedInvoice { last_night: 9 }),
     ] {
       expect breaks(rule, forged.statement())
     }
 
-    expect objection_to(Forged {}.statement()) is none
+    expect objection_to(ForgedInvoice {}.statement()) is none
   })
 }
 
@@ -126,7 +152,10 @@ test "the database refuses an invoice that's wrong, even if its total adds up" {
 data ForgedCredit {
   invoice_id: Int = 1,
   operator_id: Int = 1,
-  parts: Sql = "0, 200, 0, 200",
+  for_stays: Int = 0,
+  for_unused_guarantees: Int = 200,
+  resale_credit: Int = 0,
+  total: Int = 200,
   night: Int = 10,
   change: Sql = "price = price",
 }
@@ -136,7 +165,8 @@ fn ForgedCredit.statement(self) -> Sql {
     with added as (
       insert into credit_note (invoice_id, operator_id, issued_on, currency, reason,
         for_stays, for_unused_guarantees, resale_credit, total)
-      values ({@invoice_id}, {@operator_id}, '2027-03-20', 'EUR', 'Wrong', {@parts})
+      values ({@invoice_id}, {@operator_id}, '2027-03-20', 'EUR', 'Wrong',
+        {@for_stays}, {@for_unused_guarantees}, {@resale_credit}, {@total})
       returning id)
     update invoice_line set credit_note_id = (select id from added), {@change}
     where invoice_id = 1 and night = {date_of(@night)}
@@ -159,11 +189,14 @@ test "the database refuses a credit note that isn't for its own invoice's lines,
     for (rule, forged) in [
       ("credited_on_its_own_invoice", ForgedCredit { invoice_id: 2 }),
       ("credited_on_its_own_invoice", ForgedCredit { operator_id: new_operator("Sea").id }),
-      ("credit_note_matches_its_lines", ForgedCredit { parts: "1, 200, 0, 200" }),
-      ("credit_note_matches_its_lines", ForgedCredit { parts: "0, 201, 0, 200" }),
-      ("credit_note_matches_its_lines", ForgedCredit { parts: "0, 200, 1, 200" }),
-      ("credit_note_matches_its_lines", ForgedCredit { parts: "0, 200, 0, 201" }),
-      ("credit_note_matches_its_lines", ForgedCredit { parts: "0, 0, 0, 0", night: 9 }),
+      ("credit_note_matches_its_lines", ForgedCredit { for_stays: 1 }),
+      ("credit_note_matches_its_lines", ForgedCredit { for_unused_guarantees: 201 }),
+      ("credit_note_matches_its_lines", ForgedCredit { resale_credit: 1 }),
+      ("credit_note_matches_its_lines", ForgedCredit { total: 201 }),
+      (
+        "credit_note_matches_its_lines",
+        ForgedCredit { for_unused_guarantees: 0, total: 0, night: 9 },
+      ),
       (
         "line_is_credited_once_as_billed",
         ForgedCredit { change: "price = 200, unused_guarantees = 1" },
@@ -247,19 +280,14 @@ test "the database refuses a booking that isn't counted as it stands" {
   })
 }
 
-// An invoice for the 10th. As it stands, it's right for two no-shows and one unused guarantee.
-data ForgedNoShows { no_shows: Int = 1, for_no_shows: Int = 100, amount: Int = 200 }
-
-fn ForgedNoShows.statement(self) -> Sql {
-  """
-    with added as (
-      insert into invoice (operator_id, first_night, last_night, issued_on, currency,
-        for_stays, for_unused_guarantees, for_no_shows, resale_credit, total)
-      values (1, '2027-03-10', '2027-03-10', '2027-03-20', 'EUR', 0, 100, {@for_no_shows}, 0, {@amount})
-      returning id)
-    insert into invoice_line
-    select id, 1, '2027-03-10', 'SEA', 100, 0, 0, 1, 0, {@amount}, null, {@no_shows} from added
-    """
+// It's right for two no-shows and one unused guarantee.
+const no_show_invoice = ForgedInvoice {
+  first_night: 10,
+  for_stays: 0,
+  for_no_shows: 100,
+  room_type: "SEA",
+  guaranteed_stays: 0,
+  no_shows: 1,
 }
 
 // Both are in SEA on the 10th: "a" as it was booked, and "b" by the operator's upgrade.
@@ -280,21 +308,21 @@ test "the database refuses a wrong charge for no-shows" {
   with_two_no_shows(() => {
     miscounted = "uncredited_line_bills_its_block"
     for (rule, forged) in [
-      (miscounted, ForgedNoShows { no_shows: 0, for_no_shows: 0, amount: 100 }),
-      (miscounted, ForgedNoShows { no_shows: 2, for_no_shows: 200, amount: 300 }),
-      ("amount_is_priced", ForgedNoShows { for_no_shows: 200, amount: 300 }),
-      ("invoice_parts_add_up", ForgedNoShows { for_no_shows: 0 }),
+      (miscounted, ForgedInvoice { ..no_show_invoice, no_shows: 0, for_no_shows: 0, total: 100 }),
+      (miscounted, ForgedInvoice { ..no_show_invoice, no_shows: 2, for_no_shows: 200, total: 300 }),
+      ("amount_is_priced", ForgedInvoice { ..no_show_invoice, for_no_shows: 200, total: 300 }),
+      ("invoice_parts_add_up", ForgedInvoice { ..no_show_invoice, for_no_shows: 0 }),
     ] {
       expect breaks(rule, forged.statement())
     }
 
-    expect objection_to(ForgedNoShows {}.statement()) is none
+    expect objection_to(no_show_invoice.statement()) is none
   })
 }
 
 test "the database keeps no-shows as they were billed" {
   with_two_no_shows(() => {
-    expect objection_to(ForgedNoShows {}.statement()) is none
+    expect objection_to(no_show_invoice.statement()) is none
     changes: List<Sql> = [
       "update block set charge_no_shows = false",
       "update booking set status = 'canceled' where reference = 'a'",
@@ -306,8 +334,8 @@ test "the database keeps no-shows as they were billed" {
 
     for change in changes { expect breaks("uncredited_line_bills_its_block", change) }
 
-    // This one leaves out for_no_shows.
-    expect breaks("credit_note_parts_add_up", ForgedCredit { parts: "0, 100, 0, 200" }.statement())
+    without_no_shows = ForgedCredit { for_unused_guarantees: 100 }
+    expect breaks("credit_note_parts_add_up", without_no_shows.statement())
   })
 }
 
@@ -317,7 +345,7 @@ test "the database keeps a line's no-shows as it's credited, even at a price of 
     _ = sun.contract(Deal { price: 0 })
     skip_to(11)
     _ = sun.bill(10, 10)
-    forged = ForgedCredit { parts: "0, 0, 0, 0", change: "no_shows = 1" }
+    forged = ForgedCredit { for_unused_guarantees: 0, total: 0, change: "no_shows = 1" }
     expect breaks("line_is_credited_once_as_billed", forged.statement())
   })
 }
