@@ -8,9 +8,8 @@ import time { Date }
 import server/db { Schema }
 import server/scenarios { Reply, TestClient, as_user, kill, start, wait }
 import server/test_db
-import ./billing { Money }
+import ./billing { Line, Money }
 import ./database
-import ./invoices { Line }
 import ./main
 
 // ## The server and its database
