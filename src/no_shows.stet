@@ -36,8 +36,10 @@ pub fn find(edit tx: Tx, operator: Locked, wanted: [Block]) -> Tally {
 }
 
 fn tally(missed: [RoomNight]) -> Tally {
+  // This doesn't call `Block.room_night`, so that it can judge it.
   claim every block: Block {
-    result.of(block) == missed.count(room => room == block.room_night())
+    result.of(block)
+      == missed.count(room => room == RoomNight { night: block.night, room_type: block.room_type })
   }
 
   var counts = Map<RoomNight, Size>()
