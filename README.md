@@ -1,21 +1,35 @@
 # Tour operator room blocks
 
-An HTTP service on Postgres for a resort hotel in Antalya. It counts tour operators' rooming lists and actual stays against their contracted blocks, hands unclaimed rooms back at the cutoff, bills for stays, unused guarantees and no-shows less resold rooms, puts wrong invoices right with credit notes, and shows managers what's unfilled each week.
+This is an HTTP service for a resort hotel in Antalya that promises rooms to tour operators. It counts each operator's guests against the rooms that it was promised, hands unclaimed rooms back to the hotel on time, and bills the operator. It also shows managers what's unfilled each week. It keeps its data in Postgres.
 
-A *block* is one operator's rooms of one type on one night. Some are guaranteed, and are paid for whether or not they're used. The rest are returnable, and go back to the hotel unless they're claimed by the cutoff. A block with `charge_no_shows` also charges for each no-show that was due on its night, beyond those that its unused guarantees cover. NOTES.md has the finer rules, and any open question.
+- A *block* is one operator's rooms of one type on one night. Its *guaranteed* rooms are paid for whether or not they're used, and the rest are *returnable*.
+- A block's *cutoff* is the last day on which the operator can claim its returnable rooms. The unclaimed ones are then *released* to the hotel. The operator may also *return* them sooner.
+- A *rooming list* is how an operator says who is coming. Each line is a *booking* of one room, under the operator's own *reference*. A later list can add, change or cancel bookings.
+- Reception records arrivals, early departures and upgrades. A booking whose guests didn't come is a *no-show*. A block with `charge_no_shows` charges for each no-show that was due on its night, beyond those that its unused guarantees cover.
+- A guaranteed room is *resold* when the operator hasn't filled it and the hotel sells it to someone else. The operator then doesn't pay for it.
+- An invoice bills past nights, and *closes* their blocks to changes. A *credit note* takes back lines of a wrong invoice, which opens those blocks again.
 
-## Running it
+NOTES.md has the finer rules, and AGENTS.md says how to work on the code.
 
-Build it with `stet build`, which writes tmp/main. It needs Postgres 14 or later, and creates its own tables. Several copies may share a database.
+## Trying it
 
-    export DATABASE_URL=postgres://USER:PASSWORD@HOST/DATABASE
-    export ADMIN_TOKEN=$(openssl rand -hex 16)    # the first manager's token
-    tmp/main                                      # HOST and PORT default to 127.0.0.1 and 8080
+You need Stet, Postgres, openssl and curl 7.82 or later. Run all of these commands in one shell, from the project's folder.
 
-This guarantees two rooms for three past nights, fills one, resells the other for a night, and bills 500.00:
+First, build the server and start it in the background. These commands give it a new, empty database, which the example needs, since it expects its operator, booking and invoice each to get the id 1.
 
 ```sh
+stet build
+unset DATABASE_URL
+export ADMIN_TOKEN=$(openssl rand -hex 16)
+DATA=$(mktemp -d) kit/bin/with-database tmp/main > tmp/server.log 2>&1 &
+server=$!
+curl -s --retry 60 --retry-delay 1 --retry-connrefused "127.0.0.1:${PORT:-8080}/healthz"; echo
 api() { curl -sS -X "$1" "127.0.0.1:${PORT:-8080}$2" -H "Authorization: Bearer $ADMIN_TOKEN" ${3:+--json "$3"}; echo; }
+```
+
+Next, do the service's main job. This guarantees an operator two rooms for three past nights. Its guests stay in one, with a free upgrade, and the hotel resells the other for a night. The last reply is an invoice for 500.00.
+
+```sh
 api POST /room-types '{"code": "STD", "name": "Standard", "rank": 1}'
 api POST /room-types '{"code": "SEA", "name": "Sea view", "rank": 2}'
 api POST /operators '{"name": "Sun Tours", "currency": "EUR"}'
@@ -30,18 +44,21 @@ api GET '/reports/unfilled?first_night=2026-07-06&last_night=2026-07-12'
 api POST /operators/1/invoices '{"first_night": "2026-07-01", "last_night": "2026-07-31"}'
 ```
 
-To put an invoice right, credit the wrong nights, correct them, and bill them again. This records a second resale, and leaves a net of 400.00:
+To put an invoice right, credit the wrong nights, correct them, and bill them again. This records a second resale, and the statement then shows a net of 400.00. The last line stops the server.
 
 ```sh
 api POST /invoices/1/credit-notes '{"reason": "A resale was reported late", "first_night": "2026-07-08"}'
 api POST /operators/1/resales '{"reference": "WEB-8", "room_type": "STD", "first_night": "2026-07-08", "last_night": "2026-07-08"}'
 api POST /operators/1/invoices '{"first_night": "2026-07-01", "last_night": "2026-07-31"}'
 api GET '/operators/1/statement?first_night=2026-07-01&last_night=2026-07-31'
+kill $server
 ```
 
-A build from before credit notes shows no credits, and takes a credited block to be closed. So replace every copy before you make one. Do the same before you set `charge_no_shows`, since an older build would let an operator cancel a charged no-show.
+## Running it for a hotel
 
-To waive a no-show's charge, reception or a manager cancels the booking with a rooming list. If the charge is on an invoice, credit that line first. That's also needed before such guests can arrive on a later night.
+Run tmp/main with `DATABASE_URL` set to a database on Postgres 14 or later, as in `postgres://USER:PASSWORD@HOST/DATABASE`. Set `ADMIN_TOKEN` to a secret of at least 16 bytes, which is the first manager's token. The server creates its own tables, and listens on `HOST` and `PORT`, which default to 127.0.0.1 and 8080.
+
+Several copies may share a database. If any is an older build, replace it before you make a credit note or set `charge_no_shows`. A build from before credit notes shows no credits and takes a credited block to be closed, and an older build may let an operator cancel a charged no-show.
 
 ## Routes
 
@@ -82,71 +99,34 @@ A POST, PUT or DELETE that has any other name in its body or its query gets 400,
 
 A list is `{"items": […], "next": …}`, and takes `limit`, and `after` set to the last page's `next`. A refusal has an `error`, and often a `code` such as `block_full` and a `field`, which names the bad input or the booking's reference. A write that's retried within a day with the same `Idempotency-Key` header is done once, except on the token routes. A retried list shows its bookings as they are by then.
 
-## What's proved, checked and tested
+## What's proved and what's only tested
 
-The proofs are about the rules, given the blocks and bookings that were read from the database. None covers SQL, or a whole route. So for every rule below, it's only tested that a route reads the right rows, knows who is calling and the hotel's date, applies the rule and saves the answer.
+### Proved
 
-**Proved,** for a block with any counts:
-- Every room is booked, unfilled, resold or released, and just one of those. Guaranteed rooms are used before returnable ones.
-- Until the cutoff only returned rooms are released, and after it every unclaimed returnable one. A claimed or guaranteed room never is.
-- A resale, or a return by the cutoff, fits exactly when the block has the rooms for it. A return releases just those rooms.
-- When reception corrects a stay, the block has room for as many guests as before, if nothing else has changed. They never get a resold or returned room.
-- New terms fit exactly when they cover what's booked and resold, and they keep both. Returned rooms stay returned, up to the new number of returnable ones.
+The proofs are about the rules, for any blocks and bookings that were read from the database. None covers SQL or a whole route.
 
-Working out the cutoff from `release_days` is only tested. So is refusing a resale, a return or new terms once an invoice has closed the block.
+- **Blocks.** Each room is just one of booked, unfilled, resold and released, and guaranteed rooms are used first. Only returned rooms are released until the cutoff, and then every unclaimed returnable one is, but never a claimed or guaranteed one. A resale, a return by the cutoff or new terms fit exactly when the block has the rooms. A return releases just its rooms, and new terms keep what's booked and resold, and as many returns as fit.
+- **Stays.** A booking takes one room for just the nights that its guests need, and these count as stays once the guests have arrived. Each counts against the type that the operator chose last, so the hotel's upgrades change no count. A no-show belongs to the block of its first booked night. An arrival, an early departure, a no-show or a cancellation is taken exactly when the stay's dates and status allow it. An arrival with a departure restores any stay that had those dates, and a block has room again for as many guests as it had, if nothing else has changed.
+- **Rooming lists.** A line that's sent again as it was booked undoes nothing that reception recorded. A list never takes a night from guests who have arrived, or changes their booked type. It can extend their stay unless they've left early, and adds no other night. A line of up to 366 nights never makes a longer booking. A booking loses its upgrades just when it's restored or its type or booked arrival changes.
+- **Changes to bookings.** Just the rooms that the bookings gained or lost are saved, and only after they're checked. They're accepted exactly when each block exists, is open and has room, so no guest gets a room that was resold, returned or, where the cutoff applies, released. An operator's token changes no room on a past night, and no no-show in a block that charges for them. Nobody changes how many no-shows a closed block charges for, whether or not its expected guests come. The checks on past nights and no-shows refuse nothing else.
+- **Invoices.** Each block has one line, at its price, which bills each stay once and each guaranteed room as a stay or as unused, never both. Guaranteed rooms come first. A line's amount is for the stays, the unused guarantees that weren't resold, and the charged no-shows. One more no-show adds at most the block's price, and nothing without `charge_no_shows`. The amounts are just what the blocks come to, and add up to the total. An invoice is refused exactly when it has no block, or guests are still expected in one.
+- **Credit notes.** A credit note takes just the matching lines that aren't credited yet, as they were billed, and its amounts are what they come to. It's refused exactly when there's no such line.
 
-**Proved,** for a booking:
-- It takes a room for just the nights that its guests need one, and once for each. Those count as stays just when the guests have arrived.
-- A night counts against the type that the operator chose last, by booking or by an upgrade. An upgrade by the hotel leaves the counted rooms just as they were.
-- A no-show belongs to the block in which it had a room for its first booked night. No other booking counts as one.
-- A stay takes an arrival, an early departure, a no-show or a cancellation exactly when its dates and status allow it, and is left with the right nights.
-- Recording an arrival and a departure together restores the stay that had those dates, whatever reception has recorded since.
-- Relisting or canceling never takes a night from guests who have arrived, or changes their booked type. A list can extend their stay up to 366 nights unless they've left early, and adds no other night. Sending a line again as it was booked undoes no arrival, departure or no-show.
-- A line of up to 366 nights never makes a booking longer than that, counted from its booked arrival.
-- A list that restores a booking, or changes its type or booked arrival, leaves it no upgrades. Any other line keeps them all. So a newly booked night only counts against a better type if it extends the stay.
+### Checked by the database
 
-The checks on an upgrade's rank and dates are only tested. So are refusing a longer line or an arrival in the future, and taking a line that gives the recorded dates in place of the booked ones.
+Postgres checks these at each commit, whatever the route, and src/database.stet names each rule.
 
-**Proved,** for a change to any number of bookings:
-- Its rooms are accepted exactly when each block that it touches exists, isn't closed by an invoice, and has room for what's claimed less what's freed. So no guest gets a room that was resold or returned, nor, where the cutoff applies, one that it released.
-- With an operator's token, it takes and frees no room on a night before today. No later night is refused as past.
-- Rooms are saved only after those checks. The rooms that are checked and saved are just those that the bookings have gained or lost.
-- With an operator's token, it adds and removes no no-show in a block that has `charge_no_shows`. It goes by the block's present terms.
-- The no-shows that it adds or removes can't alter how many are charged in a closed block, whether or not the block's expected guests come. These two checks on no-shows refuse nothing else.
+- No block has more guests and resales than rooms, or more resales than guaranteed rooms. This doesn't check the cutoff.
+- A saved booking is counted once for each of its nights and no other, in the right block. This doesn't see nights that are changed by hand without their booking. A new reference isn't similar to another of its operator's, as "st-1 " is to "ST-1".
+- A block is on at most one invoice line that isn't credited, and that line bills it as it stands. An invoice's lines are its own operator's and in its period, a credit note's are its own invoice's, and each adds up to its lines. None of these is altered or deleted, except that a line may be credited once.
 
-Counting the no-shows that a change adds and removes, as by canceling or moving one, is only tested. So is the order of refusals. It's also only tested that the cutoff applies to lists and upgrades, and not to arrivals and departures.
+### Only tested
 
-**Proved,** for an invoice of any blocks:
-- Each block has one line, at its price. A line counts each stay once, and each guaranteed room as a stay or as unused, never both. Guaranteed rooms come first.
-- A block with `charge_no_shows` charges for its no-shows beyond its unused guarantees. One more no-show adds at most the block's price, and nothing in a block without that term. A guaranteed room that it leaves empty is still billed as unused, on every night.
-- The amount is the price of the stays, unused guarantees and charged no-shows, less the unused guarantees that were resold. A resale never takes a stay off it.
-- The four parts and the total are just what those blocks come to, and the parts add up to the total.
-- It's refused exactly when there's no block, or guests are still expected in one.
+- It's only tested that each route reads the right rows, knows the caller and the hotel's date, applies the rules above in the right order, and saves the answer. That includes finding an invoice's open blocks and their no-shows, counting the no-shows that a change adds or removes, and marking lines as credited.
+- Working out the cutoff is only tested, as is applying it to lists and upgrades but not to arrivals and departures. So is taking a line that gives a stay's recorded dates in place of its booked ones.
+- Several refusals are only tested. They are those of a resale, a return or new terms in a closed block, a line of over 366 nights, a similar reference, a future arrival, an upgrade's rank or dates, an invoice for nights that aren't past, a credit note's reason or dates, and a stray input.
+- The statement and both reports are only tested, against an independent model that makes random changes. So is the rule that invoices less credit notes come to what one invoice would, once every block is billed again. Another test takes back each of reception's slips, and expects the same blocks and bill.
+- It's only tested that operators are kept apart, that an ended token writes nothing more, and that an operator's waiting requests don't hold up other callers.
+- Races, retries, crashes, data from older builds, the largest requests and the speed of long writes on a new database are only tested.
 
-Finding the period's open blocks and their no-shows is only tested, as is refusing nights that aren't past. It isn't proved that the sums are small enough to store. A sum that's too large gets an error, but that takes over a thousand room types, or billions of no-shows, at the highest price. A statement's sums have the same limit, and count a block each time that it's billed.
-
-**Proved,** for a credit note on any invoice's lines:
-- It takes just the lines that match its nights and room type and aren't credited yet, as they were billed. It's refused exactly when there's no such line.
-- Its four parts and its total are just what those lines come to.
-
-Marking the lines as credited, which opens their blocks, is only tested. So are the checks on its reason and dates.
-
-**Checked by the database** at each commit, whatever the route:
-- No block has more guests and resales than rooms, or more resales than guaranteed rooms. The database doesn't check the cutoff.
-- No booking has a night twice. A booking that's saved is counted for just its nights, under its own operator and the type that's paid for. That check doesn't see nights that are changed without their booking, as by hand. In the program, only the code that counts bookings and resales may write them (package.stet).
-- A new booking's reference isn't similar to another of its operator's, as "st-1 " is to "ST-1".
-- A block is on at most one invoice line that isn't credited, and that line matches its price, guarantee, stays, resales and charged no-shows. Every line puts guaranteed rooms first, and has the right amount.
-- An invoice's lines are its own operator's, and in its period. They add up to its total and to each of its parts. Neither an invoice nor a line is altered or deleted, except that a line may be credited, once and for good.
-- A credit note's lines are its own invoice's, and add up to its total and to each of its parts. It isn't altered or deleted.
-
-**Only tested,** besides the above:
-- The routes, the statement and both reports. An independent model of two operators makes random changes to blocks, bookings, resales, invoices and credit notes, and compares what the server accepts and shows.
-- That no write ignores an input. Each route that writes is sent stray names in its query and its body.
-- That a list with a similar reference gets `similar_reference`, and that no other list does.
-- That once every credited block is billed again, the invoices less the credit notes come to what one invoice would. Each of the model's random runs ends with that check, on all five amounts.
-- That an invoice from before there were credit notes can be credited, and that bills from before no-shows were charged keep their totals.
-- That taking back a slip at reception leaves the blocks and the bill as they were. Each slip is tried from each state of a three-night stay.
-- Keeping operators apart. Each route is tried with another operator's ids. An operator's replies are also compared between two hotels that differ only in another's guests, prices and invoices. Ids do show how much business others have (NOTES.md).
-- That a token which has ended writes nothing more, and that an operator's waiting requests don't hold up other callers. The hotel's own requests aren't limited, so many of those that wait for one operator still can.
-- Races, retries and crashes, and the largest requests, which test/season.py runs through the built program.
-- That long writes don't slow down on a new database. test/new_database.py sends them while its statistics are far out of date, and counts the rows that Postgres reads.
+It isn't proved that the sums are small enough to store. One that's too large gets an error, but that takes over a thousand room types, or billions of no-shows, at the highest price. A statement has the same limit, and counts a block each time that it's billed.
