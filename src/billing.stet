@@ -6,8 +6,8 @@ import sql { Row }
 import time { Date }
 import ./allotment { Count, Rooms }
 import ./blocks { Block }
-import ./no_shows { Tally }
 import ./calendar
+import ./no_shows { Tally }
 
 pub type Money = Decimal(2)
 

@@ -29,7 +29,8 @@ pub fn find(edit tx: Tx, operator: Locked, wanted: [Block]) -> Tally {
 
   found = tx.all<Missed>("""
     select room_type, arrival, departure, status, arrived_on, left_on, upgrades
-    from {operator.view.bookings()} where status = 'no_show' and arrival = any({nights.keys()}::date[])
+    from {operator.view.bookings()}
+    where status = 'no_show' and arrival = any({nights.keys()}::date[])
     """)
 
   tally(found.filter_map(booking => booking.stay.missed_night(booking.upgrades.value)))
